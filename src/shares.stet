@@ -1,0 +1,44 @@
+// Divides seconds in proportion to seats or weights, without losing any to rounding.
+import decimal
+
+pub type Seconds = Int where it >= 0
+
+// Says that `share` is less than a second away from `total * weight / whole`.
+pub spec fn is_proportional(share: Int, total: Int, weight: Int, whole: Int) -> Bool {
+  (share - 1) * whole < total * weight < (share + 1) * whole
+}
+
+// Odd seconds go to the largest remainders, and on a tie to whoever comes first.
+pub fn split(total: Seconds, weights: [Int]) -> List<Int> {
+  claim result.size == weights.size and result.sum() == total
+  claim every share in result { share >= 0 }
+  claim every at, share in result { is_proportional(share, total, weights[at], weights.sum()) }
+
+  decimal.split_by_weights(total, weights) else panic("no weight is negative, and one is positive")
+}
+
+// Returns each group's seconds on each item: `base`, and a part of `shared`.
+//
+// Splitting by seats first means that a group's total is rounded once, and not once for each item.
+pub fn allot(base: Seconds, shared: Seconds, seats: [Int], weights: [Int]) -> List<List<Int>> {
+  claim result.size == seats.size
+  claim every by_item in result { by_item.size == weights.size }
+  claim every by_item in result {
+    every seconds in by_item { seconds >= base }
+  }
+
+  claim every group, by_item in result {
+    is_proportional(by_item.sum() - base * weights.size, shared, seats[group], seats.sum())
+  }
+
+  claim result.sum(by_item => by_item.sum()) == shared + base * weights.size * seats.size
+
+  split(shared, seats).map(share => spread(base, share, weights))
+}
+
+fn spread(base: Seconds, share: Seconds, weights: [Int]) -> List<Int> {
+  claim result.size == weights.size and result.sum() == share + base * weights.size
+  claim every seconds in result { seconds >= base }
+
+  split(share, weights).map(part => base + part)
+}

@@ -1,0 +1,18 @@
+test "odd seconds go to the largest remainder, and then to the first" {
+  expect split(10, [1, 2]) == [3, 7]
+  expect split(100, [1, 1, 1]) == [34, 33, 33]
+  expect split(5, [0, 1]) == [0, 5]
+}
+
+test "the largest numbers split without overflow" {
+  most = Int.max_value()
+  expect split(most, [most, most]) == [most / 2 + 1, most / 2]
+}
+
+test "each group gets the base on each item, and the rest by seats and weights" {
+  expect allot(60, 1200, [30, 10], [2, 1]) == [[660, 360], [260, 160]]
+}
+
+test "rounding doesn't favor the same group on every item" {
+  expect allot(0, 4, [1, 1], [1, 1, 1, 1]).map(by_item => by_item.sum()) == [2, 2]
+}
