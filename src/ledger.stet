@@ -1,0 +1,149 @@
+// Says whose each second of the sitting is. Groups and agenda items are known here by position.
+import ./shares { Seconds }
+
+// One group's time. What it has left is kept by agenda item.
+pub type Account { pub readonly spent: Seconds = 0, pub readonly by_item: List<Int> }
+  claim every seconds in @by_item { seconds >= 0 }
+
+pub fn Account.left(self) -> Int {
+  claim result >= 0
+
+  @by_item.sum()
+}
+
+// Time that the house has set aside, and that belongs to no group.
+pub data Reserve { spent: Seconds = 0, left: Seconds }
+
+pub type Ledger {
+  pub readonly length: Seconds,
+  pub readonly accounts: List<Account>,
+  pub readonly interpretation: Reserve,
+  pub readonly replies: Reserve,
+  pub readonly unused: Seconds,
+}
+  // Allotted, reserved and unused seconds add up to the sitting's length.
+  claim @accounts.sum(account => account.spent + account.by_item.sum())
+      + (@interpretation.spent + @interpretation.left + @replies.spent + @replies.left)
+      + @unused
+    == @length
+
+// `allotments` has each group's seconds on each item. Whatever else `length` holds is unused.
+pub fn Ledger.new(
+  length: Seconds,
+  allotments: [List<Int>],
+  interpretation: Seconds,
+  replies: Seconds,
+) -> Ledger {
+  require allotments.all(by_item => by_item.all(seconds => seconds >= 0))
+
+  allotted = allotments.sum(by_item => by_item.sum())
+  Ledger {
+    length,
+    accounts: allotments.map(by_item => Account { by_item }),
+    interpretation: Reserve { left: interpretation },
+    replies: Reserve { left: replies },
+    unused: length - allotted - interpretation - replies,
+  }
+}
+
+// The groups' time, whether it's spent or not.
+pub fn Ledger.allotted(self) -> Int { @accounts.sum(account => account.spent + account.left()) }
+
+// The time for interpretation and replies, whether it's spent or not.
+pub fn Ledger.reserved(self) -> Int {
+  @interpretation.spent + @interpretation.left + @replies.spent + @replies.left
+}
+
+// How long the sitting has run.
+pub fn Ledger.elapsed(self) -> Int {
+  @accounts.sum(account => account.spent) + @interpretation.spent + @replies.spent
+}
+
+// How long the sitting can still run.
+pub fn Ledger.left(self) -> Int {
+  @accounts.sum(account => account.left()) + @interpretation.left + @replies.left + @unused
+}
+
+// Pays for a speech from the group's time, starting with the earliest item. If that isn't enough,
+// the rest comes from unused time, then from the other groups in proportion to what they have left,
+// and last from the reserves.
+pub fn Ledger.charge(edit self, group: Size, seconds: Seconds) {
+  require group < @accounts.size, seconds <= @left()
+  spec had = (old @accounts)[group].by_item.sum()
+
+  claim @length == old @length and @accounts.size == (old @accounts).size
+  claim @accounts[group].spent == (old @accounts)[group].spent + seconds
+  claim @accounts[group].by_item.sum() == max(had - seconds, 0)
+
+  // Nobody else pays until the group has nothing left, and no other group until nothing is unused.
+  claim @unused == max(old @unused - max(seconds - had, 0), 0)
+  claim if seconds <= had + old @unused {
+    every other, account in @accounts { other == group or account == (old @accounts)[other] }
+  }
+
+  // The reserves are whole until no group has anything left.
+  claim if seconds <= (old @accounts).sum(account => account.by_item.sum()) + old @unused {
+    @interpretation == old @interpretation and @replies == old @replies
+  }
+
+  var owed = seconds
+  owed -= @accounts[group].withdraw(owed)
+  owed -= draw(edit @unused, owed)
+  if owed > 0 { owed -= levy(edit @accounts, owed) }
+  owed -= draw(edit @replies.left, owed)
+  @interpretation.left -= owed
+  @accounts[group].spent += seconds
+}
+
+// Takes up to `wanted` seconds out of `pool`, and returns how many it took.
+fn draw(edit pool: Seconds, wanted: Seconds) -> Seconds {
+  taken = min(pool, wanted)
+  pool -= taken
+  taken
+}
+
+// Takes up to `wanted` seconds, starting with the earliest item, and returns how many it took.
+fn Account.withdraw(edit self, wanted: Seconds) -> Seconds {
+  claim result == min(wanted, (old @by_item).sum())
+  claim @by_item.sum() == (old @by_item).sum() - result
+  claim @spent == old @spent and @by_item.size == (old @by_item).size
+
+  var taken = 0
+  for item in 0..@by_item.size {
+    part = min(@by_item[item], wanted - taken)
+    @by_item[item] -= part
+    taken += part
+  }
+
+  taken
+}
+
+// Takes up to `wanted` seconds from the accounts, in proportion to what they have left, and returns
+// how many it took.
+fn levy(edit accounts: List<Account>, wanted: Seconds) -> Seconds {
+  claim result == min(wanted, (old accounts).sum(account => account.by_item.sum()))
+  claim accounts.size == (old accounts).size
+  claim accounts.sum(account => account.spent + account.by_item.sum())
+    == (old accounts).sum(account => account.spent + account.by_item.sum()) - result
+  claim every group, account in accounts {
+    account.spent == (old accounts)[group].spent
+      and account.by_item.sum() <= (old accounts)[group].by_item.sum()
+  }
+
+  balances = accounts.map(account => account.left())
+  total = min(wanted, balances.sum())
+  if total == 0 { return 0 }
+
+  parts = shares.split(total, balances)
+  prove every group, part in parts { part <= balances[group] }
+  for group, part in parts {
+    invariant accounts.size == parts.size
+    invariant every later in group..parts.size { accounts[later] == (old accounts)[later] }
+    invariant accounts.sum(account => account.spent + account.by_item.sum())
+      == (old accounts).sum(account => account.spent + account.by_item.sum()) - parts[..group].sum()
+
+    _ = accounts[group].withdraw(part)
+  }
+
+  total
+}

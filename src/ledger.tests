@@ -1,0 +1,37 @@
+// Three groups and two items, with 20 seconds for interpretation, 30 for replies and 50 unused.
+fn sample() -> Ledger { Ledger(700, [[100, 100], [200, 100], [50, 50]], 20, 30) }
+
+fn Ledger.grid(self) -> List<List<Int>> { @accounts.map(account => account.by_item) }
+
+fn charged(seconds: Seconds) -> Ledger {
+  var ledger = sample()
+  ledger.charge(0, seconds)
+  ledger
+}
+
+test "a new ledger accounts for every second" {
+  ledger = sample()
+  expect (ledger.allotted(), ledger.reserved(), ledger.unused) == (600, 50, 50)
+  expect (ledger.elapsed(), ledger.left()) == (0, 700)
+}
+
+test "an overrun takes the group's later items first" {
+  expect charged(130).grid() == [[0, 70], [200, 100], [50, 50]]
+  expect charged(200).unused == 50
+}
+
+test "then it takes unused time" {
+  expect charged(240).grid() == [[0, 0], [200, 100], [50, 50]]
+  expect charged(240).unused == 10
+}
+
+test "then it takes from the other groups, in proportion to what they have left" {
+  expect charged(290).grid() == [[0, 0], [170, 100], [40, 50]]
+  expect charged(650).grid() == [[0, 0], [0, 0], [0, 0]]
+  expect charged(650).reserved() == 50
+}
+
+test "last it takes the reserves, replies before interpretation" {
+  expect (charged(685).replies.left, charged(685).interpretation.left) == (0, 15)
+  expect (charged(700).elapsed(), charged(700).left()) == (700, 0)
+}
