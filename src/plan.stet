@@ -1,0 +1,43 @@
+// What the plenary staff supply before a sitting. Its parts refer to each other by name.
+import json { Json }
+import ./shares { Seconds }
+
+pub type Name = Text where not it.is_blank(), "can't be blank"
+pub type Positive = Int where it >= 1
+
+pub data Plan {
+  length_seconds: Positive,
+  groups: List<Group>,
+  agenda: List<Item>,
+  members: List<Member> = [],
+  requests: List<Request> = [],  // A group's speakers get time in the order of their requests.
+  rules: Rules = Rules {},
+}
+
+pub data Group { name: Name, seats: Positive }
+pub data Item { title: Name, weight: Positive = 1 }
+pub data Member { name: Name, group: Name }
+pub data Request { speaker: Name, item: Name, seconds: Positive }
+
+pub data Rules {
+  base_seconds: Seconds = 0,  // Every group gets this on every item, whatever its size.
+}
+
+pub Plan is Json
+
+pub type Kind = group | item | member
+
+// Why a plan can't be used.
+pub type PlanError = no_groups | no_items | duplicate(Kind, Text) | unknown(Kind, Text) | too_short
+
+pub PlanError is Shown {
+  fn text(self) -> Text {
+    match self {
+      :no_groups => "the plan has no groups"
+      :no_items => "the agenda is empty"
+      :duplicate(kind, name) => "the {kind.name} \"{name}\" is listed twice"
+      :unknown(kind, name) => "the {kind.name} \"{name}\" isn't listed"
+      :too_short => "the sitting is too short for the base allowances"
+    }
+  }
+}

@@ -1,0 +1,56 @@
+// Checks a plan's names, and turns them into positions in its lists.
+import ./plan { Kind, Plan, PlanError, Positive }
+
+pub data Speaker { member: Size, group: Size }
+
+// A request that hasn't been heard yet.
+pub data Bid { speaker: Speaker, seconds: Positive }
+
+pub type Roster {
+  groups: Map<Text, Size>,
+  items: Map<Text, Size>,
+  members: Map<Text, Size>,
+  speakers: List<Speaker>,
+}
+
+pub fn Roster.new(plan: Plan) -> Roster {
+  if plan.groups.is_empty() { fail PlanError.no_groups }
+  if plan.agenda.is_empty() { fail PlanError.no_items }
+
+  groups = positions(:group, plan.groups.map(group => group.name[..]))
+  items = positions(:item, plan.agenda.map(item => item.title[..]))
+  members = positions(:member, plan.members.map(member => member.name[..]))
+  var speakers = List<Speaker>()
+  for at, member in plan.members {
+    group = groups.get(member.group) else fail PlanError.unknown(:group, member.group)
+    speakers.push(Speaker { member: at, group })
+  }
+
+  Roster { groups, items, members, speakers }
+}
+
+pub fn Roster.group(self, name: Str) -> Size? { try @groups.get(name) }
+
+pub fn Roster.speaker(self, name: Str) -> Speaker? { @speakers[try @members.get(name)] }
+
+// Sorts the plan's requests into a queue for each agenda item.
+pub fn Roster.queues(self, plan: Plan) -> List<List<Bid>> {
+  var queues = List.filled(plan.agenda.size, List<Bid>())
+  for request in plan.requests {
+    speaker = @speaker(request.speaker) else fail PlanError.unknown(:member, request.speaker)
+    item = @items.get(request.item) else fail PlanError.unknown(:item, request.item)
+    queues[item].push(Bid { speaker, seconds: request.seconds })
+  }
+
+  queues
+}
+
+fn positions(kind: Kind, names: [Str]) -> Map<Text, Size> {
+  var by_name = Map<Text, Size>()
+  for at, name in names {
+    if by_name.has(name) { fail PlanError.duplicate(kind, name) }
+    by_name[name] = at
+  }
+
+  by_name
+}

@@ -1,0 +1,31 @@
+// The library's entry point: a sitting that's opened from a plan, and then told what happens.
+import ./ledger { Ledger }
+import ./plan { Plan, PlanError }
+import ./roster { Bid, Roster }
+import ./shares
+
+pub type Sitting {
+  pub readonly plan: Plan,
+  pub readonly ledger: Ledger,
+  roster: Roster,
+  queues: List<List<Bid>>,  // Each item's requests that are still to be heard.
+}
+  // The seconds that the ledger accounts for are the sitting's length.
+  claim @ledger.length == @plan.length_seconds
+
+pub fn Sitting.new(plan: Plan) -> Sitting {
+  roster = Roster(plan)
+  queues = roster.queues(plan)
+  Sitting { plan, ledger: opening_ledger(plan), roster, queues }
+}
+
+fn opening_ledger(plan: Plan) -> Ledger {
+  base = plan.rules.base_seconds
+  bases = base.checked_mul(plan.groups.size * plan.agenda.size) else fail PlanError.too_short
+  if bases > plan.length_seconds { fail PlanError.too_short }
+
+  seats = plan.groups.map(group => Int(group.seats))
+  weights = plan.agenda.map(item => Int(item.weight))
+  allotments = shares.allot(base, plan.length_seconds - bases, seats, weights)
+  Ledger(plan.length_seconds, allotments, 0, 0)
+}
