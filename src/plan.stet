@@ -21,6 +21,7 @@ pub data Request { speaker: Name, item: Name, seconds: Positive }
 
 pub data Rules {
   base_seconds: Seconds = 0,  // Every group gets this on every item, whatever its size.
+  shortest_speech_seconds: Positive = 60,  // A speaker waits rather than be cut to less.
 }
 
 pub Plan is Json

@@ -3,6 +3,7 @@ import ./ledger { Ledger }
 import ./plan { Plan, PlanError }
 import ./roster { Bid, Roster }
 import ./shares
+import ./slots { Funds, Lineup }
 
 pub type Sitting {
   pub readonly plan: Plan,
@@ -28,4 +29,16 @@ fn opening_ledger(plan: Plan) -> Ledger {
   weights = plan.agenda.map(item => Int(item.weight))
   allotments = shares.allot(base, plan.length_seconds - bases, seats, weights)
   Ledger(plan.length_seconds, allotments, 0, 0)
+}
+
+// Who gets time on each item. What a group doesn't need on one item counts toward its next.
+pub fn Sitting.lineups(self) -> List<Lineup> {
+  var funds = Funds { by_group: List.filled(@plan.groups.size, 0) }
+  var lineups = List<Lineup>()
+  for item, queue in @queues {
+    for group, account in @ledger.accounts { funds.by_group[group] += account.by_item[item] }
+    lineups.push(slots.fill(queue, edit funds, @plan.rules.shortest_speech_seconds))
+  }
+
+  lineups
 }

@@ -40,3 +40,9 @@ test "a name that's used has to be listed" {
   expect Sitting(sample_plan([request("Zoe", "Budget", 60)])) fails :unknown(:member, "Zoe")
   expect Sitting(sample_plan([request("Bo", "Trade", 60)])) fails :unknown(:item, "Trade")
 }
+
+test "time that a group doesn't need counts toward its next item, but not toward an earlier one" {
+  later = Sitting(sample_plan([request("Gus", "Budget", 100), request("Gia", "Fisheries", 999)]))
+  expect later.lineups()[1].slots[0].seconds == 140
+  expect Sitting(sample_plan([request("Gus", "Budget", 999)])).lineups()[0].slots[0].seconds == 120
+}

@@ -1,0 +1,45 @@
+// Decides which requests get time, and how much.
+import ./plan { Positive }
+import ./roster { Bid }
+
+// A request that's been given time. `position` is its place in the item's queue.
+pub data Slot { bid: Bid, position: Size, seconds: Positive }
+
+// One agenda item's requests, divided into those that will be heard and those that have to wait.
+pub data Lineup { slots: List<Slot> = [], waiting: List<Bid> = [] }
+
+// The time that hasn't been promised to a speaker yet.
+pub data Funds { by_group: List<Int> }
+
+pub spec fn promised_to(slots: [Slot], group: Int) -> Int {
+  slots.sum(slot => if slot.bid.speaker.group == group { slot.seconds } else { 0 })
+}
+
+// Gives each request in turn what it asks for, or what its group has left. A speech is never cut to
+// less than `shortest`, and waits instead.
+pub fn fill(queue: [Bid], edit funds: Funds, shortest: Positive) -> Lineup {
+  claim result.slots.size + result.waiting.size == queue.size
+  claim every slot in result.slots {
+    min(slot.bid.seconds, shortest) <= slot.seconds <= slot.bid.seconds
+  }
+
+  // A group is promised exactly what leaves its funds, and no more than it has.
+  claim funds.by_group.size == (old funds).by_group.size
+  claim every group, had in (old funds).by_group {
+    promised_to(result.slots, group) == had - funds.by_group[group]
+      and funds.by_group[group] >= min(had, 0)
+  }
+
+  var lineup = Lineup {}
+  for position, bid in queue {
+    seconds = min(bid.seconds, funds.by_group[bid.speaker.group])
+    if seconds < min(bid.seconds, shortest) {
+      lineup.waiting.push(bid)
+    } else {
+      funds.by_group[bid.speaker.group] -= seconds
+      lineup.slots.push(Slot { bid, position, seconds })
+    }
+  }
+
+  lineup
+}
