@@ -1,0 +1,48 @@
+// Puts an item's speeches in an order that alternates between the groups.
+import ./slots { Slot }
+
+// Whose turn it is on one agenda item.
+pub type Rotation {
+  groups: List<Size>,  // The group that has waited longest is first.
+  last_heard: Size? = none,
+}
+
+// Starts with the largest group, and keeps the plan's order for groups of one size.
+pub fn Rotation.new(seats: [Int]) -> Rotation {
+  var groups = List.filled_by(seats.size, group => Size(group))
+  groups.sort_by(group => -seats[group])
+  Rotation { groups }
+}
+
+pub fn Rotation.record_speech(edit self, group: Size) {
+  @groups.retain(other => other != group)
+  @groups.push(group)
+  @last_heard = group
+}
+
+// Returns the slots in speaking order. Each group's own speakers stay in the order they came in.
+pub fn Rotation.alternate(self, slots: [Slot]) -> List<Slot> {
+  // Nobody is dropped from the list, or added to it.
+  claim is_permutation(result, slots)
+
+  var pending = List.filled(@groups.size, List<Size>())
+  for slot in slots.reversed() { pending[slot.bid.speaker.group].push(slot.position) }
+
+  var rotation = copy self, place_of = Map<Size, Int>()
+  for place in 0..slots.size {
+    group = rotation.next(pending, slots.size - place)
+    position = pending[group].pop() else panic("next picks a group that has a speech left")
+    place_of[position] = place
+    rotation.record_speech(group)
+  }
+
+  slots.sorted_by(slot => place_of.get(slot.position) else panic("every slot was given a place"))
+}
+
+// A group with most of the remaining speeches takes every other turn. If it waited for all the
+// other groups each time, its speakers would pile up at the end.
+fn Rotation.next(self, pending: [List<Size>], speeches_left: Int) -> Size {
+  @groups.first_where(group => @last_heard != group and pending[group].size * 2 > speeches_left)
+    else @groups.first_where(group => not pending[group].is_empty())
+    else panic("a speech is left")
+}
