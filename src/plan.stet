@@ -26,6 +26,9 @@ pub data Rules {
 
 pub Plan is Json
 
+pub fn Plan.seats(self) -> List<Int> { @groups.map(group => Int(group.seats)) }
+pub fn Plan.weights(self) -> List<Int> { @agenda.map(item => Int(item.weight)) }
+
 pub type Kind = group | item | member
 
 // Why a plan can't be used.

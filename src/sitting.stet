@@ -2,6 +2,7 @@
 import ./ledger { Ledger }
 import ./plan { Plan, PlanError }
 import ./roster { Bid, Roster }
+import ./rotation { Rotation }
 import ./shares
 import ./slots { Funds, Lineup }
 
@@ -25,14 +26,22 @@ fn opening_ledger(plan: Plan) -> Ledger {
   bases = base.checked_mul(plan.groups.size * plan.agenda.size) else fail PlanError.too_short
   if bases > plan.length_seconds { fail PlanError.too_short }
 
-  seats = plan.groups.map(group => Int(group.seats))
-  weights = plan.agenda.map(item => Int(item.weight))
-  allotments = shares.allot(base, plan.length_seconds - bases, seats, weights)
+  allotments = shares.allot(base, plan.length_seconds - bases, plan.seats(), plan.weights())
   Ledger(plan.length_seconds, allotments, 0, 0)
 }
 
+// Each item's speakers, in the order that they'll be called. A Report has the same by name.
+pub fn Sitting.running_order(self) -> List<Lineup> {
+  var lineups = @lineups()
+  for edit lineup in lineups {
+    lineup.slots = Rotation(@plan.seats()).alternate(lineup.slots)
+  }
+
+  lineups
+}
+
 // Who gets time on each item. What a group doesn't need on one item counts toward its next.
-pub fn Sitting.lineups(self) -> List<Lineup> {
+fn Sitting.lineups(self) -> List<Lineup> {
   var funds = Funds { by_group: List.filled(@plan.groups.size, 0) }
   var lineups = List<Lineup>()
   for item, queue in @queues {

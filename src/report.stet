@@ -1,0 +1,81 @@
+// The running order and everyone's remaining time, by name. All times are in seconds.
+import json { Json }
+import ./sitting { Sitting }
+import ./slots { Lineup }
+
+pub data Report {
+  length: Int,
+  allotted: Int,  // This, `reserved` and `unused` add up to `length`.
+  reserved: Int,
+  unused: Int,
+  elapsed: Int,
+  groups: List<GroupTime>,
+  running_order: List<Debate>,
+}
+
+pub data GroupTime { name: Text, spent: Int, remaining: Int }
+
+// An agenda item's speakers in order, and the requests that have no time.
+pub data Debate { title: Text, turns: List<Turn>, waiting: List<Waiting> }
+
+// `starts_at` counts from the opening of the sitting.
+pub data Turn { starts_at: Int, speaker: Text, group: Text, seconds: Int }
+
+pub data Waiting { speaker: Text, group: Text, seconds: Int }
+
+pub Report is Json
+
+pub fn Report.new(sitting: Sitting) -> Report {
+  claim result.length == sitting.plan.length_seconds
+  claim result.allotted + result.reserved + result.unused == result.length
+  claim result.allotted >= 0 and result.reserved >= 0 and result.unused >= 0
+  claim result.groups.sum(group => group.spent + group.remaining) == result.allotted
+
+  ledger = sitting.ledger
+  var clock = ledger.elapsed(), running_order = List<Debate>()
+  for item, lineup in sitting.running_order() {
+    running_order.push(debate(sitting, item, lineup, edit clock))
+  }
+
+  Report {
+    length: ledger.length,
+    allotted: ledger.allotted(),
+    reserved: ledger.reserved(),
+    unused: ledger.unused,
+    elapsed: ledger.elapsed(),
+    groups: group_times(sitting),
+    running_order,
+  }
+}
+
+fn group_times(sitting: Sitting) -> List<GroupTime> {
+  var times = List<GroupTime>()
+  for group, account in sitting.ledger.accounts {
+    name = sitting.plan.groups[group].name
+    times.push(GroupTime { name, spent: account.spent, remaining: account.left() })
+  }
+
+  times
+}
+
+fn debate(sitting: Sitting, item: Size, lineup: Lineup, edit clock: Int) -> Debate {
+  var turns = List<Turn>()
+  for slot in lineup.slots {
+    member = sitting.plan.members[slot.bid.speaker.member]
+    turns.push(Turn {
+      starts_at: clock,
+      speaker: member.name,
+      group: member.group,
+      seconds: slot.seconds,
+    })
+
+    clock += slot.seconds
+  }
+
+  waiting = lineup.waiting.map(bid => {
+    member = sitting.plan.members[bid.speaker.member]
+    Waiting { speaker: member.name, group: member.group, seconds: bid.seconds }
+  })
+
+  Debate { title: sitting.plan.agenda[item].title, turns, waiting }
+}
