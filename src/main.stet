@@ -1,10 +1,11 @@
-// speaking-time PLAN
+// speaking-time PLAN [--json]
 //
 // Opens a sitting from a plan, and prints its running order and each group's remaining time.
 import cli
 import io
 import json
 import system
+import ./display
 import ./plan { Plan }
 import ./report { Report }
 import ./sitting { Sitting }
@@ -12,6 +13,7 @@ import ./sitting { Sitting }
 // Prints a sitting's running order and each group's remaining time.
 data Options {
   plan: cli.File,  // the groups, agenda, requests and rules, as JSON
+  json: Bool,      // print JSON in place of tables
 }
 
 Options is cli.Cli { plan as "PLAN" }
@@ -27,7 +29,13 @@ fn open_sitting(file: cli.File) -> Sitting {
 
 fn run(options: Options) {
   sitting = open_sitting(options.plan)
-  output = "{json.pretty(json.encode(Report(sitting)))}\n"
+  report = Report(sitting)
+  output = if options.json {
+    "{json.pretty(json.encode(report))}\n"
+  } else {
+    display.render(report)
+  }
+
   io.with_stdout(add => add(output)) catch e {
     fail Failure.write_failed("the output is incomplete: {e.text()}")
   }

@@ -27,9 +27,28 @@ fn run_changed_plan(from: Str, to: Str) -> CommandResult {
   run_command("changed")
 }
 
+test "the report is printed as tables" with scenarios {
+  expected = """
+    Sitting 5:00 = allotted 5:00 + reserved 0:00 + unused 0:00
+    Elapsed 0:00
+
+    Group  Spent  Remaining
+    Red     0:00       3:20
+    Blue    0:00       1:40
+
+    Budget
+    0:00  Rita  Red   1:30
+    1:30  Bo    Blue  1:40
+
+    """
+  with_tool(() => {
+    expect run_command("plan") == CommandResult { stdout: expected }
+  })
+}
+
 test "the report can be read back as JSON" with scenarios {
   with_tool(() => {
-    report = json.decode_strict<Report>(run_command("plan").stdout)
+    report = json.decode_strict<Report>(run_command("plan --json").stdout)
     expect report.groups.map(group => group.remaining) == [200, 100]
     expect report.running_order[0].turns.map(turn => turn.speaker) == ["Rita", "Bo"]
   })

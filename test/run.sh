@@ -25,7 +25,7 @@ cat > plan.json <<'END'
   "agenda": [{"title": "Budget"}]
 }
 END
-expect_exit 0 "$PROGRAM" plan.json
+expect_exit 0 "$PROGRAM" plan.json --json
 expect_text out '"remaining": 200'
 
 echo '{' > broken.json

@@ -1,0 +1,51 @@
+// Lays a report out as tables for people to read.
+import printf
+import unicode
+import ./report { Debate, Report }
+
+pub fn render(report: Report) -> Text {
+  var sections: List<Text> = [summary(report), group_table(report)]
+  for debate in report.running_order { sections.push(debate_table(debate)) }
+  sections.join("\n")
+}
+
+fn summary(report: Report) -> Text {
+  "Sitting {clock(report.length)} = allotted {clock(report.allotted)}"
+    + " + reserved {clock(report.reserved)} + unused {clock(report.unused)}\n"
+    + "Elapsed {clock(report.elapsed)}\n"
+}
+
+fn group_table(report: Report) -> Text {
+  var rows: List<List<Text>> = [["Group", "Spent", "Remaining"]]
+  for group in report.groups {
+    rows.push([group.name, clock(group.spent), clock(group.remaining)])
+  }
+
+  unicode.format_table(rows, [:left, :right, :right])
+}
+
+fn debate_table(debate: Debate) -> Text {
+  var rows = List<List<Text>>()
+  for turn in debate.turns {
+    rows.push([clock(turn.starts_at), turn.speaker, turn.group, clock(turn.seconds)])
+  }
+
+  for waiting in debate.waiting {
+    rows.push(["waits", waiting.speaker, waiting.group, clock(waiting.seconds)])
+  }
+
+  if rows.is_empty() { rows.push(["no speakers"]) }
+  title = printf.replace_control_chars(debate.title)
+  "{title}\n{unicode.format_table(rows, [:right, :left, :left, :right])}"
+}
+
+// Minutes and seconds, since speaking time is counted in minutes even past the hour.
+fn clock(seconds: Int) -> Text { "{seconds / 60}:{(seconds % 60).zero_pad(2)}" }
+
+expect clock(0) == "0:00"
+expect clock(3725) == "62:05"
+
+test "a title can't send control characters to the terminal" {
+  expect debate_table(Debate { title: "a\u{1b}[2J", turns: [], waiting: [] })
+    == "a\u{fffd}[2J\nno speakers\n"
+}
