@@ -1,22 +1,25 @@
-// speaking-time PLAN [--json]
+// speaking-time PLAN [EVENTS] [--json]
 //
-// Opens a sitting from a plan, and prints its running order and each group's remaining time.
+// Opens a sitting from a plan, applies the events so far, and prints the running order and each
+// group's remaining time.
 import cli
 import io
 import json
 import system
 import ./display
+import ./events { Event }
 import ./plan { Plan }
 import ./report { Report }
 import ./sitting { Sitting }
 
 // Prints a sitting's running order and each group's remaining time.
 data Options {
-  plan: cli.File,  // the groups, agenda, requests and rules, as JSON
-  json: Bool,      // print JSON in place of tables
+  plan: cli.File,           // the groups, agenda, requests and rules, as JSON
+  events: cli.FileOrDash?,  // what has happened so far, as a line of JSON for each event
+  json: Bool,               // print JSON in place of tables
 }
 
-Options is cli.Cli { plan as "PLAN" }
+Options is cli.Cli { plan as "PLAN", events as "EVENTS" }
 
 // Each case holds the message for the user.
 type Failure = refused(Text) | read_failed(Text) | write_failed(Text)
@@ -27,8 +30,23 @@ fn open_sitting(file: cli.File) -> Sitting {
   Sitting(plan) catch e { fail Failure.refused("plan: {e}") }
 }
 
+fn replay(edit sitting: Sitting, file: cli.FileOrDash) {
+  source = io.reader_or_stdin(file.path()).read_all() catch e { fail Failure.read_failed("{e}") }
+  var number = 0
+  for line in source.split('\n') {
+    number += 1
+    if line.trim().is_empty() { continue }
+    event = json.decode_strict<Event>(line) catch e {
+      fail Failure.refused("events, line {number}: {e}")
+    }
+
+    sitting.apply(event) catch e { fail Failure.refused("events, line {number}: {e}") }
+  }
+}
+
 fn run(options: Options) {
-  sitting = open_sitting(options.plan)
+  var sitting = open_sitting(options.plan)
+  if options.events is some(file) { replay(edit sitting, file) }
   report = Report(sitting)
   output = if options.json {
     "{json.pretty(json.encode(report))}\n"

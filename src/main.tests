@@ -67,6 +67,26 @@ test "a bad plan is refused, with where and why" with scenarios {
   })
 }
 
+test "events come from a file or from standard input" with scenarios {
+  events = `{"event": "spoke", "speaker": "Rita", "seconds": 210}` + "\r\n\n"
+  with_tool(() => {
+    write_file("events", events)
+    result = run_command("plan events --json")
+    expect json.decode<Report>(result.stdout).groups.map(group => group.remaining) == [0, 90]
+    expect run_command("plan - --json", input: events) == result
+  })
+}
+
+test "a bad event is refused, with its line" with scenarios {
+  withdrew = `{"event": "withdrew", "speaker": "Bo"}`
+  with_tool(() => {
+    expect run_command("plan -", input: "{withdrew}\n\n{withdrew}")
+      == refusal(`events, line 3: "Bo" has no request on this item`)
+    expect run_command("plan -", input: `{"event": "spoke", "speaker": "Bo", "seconds": -1}`)
+      == refusal(`events, line 1: "seconds": must be at least 1`)
+  })
+}
+
 test "a missing file or argument exits with 2" with scenarios {
   with_tool(() => {
     expect run_command("x")

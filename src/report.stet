@@ -33,8 +33,8 @@ pub fn Report.new(sitting: Sitting) -> Report {
 
   ledger = sitting.ledger
   var clock = ledger.elapsed(), running_order = List<Debate>()
-  for item, lineup in sitting.running_order() {
-    running_order.push(debate(sitting, item, lineup, edit clock))
+  for ahead, lineup in sitting.running_order() {
+    running_order.push(debate(sitting, sitting.item + ahead, lineup, edit clock))
   }
 
   Report {

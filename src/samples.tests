@@ -1,9 +1,13 @@
 // Plans that several files of tests share.
+import ./events { Event, Mention, Speech }
 import ./plan { Group, Item, Member, Plan, Request, Rules }
 
 pub fn request(speaker: Str, item: Str, seconds: Int) -> Request {
   Request { speaker, item, seconds }
 }
+
+pub fn spoke(speaker: Str, seconds: Int) -> Event { :spoke(Speech { speaker, seconds }) }
+pub fn withdrew(speaker: Str) -> Event { :withdrew(Mention { speaker }) }
 
 // On each of the two items, Red gets 360 seconds, Blue 240 and Green 120. A member's initial is
 // their group's.

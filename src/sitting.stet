@@ -1,16 +1,19 @@
 // The library's entry point: a sitting that's opened from a plan, and then told what happens.
+import ./events { Event, Refusal }
 import ./ledger { Ledger }
-import ./plan { Plan, PlanError }
-import ./roster { Bid, Roster }
+import ./plan { Plan, PlanError, Positive }
+import ./roster { Bid, Roster, Speaker }
 import ./rotation { Rotation }
 import ./shares
-import ./slots { Funds, Lineup }
+import ./slots { Funds, Lineup, Slot }
 
 pub type Sitting {
   pub readonly plan: Plan,
   pub readonly ledger: Ledger,
+  pub readonly item: Size = 0,  // The position of the agenda item that's being debated.
   roster: Roster,
   queues: List<List<Bid>>,  // Each item's requests that are still to be heard.
+  rotation: Rotation,
 }
   // The seconds that the ledger accounts for are the sitting's length.
   claim @ledger.length == @plan.length_seconds
@@ -18,7 +21,7 @@ pub type Sitting {
 pub fn Sitting.new(plan: Plan) -> Sitting {
   roster = Roster(plan)
   queues = roster.queues(plan)
-  Sitting { plan, ledger: opening_ledger(plan), roster, queues }
+  Sitting { plan, ledger: opening_ledger(plan), roster, queues, rotation: Rotation(plan.seats()) }
 }
 
 fn opening_ledger(plan: Plan) -> Ledger {
@@ -30,23 +33,63 @@ fn opening_ledger(plan: Plan) -> Ledger {
   Ledger(plan.length_seconds, allotments, 0, 0)
 }
 
-// Each item's speakers, in the order that they'll be called. A Report has the same by name.
+pub fn Sitting.apply(edit self, event: Event) {
+  claim if fails { identical(self, old self) }
+
+  match event {
+    :spoke(speech) => @record_speech(speech.speaker, speech.seconds)
+    :withdrew(mention) => @withdraw(mention.speaker)
+  }
+}
+
+// The chair may call anyone who has a turn on this item, even out of order.
+fn Sitting.record_speech(edit self, name: Str, seconds: Positive) {
+  speaker = @speaker(name)
+  slot = @next_slot_of(speaker) else fail Refusal.no_turn(name)
+  most = @ledger.left()
+  if seconds > most { fail Refusal.past_the_end(most) }
+
+  @ledger.charge(speaker.group, seconds)
+  @rotation.record_speech(speaker.group)
+  _ = @queues[@item].remove(slot.position)
+}
+
+fn Sitting.withdraw(edit self, name: Str) {
+  speaker = @speaker(name)
+  position =
+    @queues[@item].find_where(bid => bid.speaker == speaker) else fail Refusal.no_request(name)
+  _ = @queues[@item].remove(position)
+}
+
+fn Sitting.speaker(self, name: Str) -> Speaker {
+  @roster.speaker(name) else fail Refusal.unknown_member(name)
+}
+
+fn Sitting.next_slot_of(self, speaker: Speaker) -> Slot? {
+  try @lineups(@item + 1)[0].slots.first_where(slot => slot.bid.speaker == speaker)
+}
+
+// The speakers of this item and each later one, in the order that they'll be called. A Report has
+// the same by name.
 pub fn Sitting.running_order(self) -> List<Lineup> {
-  var lineups = @lineups()
-  for edit lineup in lineups {
-    lineup.slots = Rotation(@plan.seats()).alternate(lineup.slots)
+  var lineups = @lineups(@queues.size)
+  fresh = Rotation(@plan.seats())
+  for ahead, edit lineup in lineups {
+    rotation = if ahead == 0 { @rotation } else { fresh }
+    lineup.slots = rotation.alternate(lineup.slots)
   }
 
   lineups
 }
 
-// Who gets time on each item. What a group doesn't need on one item counts toward its next.
-fn Sitting.lineups(self) -> List<Lineup> {
+// Who gets time on each item from this one up to `end`. What a group doesn't need on one item
+// counts toward its next.
+fn Sitting.lineups(self, end: Size) -> List<Lineup> {
   var funds = Funds { by_group: List.filled(@plan.groups.size, 0) }
   var lineups = List<Lineup>()
-  for item, queue in @queues {
+  for item in @item..end {
     for group, account in @ledger.accounts { funds.by_group[group] += account.by_item[item] }
-    lineups.push(slots.fill(queue, edit funds, @plan.rules.shortest_speech_seconds))
+    lineups.push(slots.fill(@queues[item], edit funds, @plan.rules.shortest_speech_seconds))
   }
 
   lineups

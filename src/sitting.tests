@@ -1,4 +1,4 @@
-import ./samples { request, sample_plan }
+import ./samples { request, sample_plan, spoke, withdrew }
 
 // Each group's time on each item, for Green, Red and Blue.
 fn Sitting.grid(self) -> List<List<Int>> { @ledger.accounts.map(account => account.by_item) }
@@ -43,6 +43,72 @@ test "a name that's used has to be listed" {
 
 test "time that a group doesn't need counts toward its next item, but not toward an earlier one" {
   later = Sitting(sample_plan([request("Gus", "Budget", 100), request("Gia", "Fisheries", 999)]))
-  expect later.lineups()[1].slots[0].seconds == 140
-  expect Sitting(sample_plan([request("Gus", "Budget", 999)])).lineups()[0].slots[0].seconds == 120
+  expect later.running_order()[1].slots[0].seconds == 140
+  expect Sitting(sample_plan([request("Gus", "Budget", 999)])).running_order()[0].slots[0].seconds
+    == 120
+}
+
+// Rosa and Gia have to wait at first, and Rui's speech is cut.
+fn busy_plan() -> Plan {
+  sample_plan([
+    request("Rita", "Budget", 200),
+    request("Rui", "Budget", 200),
+    request("Rosa", "Budget", 200),
+    request("Bea", "Budget", 240),
+    request("Gus", "Budget", 120),
+    request("Gia", "Budget", 120),
+    request("Rita", "Fisheries", 360),
+  ])
+}
+
+fn after(events: [Event], plan: Plan = busy_plan()) -> Sitting {
+  var sitting = Sitting(plan)
+  for event in events { sitting.apply(event) }
+  sitting
+}
+
+// Each remaining item's speakers and their seconds.
+fn Sitting.turns(self) -> List<Text> {
+  @running_order().map(lineup => {
+    lineup.slots
+      .map(slot => "{@plan.members[slot.bid.speaker.member].name} {slot.seconds}")
+      .join(", ")
+  })
+}
+
+test "a speech that keeps to time leaves the rest of the list alone" {
+  expect after([]).turns() == ["Rita 200, Bea 240, Gus 120, Rui 160", "Rita 360"]
+  expect after([spoke("Rita", 200)]).turns() == ["Bea 240, Gus 120, Rui 160", "Rita 360"]
+}
+
+test "time that a speaker leaves goes to their own group's speakers" {
+  expect after([spoke("Rita", 100)]).turns()[0] == "Bea 240, Rui 200, Gus 120, Rosa 60"
+  expect after([withdrew("Rita")]).turns()[0] == "Rui 200, Bea 240, Gus 120, Rosa 160"
+}
+
+test "an overrun cuts the group's own speakers, on this item and then the next" {
+  expect after([spoke("Rita", 260)]).turns() == ["Bea 240, Gus 120, Rui 100", "Rita 360"]
+  expect after([spoke("Rita", 400)]).turns() == ["Bea 240, Gus 120", "Rita 320"]
+}
+
+test "other groups pay only for what the group couldn't" {
+  expect after([spoke("Rita", 720)]).turns() == ["Bea 240, Gus 120", ""]
+  expect after([spoke("Rita", 750)]).turns() == ["Bea 220, Gus 110", ""]
+}
+
+test "a speech can't run past the end of the sitting" {
+  expect after([spoke("Rita", 1440)]).ledger.left() == 0
+  expect after([spoke("Rita", 1441)]) fails :past_the_end(1440)
+}
+
+test "only someone with a turn can speak, though out of order" {
+  expect after([spoke("Gus", 120)]).turns()[0] == "Rita 200, Bea 240, Rui 160"
+  expect after([spoke("Rosa", 1)]) fails :no_turn("Rosa")
+  expect after([spoke("Rita", 1), spoke("Rita", 1)]) fails :no_turn("Rita")
+  expect after([spoke("Zoe", 1)]) fails :unknown_member("Zoe")
+}
+
+test "someone who's waiting can withdraw" {
+  expect after([withdrew("Rosa")]).running_order()[0].waiting.size == 1
+  expect after([withdrew("Bo")]) fails :no_request("Bo")
 }

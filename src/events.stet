@@ -1,0 +1,32 @@
+// What can happen during a sitting, and why it may be refused.
+import json { Json }
+import ./plan { Name, Positive }
+
+// Every event is about the agenda item that's being debated.
+pub type Event =
+  | spoke(Speech)
+  | withdrew(Mention)  // The speaker gives up their turn, and their group keeps the time.
+
+// `seconds` is how long the speaker really spoke, whatever their turn allowed.
+pub data Speech { speaker: Name, seconds: Positive }
+pub data Mention { speaker: Name }
+
+pub Event is Json { tag = :member("event") }
+
+pub type Refusal =
+  | unknown_member(Text)
+  | no_turn(Text)
+  | no_request(Text)
+  | past_the_end(most_seconds: Int)
+
+pub Refusal is Shown {
+  fn text(self) -> Text {
+    match self {
+      :unknown_member(name) => "the member \"{name}\" isn't listed"
+      :no_turn(name) => "\"{name}\" has no turn on this item"
+      :no_request(name) => "\"{name}\" has no request on this item"
+      :past_the_end(most) =>
+        "the sitting ends after {most.with_noun("second", "seconds")} of this speech"
+    }
+  }
+}
