@@ -6,6 +6,7 @@ import ./plan { Name, Positive }
 pub type Event =
   | spoke(Speech)
   | withdrew(Mention)  // The speaker gives up their turn, and their group keeps the time.
+  | closed             // The debate ends, whoever is still to speak, and the next item opens.
 
 // `seconds` is how long the speaker really spoke, whatever their turn allowed.
 pub data Speech { speaker: Name, seconds: Positive }
@@ -14,6 +15,7 @@ pub data Mention { speaker: Name }
 pub Event is Json { tag = :member("event") }
 
 pub type Refusal =
+  | sitting_is_over
   | unknown_member(Text)
   | no_turn(Text)
   | no_request(Text)
@@ -22,6 +24,7 @@ pub type Refusal =
 pub Refusal is Shown {
   fn text(self) -> Text {
     match self {
+      :sitting_is_over => "the last item is already closed"
       :unknown_member(name) => "the member \"{name}\" isn't listed"
       :no_turn(name) => "\"{name}\" has no turn on this item"
       :no_request(name) => "\"{name}\" has no request on this item"

@@ -95,6 +95,40 @@ pub fn Ledger.charge(edit self, group: Size, seconds: Seconds) {
   @accounts[group].spent += seconds
 }
 
+// Moves each group's time from `item` to the next one.
+pub fn Ledger.carry_over(edit self, item: Size) {
+  claim self == Ledger { ..old self, accounts: @accounts }
+    and @accounts.size == (old @accounts).size
+  claim every group, account in @accounts {
+    account.by_item.sum() == (old @accounts)[group].by_item.sum()
+  }
+
+  for edit account in @accounts { account.carry_over(item) }
+}
+
+fn Account.carry_over(edit self, item: Size) {
+  claim @spent == old @spent and @by_item.sum() == (old @by_item).sum()
+
+  @by_item[item + 1] += @by_item[item]
+  @by_item[item] = 0
+}
+
+// Ends the sitting. All the time that wasn't spent is now unused.
+pub fn Ledger.adjourn(edit self) {
+  claim @length == old @length and @unused == (old self).left()
+
+  @unused = @left()
+  @accounts = @accounts.map(account => account.emptied())
+  @interpretation.left = 0
+  @replies.left = 0
+}
+
+fn Account.emptied(self) -> Account {
+  claim result.spent == @spent and result.by_item.sum() == 0
+
+  Account { spent: @spent, by_item: List.filled(@by_item.size, 0) }
+}
+
 // Takes up to `wanted` seconds out of `pool`, and returns how many it took.
 fn draw(edit pool: Seconds, wanted: Seconds) -> Seconds {
   taken = min(pool, wanted)

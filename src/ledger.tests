@@ -35,3 +35,15 @@ test "last it takes the reserves, replies before interpretation" {
   expect (charged(685).replies.left, charged(685).interpretation.left) == (0, 15)
   expect (charged(700).elapsed(), charged(700).left()) == (700, 0)
 }
+
+test "a group's time carries over to its own next item" {
+  var ledger = charged(30)
+  ledger.carry_over(0)
+  expect ledger.grid() == [[0, 170], [0, 300], [0, 100]]
+}
+
+test "at the end, what wasn't spent is unused" {
+  var ledger = charged(30)
+  ledger.adjourn()
+  expect (ledger.allotted(), ledger.reserved(), ledger.unused) == (30, 0, 670)
+}

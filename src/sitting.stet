@@ -33,12 +33,16 @@ fn opening_ledger(plan: Plan) -> Ledger {
   Ledger(plan.length_seconds, allotments, 0, 0)
 }
 
+pub fn Sitting.is_over(self) -> Bool { @item == @queues.size }
+
 pub fn Sitting.apply(edit self, event: Event) {
   claim if fails { identical(self, old self) }
 
+  if @is_over() { fail Refusal.sitting_is_over }
   match event {
     :spoke(speech) => @record_speech(speech.speaker, speech.seconds)
     :withdrew(mention) => @withdraw(mention.speaker)
+    :closed => @close_item()
   }
 }
 
@@ -59,6 +63,13 @@ fn Sitting.withdraw(edit self, name: Str) {
   position =
     @queues[@item].find_where(bid => bid.speaker == speaker) else fail Refusal.no_request(name)
   _ = @queues[@item].remove(position)
+}
+
+fn Sitting.close_item(edit self) {
+  @queues[@item].clear()
+  @rotation = Rotation(@plan.seats())
+  @item += 1
+  if @is_over() { @ledger.adjourn() } else { @ledger.carry_over(@item - 1) }
 }
 
 fn Sitting.speaker(self, name: Str) -> Speaker {

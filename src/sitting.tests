@@ -112,3 +112,26 @@ test "someone who's waiting can withdraw" {
   expect after([withdrew("Rosa")]).running_order()[0].waiting.size == 1
   expect after([withdrew("Bo")]) fails :no_request("Bo")
 }
+
+test "closing an item drops its requests, and each group keeps its time" {
+  sitting = after([spoke("Rita", 200), :closed])
+  expect sitting.grid() == [[0, 240], [0, 520], [0, 480]]
+  expect sitting.turns() == ["Rita 360"]
+  expect after([:closed, spoke("Bea", 1)]) fails :no_turn("Bea")
+}
+
+test "each item's list starts with the largest group" {
+  plan = sample_plan([
+    request("Rita", "Budget", 60),
+    request("Bo", "Fisheries", 60),
+    request("Rui", "Fisheries", 60),
+  ])
+
+  expect after([spoke("Rita", 60), :closed], plan).turns() == ["Rui 60, Bo 60"]
+}
+
+test "closing the last item ends the sitting" {
+  sitting = after([spoke("Rita", 200), :closed, :closed])
+  expect sitting.is_over() and sitting.turns().is_empty() and sitting.ledger.unused == 1240
+  expect after([:closed, :closed, :closed]) fails :sitting_is_over
+}
