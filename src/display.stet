@@ -16,12 +16,12 @@ fn summary(report: Report) -> Text {
 }
 
 fn group_table(report: Report) -> Text {
-  var rows: List<List<Text>> = [["Group", "Spent", "Remaining"]]
+  var rows: List<List<Text>> = [["Group", "Spent", "Remaining", "On this item"]]
   for group in report.groups {
-    rows.push([group.name, clock(group.spent), clock(group.remaining)])
+    rows.push([group.name, clock(group.spent), clock(group.remaining), clock(group.on_this_item)])
   }
 
-  unicode.format_table(rows, [:left, :right, :right])
+  unicode.format_table(rows, [:left, :right, :right, :right])
 }
 
 fn debate_table(debate: Debate) -> Text {

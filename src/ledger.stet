@@ -64,6 +64,11 @@ pub fn Ledger.left(self) -> Int {
   @accounts.sum(account => account.left()) + @interpretation.left + @replies.left + @unused
 }
 
+// What each group has left on one item.
+pub fn Ledger.time_on(self, item: Size) -> List<Int> {
+  @accounts.map(account => account.by_item[item])
+}
+
 // Pays for a speech from the group's time, starting with the earliest item. If that isn't enough,
 // the rest comes from unused time, then from the other groups in proportion to what they have left,
 // and last from the reserves.
@@ -93,6 +98,22 @@ pub fn Ledger.charge(edit self, group: Size, seconds: Seconds) {
   owed -= draw(edit @replies.left, owed)
   @interpretation.left -= owed
   @accounts[group].spent += seconds
+}
+
+// Makes some of a group's time on an item unused.
+pub fn Ledger.release(edit self, group: Size, item: Size, seconds: Seconds) {
+  require seconds <= @accounts[group].by_item[item]
+
+  @accounts[group].by_item[item] -= seconds
+  @unused += seconds
+}
+
+// Gives unused time to a group, for an item.
+pub fn Ledger.grant(edit self, group: Size, item: Size, seconds: Seconds) {
+  require seconds <= @unused
+
+  @unused -= seconds
+  @accounts[group].by_item[item] += seconds
 }
 
 // Moves each group's time from `item` to the next one.

@@ -13,7 +13,12 @@ pub data Report {
   running_order: List<Debate>,
 }
 
-pub data GroupTime { name: Text, spent: Int, remaining: Int }
+pub data GroupTime {
+  name: Text,
+  spent: Int,
+  remaining: Int,     // This is for the whole of the rest of the sitting.
+  on_this_item: Int,  // This part of it can be yielded now.
+}
 
 // An agenda item's speakers in order, and the requests that have no time.
 pub data Debate { title: Text, turns: List<Turn>, waiting: List<Waiting> }
@@ -52,7 +57,8 @@ fn group_times(sitting: Sitting) -> List<GroupTime> {
   var times = List<GroupTime>()
   for group, account in sitting.ledger.accounts {
     name = sitting.plan.groups[group].name
-    times.push(GroupTime { name, spent: account.spent, remaining: account.left() })
+    on_this_item = if sitting.is_over() { 0 } else { account.by_item[sitting.item] }
+    times.push(GroupTime { name, spent: account.spent, remaining: account.left(), on_this_item })
   }
 
   times

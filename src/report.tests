@@ -10,7 +10,8 @@ test "a report has the running order, those who wait, and each group's time" {
   ])))
 
   expect (report.allotted, report.reserved, report.unused) == (1440, 0, 0)
-  expect report.groups[0] == GroupTime { name: "Green", spent: 0, remaining: 240 }
+  expect report.groups[0]
+    == GroupTime { name: "Green", spent: 0, remaining: 240, on_this_item: 120 }
   expect report.running_order.map(
     item => item.turns.map(t => "{t.starts_at} {t.speaker} {t.seconds}")
   ) == [["0 Rita 200", "200 Gus 100", "300 Rui 160"], ["460 Bo 90"]]

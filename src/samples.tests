@@ -1,6 +1,6 @@
 // Plans that several files of tests share.
-import ./events { Event, Mention, Speech }
-import ./plan { Group, Item, Member, Plan, Request, Rules }
+import ./events { Event, Mention, Speech, Yield }
+import ./plan { Group, Item, Member, Name, Plan, Request, Rules }
 
 pub fn request(speaker: Str, item: Str, seconds: Int) -> Request {
   Request { speaker, item, seconds }
@@ -8,6 +8,10 @@ pub fn request(speaker: Str, item: Str, seconds: Int) -> Request {
 
 pub fn spoke(speaker: Str, seconds: Int) -> Event { :spoke(Speech { speaker, seconds }) }
 pub fn withdrew(speaker: Str) -> Event { :withdrew(Mention { speaker }) }
+
+pub fn yielded(group: Str, seconds: Int, take to: Name? = none) -> Event {
+  :yielded(Yield { group, seconds, to })
+}
 
 // On each of the two items, Red gets 360 seconds, Blue 240 and Green 120. A member's initial is
 // their group's.

@@ -42,3 +42,30 @@ fn spread(base: Seconds, share: Seconds, weights: [Int]) -> List<Int> {
 
   split(share, weights).map(part => base + part)
 }
+
+// Splits `pool` by seats, but gives no group more than it needs. What a group can't use is split
+// again among the rest.
+pub fn split_up_to(pool: Seconds, seats: [Int], needs: [Int]) -> List<Int> {
+  require needs.all(need => need >= 0)
+
+  claim result.size == needs.size
+  claim every group, share in result { 0 <= share <= needs[group] }
+  claim result.sum() == pool or result.sum() < pool and result == needs
+
+  var given = List.filled(needs.size, 0), left = pool
+  while left > 0 and given != needs {
+    invariant left >= 0 and given.sum() + left == pool
+
+    weights = List.filled_by(needs.size, group => {
+      if given[group] < needs[group] { seats[group] } else { 0 }
+    })
+
+    for group, offer in split(left, weights) {
+      taken = min(offer, needs[group] - given[group])
+      given[group] += taken
+      left -= taken
+    }
+  }
+
+  given
+}

@@ -16,3 +16,9 @@ test "each group gets the base on each item, and the rest by seats and weights" 
 test "rounding doesn't favor the same group on every item" {
   expect allot(0, 4, [1, 1], [1, 1, 1, 1]).map(by_item => by_item.sum()) == [2, 2]
 }
+
+test "what one group doesn't need goes to the others" {
+  expect split_up_to(90, [50, 30, 10], [99, 99, 99]) == [50, 30, 10]
+  expect split_up_to(90, [50, 30, 10], [10, 99, 99]) == [10, 60, 20]
+  expect split_up_to(90, [50, 30, 10], [10, 0, 20]) == [10, 0, 20]
+}

@@ -1,5 +1,5 @@
 // The library's entry point: a sitting that's opened from a plan, and then told what happens.
-import ./events { Event, Refusal }
+import ./events { Event, Refusal, Yield }
 import ./ledger { Ledger }
 import ./plan { Plan, PlanError, Positive }
 import ./roster { Bid, Roster, Speaker }
@@ -42,6 +42,7 @@ pub fn Sitting.apply(edit self, event: Event) {
   match event {
     :spoke(speech) => @record_speech(speech.speaker, speech.seconds)
     :withdrew(mention) => @withdraw(mention.speaker)
+    :yielded(gift) => @yield_time(gift)
     :closed => @close_item()
   }
 }
@@ -65,11 +66,43 @@ fn Sitting.withdraw(edit self, name: Str) {
   _ = @queues[@item].remove(position)
 }
 
+fn Sitting.yield_time(edit self, gift: Yield) {
+  giver = @group(gift.group)
+  receiver: Size? = if gift.to is some(name) { @group(name) } else { none }
+  if receiver == giver { fail Refusal.yields_to_itself }
+  most = @ledger.accounts[giver].by_item[@item]
+  if gift.seconds > most { fail Refusal.yields_too_much(most) }
+
+  @ledger.release(giver, @item, gift.seconds)
+  match receiver {
+    some(group) => @ledger.grant(group, @item, gift.seconds)
+    none => @share_out_unused(yielder: giver)
+  }
+}
+
 fn Sitting.close_item(edit self) {
   @queues[@item].clear()
   @rotation = Rotation(@plan.seats())
   @item += 1
-  if @is_over() { @ledger.adjourn() } else { @ledger.carry_over(@item - 1) }
+  if @is_over() { return @ledger.adjourn() }
+
+  @ledger.carry_over(@item - 1)
+  @share_out_unused(yielder: none)
+}
+
+// Gives unused time to the groups that have asked for more than they have on this item.
+fn Sitting.share_out_unused(edit self, yielder: Size?) {
+  pool = @ledger.unused
+  var needs =
+    slots.shortfalls(@queues[@item], @ledger.time_on(@item)).map(short => Int(min(short, pool)))
+  if yielder is some(group) { needs[group] = 0 }
+  for group, seconds in shares.split_up_to(pool, @plan.seats(), needs) {
+    @ledger.grant(group, @item, seconds)
+  }
+}
+
+fn Sitting.group(self, name: Str) -> Size {
+  @roster.group(name) else fail Refusal.unknown_group(name)
 }
 
 fn Sitting.speaker(self, name: Str) -> Speaker {

@@ -1,4 +1,4 @@
-import ./samples { request, sample_plan, spoke, withdrew }
+import ./samples { request, sample_plan, spoke, withdrew, yielded }
 
 // Each group's time on each item, for Green, Red and Blue.
 fn Sitting.grid(self) -> List<List<Int>> { @ledger.accounts.map(account => account.by_item) }
@@ -134,4 +134,29 @@ test "closing the last item ends the sitting" {
   sitting = after([spoke("Rita", 200), :closed, :closed])
   expect sitting.is_over() and sitting.turns().is_empty() and sitting.ledger.unused == 1240
   expect after([:closed, :closed, :closed]) fails :sitting_is_over
+}
+
+test "a group can yield to another" {
+  sitting = after([yielded("Blue", 100, to: "Green")])
+  expect sitting.grid() == [[220, 120], [360, 360], [140, 240]]
+  expect sitting.turns()[0] == "Rita 200, Bea 140, Gus 120, Rui 160, Gia 100"
+}
+
+test "time that's yielded to the house is shared by seats among the other groups that are short" {
+  expect after([yielded("Blue", 120)]).ledger.time_on(0) == [140, 460, 120]
+  expect after([yielded("Green", 120)]).ledger.time_on(0) == [0, 480, 240]
+}
+
+test "what nobody needs is unused, until a later item needs it" {
+  plan = sample_plan([request("Gus", "Budget", 150), request("Bo", "Fisheries", 600)])
+  expect after([yielded("Red", 360)], plan).ledger.unused == 330
+  next = after([yielded("Red", 360), :closed], plan)
+  expect next.turns() == ["Bo 600"] and next.ledger.unused == 210
+}
+
+test "a group can yield only what it has on this item, to another group" {
+  expect after([yielded("Blue", 241)]) fails :yields_too_much(240)
+  expect after([yielded("Blue", 1, to: "Blue")]) fails :yields_to_itself
+  expect after([yielded("Blue", 1, to: "Pink")]) fails :unknown_group("Pink")
+  expect after([yielded("Pink", 1)]) fails :unknown_group("Pink")
 }

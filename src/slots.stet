@@ -43,3 +43,11 @@ pub fn fill(queue: [Bid], edit funds: Funds, shortest: Positive) -> Lineup {
 
   lineup
 }
+
+// How many more seconds each group needs for all of its requests to be heard in full. An i128 holds
+// any total of requests.
+pub fn shortfalls(queue: [Bid], by_group: [Int]) -> List<i128> {
+  var short = by_group.map(seconds => -i128(seconds))
+  for bid in queue { short[bid.speaker.group] += bid.seconds }
+  short.map(seconds => max(seconds, 0))
+}
