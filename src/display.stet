@@ -1,7 +1,7 @@
 // Lays a report out as tables for people to read.
 import printf
 import unicode
-import ./report { Debate, Report }
+import ./report { Debate, Report, ReservedTime }
 
 pub fn render(report: Report) -> Text {
   var sections: List<Text> = [summary(report), group_table(report)]
@@ -21,17 +21,29 @@ fn group_table(report: Report) -> Text {
     rows.push([group.name, clock(group.spent), clock(group.remaining), clock(group.on_this_item)])
   }
 
+  rows.push(reserve_row("(interpretation)", report.interpretation))
   unicode.format_table(rows, [:left, :right, :right, :right])
+}
+
+fn reserve_row(name: Str, time: ReservedTime) -> List<Text> {
+  [name, clock(time.spent), clock(time.remaining)]
 }
 
 fn debate_table(debate: Debate) -> Text {
   var rows = List<List<Text>>()
   for turn in debate.turns {
-    rows.push([clock(turn.starts_at), turn.speaker, turn.group, clock(turn.seconds)])
+    var row: List<Text> = [clock(turn.starts_at), turn.speaker, turn.group, clock(turn.seconds)]
+    if turn.interpretation > 0 { row.push("+{clock(turn.interpretation)} interpretation") }
+    rows.push(row)
   }
 
   for waiting in debate.waiting {
-    rows.push(["waits", waiting.speaker, waiting.group, clock(waiting.seconds)])
+    reason = match waiting.lacks {
+      :speaking_time => "no time to speak"
+      :interpretation_time => "no time to interpret"
+    }
+
+    rows.push(["waits", waiting.speaker, waiting.group, clock(waiting.seconds), reason])
   }
 
   if rows.is_empty() { rows.push(["no speakers"]) }

@@ -9,7 +9,8 @@ pub type Event =
   | yielded(Yield)
   | closed  // The debate ends, whoever is still to speak, and the next item opens.
 
-// `seconds` is how long the speaker really spoke, whatever their turn allowed.
+// `seconds` is how long the speaker really spoke, whatever their turn allowed. It leaves out the
+// wait for interpretation.
 pub data Speech { speaker: Name, seconds: Positive }
 pub data Mention { speaker: Name }
 

@@ -69,6 +69,20 @@ pub fn Ledger.time_on(self, item: Size) -> List<Int> {
   @accounts.map(account => account.by_item[item])
 }
 
+// The time that can pay for interpretation, none of which is any group's.
+pub fn Ledger.interpretation_funds(self) -> Seconds { @interpretation.left + @unused }
+
+// Pays for interpretation from its reserve, and then from unused time.
+pub fn Ledger.interpret(edit self, seconds: Seconds) {
+  require seconds <= @interpretation_funds()
+
+  claim @accounts == old @accounts and @replies == old @replies and @length == old @length
+  claim @interpretation.spent == old @interpretation.spent + seconds
+
+  @unused -= seconds - draw(edit @interpretation.left, seconds)
+  @interpretation.spent += seconds
+}
+
 // Pays for a speech from the group's time, starting with the earliest item. If that isn't enough,
 // the rest comes from unused time, then from the other groups in proportion to what they have left,
 // and last from the reserves.

@@ -47,3 +47,9 @@ test "at the end, what wasn't spent is unused" {
   ledger.adjourn()
   expect (ledger.allotted(), ledger.reserved(), ledger.unused) == (30, 0, 670)
 }
+
+test "interpretation is paid from its reserve, and then from unused time" {
+  var ledger = sample()
+  ledger.interpret(25)
+  expect ledger.interpretation == Reserve { spent: 25, left: 0 } and ledger.unused == 45
+}

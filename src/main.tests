@@ -32,9 +32,10 @@ test "the report is printed as tables" with scenarios {
     Sitting 5:00 = allotted 5:00 + reserved 0:00 + unused 0:00
     Elapsed 0:00
 
-    Group  Spent  Remaining  On this item
-    Red     0:00       3:20          3:20
-    Blue    0:00       1:40          1:40
+    Group             Spent  Remaining  On this item
+    Red                0:00       3:20          3:20
+    Blue               0:00       1:40          1:40
+    (interpretation)   0:00       0:00
 
     Budget
     0:00  Rita  Red   1:30

@@ -16,12 +16,20 @@ pub data Plan {
 
 pub data Group { name: Name, seats: Positive }
 pub data Item { title: Name, weight: Positive = 1 }
-pub data Member { name: Name, group: Name }
+pub data Member { name: Name, group: Name, language: Name? = none }
 pub data Request { speaker: Name, item: Name, seconds: Positive }
 
 pub data Rules {
   base_seconds: Seconds = 0,  // Every group gets this on every item, whatever its size.
   shortest_speech_seconds: Positive = 60,  // A speaker waits rather than be cut to less.
+  interpretation: Interpretation = Interpretation {},
+}
+
+pub data Interpretation {
+  // For each language, how long the house waits after a speech for the interpreters to finish. A
+  // member with no language needs no wait.
+  delay_seconds: Map<Text, Seconds> = Map(),
+  reserve_seconds: Seconds = 0,
 }
 
 pub Plan is Json
@@ -29,7 +37,7 @@ pub Plan is Json
 pub fn Plan.seats(self) -> List<Int> { @groups.map(group => Int(group.seats)) }
 pub fn Plan.weights(self) -> List<Int> { @agenda.map(item => Int(item.weight)) }
 
-pub type Kind = group | item | member
+pub type Kind = group | item | member | language
 
 // Why a plan can't be used.
 pub type PlanError = no_groups | no_items | duplicate(Kind, Text) | unknown(Kind, Text) | too_short
@@ -41,7 +49,7 @@ pub PlanError is Shown {
       :no_items => "the agenda is empty"
       :duplicate(kind, name) => "the {kind.name} \"{name}\" is listed twice"
       :unknown(kind, name) => "the {kind.name} \"{name}\" isn't listed"
-      :too_short => "the sitting is too short for the base allowances"
+      :too_short => "the sitting is too short for the base allowances and the reserves"
     }
   }
 }

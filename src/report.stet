@@ -1,7 +1,8 @@
 // The running order and everyone's remaining time, by name. All times are in seconds.
 import json { Json }
+import ./ledger { Reserve }
 import ./sitting { Sitting }
-import ./slots { Lineup }
+import ./slots { Lack, Lineup }
 
 pub data Report {
   length: Int,
@@ -10,6 +11,7 @@ pub data Report {
   unused: Int,
   elapsed: Int,
   groups: List<GroupTime>,
+  interpretation: ReservedTime,
   running_order: List<Debate>,
 }
 
@@ -20,13 +22,20 @@ pub data GroupTime {
   on_this_item: Int,  // This part of it can be yielded now.
 }
 
+pub data ReservedTime { spent: Int, remaining: Int }
+
 // An agenda item's speakers in order, and the requests that have no time.
 pub data Debate { title: Text, turns: List<Turn>, waiting: List<Waiting> }
 
-// `starts_at` counts from the opening of the sitting.
-pub data Turn { starts_at: Int, speaker: Text, group: Text, seconds: Int }
+pub data Turn {
+  starts_at: Int,  // This counts from the opening of the sitting.
+  speaker: Text,
+  group: Text,
+  seconds: Int,
+  interpretation: Int,  // This follows the speech.
+}
 
-pub data Waiting { speaker: Text, group: Text, seconds: Int }
+pub data Waiting { speaker: Text, group: Text, seconds: Int, lacks: Lack }
 
 pub Report is Json
 
@@ -49,6 +58,7 @@ pub fn Report.new(sitting: Sitting) -> Report {
     unused: ledger.unused,
     elapsed: ledger.elapsed(),
     groups: group_times(sitting),
+    interpretation: reserved_time(ledger.interpretation),
     running_order,
   }
 }
@@ -64,6 +74,10 @@ fn group_times(sitting: Sitting) -> List<GroupTime> {
   times
 }
 
+fn reserved_time(reserve: Reserve) -> ReservedTime {
+  ReservedTime { spent: reserve.spent, remaining: reserve.left }
+}
+
 fn debate(sitting: Sitting, item: Size, lineup: Lineup, edit clock: Int) -> Debate {
   var turns = List<Turn>()
   for slot in lineup.slots {
@@ -73,14 +87,20 @@ fn debate(sitting: Sitting, item: Size, lineup: Lineup, edit clock: Int) -> Deba
       speaker: member.name,
       group: member.group,
       seconds: slot.seconds,
+      interpretation: slot.bid.speaker.delay,
     })
 
-    clock += slot.seconds
+    clock += slot.seconds + slot.bid.speaker.delay
   }
 
-  waiting = lineup.waiting.map(bid => {
-    member = sitting.plan.members[bid.speaker.member]
-    Waiting { speaker: member.name, group: member.group, seconds: bid.seconds }
+  waiting = lineup.waiting.map(wait => {
+    member = sitting.plan.members[wait.bid.speaker.member]
+    Waiting {
+      speaker: member.name,
+      group: member.group,
+      seconds: wait.bid.seconds,
+      lacks: wait.lack,
+    }
   })
 
   Debate { title: sitting.plan.agenda[item].title, turns, waiting }

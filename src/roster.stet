@@ -1,7 +1,9 @@
 // Checks a plan's names, and turns them into positions in its lists.
-import ./plan { Kind, Plan, PlanError, Positive }
+import ./plan { Kind, Member, Plan, PlanError, Positive }
+import ./shares { Seconds }
 
-pub data Speaker { member: Size, group: Size }
+// `delay` is the time for interpretation that follows each of the member's speeches.
+pub data Speaker { member: Size, group: Size, delay: Seconds = 0 }
 
 // A request that hasn't been heard yet.
 pub data Bid { speaker: Speaker, seconds: Positive }
@@ -23,7 +25,7 @@ pub fn Roster.new(plan: Plan) -> Roster {
   var speakers = List<Speaker>()
   for at, member in plan.members {
     group = groups.get(member.group) else fail PlanError.unknown(:group, member.group)
-    speakers.push(Speaker { member: at, group })
+    speakers.push(Speaker { member: at, group, delay: delay_of(member, plan) })
   }
 
   Roster { groups, items, members, speakers }
@@ -43,6 +45,12 @@ pub fn Roster.queues(self, plan: Plan) -> List<List<Bid>> {
   }
 
   queues
+}
+
+fn delay_of(member: Member, plan: Plan) -> Seconds {
+  language = member.language else return 0
+  plan.rules.interpretation.delay_seconds.get(language)
+    else fail PlanError.unknown(:language, language)
 }
 
 fn positions(kind: Kind, names: [Str]) -> Map<Text, Size> {

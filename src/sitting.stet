@@ -27,10 +27,12 @@ pub fn Sitting.new(plan: Plan) -> Sitting {
 fn opening_ledger(plan: Plan) -> Ledger {
   base = plan.rules.base_seconds
   bases = base.checked_mul(plan.groups.size * plan.agenda.size) else fail PlanError.too_short
-  if bases > plan.length_seconds { fail PlanError.too_short }
+  reserve = plan.rules.interpretation.reserve_seconds
+  if bases > plan.length_seconds - reserve { fail PlanError.too_short }
 
-  allotments = shares.allot(base, plan.length_seconds - bases, plan.seats(), plan.weights())
-  Ledger(plan.length_seconds, allotments, 0, 0)
+  allotments =
+    shares.allot(base, plan.length_seconds - bases - reserve, plan.seats(), plan.weights())
+  Ledger(plan.length_seconds, allotments, reserve, 0)
 }
 
 pub fn Sitting.is_over(self) -> Bool { @item == @queues.size }
@@ -51,9 +53,11 @@ pub fn Sitting.apply(edit self, event: Event) {
 fn Sitting.record_speech(edit self, name: Str, seconds: Positive) {
   speaker = @speaker(name)
   slot = @next_slot_of(speaker) else fail Refusal.no_turn(name)
-  most = @ledger.left()
+  most = @ledger.left() - speaker.delay
   if seconds > most { fail Refusal.past_the_end(most) }
 
+  // Interpretation is paid first, so that an overrun can't take the time that it needs.
+  @ledger.interpret(speaker.delay)
   @ledger.charge(speaker.group, seconds)
   @rotation.record_speech(speaker.group)
   _ = @queues[@item].remove(slot.position)
@@ -129,7 +133,11 @@ pub fn Sitting.running_order(self) -> List<Lineup> {
 // Who gets time on each item from this one up to `end`. What a group doesn't need on one item
 // counts toward its next.
 fn Sitting.lineups(self, end: Size) -> List<Lineup> {
-  var funds = Funds { by_group: List.filled(@plan.groups.size, 0) }
+  var funds = Funds {
+    by_group: List.filled(@plan.groups.size, 0),
+    interpretation: @ledger.interpretation_funds(),
+  }
+
   var lineups = List<Lineup>()
   for item in @item..end {
     for group, account in @ledger.accounts { funds.by_group[group] += account.by_item[item] }

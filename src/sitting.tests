@@ -160,3 +160,39 @@ test "a group can yield only what it has on this item, to another group" {
   expect after([yielded("Blue", 1, to: "Pink")]) fails :unknown_group("Pink")
   expect after([yielded("Pink", 1)]) fails :unknown_group("Pink")
 }
+
+// The groups' time is as in `busy_plan`. Rita is interpreted for 10 seconds, and Gus for 4.
+fn interpreted_plan(reserve: Int) -> Plan {
+  var plan = busy_plan()
+  plan.length_seconds += reserve
+  plan.rules.interpretation.reserve_seconds = reserve
+  plan.rules.interpretation.delay_seconds = Map.of_pairs([("mt", 10), ("fr", 4)])
+  plan.members[0].language = "mt"
+  plan.members[5].language = "fr"
+  plan
+}
+
+test "a member's language has to be listed" {
+  expect opened_with(plan => plan.members[0].language = "mt") fails :unknown(:language, "mt")
+}
+
+test "the reserve for interpretation has to fit" {
+  expect opened_with(plan => plan.rules.interpretation.reserve_seconds = 1081) fails :too_short
+}
+
+test "the reserve pays for interpretation, and the group doesn't" {
+  sitting = after([spoke("Rita", 200)], interpreted_plan(24))
+  expect sitting.grid() == after([spoke("Rita", 200)]).grid()
+  expect (sitting.ledger.interpretation.left, sitting.ledger.elapsed()) == (14, 210)
+}
+
+test "a speaker who can't be interpreted waits, from the end of the agenda" {
+  sitting = after([], interpreted_plan(23))
+  expect sitting.turns() == ["Rita 200, Bea 240, Gus 120, Rui 160", ""]
+  expect sitting.running_order()[1].waiting[0].lack == :interpretation_time
+}
+
+test "an overrun can't take the time for its own interpretation" {
+  expect after([spoke("Rita", 1454)], interpreted_plan(24)).ledger.left() == 0
+  expect after([spoke("Rita", 1455)], interpreted_plan(24)) fails :past_the_end(1454)
+}

@@ -1,22 +1,28 @@
 // Decides which requests get time, and how much.
 import ./plan { Positive }
 import ./roster { Bid }
+import ./shares { Seconds }
 
 // A request that's been given time. `position` is its place in the item's queue.
 pub data Slot { bid: Bid, position: Size, seconds: Positive }
 
+// Which kind of time a request is waiting for.
+pub type Lack = speaking_time | interpretation_time
+pub data Wait { bid: Bid, lack: Lack }
+
 // One agenda item's requests, divided into those that will be heard and those that have to wait.
-pub data Lineup { slots: List<Slot> = [], waiting: List<Bid> = [] }
+pub data Lineup { slots: List<Slot> = [], waiting: List<Wait> = [] }
 
 // The time that hasn't been promised to a speaker yet.
-pub data Funds { by_group: List<Int> }
+pub data Funds { by_group: List<Int>, interpretation: Seconds = 0 }
 
 pub spec fn promised_to(slots: [Slot], group: Int) -> Int {
   slots.sum(slot => if slot.bid.speaker.group == group { slot.seconds } else { 0 })
 }
 
 // Gives each request in turn what it asks for, or what its group has left. A speech is never cut to
-// less than `shortest`, and waits instead.
+// less than `shortest`, and waits instead. It also waits if there's no time to interpret it, since
+// its group can't be made to pay for that.
 pub fn fill(queue: [Bid], edit funds: Funds, shortest: Positive) -> Lineup {
   claim result.slots.size + result.waiting.size == queue.size
   claim every slot in result.slots {
@@ -30,12 +36,19 @@ pub fn fill(queue: [Bid], edit funds: Funds, shortest: Positive) -> Lineup {
       and funds.by_group[group] >= min(had, 0)
   }
 
+  // Every slot's interpretation is paid for.
+  claim result.slots.sum(slot => slot.bid.speaker.delay)
+    == (old funds).interpretation - funds.interpretation
+
   var lineup = Lineup {}
   for position, bid in queue {
     seconds = min(bid.seconds, funds.by_group[bid.speaker.group])
     if seconds < min(bid.seconds, shortest) {
-      lineup.waiting.push(bid)
+      lineup.waiting.push(Wait { bid, lack: :speaking_time })
+    } else if bid.speaker.delay > funds.interpretation {
+      lineup.waiting.push(Wait { bid, lack: :interpretation_time })
     } else {
+      funds.interpretation -= bid.speaker.delay
       funds.by_group[bid.speaker.group] -= seconds
       lineup.slots.push(Slot { bid, position, seconds })
     }
