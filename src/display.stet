@@ -2,6 +2,7 @@
 import printf
 import unicode
 import ./report { Debate, Report, ReservedTime }
+import ./roster { Purpose }
 
 pub fn render(report: Report) -> Text {
   var sections: List<Text> = [summary(report), group_table(report)]
@@ -22,6 +23,7 @@ fn group_table(report: Report) -> Text {
   }
 
   rows.push(reserve_row("(interpretation)", report.interpretation))
+  rows.push(reserve_row("(replies)", report.replies))
   unicode.format_table(rows, [:left, :right, :right, :right])
 }
 
@@ -32,7 +34,8 @@ fn reserve_row(name: Str, time: ReservedTime) -> List<Text> {
 fn debate_table(debate: Debate) -> Text {
   var rows = List<List<Text>>()
   for turn in debate.turns {
-    var row: List<Text> = [clock(turn.starts_at), turn.speaker, turn.group, clock(turn.seconds)]
+    speaker = label(turn.speaker, turn.purpose)
+    var row: List<Text> = [clock(turn.starts_at), speaker, turn.group, clock(turn.seconds)]
     if turn.interpretation > 0 { row.push("+{clock(turn.interpretation)} interpretation") }
     rows.push(row)
   }
@@ -43,12 +46,20 @@ fn debate_table(debate: Debate) -> Text {
       :interpretation_time => "no time to interpret"
     }
 
-    rows.push(["waits", waiting.speaker, waiting.group, clock(waiting.seconds), reason])
+    speaker = label(waiting.speaker, waiting.purpose)
+    rows.push(["waits", speaker, waiting.group, clock(waiting.seconds), reason])
   }
 
   if rows.is_empty() { rows.push(["no speakers"]) }
   title = printf.replace_control_chars(debate.title)
   "{title}\n{unicode.format_table(rows, [:right, :left, :left, :right])}"
+}
+
+fn label(speaker: Str, purpose: Purpose) -> Text {
+  match purpose {
+    :speech => speaker
+    :reply => "{speaker} (reply)"
+  }
 }
 
 // Minutes and seconds, since speaking time is counted in minutes even past the hour.

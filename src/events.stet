@@ -6,6 +6,7 @@ import ./plan { Name, Positive }
 pub type Event =
   | spoke(Speech)
   | withdrew(Mention)  // The speaker gives up their turn, and their group keeps the time.
+  | granted_reply(Mention)
   | yielded(Yield)
   | closed  // The debate ends, whoever is still to speak, and the next item opens.
 
@@ -26,6 +27,7 @@ pub type Refusal =
   | unknown_group(Text)
   | no_turn(Text)
   | no_request(Text)
+  | no_replies_left
   | past_the_end(most_seconds: Int)
   | yields_too_much(most_seconds: Int)
   | yields_to_itself
@@ -38,6 +40,7 @@ pub Refusal is Shown {
       :unknown_group(name) => "the group \"{name}\" isn't listed"
       :no_turn(name) => "\"{name}\" has no turn on this item"
       :no_request(name) => "\"{name}\" has no request on this item"
+      :no_replies_left => "the rules allow no more replies on this item"
       :past_the_end(most) =>
         "the sitting ends after {most.with_noun("second", "seconds")} of this speech"
       :yields_too_much(most) => "the group has {most.with_noun("second", "seconds")} on this item"

@@ -83,6 +83,20 @@ pub fn Ledger.interpret(edit self, seconds: Seconds) {
   @interpretation.spent += seconds
 }
 
+pub fn Ledger.pay_for_reply(edit self, seconds: Seconds) {
+  require seconds <= @replies.left
+
+  @replies.left -= seconds
+  @replies.spent += seconds
+}
+
+// Makes whatever the reserve for replies has beyond `needed` unused.
+pub fn Ledger.trim_replies(edit self, needed: Seconds) {
+  surplus = max(@replies.left - needed, 0)
+  @replies.left -= surplus
+  @unused += surplus
+}
+
 // Pays for a speech from the group's time, starting with the earliest item. If that isn't enough,
 // the rest comes from unused time, then from the other groups in proportion to what they have left,
 // and last from the reserves.

@@ -36,6 +36,7 @@ test "the report is printed as tables" with scenarios {
     Red                0:00       3:20          3:20
     Blue               0:00       1:40          1:40
     (interpretation)   0:00       0:00
+    (replies)          0:00       0:00
 
     Budget
     0:00  Rita  Red   1:30

@@ -3,6 +3,7 @@ import json { Json }
 import ./shares { Seconds }
 
 pub type Name = Text where not it.is_blank(), "can't be blank"
+pub type Count = Int where it >= 0
 pub type Positive = Int where it >= 1
 
 pub data Plan {
@@ -23,6 +24,7 @@ pub data Rules {
   base_seconds: Seconds = 0,  // Every group gets this on every item, whatever its size.
   shortest_speech_seconds: Positive = 60,  // A speaker waits rather than be cut to less.
   interpretation: Interpretation = Interpretation {},
+  replies: Replies = Replies {},
 }
 
 pub data Interpretation {
@@ -31,6 +33,12 @@ pub data Interpretation {
   delay_seconds: Map<Text, Seconds> = Map(),
   reserve_seconds: Seconds = 0,
 }
+
+// The house reserves `seconds` for each of `per_item` replies on every item.
+pub data Replies { seconds: Positive = 60, per_item: Count = 0, timing: Timing = :next }
+
+// When a reply is heard.
+pub type Timing = next | end_of_item
 
 pub Plan is Json
 

@@ -1,6 +1,7 @@
 // The running order and everyone's remaining time, by name. All times are in seconds.
 import json { Json }
 import ./ledger { Reserve }
+import ./roster { Purpose }
 import ./sitting { Sitting }
 import ./slots { Lack, Lineup }
 
@@ -12,6 +13,7 @@ pub data Report {
   elapsed: Int,
   groups: List<GroupTime>,
   interpretation: ReservedTime,
+  replies: ReservedTime,
   running_order: List<Debate>,
 }
 
@@ -31,11 +33,12 @@ pub data Turn {
   starts_at: Int,  // This counts from the opening of the sitting.
   speaker: Text,
   group: Text,
+  purpose: Purpose,
   seconds: Int,
   interpretation: Int,  // This follows the speech.
 }
 
-pub data Waiting { speaker: Text, group: Text, seconds: Int, lacks: Lack }
+pub data Waiting { speaker: Text, group: Text, purpose: Purpose, seconds: Int, lacks: Lack }
 
 pub Report is Json
 
@@ -59,6 +62,7 @@ pub fn Report.new(sitting: Sitting) -> Report {
     elapsed: ledger.elapsed(),
     groups: group_times(sitting),
     interpretation: reserved_time(ledger.interpretation),
+    replies: reserved_time(ledger.replies),
     running_order,
   }
 }
@@ -86,6 +90,7 @@ fn debate(sitting: Sitting, item: Size, lineup: Lineup, edit clock: Int) -> Deba
       starts_at: clock,
       speaker: member.name,
       group: member.group,
+      purpose: slot.bid.purpose,
       seconds: slot.seconds,
       interpretation: slot.bid.speaker.delay,
     })
@@ -98,6 +103,7 @@ fn debate(sitting: Sitting, item: Size, lineup: Lineup, edit clock: Int) -> Deba
     Waiting {
       speaker: member.name,
       group: member.group,
+      purpose: wait.bid.purpose,
       seconds: wait.bid.seconds,
       lacks: wait.lack,
     }

@@ -5,8 +5,10 @@ import ./shares { Seconds }
 // `delay` is the time for interpretation that follows each of the member's speeches.
 pub data Speaker { member: Size, group: Size, delay: Seconds = 0 }
 
-// A request that hasn't been heard yet.
-pub data Bid { speaker: Speaker, seconds: Positive }
+pub type Purpose = speech | reply
+
+// A request to speak, or a right of reply, that hasn't been heard yet.
+pub data Bid { speaker: Speaker, seconds: Positive, purpose: Purpose = :speech }
 
 pub type Roster {
   groups: Map<Text, Size>,

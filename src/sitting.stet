@@ -1,10 +1,10 @@
 // The library's entry point: a sitting that's opened from a plan, and then told what happens.
 import ./events { Event, Refusal, Yield }
 import ./ledger { Ledger }
-import ./plan { Plan, PlanError, Positive }
+import ./plan { Count, Plan, PlanError, Positive }
 import ./roster { Bid, Roster, Speaker }
 import ./rotation { Rotation }
-import ./shares
+import ./shares { Seconds }
 import ./slots { Funds, Lineup, Slot }
 
 pub type Sitting {
@@ -14,6 +14,7 @@ pub type Sitting {
   roster: Roster,
   queues: List<List<Bid>>,  // Each item's requests that are still to be heard.
   rotation: Rotation,
+  replies_granted: Size = 0,  // This counts only the current item's.
 }
   // The seconds that the ledger accounts for are the sitting's length.
   claim @ledger.length == @plan.length_seconds
@@ -25,14 +26,23 @@ pub fn Sitting.new(plan: Plan) -> Sitting {
 }
 
 fn opening_ledger(plan: Plan) -> Ledger {
-  base = plan.rules.base_seconds
-  bases = base.checked_mul(plan.groups.size * plan.agenda.size) else fail PlanError.too_short
-  reserve = plan.rules.interpretation.reserve_seconds
-  if bases > plan.length_seconds - reserve { fail PlanError.too_short }
+  rules = plan.rules
+  var left: Seconds = plan.length_seconds
+  _ = set_aside(edit left, rules.base_seconds, plan.groups.size * plan.agenda.size)
+  replies_on_an_item =
+    rules.replies.seconds.checked_mul(rules.replies.per_item) else fail PlanError.too_short
+  replies = set_aside(edit left, replies_on_an_item, plan.agenda.size)
+  interpretation = set_aside(edit left, rules.interpretation.reserve_seconds, 1)
 
-  allotments =
-    shares.allot(base, plan.length_seconds - bases - reserve, plan.seats(), plan.weights())
-  Ledger(plan.length_seconds, allotments, reserve, 0)
+  allotments = shares.allot(rules.base_seconds, left, plan.seats(), plan.weights())
+  Ledger(plan.length_seconds, allotments, interpretation, replies)
+}
+
+// Takes `count` lots of `seconds` out of `left`, and returns their total.
+fn set_aside(edit left: Seconds, seconds: Seconds, count: Count) -> Seconds {
+  total = seconds.checked_mul(count) else fail PlanError.too_short
+  left = Seconds.of(left - total) else fail PlanError.too_short
+  total
 }
 
 pub fn Sitting.is_over(self) -> Bool { @item == @queues.size }
@@ -44,6 +54,7 @@ pub fn Sitting.apply(edit self, event: Event) {
   match event {
     :spoke(speech) => @record_speech(speech.speaker, speech.seconds)
     :withdrew(mention) => @withdraw(mention.speaker)
+    :granted_reply(mention) => @grant_reply(mention.speaker)
     :yielded(gift) => @yield_time(gift)
     :closed => @close_item()
   }
@@ -58,8 +69,18 @@ fn Sitting.record_speech(edit self, name: Str, seconds: Positive) {
 
   // Interpretation is paid first, so that an overrun can't take the time that it needs.
   @ledger.interpret(speaker.delay)
-  @ledger.charge(speaker.group, seconds)
-  @rotation.record_speech(speaker.group)
+  match slot.bid.purpose {
+    :speech => {
+      @ledger.charge(speaker.group, seconds)
+      @rotation.record_speech(speaker.group)
+    }
+    :reply => {
+      allowed = min(seconds, slot.seconds)
+      @ledger.pay_for_reply(allowed)
+      @ledger.charge(speaker.group, seconds - allowed)
+    }
+  }
+
   _ = @queues[@item].remove(slot.position)
 }
 
@@ -67,7 +88,18 @@ fn Sitting.withdraw(edit self, name: Str) {
   speaker = @speaker(name)
   position =
     @queues[@item].find_where(bid => bid.speaker == speaker) else fail Refusal.no_request(name)
-  _ = @queues[@item].remove(position)
+  if @queues[@item].remove(position).purpose == :reply { @replies_granted -= 1 }
+}
+
+fn Sitting.grant_reply(edit self, name: Str) {
+  speaker = @speaker(name)
+  rules = @plan.rules.replies
+  if @replies_granted >= rules.per_item { fail Refusal.no_replies_left }
+
+  // Replies are at the front of the queue, so they have first call on interpretation.
+  position = @queues[@item].count(bid => bid.purpose == :reply)
+  @queues[@item].insert(position, Bid { speaker, seconds: rules.seconds, purpose: :reply })
+  @replies_granted += 1
 }
 
 fn Sitting.yield_time(edit self, gift: Yield) {
@@ -87,10 +119,12 @@ fn Sitting.yield_time(edit self, gift: Yield) {
 fn Sitting.close_item(edit self) {
   @queues[@item].clear()
   @rotation = Rotation(@plan.seats())
+  @replies_granted = 0
   @item += 1
   if @is_over() { return @ledger.adjourn() }
 
   @ledger.carry_over(@item - 1)
+  @ledger.trim_replies(@open_replies() * @plan.rules.replies.seconds)
   @share_out_unused(yielder: none)
 }
 
@@ -105,6 +139,11 @@ fn Sitting.share_out_unused(edit self, yielder: Size?) {
   }
 }
 
+// How many replies can still be granted, on this item and the later ones.
+fn Sitting.open_replies(self) -> Count {
+  @plan.rules.replies.per_item * (@queues.size - @item) - @replies_granted
+}
+
 fn Sitting.group(self, name: Str) -> Size {
   @roster.group(name) else fail Refusal.unknown_group(name)
 }
@@ -114,7 +153,8 @@ fn Sitting.speaker(self, name: Str) -> Speaker {
 }
 
 fn Sitting.next_slot_of(self, speaker: Speaker) -> Slot? {
-  try @lineups(@item + 1)[0].slots.first_where(slot => slot.bid.speaker == speaker)
+  own = @lineups(@item + 1)[0].slots.filter(slot => slot.bid.speaker == speaker)
+  try @speaking_order(own, @rotation).first()
 }
 
 // The speakers of this item and each later one, in the order that they'll be called. A Report has
@@ -124,10 +164,20 @@ pub fn Sitting.running_order(self) -> List<Lineup> {
   fresh = Rotation(@plan.seats())
   for ahead, edit lineup in lineups {
     rotation = if ahead == 0 { @rotation } else { fresh }
-    lineup.slots = rotation.alternate(lineup.slots)
+    lineup.slots = @speaking_order(lineup.slots, rotation)
   }
 
   lineups
+}
+
+// Replies stand outside the rotation, and don't use up a group's turn.
+fn Sitting.speaking_order(self, turns: [Slot], rotation: Rotation) -> List<Slot> {
+  replies = turns.filter(slot => slot.bid.purpose == :reply)
+  speeches = rotation.alternate(turns.filter(slot => slot.bid.purpose == :speech))
+  match @plan.rules.replies.timing {
+    :next => replies + speeches
+    :end_of_item => speeches + replies
+  }
 }
 
 // Who gets time on each item from this one up to `end`. What a group doesn't need on one item
@@ -136,6 +186,7 @@ fn Sitting.lineups(self, end: Size) -> List<Lineup> {
   var funds = Funds {
     by_group: List.filled(@plan.groups.size, 0),
     interpretation: @ledger.interpretation_funds(),
+    replies: @ledger.replies.left,
   }
 
   var lineups = List<Lineup>()

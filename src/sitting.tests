@@ -1,4 +1,5 @@
-import ./samples { request, sample_plan, spoke, withdrew, yielded }
+import ./plan { Replies, Timing }
+import ./samples { granted_reply, request, sample_plan, spoke, withdrew, yielded }
 
 // Each group's time on each item, for Green, Red and Blue.
 fn Sitting.grid(self) -> List<List<Int>> { @ledger.accounts.map(account => account.by_item) }
@@ -195,4 +196,50 @@ test "a speaker who can't be interpreted waits, from the end of the agenda" {
 test "an overrun can't take the time for its own interpretation" {
   expect after([spoke("Rita", 1454)], interpreted_plan(24)).ledger.left() == 0
   expect after([spoke("Rita", 1455)], interpreted_plan(24)) fails :past_the_end(1454)
+}
+
+// The groups' time is as in `busy_plan`, and each item allows two replies of 30 seconds.
+fn plan_with_replies(timing: Timing = :next) -> Plan {
+  var plan = busy_plan()
+  plan.length_seconds += 120
+  plan.rules.replies = Replies { seconds: 30, per_item: 2, timing }
+  plan
+}
+
+test "the reserve for replies has to fit" {
+  per_item = each(10, Int.max_value())
+  expect opened_with(plan => plan.rules.replies.per_item = per_item) fails :too_short
+}
+
+test "replies are heard next, or at the end of the item, in the order they were granted" {
+  events = [spoke("Rita", 200), granted_reply("Gia"), granted_reply("Bo")]
+  expect after(events, plan_with_replies()).turns()[0] == "Gia 30, Bo 30, Bea 240, Gus 120, Rui 160"
+  expect after(events, plan_with_replies(:end_of_item)).turns()[0]
+    == "Bea 240, Gus 120, Rui 160, Gia 30, Bo 30"
+}
+
+test "a reply costs its group nothing, unless it overruns" {
+  kept = after([granted_reply("Bo"), spoke("Bo", 30)], plan_with_replies())
+  expect kept.grid() == after([]).grid() and kept.ledger.replies.left == 90
+  overran = after([granted_reply("Bo"), spoke("Bo", 45)], plan_with_replies())
+  expect overran.ledger.time_on(0) == [120, 360, 225] and overran.ledger.replies.left == 90
+}
+
+test "someone with both a speech and a reply gives whichever is listed first" {
+  events = [granted_reply("Gus"), spoke("Gus", 20)]
+  expect after(events, plan_with_replies()).ledger.replies.spent == 20
+  expect after(events, plan_with_replies(:end_of_item)).ledger.replies.spent == 0
+}
+
+test "an item allows only so many replies, not counting any that were withdrawn" {
+  reply = granted_reply("Bo")
+  expect after([reply]) fails :no_replies_left
+  expect after([reply, spoke("Bo", 1), reply, reply], plan_with_replies()) fails :no_replies_left
+  expect after([reply, reply, withdrew("Bo"), reply, :closed, reply], plan_with_replies()).turns()
+    == ["Bo 30, Rita 360"]
+}
+
+test "reply time that an item didn't need is given back when it closes" {
+  sitting = after([granted_reply("Bo"), spoke("Bo", 20), :closed], plan_with_replies())
+  expect (sitting.ledger.replies.left, sitting.ledger.unused) == (60, 40)
 }

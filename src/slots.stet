@@ -14,13 +14,18 @@ pub data Wait { bid: Bid, lack: Lack }
 pub data Lineup { slots: List<Slot> = [], waiting: List<Wait> = [] }
 
 // The time that hasn't been promised to a speaker yet.
-pub data Funds { by_group: List<Int>, interpretation: Seconds = 0 }
+pub data Funds { by_group: List<Int>, interpretation: Seconds = 0, replies: Seconds = 0 }
 
 pub spec fn promised_to(slots: [Slot], group: Int) -> Int {
-  slots.sum(slot => if slot.bid.speaker.group == group { slot.seconds } else { 0 })
+  slots.sum(slot => if slot.bid.purpose == :speech and slot.bid.speaker.group == group {
+    slot.seconds
+  } else {
+    0
+  })
 }
 
-// Gives each request in turn what it asks for, or what its group has left. A speech is never cut to
+// Gives each request in turn what it asks for, or what its group has left. A reply draws on the
+// reserve for replies instead. A speech is never cut to
 // less than `shortest`, and waits instead. It also waits if there's no time to interpret it, since
 // its group can't be made to pay for that.
 pub fn fill(queue: [Bid], edit funds: Funds, shortest: Positive) -> Lineup {
@@ -36,20 +41,31 @@ pub fn fill(queue: [Bid], edit funds: Funds, shortest: Positive) -> Lineup {
       and funds.by_group[group] >= min(had, 0)
   }
 
-  // Every slot's interpretation is paid for.
+  // The same holds for the reserves, which can't be negative.
+  claim result.slots.sum(slot => if slot.bid.purpose == :reply { slot.seconds } else { 0 })
+    == (old funds).replies - funds.replies
   claim result.slots.sum(slot => slot.bid.speaker.delay)
     == (old funds).interpretation - funds.interpretation
 
   var lineup = Lineup {}
   for position, bid in queue {
-    seconds = min(bid.seconds, funds.by_group[bid.speaker.group])
+    available = match bid.purpose {
+      :speech => funds.by_group[bid.speaker.group]
+      :reply => funds.replies
+    }
+
+    seconds = min(bid.seconds, available)
     if seconds < min(bid.seconds, shortest) {
       lineup.waiting.push(Wait { bid, lack: :speaking_time })
     } else if bid.speaker.delay > funds.interpretation {
       lineup.waiting.push(Wait { bid, lack: :interpretation_time })
     } else {
       funds.interpretation -= bid.speaker.delay
-      funds.by_group[bid.speaker.group] -= seconds
+      match bid.purpose {
+        :speech => funds.by_group[bid.speaker.group] -= seconds
+        :reply => funds.replies -= seconds
+      }
+
       lineup.slots.push(Slot { bid, position, seconds })
     }
   }
@@ -61,6 +77,9 @@ pub fn fill(queue: [Bid], edit funds: Funds, shortest: Positive) -> Lineup {
 // any total of requests.
 pub fn shortfalls(queue: [Bid], by_group: [Int]) -> List<i128> {
   var short = by_group.map(seconds => -i128(seconds))
-  for bid in queue { short[bid.speaker.group] += bid.seconds }
+  for bid in queue {
+    if bid.purpose == :speech { short[bid.speaker.group] += bid.seconds }
+  }
+
   short.map(seconds => max(seconds, 0))
 }
