@@ -83,6 +83,14 @@ pub fn Ledger.interpret(edit self, seconds: Seconds) {
   @interpretation.spent += seconds
 }
 
+// Moves time between the reserve for interpretation and unused time.
+pub fn Ledger.set_interpretation(edit self, reserve: Seconds) {
+  require reserve <= @interpretation_funds()
+
+  @unused = @interpretation_funds() - reserve
+  @interpretation.left = reserve
+}
+
 pub fn Ledger.pay_for_reply(edit self, seconds: Seconds) {
   require seconds <= @replies.left
 

@@ -31,7 +31,8 @@ pub data Interpretation {
   // For each language, how long the house waits after a speech for the interpreters to finish. A
   // member with no language needs no wait.
   delay_seconds: Map<Text, Seconds> = Map(),
-  reserve_seconds: Seconds = 0,
+  // The reserve that the sitting opens with. If it's left out, the library sizes one.
+  reserve_seconds: Seconds? = none,
 }
 
 // The house reserves `seconds` for each of `per_item` replies on every item.
@@ -44,6 +45,8 @@ pub Plan is Json
 
 pub fn Plan.seats(self) -> List<Int> { @groups.map(group => Int(group.seats)) }
 pub fn Plan.weights(self) -> List<Int> { @agenda.map(item => Int(item.weight)) }
+
+pub fn Plan.longest_delay(self) -> Int { @rules.interpretation.delay_seconds.values().max() else 0 }
 
 pub type Kind = group | item | member | language
 

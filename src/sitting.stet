@@ -1,11 +1,11 @@
 // The library's entry point: a sitting that's opened from a plan, and then told what happens.
+import ./budget
 import ./events { Event, Refusal, Yield }
 import ./ledger { Ledger }
-import ./plan { Count, Plan, PlanError, Positive }
+import ./plan { Count, Plan, Positive }
 import ./roster { Bid, Roster, Speaker }
 import ./rotation { Rotation }
-import ./shares { Seconds }
-import ./slots { Funds, Lineup, Slot }
+import ./slots { Lineup, Slot }
 
 pub type Sitting {
   pub readonly plan: Plan,
@@ -22,27 +22,13 @@ pub type Sitting {
 pub fn Sitting.new(plan: Plan) -> Sitting {
   roster = Roster(plan)
   queues = roster.queues(plan)
-  Sitting { plan, ledger: opening_ledger(plan), roster, queues, rotation: Rotation(plan.seats()) }
-}
-
-fn opening_ledger(plan: Plan) -> Ledger {
-  rules = plan.rules
-  var left: Seconds = plan.length_seconds
-  _ = set_aside(edit left, rules.base_seconds, plan.groups.size * plan.agenda.size)
-  replies_on_an_item =
-    rules.replies.seconds.checked_mul(rules.replies.per_item) else fail PlanError.too_short
-  replies = set_aside(edit left, replies_on_an_item, plan.agenda.size)
-  interpretation = set_aside(edit left, rules.interpretation.reserve_seconds, 1)
-
-  allotments = shares.allot(rules.base_seconds, left, plan.seats(), plan.weights())
-  Ledger(plan.length_seconds, allotments, interpretation, replies)
-}
-
-// Takes `count` lots of `seconds` out of `left`, and returns their total.
-fn set_aside(edit left: Seconds, seconds: Seconds, count: Count) -> Seconds {
-  total = seconds.checked_mul(count) else fail PlanError.too_short
-  left = Seconds.of(left - total) else fail PlanError.too_short
-  total
+  Sitting {
+    plan,
+    ledger: budget.opening(plan, queues),
+    roster,
+    queues,
+    rotation: Rotation(plan.seats()),
+  }
 }
 
 pub fn Sitting.is_over(self) -> Bool { @item == @queues.size }
@@ -112,7 +98,7 @@ fn Sitting.yield_time(edit self, gift: Yield) {
   @ledger.release(giver, @item, gift.seconds)
   match receiver {
     some(group) => @ledger.grant(group, @item, gift.seconds)
-    none => @share_out_unused(yielder: giver)
+    none => @share_out(yielder: giver)
   }
 }
 
@@ -125,18 +111,11 @@ fn Sitting.close_item(edit self) {
 
   @ledger.carry_over(@item - 1)
   @ledger.trim_replies(@open_replies() * @plan.rules.replies.seconds)
-  @share_out_unused(yielder: none)
+  @share_out(yielder: none)
 }
 
-// Gives unused time to the groups that have asked for more than they have on this item.
-fn Sitting.share_out_unused(edit self, yielder: Size?) {
-  pool = @ledger.unused
-  var needs =
-    slots.shortfalls(@queues[@item], @ledger.time_on(@item)).map(short => Int(min(short, pool)))
-  if yielder is some(group) { needs[group] = 0 }
-  for group, seconds in shares.split_up_to(pool, @plan.seats(), needs) {
-    @ledger.grant(group, @item, seconds)
-  }
+fn Sitting.share_out(edit self, yielder: Size?) {
+  @ledger = budget.share_out(@plan, @ledger, @item, @queues[@item..], @open_replies(), yielder)
 }
 
 // How many replies can still be granted, on this item and the later ones.
@@ -180,20 +159,8 @@ fn Sitting.speaking_order(self, turns: [Slot], rotation: Rotation) -> List<Slot>
   }
 }
 
-// Who gets time on each item from this one up to `end`. What a group doesn't need on one item
-// counts toward its next.
+// Who gets time on each item from this one up to `end`.
 fn Sitting.lineups(self, end: Size) -> List<Lineup> {
-  var funds = Funds {
-    by_group: List.filled(@plan.groups.size, 0),
-    interpretation: @ledger.interpretation_funds(),
-    replies: @ledger.replies.left,
-  }
-
-  var lineups = List<Lineup>()
-  for item in @item..end {
-    for group, account in @ledger.accounts { funds.by_group[group] += account.by_item[item] }
-    lineups.push(slots.fill(@queues[item], edit funds, @plan.rules.shortest_speech_seconds))
-  }
-
-  lineups
+  shortest = @plan.rules.shortest_speech_seconds
+  slots.fill_agenda(@ledger, @item, @queues[@item..end], shortest, @ledger.interpretation_funds())
 }

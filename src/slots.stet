@@ -1,4 +1,5 @@
 // Decides which requests get time, and how much.
+import ./ledger { Ledger }
 import ./plan { Positive }
 import ./roster { Bid }
 import ./shares { Seconds }
@@ -22,6 +23,26 @@ pub spec fn promised_to(slots: [Slot], group: Int) -> Int {
   } else {
     0
   })
+}
+
+// Fills `queues`, which are those of `first_item` and the items after it. What a group doesn't need
+// on one item counts toward its next.
+pub fn fill_agenda(
+  ledger: Ledger,
+  first_item: Size,
+  queues: [List<Bid>],
+  shortest: Positive,
+  interpretation: Seconds,
+) -> List<Lineup> {
+  by_group = List.filled(ledger.accounts.size, 0)
+  var funds = Funds { by_group, interpretation, replies: ledger.replies.left }
+  var lineups = List<Lineup>()
+  for ahead, queue in queues {
+    for group, seconds in ledger.time_on(first_item + ahead) { funds.by_group[group] += seconds }
+    lineups.push(fill(queue, edit funds, shortest))
+  }
+
+  lineups
 }
 
 // Gives each request in turn what it asks for, or what its group has left. A reply draws on the

@@ -1,0 +1,109 @@
+// Divides time between the reserves and the groups: all of it when the sitting opens, and whatever
+// comes back to the house after that.
+import ./ledger { Ledger }
+import ./plan { Count, Plan, PlanError }
+import ./roster { Bid }
+import ./shares { Seconds }
+import ./slots
+
+pub fn opening(plan: Plan, queues: [List<Bid>]) -> Ledger {
+  rules = plan.rules
+  var left: Seconds = plan.length_seconds
+  _ = set_aside(edit left, rules.base_seconds, plan.groups.size * plan.agenda.size)
+  reply_count = rules.replies.per_item.checked_mul(plan.agenda.size) else fail PlanError.too_short
+  replies = set_aside(edit left, rules.replies.seconds, reply_count)
+
+  // Every speaker is allowed the longest delay here. With their real delays, choosing a language
+  // would shrink the speaker's own group's share.
+  delays = List.filled(plan.requests.size, plan.longest_delay())
+  interpretation = rules.interpretation.reserve_seconds
+    else size_reserve(plan, left, delays, reply_count, reserve => {
+      speakers_listed(plan, divide(plan, left, reserve, replies), 0, queues)
+    })
+
+  if interpretation > left { fail PlanError.too_short }
+  divide(plan, left, interpretation, replies)
+}
+
+// Takes `count` lots of `seconds` out of `left`, and returns their total.
+fn set_aside(edit left: Seconds, seconds: Seconds, count: Count) -> Seconds {
+  total = seconds.checked_mul(count) else fail PlanError.too_short
+  left = Seconds.of(left - total) else fail PlanError.too_short
+  total
+}
+
+// `left` is what remains of the sitting after the base allowances and the replies.
+fn divide(plan: Plan, left: Seconds, interpretation: Seconds, replies: Seconds) -> Ledger {
+  base = plan.rules.base_seconds
+  allotments = shares.allot(base, left - interpretation, plan.seats(), plan.weights())
+  Ledger(plan.length_seconds, allotments, interpretation, replies)
+}
+
+// Sets the reserve for interpretation anew, and gives the rest of the house's free time to the
+// groups that have asked for more than they have on `item`. `queues` start with that item's.
+pub fn share_out(
+  plan: Plan,
+  ledger: Ledger,
+  item: Size,
+  queues: [List<Bid>],
+  open_replies: Count,
+  yielder: Size?,
+) -> Ledger {
+  pool = ledger.interpretation_funds()
+  var needs = slots.shortfalls(queues[0], ledger.time_on(item)).map(short => Int(min(short, pool)))
+  if yielder is some(group) { needs[group] = 0 }
+
+  delays = queues.flat_map(queue => queue.map(bid => Int(bid.speaker.delay)))
+  interpretation = size_reserve(plan, pool, delays, open_replies, reserve => {
+    speakers_listed(plan, top_up(plan, ledger, item, needs, reserve), item, queues)
+  })
+
+  top_up(plan, ledger, item, needs, interpretation)
+}
+
+fn top_up(plan: Plan, take ledger: Ledger, item: Size, needs: [Int], reserve: Seconds) -> Ledger {
+  ledger.set_interpretation(reserve)
+  for group, seconds in shares.split_up_to(ledger.unused, plan.seats(), needs) {
+    ledger.grant(group, item, seconds)
+  }
+
+  ledger
+}
+
+// Returns how much of `pool` to keep for interpretation: enough for any reply, for the speakers
+// that are listed, and for one more from each group. `delays` has one for each request.
+//
+// A larger reserve leaves time for fewer speakers, as `listed_with` tells, so this searches for the
+// number of speakers at which the two meet.
+fn size_reserve(
+  plan: Plan,
+  pool: Seconds,
+  delays: [Int],
+  replies: Count,
+  listed_with: fn(Seconds) -> Int,
+) -> Seconds {
+  claim result <= pool
+
+  longest_first = delays.sorted_by(delay => -delay)
+  for_replies = i128(replies) * plan.longest_delay()
+  var low = 0, high = delays.size
+  while low < high {
+    speakers = (low + high) / 2
+    listed = listed_with(enough_for(longest_first[..speakers], for_replies, pool))
+    if listed + plan.groups.size <= speakers { high = speakers } else { low = speakers + 1 }
+  }
+
+  enough_for(longest_first[..high], for_replies, pool)
+}
+
+// If the pool is too small, it's all reserved, and some speakers may have to wait.
+fn enough_for(delays: [Int], for_replies: i128, pool: Seconds) -> Seconds {
+  Seconds(min(for_replies + delays.sum(delay => i128(delay)), pool))
+}
+
+// How many speakers would have a turn if interpretation were no obstacle.
+fn speakers_listed(plan: Plan, ledger: Ledger, item: Size, queues: [List<Bid>]) -> Int {
+  shortest = plan.rules.shortest_speech_seconds
+  slots.fill_agenda(ledger, item, queues, shortest, interpretation: Int.max_value())
+    .sum(lineup => lineup.slots.size)
+}
