@@ -6,7 +6,33 @@ import ./roster { Bid }
 import ./shares { Seconds }
 import ./slots
 
+// Every group has its base allowance on each item. All that the allowances and the reserves leave
+// is shared in proportion to seats.
+pub spec fn is_shared_fairly(plan: Plan, ledger: Ledger) -> Bool {
+  base = plan.rules.base_seconds
+  bases = base * plan.agenda.size
+  shared = plan.length_seconds
+    - bases * plan.groups.size
+    - ledger.interpretation.left
+    - ledger.replies.left
+  all_seats = plan.groups.sum(group => group.seats)
+  ledger.accounts.size == plan.groups.size and every group, account in ledger.accounts {
+    account.by_item.size == plan.agenda.size
+      and account.by_item.all(seconds => seconds >= base)
+      and shares.is_proportional(
+        account.by_item.sum() - bases,
+        shared,
+        plan.groups[group].seats,
+        all_seats,
+      )
+  }
+}
+
 pub fn opening(plan: Plan, queues: [List<Bid>]) -> Ledger {
+  claim if succeeds {
+    result.length == plan.length_seconds and is_shared_fairly(plan, result)
+  }
+
   rules = plan.rules
   var left: Seconds = plan.length_seconds
   _ = set_aside(edit left, rules.base_seconds, plan.groups.size * plan.agenda.size)
@@ -39,6 +65,12 @@ fn divide(plan: Plan, left: Seconds, interpretation: Seconds, replies: Seconds) 
   Ledger(plan.length_seconds, allotments, interpretation, replies)
 }
 
+pub spec fn nobody_loses(before: Ledger, after: Ledger) -> Bool {
+  after.accounts.size == before.accounts.size and every group, account in before.accounts {
+    after.accounts[group].by_item.sum() >= account.by_item.sum()
+  }
+}
+
 // Sets the reserve for interpretation anew, and gives the rest of the house's free time to the
 // groups that have asked for more than they have on `item`. `queues` start with that item's.
 pub fn share_out(
@@ -49,6 +81,8 @@ pub fn share_out(
   open_replies: Count,
   yielder: Size?,
 ) -> Ledger {
+  claim result.length == ledger.length and nobody_loses(ledger, result)
+
   pool = ledger.interpretation_funds()
   var needs = slots.shortfalls(queues[0], ledger.time_on(item)).map(short => Int(min(short, pool)))
   if yielder is some(group) { needs[group] = 0 }
@@ -62,6 +96,8 @@ pub fn share_out(
 }
 
 fn top_up(plan: Plan, take ledger: Ledger, item: Size, needs: [Int], reserve: Seconds) -> Ledger {
+  claim result.length == (old ledger).length and nobody_loses(old ledger, result)
+
   ledger.set_interpretation(reserve)
   for group, seconds in shares.split_up_to(ledger.unused, plan.seats(), needs) {
     ledger.grant(group, item, seconds)

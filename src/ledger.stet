@@ -113,6 +113,7 @@ pub fn Ledger.charge(edit self, group: Size, seconds: Seconds) {
   spec had = (old @accounts)[group].by_item.sum()
 
   claim @length == old @length and @accounts.size == (old @accounts).size
+  claim @interpretation.spent == old @interpretation.spent and @replies.spent == old @replies.spent
   claim @accounts[group].spent == (old @accounts)[group].spent + seconds
   claim @accounts[group].by_item.sum() == max(had - seconds, 0)
 

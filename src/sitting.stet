@@ -20,6 +20,8 @@ pub type Sitting {
   claim @ledger.length == @plan.length_seconds
 
 pub fn Sitting.new(plan: Plan) -> Sitting {
+  claim if succeeds { budget.is_shared_fairly(plan, result.ledger) }
+
   roster = Roster(plan)
   queues = roster.queues(plan)
   Sitting {
@@ -33,8 +35,43 @@ pub fn Sitting.new(plan: Plan) -> Sitting {
 
 pub fn Sitting.is_over(self) -> Bool { @item == @queues.size }
 
+// What a speech of `seconds` does to the ledger.
+spec fn is_charged_fairly(before: Ledger, after: Ledger, speaker: Speaker, seconds: Int) -> Bool {
+  group = speaker.group
+  had = before.accounts[group].by_item.sum()
+  as_reply = after.replies.spent - before.replies.spent
+  charged = seconds - as_reply
+
+  // The group pays for no more than was spoken, and the delay is booked to interpretation.
+  0 <= charged <= seconds
+    and after.accounts[group].spent == before.accounts[group].spent + charged
+    and after.accounts[group].by_item.sum() == max(had - charged, 0)
+    and after.interpretation.spent == before.interpretation.spent + speaker.delay
+    // If the group can pay, nobody else does.
+    and (charged > had or every other, account in before.accounts {
+      other == group or after.accounts[other] == account
+    })
+}
+
+spec fn yielded_by(roster: Roster, group: Int, event: Event) -> Int {
+  if event is :yielded(gift) and roster.group(gift.group) == group { gift.seconds } else { 0 }
+}
+
+// An event that's refused changes nothing.
 pub fn Sitting.apply(edit self, event: Event) {
   claim if fails { identical(self, old self) }
+  claim if succeeds and event is :spoke(speech) {
+    (old @roster).speaker(speech.speaker) is some(speaker)
+      and is_charged_fairly(old @ledger, @ledger, speaker, speech.seconds)
+  }
+
+  // Apart from speeches, a group loses time only by yielding it, or when the sitting ends.
+  claim if event is not :spoke(_) and not @is_over() {
+    every group, account in (old @ledger).accounts {
+      @ledger.accounts[group].by_item.sum()
+        >= account.by_item.sum() - yielded_by(old @roster, group, event)
+    }
+  }
 
   if @is_over() { fail Refusal.sitting_is_over }
   match event {
