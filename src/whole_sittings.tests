@@ -1,0 +1,226 @@
+// Plays generated sittings, and holds each report against the rules, as a user would read them.
+import ./events { Event }
+import ./plan { Count, Plan, Positive, Replies, Timing }
+import ./report { Report, Turn }
+import ./samples { granted_reply, request, sample_plan, spoke, withdrew, yielded }
+import ./sitting { Sitting }
+
+type MemberNumber = Int where 0 <= it < 7
+type GroupNumber = Int where 0 <= it < 3
+type ItemNumber = Int where 0 <= it < 2
+type Few = Int where 0 <= it <= 3
+type Short = Int where 1 <= it <= 300
+
+// The generated parts of a plan. Its members and names are the sample's.
+data Setup {
+  seats: [Short; 3],
+  weights: [Short; 2],
+  minutes: Few,
+  base: Few,
+  shortest: Short,
+  delays: [Few; 7],
+  reserve: Few?,
+  replies: Few,
+  timing: Timing,
+  requests: List<(MemberNumber, ItemNumber, Short)>,
+}
+
+fn Setup.plan(self) -> Plan {
+  var plan = sample_plan()
+  plan.length_seconds = 400 + @minutes * 600
+  for at, edit group in plan.groups { group.seats = @seats[at] }
+  for at, edit item in plan.agenda { item.weight = @weights[at] }
+  for at, edit member in plan.members {
+    member.language = "language {at}"
+    plan.rules.interpretation.delay_seconds["language {at}"] = @delays[at] * 3
+  }
+
+  plan.rules.base_seconds = @base * 10
+  plan.rules.shortest_speech_seconds = @shortest
+  plan.rules.interpretation.reserve_seconds = @reserve.map(tens => tens * 10)
+  plan.rules.replies = Replies { seconds: 30, per_item: @replies, timing: @timing }
+  for (member, item, seconds) in @requests {
+    plan.requests.push(request(plan.members[member].name, plan.agenda[item].title, seconds))
+  }
+
+  plan
+}
+
+type Step =
+  | next_speaks(Short)
+  | next_overruns(Short)
+  | speaks(MemberNumber, Short)
+  | withdraws(MemberNumber)
+  | replies(MemberNumber)
+  | yields(GroupNumber, Short, GroupNumber?)
+  | closes
+
+fn Step.event(self, plan: Plan, report: Report) -> Event? {
+  next = report.running_order.first()?.turns.first()
+  match self {
+    :next_speaks(seconds) => spoke((try next).speaker, seconds)
+    :next_overruns(extra) => spoke((try next).speaker, (try next).seconds + extra * 4)
+    :speaks(member, seconds) => spoke(plan.members[member].name, seconds)
+    :withdraws(member) => withdrew(plan.members[member].name)
+    :replies(member) => granted_reply(plan.members[member].name)
+    :yields(group, seconds, to) =>
+      yielded(plan.groups[group].name, seconds, to.map(other => plan.groups[other].name))
+    :closes => :closed
+  }
+}
+
+// Passes `check` the sitting at its opening, and after each step.
+fn play(plan: Plan, steps: [Step], check: fn(Sitting)) {
+  var sitting = Sitting(plan)
+  check(sitting)
+  for step in steps {
+    event = step.event(plan, Report(sitting)) else continue
+    sitting.apply(event) catch _ { continue }  // A refused step changes nothing, which is proved.
+    check(sitting)
+  }
+}
+
+fn speech_seconds(turns: [Turn], group: Str) -> Int {
+  turns.filter(turn => turn.group == group and turn.purpose == :speech).sum(turn => turn.seconds)
+}
+
+test "the running order ends on time, and promises nobody more than they have" (
+  setup: Setup,
+  steps: List<Step>,
+) {
+  play(setup.plan(), steps, sitting => {
+    report = Report(sitting)
+    turns = report.running_order.flat_map(debate => debate.turns)
+    var clock = report.elapsed
+    for turn in turns {
+      expect turn.starts_at == clock
+      clock += turn.seconds + turn.interpretation
+    }
+
+    expect clock <= report.length
+    for group in report.groups { expect speech_seconds(turns, group.name) <= group.remaining }
+  })
+}
+
+test "if everyone keeps to time, an item runs just as it was listed" (
+  setup: Setup,
+  steps: List<Step>,
+) {
+  play(setup.plan(), steps, sitting => {
+    debate = Report(sitting).running_order.first() else return
+    var kept = copy sitting
+    for at, turn in debate.turns {
+      kept.apply(spoke(turn.speaker, turn.seconds))
+      expect Report(kept).running_order[0].turns == debate.turns[at + 1..]
+    }
+  })
+}
+
+test "nobody waits for time that their group has" (setup: Setup, steps: List<Step>) {
+  play(setup.plan(), steps, sitting => {
+    report = Report(sitting)
+    debate = report.running_order.first() else return
+    for group in report.groups {
+      spare = group.on_this_item - speech_seconds(debate.turns, group.name)
+      for waiting in debate.waiting {
+        if waiting.group == group.name
+            and waiting.purpose == :speech
+            and waiting.lacks == :speaking_time {
+          expect spare < min(waiting.seconds, setup.shortest)
+        }
+      }
+    }
+  })
+}
+
+test "at the opening, each request either has a turn or waits" (setup: Setup) {
+  plan = setup.plan()
+  for debate in Report(Sitting(plan)).running_order {
+    listed = debate.turns.map(turn => turn.speaker) + debate.waiting.map(waiting => waiting.speaker)
+    asked = plan.requests.filter(each => each.item == debate.title).map(each => Text(each.speaker))
+    expect listed.sorted() == asked.sorted()
+  }
+}
+
+test "with a reserve that the library sized, nobody opens waiting for interpretation" (
+  setup: Setup,
+) {
+  // With the shortest sitting, the base allowances may leave too little for any reserve.
+  plan = Setup { ..setup, reserve: none, minutes: max(setup.minutes, 1) }.plan()
+  for debate in Report(Sitting(plan)).running_order {
+    expect debate.waiting.all(waiting => waiting.lacks == :speaking_time)
+  }
+}
+
+// Works out who pays for a speech from the report before it, with none of the library's code.
+fn expect_paid_in_order(before: Report, after: Report, turn: Turn, seconds: Int) {
+  expect after.elapsed == before.elapsed + seconds + turn.interpretation
+  as_reply = if turn.purpose == :reply { min(seconds, turn.seconds) } else { 0 }
+  expect after.replies.spent == before.replies.spent + as_reply
+
+  own = before.groups.find_where(group => group.name == turn.group) else panic("it's listed")
+  had = before.groups[own].remaining
+  expect after.groups[own].remaining == max(had - (seconds - as_reply), 0)
+
+  beyond_own = max(seconds - as_reply - had, 0)
+  unused = before.unused - max(turn.interpretation - before.interpretation.remaining, 0)
+  expect after.unused == max(unused - beyond_own, 0)
+
+  others_had = before.groups.sum(group => group.remaining) - had
+  others_pay = min(max(beyond_own - unused, 0), others_had)
+  expect after.groups.sum(group => group.remaining) - after.groups[own].remaining
+    == others_had - others_pay
+  for at, group in before.groups {
+    if at == own or others_had == 0 { continue }
+    paid = group.remaining - after.groups[at].remaining
+    expect (paid * others_had - others_pay * group.remaining).abs() < others_had
+  }
+}
+
+test "a speech is accepted if it fits the sitting, and paid for in the right order" (
+  setup: Setup,
+  steps: List<Step>,
+  seconds: Short,
+) {
+  play(setup.plan(), steps, sitting => {
+    before = Report(sitting)
+    turn = before.running_order.first()?.turns.first() else return
+    most = before.length - before.elapsed - turn.interpretation
+    for length in [seconds, seconds * 5, most, most + 1] {
+      var tried = copy sitting
+      if length > most {
+        expect tried.apply(spoke(turn.speaker, length)) fails :past_the_end(most)
+      } else {
+        tried.apply(spoke(turn.speaker, length))
+        expect_paid_in_order(before, Report(tried), turn, length)
+      }
+    }
+  })
+}
+
+test "no number is too large" (
+  setup: Setup,
+  steps: List<Step>,
+  sizes: [Positive; 4],
+  replies: Count,
+) {
+  var plan = setup.plan()
+  plan.length_seconds = Int.max_value()
+  plan.groups[0].seats = sizes[0]
+  plan.agenda[0].weight = sizes[1]
+  plan.rules.interpretation.delay_seconds["language 0"] = sizes[2]
+  plan.rules.replies = Replies { seconds: 1, per_item: replies / 4 }
+  for edit asked in plan.requests { asked.seconds = sizes[3] }
+
+  var sitting = Sitting(plan)
+  for step in steps {
+    report = Report(sitting)
+    event = match step {
+      :next_overruns(_) =>
+        spoke((report.running_order.first()?.turns.first() else continue).speaker, sizes[0])
+      else => step.event(plan, report) else continue
+    }
+
+    sitting.apply(event) catch _ { continue }
+  }
+}
