@@ -48,6 +48,18 @@ test "the report is printed as tables" with scenarios {
   })
 }
 
+const example_plan: [u8] = embed "../examples/plan.json"
+const example_events: [u8] = embed "../examples/events.jsonl"
+const example_report: [u8] = embed "../examples/report.txt"
+
+test "the example has an overrun, a reply, a yield and someone waiting" with scenarios {
+  with_tool(() => {
+    write_file("plan", example_plan)
+    write_file("events", example_events)
+    expect run_command("plan events").stdout.bytes == example_report
+  })
+}
+
 test "the report can be read back as JSON" with scenarios {
   with_tool(() => {
     report = json.decode_strict<Report>(run_command("plan --json").stdout)
