@@ -109,7 +109,12 @@ pub fn Ledger.trim_replies(edit self, needed: Seconds) {
 // the rest comes from unused time, then from the other groups in proportion to what they have left,
 // and last from the reserves.
 pub fn Ledger.charge(edit self, group: Size, seconds: Seconds) {
-  require group < @accounts.size, seconds <= @left()
+  require group < @accounts.size
+  proved require seconds
+    <= @accounts.sum(account => account.by_item.sum())
+      + @interpretation.left
+      + @replies.left
+      + @unused
   spec had = (old @accounts)[group].by_item.sum()
 
   claim @length == old @length and @accounts.size == (old @accounts).size

@@ -243,3 +243,9 @@ test "reply time that an item didn't need is given back when it closes" {
   sitting = after([granted_reply("Bo"), spoke("Bo", 20), :closed], plan_with_replies())
   expect (sitting.ledger.replies.left, sitting.ledger.unused) == (60, 40)
 }
+
+test "a reply waits if an overrun has taken its reserve" {
+  sitting = after([spoke("Rita", 1440 + 91), granted_reply("Bo")], plan_with_replies())
+  expect sitting.turns() == ["", ""]
+  expect sitting.running_order()[0].waiting[0].bid.purpose == :reply
+}
