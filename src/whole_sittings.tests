@@ -1,73 +1,9 @@
 // Plays generated sittings, and holds each report against the rules, as a user would read them.
-import ./events { Event }
-import ./plan { Count, Plan, Positive, Replies, Timing }
+import ./generated { Setup, Short, Step }
+import ./plan { Count, Plan, Positive, Replies }
 import ./report { Report, Turn }
-import ./samples { granted_reply, request, sample_plan, spoke, withdrew, yielded }
+import ./samples { spoke }
 import ./sitting { Sitting }
-
-type MemberNumber = Int where 0 <= it < 7
-type GroupNumber = Int where 0 <= it < 3
-type ItemNumber = Int where 0 <= it < 2
-type Few = Int where 0 <= it <= 3
-type Short = Int where 1 <= it <= 300
-
-// The generated parts of a plan. Its members and names are the sample's.
-data Setup {
-  seats: [Short; 3],
-  weights: [Short; 2],
-  minutes: Few,
-  base: Few,
-  shortest: Short,
-  delays: [Few; 7],
-  reserve: Few?,
-  replies: Few,
-  timing: Timing,
-  requests: List<(MemberNumber, ItemNumber, Short)>,
-}
-
-fn Setup.plan(self) -> Plan {
-  var plan = sample_plan()
-  plan.length_seconds = 400 + @minutes * 600
-  for at, edit group in plan.groups { group.seats = @seats[at] }
-  for at, edit item in plan.agenda { item.weight = @weights[at] }
-  for at, edit member in plan.members {
-    member.language = "language {at}"
-    plan.rules.interpretation.delay_seconds["language {at}"] = @delays[at] * 3
-  }
-
-  plan.rules.base_seconds = @base * 10
-  plan.rules.shortest_speech_seconds = @shortest
-  plan.rules.interpretation.reserve_seconds = @reserve.map(tens => tens * 10)
-  plan.rules.replies = Replies { seconds: 30, per_item: @replies, timing: @timing }
-  for (member, item, seconds) in @requests {
-    plan.requests.push(request(plan.members[member].name, plan.agenda[item].title, seconds))
-  }
-
-  plan
-}
-
-type Step =
-  | next_speaks(Short)
-  | next_overruns(Short)
-  | speaks(MemberNumber, Short)
-  | withdraws(MemberNumber)
-  | replies(MemberNumber)
-  | yields(GroupNumber, Short, GroupNumber?)
-  | closes
-
-fn Step.event(self, plan: Plan, report: Report) -> Event? {
-  next = report.running_order.first()?.turns.first()
-  match self {
-    :next_speaks(seconds) => spoke((try next).speaker, seconds)
-    :next_overruns(extra) => spoke((try next).speaker, (try next).seconds + extra * 4)
-    :speaks(member, seconds) => spoke(plan.members[member].name, seconds)
-    :withdraws(member) => withdrew(plan.members[member].name)
-    :replies(member) => granted_reply(plan.members[member].name)
-    :yields(group, seconds, to) =>
-      yielded(plan.groups[group].name, seconds, to.map(other => plan.groups[other].name))
-    :closes => :closed
-  }
-}
 
 // Passes `check` the sitting at its opening, and after each step.
 fn play(plan: Plan, steps: [Step], check: fn(Sitting)) {
@@ -146,7 +82,7 @@ test "with a reserve that the library sized, nobody opens waiting for interpreta
   setup: Setup,
 ) {
   // With the shortest sitting, the base allowances may leave too little for any reserve.
-  plan = Setup { ..setup, reserve: none, minutes: max(setup.minutes, 1) }.plan()
+  plan = Setup { ..setup, reserve: none, spare: max(setup.spare, 600) }.plan()
   for debate in Report(Sitting(plan)).running_order {
     expect debate.waiting.all(waiting => waiting.lacks == :speaking_time)
   }
@@ -209,7 +145,7 @@ test "no number is too large" (
   plan.groups[0].seats = sizes[0]
   plan.agenda[0].weight = sizes[1]
   plan.rules.interpretation.delay_seconds["language 0"] = sizes[2]
-  plan.rules.replies = Replies { seconds: 1, per_item: replies / 4 }
+  plan.rules.replies = Replies { seconds: 1, per_item: replies / 2 / plan.agenda.size }
   for edit asked in plan.requests { asked.seconds = sizes[3] }
 
   var sitting = Sitting(plan)

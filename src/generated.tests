@@ -1,0 +1,78 @@
+// Generated plans and events, for the tests that play whole sittings.
+import ./events { Event }
+import ./plan { Group, Item, Member, Plan, Replies, Timing }
+import ./report { Report }
+import ./samples { granted_reply, request, spoke, withdrew, yielded }
+
+pub type Short = Int where 1 <= it <= 300
+type Few = Int where 0 <= it <= 3
+type Spare = Int where 0 <= it <= 2400
+type MemberNumber = Int where 0 <= it < 7
+
+// A plan has up to five groups and five items. A position that's past the last wraps around.
+type Position = Int where 0 <= it < 5
+
+// The generated parts of a plan.
+pub data Setup {
+  last_group: Position,
+  last_item: Position,
+  seats: [Short; 5],
+  weights: [Short; 5],
+  spare: Spare,  // What the base allowances, the replies and a fixed reserve leave.
+  base: Few,
+  shortest: Short,
+  members: [(Position, Few); 7],  // Each one's group, and how long their delay is.
+  reserve: Few?,
+  replies: Few,
+  timing: Timing,
+  requests: List<(MemberNumber, Position, Short)>,
+}
+
+pub fn Setup.plan(self) -> Plan {
+  groups = List.filled_by(@last_group + 1, at => Group { name: "group {at}", seats: @seats[at] })
+  agenda = List.filled_by(@last_item + 1, at => Item { title: "item {at}", weight: @weights[at] })
+  needed = (@base * 10 * groups.size + @replies * 30) * agenda.size + (@reserve else 0) * 10
+  var plan = Plan { length_seconds: max(needed + @spare, 1), groups, agenda }
+  for at, (position, delay) in @members {
+    group = groups[position % groups.size].name
+    plan.members.push(Member { name: "member {at}", group, language: "language {at}" })
+    plan.rules.interpretation.delay_seconds["language {at}"] = delay * 3
+  }
+
+  plan.rules.base_seconds = @base * 10
+  plan.rules.shortest_speech_seconds = @shortest
+  plan.rules.interpretation.reserve_seconds = @reserve.map(tens => tens * 10)
+  plan.rules.replies = Replies { seconds: 30, per_item: @replies, timing: @timing }
+  for (member, item, seconds) in @requests {
+    title = agenda[item % agenda.size].title
+    plan.requests.push(request(plan.members[member].name, title, seconds))
+  }
+
+  plan
+}
+
+pub type Step =
+  | next_speaks(Short)
+  | next_overruns(Short)
+  | speaks(MemberNumber, Short)
+  | withdraws(MemberNumber)
+  | replies(MemberNumber)
+  | yields(Position, Short, Position?)
+  | closes
+
+// Returns none if the step is about the next speaker, and there isn't one.
+pub fn Step.event(self, plan: Plan, report: Report) -> Event? {
+  next = report.running_order.first()?.turns.first()
+  match self {
+    :next_speaks(seconds) => spoke((try next).speaker, seconds)
+    :next_overruns(extra) => spoke((try next).speaker, (try next).seconds + extra * 4)
+    :speaks(member, seconds) => spoke(plan.members[member].name, seconds)
+    :withdraws(member) => withdrew(plan.members[member].name)
+    :replies(member) => granted_reply(plan.members[member].name)
+    :yields(group, seconds, to) =>
+      yielded(group_at(plan, group).name, seconds, to.map(other => group_at(plan, other).name))
+    :closes => :closed
+  }
+}
+
+fn group_at(plan: Plan, position: Position) -> Group { plan.groups[position % plan.groups.size] }
