@@ -58,9 +58,13 @@ pub type Step =
   | withdraws(MemberNumber)
   | replies(MemberNumber)
   | yields(Position, Short, Position?)
+  | yields_all(Position, Position?)
   | closes
+  | names_a_stranger(Stranger)
 
-// Returns none if the step is about the next speaker, and there isn't one.
+type Stranger = speaks | withdraws | replies | yields | receives
+
+// Returns none if the step needs a next speaker or time to yield, and there isn't any.
 pub fn Step.event(self, plan: Plan, report: Report) -> Event? {
   next = report.running_order.first()?.turns.first()
   match self {
@@ -71,7 +75,17 @@ pub fn Step.event(self, plan: Plan, report: Report) -> Event? {
     :replies(member) => granted_reply(plan.members[member].name)
     :yields(group, seconds, to) =>
       yielded(group_at(plan, group).name, seconds, to.map(other => group_at(plan, other).name))
+    :yields_all(group, to) => {
+      all = report.groups[group % plan.groups.size].on_this_item
+      if all == 0 { return none }
+      yielded(group_at(plan, group).name, all, to.map(other => group_at(plan, other).name))
+    }
     :closes => :closed
+    :names_a_stranger(:speaks) => spoke("stranger", 1)
+    :names_a_stranger(:withdraws) => withdrew("stranger")
+    :names_a_stranger(:replies) => granted_reply("stranger")
+    :names_a_stranger(:yields) => yielded("stranger", 1)
+    :names_a_stranger(:receives) => yielded(plan.groups[0].name, 1, to: "stranger")
   }
 }
 

@@ -1,6 +1,7 @@
 // A slow, plain sitting, written from README.md and NOTES.md. It shares only types with the
 // library, and has to stay that way, or one slip would change both.
-import ./generated { Setup }
+import ./events { Event, Refusal, Yield }
+import ./generated { Setup, Step }
 import ./plan { Member, Plan }
 import ./report { Debate, GroupTime, Report, ReservedTime, Turn, Waiting }
 import ./roster { Purpose }
@@ -18,6 +19,7 @@ data Model {
   replies: ReservedTime,
   unused: Int = 0,
   asks: List<Ask>,
+  granted: Int = 0,       // The replies on this item, unless they were withdrawn.
   heard: List<Int> = [],  // The groups that have spoken on this item, in order.
 }
 
@@ -34,6 +36,9 @@ fn in_proportion(total: Int, weights: [Int]) -> List<Int> {
 
   parts
 }
+
+fn Model.has_member(self, name: Str) -> Bool { @plan.members.any(member => member.name == name) }
+fn Model.has_group(self, name: Str) -> Bool { @plan.groups.any(group => group.name == name) }
 
 fn Model.member(self, name: Str) -> Member {
   @plan.members.first_where(member => member.name == name) else panic("the member is listed")
@@ -208,6 +213,191 @@ fn model_of(opened: Sitting) -> Model {
   model
 }
 
+fn Model.turn_of(self, speaker: Str) -> Turn? {
+  try @running_order()[0].turns.first_where(turn => turn.speaker == speaker)
+}
+
+fn Model.refusal(self, event: Event) -> Refusal? {
+  if @item == @plan.agenda.size { return :sitting_is_over }
+  match event {
+    :spoke(speech) => {
+      if not @has_member(speech.speaker) { return :unknown_member(speech.speaker) }
+      turn = @turn_of(speech.speaker) else return :no_turn(speech.speaker)
+      most = @plan.length_seconds - @elapsed() - turn.interpretation
+      if speech.seconds > most { return :past_the_end(most) }
+    }
+    :withdrew(mention) => {
+      if not @has_member(mention.speaker) { return :unknown_member(mention.speaker) }
+      if not @asks.any(ask => ask.item == @item and ask.speaker == mention.speaker) {
+        return :no_request(mention.speaker)
+      }
+    }
+    :granted_reply(mention) => {
+      if not @has_member(mention.speaker) { return :unknown_member(mention.speaker) }
+      if @granted == @plan.rules.replies.per_item { return :no_replies_left }
+    }
+    :yielded(gift) => {
+      if not @has_group(gift.group) { return :unknown_group(gift.group) }
+      if gift.to is some(name) and not @has_group(name) { return :unknown_group(name) }
+      if gift.to == gift.group { return :yields_to_itself }
+      most = @left[@group(gift.group)][@item]
+      if gift.seconds > most { return :yields_too_much(most) }
+    }
+    :closed => {}
+  }
+
+  none
+}
+
+// `reserve` is what the library kept for interpretation, in case the event sizes that again.
+fn Model.apply(edit self, event: Event, reserve: Int) {
+  match event {
+    :spoke(speech) => @speak(@turn_of(speech.speaker) else panic("it's accepted"), speech.seconds)
+    :withdrew(mention) => if @find_ask(mention.speaker, :reply) is some(reply) {
+      _ = @asks.remove(reply)
+      @granted -= 1
+    } else {
+      _ = @asks.remove(@find_ask(mention.speaker, :speech) else panic("it's accepted"))
+    }
+    :granted_reply(mention) => {
+      seconds = @plan.rules.replies.seconds
+      @asks.push(Ask { speaker: mention.speaker, item: @item, seconds, purpose: :reply })
+      @granted += 1
+    }
+    :yielded(gift) => @yield_time(gift, reserve)
+    :closed => @close(reserve)
+  }
+}
+
+fn Model.find_ask(self, speaker: Str, purpose: Purpose) -> Int? {
+  try @asks.find_where(
+    ask => (ask.item, ask.purpose) == (@item, purpose) and ask.speaker == speaker
+  )
+}
+
+// Pays as much of `owed` as `source` can.
+fn pay(edit owed: Int, edit source: Int) {
+  part = min(owed, source)
+  owed -= part
+  source -= part
+}
+
+fn Model.speak(edit self, turn: Turn, seconds: Int) {
+  group = @group(turn.group)
+  _ = @asks.remove(@ask_behind(turn))
+  if turn.purpose == :speech { @heard.push(group) }
+
+  var delay = turn.interpretation
+  @interpretation.spent += delay
+  pay(edit delay, edit @interpretation.remaining)
+  pay(edit delay, edit @unused)
+
+  as_reply = if turn.purpose == :reply { min(seconds, turn.seconds) } else { 0 }
+  @replies.spent += as_reply
+  @replies.remaining -= as_reply
+
+  var owed = seconds - as_reply
+  @spent[group] += owed
+  for edit own in @left[group] { pay(edit owed, edit own) }
+  pay(edit owed, edit @unused)
+  balances = @left.map(by_item => by_item.sum())
+  if balances.sum() > 0 {
+    var parts = in_proportion(min(owed, balances.sum()), balances)
+    owed -= parts.sum()
+    for other, edit by_item in @left {
+      for edit theirs in by_item { pay(edit parts[other], edit theirs) }
+    }
+  }
+
+  pay(edit owed, edit @replies.remaining)
+  pay(edit owed, edit @interpretation.remaining)
+}
+
+// The speaker's first request that has a turn. A brief one can pass their longer one that waits.
+fn Model.ask_behind(self, turn: Turn) -> Int {
+  @asks.find_where(ask => {
+    (ask.item, ask.purpose) == (@item, turn.purpose)
+      and ask.speaker == turn.speaker
+      and (ask.seconds == turn.seconds or turn.seconds >= @plan.rules.shortest_speech_seconds)
+  }) else panic("a turn was asked for")
+}
+
+fn Model.yield_time(edit self, gift: Yield, reserve: Int) {
+  giver = @group(gift.group)
+  @left[giver][@item] -= gift.seconds
+  if gift.to is some(name) {
+    @left[@group(name)][@item] += gift.seconds
+  } else {
+    @unused += gift.seconds
+    @share_out(reserve, giver)
+  }
+}
+
+fn Model.close(edit self, reserve: Int) {
+  closed = @item
+  @asks.retain(ask => ask.item != closed)
+  @heard.clear()
+  @granted = 0
+  @item += 1
+
+  still_needed = min(@replies.remaining, @replies_to_come() * @plan.rules.replies.seconds)
+  @unused += @replies.remaining - still_needed
+  @replies.remaining = still_needed
+
+  is_last = @item == @plan.agenda.size
+  for edit by_item in @left {
+    unspent = replace(edit by_item[closed], 0)
+    if is_last { @unused += unspent } else { by_item[closed + 1] += unspent }
+  }
+
+  if is_last {
+    @unused += replace(edit @interpretation.remaining, 0)
+  } else {
+    @share_out(reserve, none)
+  }
+}
+
+fn Model.replies_to_come(self) -> Int {
+  @plan.rules.replies.per_item * (@plan.agenda.size - @item) - @granted
+}
+
+fn Model.share_out(edit self, reserve: Int, yielder: Int?) {
+  pool = @interpretation.remaining + @unused
+  delays = @asks.map(ask => @delay_of(ask.speaker))
+  for_replies = @replies_to_come() * @longest_delay()
+  expect fair_reserves(pool, delays, for_replies, kept => @keeping(kept, yielder)).has(reserve)
+  self = @keeping(reserve, yielder)
+}
+
+// Keeps `reserve` for interpretation, and offers the rest by seats until nobody is short.
+fn Model.keeping(self, reserve: Int, yielder: Int?) -> Model {
+  var next = copy self
+  next.unused += next.interpretation.remaining - reserve
+  next.interpretation.remaining = reserve
+  loop {
+    seats = numbers(@left.size).map(group => {
+      if yielder != group and next.shortfall(group) > 0 {
+        Int(@plan.groups[group].seats)
+      } else {
+        0
+      }
+    })
+
+    if next.unused == 0 or seats.sum() == 0 { return next }
+    for group, offer in in_proportion(next.unused, seats) {
+      taken = min(offer, next.shortfall(group))
+      next.left[group][@item] += taken
+      next.unused -= taken
+    }
+  }
+}
+
+fn Model.shortfall(self, group: Int) -> Int {
+  speeches = @asks.filter(ask => ask.item == @item and ask.purpose == :speech)
+  asked = speeches.filter(ask => @group_of(ask.speaker) == group).sum(ask => ask.seconds)
+  max(asked - @left[group][@item], 0)
+}
+
 fn expect_same(sitting: Sitting, model: Model) {
   expect sitting.ledger.accounts.map(account => account.by_item) == model.left
   expect Report(sitting) == model.report()
@@ -227,4 +417,26 @@ test "a plan is accepted just if its allowances and reserves fit" (setup: Setup)
   if needed > 1 {
     expect Sitting(Plan { ..plan, length_seconds: needed - 1 }) fails :too_short
   }
+}
+
+fn play_both(plan: Plan, steps: [Step]) {
+  var sitting = Sitting(plan), model = model_of(sitting)
+  for step in steps {
+    event = step.event(plan, model.report()) else continue
+    if model.refusal(event) is some(refusal) {
+      expect sitting.apply(event) fails refusal
+    } else {
+      sitting.apply(event)
+      model.apply(event, sitting.ledger.interpretation.left)
+    }
+
+    expect_same(sitting, model)
+  }
+}
+
+test "each event is accepted or refused as in the model, and leaves the same sitting" (
+  setup: Setup,
+  steps: List<Step>,
+) {
+  play_both(setup.plan(), steps)
 }
