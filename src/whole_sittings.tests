@@ -11,7 +11,7 @@ fn play(plan: Plan, steps: [Step], check: fn(Sitting)) {
   check(sitting)
   for step in steps {
     event = step.event(plan, Report(sitting)) else continue
-    sitting.apply(event) catch _ { continue }  // A refused step changes nothing, which is proved.
+    sitting.apply(event) catch _ { continue }  // model.tests checks which steps are refused.
     check(sitting)
   }
 }
@@ -85,6 +85,52 @@ test "with a reserve that the library sized, nobody opens waiting for interpreta
   plan = Setup { ..setup, reserve: none, spare: max(setup.spare, 600) }.plan()
   for debate in Report(Sitting(plan)).running_order {
     expect debate.waiting.all(waiting => waiting.lacks == :speaking_time)
+  }
+}
+
+// Counts the speeches that follow one from the same group.
+fn repeats(groups: [Text]) -> Int {
+  var count = 0
+  for at in 1..groups.size {
+    if groups[at] == groups[at - 1] { count += 1 }
+  }
+
+  count
+}
+
+// No order can do better than this, since a group needs another group's speech between each two of
+// its own. `just_heard` is the group that gave the latest speech, if any has.
+fn unavoidable_repeats(just_heard: [Text], groups: [Text]) -> Int {
+  forced = groups.map(group => {
+    gaps = (just_heard + groups).count(other => other == group) - 1
+    max(gaps - groups.count(other => other != group), 0)
+  })
+
+  forced.max() else 0
+}
+
+test "whatever has happened, no other order has fewer speeches in a row from one group" (
+  setup: Setup,
+  steps: List<Step>,
+) {
+  plan = setup.plan()
+  var sitting = Sitting(plan), just_heard = List<Text>()
+  for step in steps + [:closes] {
+    report = Report(sitting)
+    for ahead, debate in report.running_order {
+      before = if ahead == 0 { copy just_heard } else { List<Text>() }
+      groups = debate.turns.filter(turn => turn.purpose == :speech).map(turn => turn.group)
+      expect repeats(before + groups) == unavoidable_repeats(before, groups)
+    }
+
+    event = step.event(plan, report) else continue
+    sitting.apply(event) catch _ { continue }
+    if event is :closed { just_heard.clear() }
+    if event is :spoke(speech) {
+      turn = report.running_order[0].turns.first_where(turn => turn.speaker == speech.speaker)
+        else panic("only someone with a turn can speak")
+      if turn.purpose == :speech { just_heard = [turn.group] }
+    }
   }
 }
 
