@@ -1,4 +1,4 @@
-import ./plan { Replies, Timing }
+import ./plan { Item, Replies, Timing }
 import ./samples { granted_reply, request, sample_plan, spoke, withdrew, yielded }
 
 // Each group's time on each item, for Green, Red and Blue.
@@ -248,4 +248,37 @@ test "a reply waits if an overrun has taken its reserve" {
   sitting = after([spoke("Rita", 1440 + 91), granted_reply("Bo")], plan_with_replies())
   expect sitting.turns() == ["", ""]
   expect sitting.running_order()[0].waiting[0].bid.purpose == :reply
+}
+
+// On each of four items, the groups' time is as in `sample_plan`, and one reply of 30 seconds is
+// allowed.
+fn long_plan() -> Plan {
+  var plan = sample_plan([request("Gus", "Budget", 100), request("Rita", "Fisheries", 300)])
+  plan.agenda += [Item { title: "Trade" }, Item { title: "Health" }]
+  plan.length_seconds = 4 * (720 + 30)
+  plan.rules.replies = Replies { seconds: 30, per_item: 1 }
+  plan
+}
+
+test "time carries over from one item to the next, and no further" {
+  expect after([spoke("Gus", 100), :closed], long_plan()).grid()
+    == [[0, 140, 120, 120], [0, 720, 360, 360], [0, 480, 240, 240]]
+  expect after([spoke("Gus", 100), :closed, spoke("Rita", 300), :closed], long_plan()).grid()
+    == [[0, 0, 260, 120], [0, 0, 780, 360], [0, 0, 720, 240]]
+}
+
+test "an overrun on a middle item empties the nearest items first" {
+  expect after([:closed, spoke("Rita", 720 + 100)], long_plan()).grid()[1] == [0, 0, 260, 360]
+
+  // Red's 1440 seconds and the 30 that are unused leave 900 for the other groups to pay.
+  expect after([:closed, spoke("Rita", 1440 + 30 + 900)], long_plan()).grid()
+    == [[0, 0, 60, 120], [0, 0, 0, 0], [0, 0, 120, 240]]
+}
+
+test "each closing leaves the reply time for the items that remain" {
+  var sitting = after([:closed, granted_reply("Bo"), spoke("Bo", 20)], long_plan())
+  for expected in [(60, 40), (30, 70), (0, 2980)] {
+    sitting.apply(:closed)
+    expect (sitting.ledger.replies.left, sitting.ledger.unused) == expected
+  }
 }

@@ -38,16 +38,48 @@ def report_after(events):
     return report
 
 
+def check_groups(report, spent):
+    """Checks each group's time against what it opened with, and what its members have spoken."""
+    assert [group["name"] for group in report["groups"]] == list(spent)
+    for group, at_opening in zip(report["groups"], opening["groups"]):
+        name = group["name"]
+        assert group["spent"] == spent[name]
+        turns = [turn for debate in report["running_order"] for turn in debate["turns"]]
+        assert sum(turn["seconds"] for turn in turns if turn["group"] == name) <= group["remaining"]
+        if report["running_order"]:
+            yielded = ITEMS - len(report["running_order"]) if name == "g0" else 0
+            assert group["remaining"] >= at_opening["remaining"] - spent[name] - yielded
+
+
+def check_closing(before, after):
+    """Checks that a closing gives the groups what the house gave up, all of it on the next item."""
+    gains = 0
+    for was, now in zip(before["groups"], after["groups"]):
+        gain = now["remaining"] - was["remaining"]
+        assert gain >= 0 and now["on_this_item"] > was["on_this_item"] + gain
+        gains += gain
+    assert gains == before["reserved"] + before["unused"] - after["reserved"] - after["unused"]
+    assert after["replies"]["remaining"] == 2 * 60 * len(after["running_order"])
+
+
 # Everyone on the opening list finishes a second early, and a group yields before each item closes.
+opening = report_after([])
 events, elapsed = [], 0
-for debate in report_after([])["running_order"]:
+spent = {group["name"]: 0 for group in plan["groups"]}
+for item, debate in enumerate(opening["running_order"]):
     assert len(debate["turns"]) + len(debate["waiting"]) == MEMBERS
     for turn in debate["turns"]:
         events.append({"event": "spoke", "speaker": turn["speaker"], "seconds": turn["seconds"] - 1})
         elapsed += turn["seconds"] - 1 + turn["interpretation"]
+        spent[turn["group"]] += turn["seconds"] - 1
     events += [{"event": "yielded", "group": "g0", "seconds": 1}, {"event": "closed"}]
+    if item in (1, ITEMS // 2, ITEMS - 2):
+        closed = report_after(events)
+        check_groups(closed, spent)
+        check_closing(report_after(events[:-1]), closed)
 
 end = report_after(events)
+check_groups(end, spent)
 assert len(events) > 5000
 assert (end["elapsed"], end["unused"]) == (elapsed, plan["length_seconds"] - elapsed)
 assert end["running_order"] == []
