@@ -28,10 +28,47 @@ pub spec fn is_shared_fairly(plan: Plan, ledger: Ledger) -> Bool {
   }
 }
 
+// Each group's share is divided among the items by their weights.
+pub spec fn follows_agenda(plan: Plan, ledger: Ledger) -> Bool {
+  weights = plan.agenda.map(item => Int(item.weight))
+  every account in ledger.accounts {
+    shares.follows_weights(account.by_item, plan.rules.base_seconds, weights)
+  }
+}
+
+// What's left of the sitting after the base allowances and every reply that the rules allow.
+spec fn spare_seconds(plan: Plan) -> Int {
+  plan.length_seconds
+    - plan.rules.base_seconds * (plan.groups.size * plan.agenda.size)
+    - plan.rules.replies.seconds * (plan.rules.replies.per_item * plan.agenda.size)
+}
+
+pub spec fn is_long_enough(plan: Plan) -> Bool {
+  spare_seconds(plan) >= (plan.rules.interpretation.reserve_seconds else 0)
+}
+
+// The reserves are as the rules say. One that the library sizes allows the longest delay for every
+// reply and for a speaker from each group, if there's time, and never for more than have asked.
+pub spec fn has_fair_reserves(plan: Plan, ledger: Ledger, longest_delay: Int) -> Bool {
+  replies = plan.rules.replies.per_item * plan.agenda.size
+  least = longest_delay * (replies + min(plan.groups.size, plan.requests.size))
+  most = longest_delay * (replies + plan.requests.size)
+  ledger.replies.left == plan.rules.replies.seconds * replies
+    and match plan.rules.interpretation.reserve_seconds {
+      some(fixed) => ledger.interpretation.left == fixed
+      none => min(least, spare_seconds(plan)) <= ledger.interpretation.left <= most
+    }
+}
+
 pub fn opening(plan: Plan, queues: [List<Bid>]) -> Ledger {
+  claim succeeds == is_long_enough(plan)
   claim if succeeds {
     result.length == plan.length_seconds and is_shared_fairly(plan, result)
   }
+
+  claim if succeeds { follows_agenda(plan, result) }
+  claim if succeeds { has_fair_reserves(plan, result, plan.longest_delay()) }
+  claim if succeeds { result.unused == 0 }
 
   rules = plan.rules
   var left: Seconds = plan.length_seconds
@@ -116,17 +153,33 @@ fn size_reserve(
   pool: Seconds,
   delays: [Int],
   replies: Count,
-  listed_with: fn(Seconds) -> Int,
+  listed_with: fn(Seconds) -> Size,
 ) -> Seconds {
+  spec longest = plan.longest_delay()
+
   claim result <= pool
+  claim if delays.all(delay => delay == longest) {
+    min(longest * (replies + min(plan.groups.size, delays.size)), pool)
+      <= result
+      <= longest * (replies + delays.size)
+  }
 
   longest_first = delays.sorted_by(delay => -delay)
   for_replies = i128(replies) * plan.longest_delay()
   var low = 0, high = delays.size
   while low < high {
+    invariant min(plan.groups.size, delays.size) <= high <= delays.size
+
     speakers = (low + high) / 2
     listed = listed_with(enough_for(longest_first[..speakers], for_replies, pool))
     if listed + plan.groups.size <= speakers { high = speakers } else { low = speakers + 1 }
+  }
+
+  prove if delays.all(delay => delay == longest) {
+    longest_first[..high].sum() == longest * high
+  } by {
+    permutation_all(longest_first, delays, delay => delay == longest)
+    sum_bounds(longest_first[..high], delay => delay, longest, longest)
   }
 
   enough_for(longest_first[..high], for_replies, pool)
@@ -138,7 +191,7 @@ fn enough_for(delays: [Int], for_replies: i128, pool: Seconds) -> Seconds {
 }
 
 // How many speakers would have a turn if interpretation were no obstacle.
-fn speakers_listed(plan: Plan, ledger: Ledger, item: Size, queues: [List<Bid>]) -> Int {
+fn speakers_listed(plan: Plan, ledger: Ledger, item: Size, queues: [List<Bid>]) -> Size {
   shortest = plan.rules.shortest_speech_seconds
   slots.fill_agenda(ledger, item, queues, shortest, interpretation: Int.max_value())
     .sum(lineup => lineup.slots.size)

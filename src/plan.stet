@@ -46,7 +46,14 @@ pub Plan is Json
 pub fn Plan.seats(self) -> List<Int> { @groups.map(group => Int(group.seats)) }
 pub fn Plan.weights(self) -> List<Int> { @agenda.map(item => Int(item.weight)) }
 
-pub fn Plan.longest_delay(self) -> Int { @rules.interpretation.delay_seconds.values().max() else 0 }
+pub fn Plan.longest_delay(self) -> Int {
+  spec delays = @rules.interpretation.delay_seconds.values()
+
+  claim result >= 0 and delays.all(delay => delay <= result)
+  claim result == 0 or delays.any(delay => delay == result)
+
+  @rules.interpretation.delay_seconds.values().max() else 0
+}
 
 pub type Kind = group | item | member | language
 

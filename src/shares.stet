@@ -17,6 +17,18 @@ pub fn split(total: Seconds, weights: [Int]) -> List<Int> {
   decimal.split_by_weights(total, weights) else panic("no weight is negative, and one is positive")
 }
 
+// Says that what `by_item` has beyond `base` on each item is divided by `weights`.
+pub spec fn follows_weights(by_item: [Int], base: Int, weights: [Int]) -> Bool {
+  by_item.size == weights.size and every item, seconds in by_item {
+    is_proportional(
+      seconds - base,
+      by_item.sum() - base * weights.size,
+      weights[item],
+      weights.sum(),
+    )
+  }
+}
+
 // Returns each group's seconds on each item: `base`, and a part of `shared`.
 //
 // Splitting by seats first means that a group's total is rounded once, and not once for each item.
@@ -31,6 +43,7 @@ pub fn allot(base: Seconds, shared: Seconds, seats: [Int], weights: [Int]) -> Li
     is_proportional(by_item.sum() - base * weights.size, shared, seats[group], seats.sum())
   }
 
+  claim every by_item in result { follows_weights(by_item, base, weights) }
   claim result.sum(by_item => by_item.sum()) == shared + base * weights.size * seats.size
 
   split(shared, seats).map(share => spread(base, share, weights))
@@ -39,6 +52,7 @@ pub fn allot(base: Seconds, shared: Seconds, seats: [Int], weights: [Int]) -> Li
 fn spread(base: Seconds, share: Seconds, weights: [Int]) -> List<Int> {
   claim result.size == weights.size and result.sum() == share + base * weights.size
   claim every seconds in result { seconds >= base }
+  claim follows_weights(result, base, weights)
 
   split(share, weights).map(part => base + part)
 }

@@ -21,6 +21,10 @@ pub type Sitting {
 
 pub fn Sitting.new(plan: Plan) -> Sitting {
   claim if succeeds { budget.is_shared_fairly(plan, result.ledger) }
+  claim if succeeds { budget.follows_agenda(plan, result.ledger) }
+  claim if succeeds {
+    budget.has_fair_reserves(plan, result.ledger, plan.longest_delay())
+  }
 
   roster = Roster(plan)
   queues = roster.queues(plan)
