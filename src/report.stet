@@ -42,11 +42,33 @@ pub data Waiting { speaker: Text, group: Text, purpose: Purpose, seconds: Int, l
 
 pub Report is Json
 
+// Each group's own time stands beside its name.
+spec fn shows_groups(times: [GroupTime], sitting: Sitting) -> Bool {
+  times.size == sitting.plan.groups.size and every group, time in times {
+    account = sitting.ledger.accounts[group]
+    time.name == sitting.plan.groups[group].name
+      and time.spent == account.spent
+      and time.remaining == account.by_item.sum()
+      and time.on_this_item
+        == if sitting.item < sitting.plan.agenda.size { account.by_item[sitting.item] } else { 0 }
+  }
+}
+
+spec fn shows_reserve(time: ReservedTime, reserve: Reserve) -> Bool {
+  time.spent == reserve.spent and time.remaining == reserve.left
+}
+
 pub fn Report.new(sitting: Sitting) -> Report {
   claim result.length == sitting.plan.length_seconds
   claim result.allotted + result.reserved + result.unused == result.length
   claim result.allotted >= 0 and result.reserved >= 0 and result.unused >= 0
   claim result.groups.sum(group => group.spent + group.remaining) == result.allotted
+  claim shows_groups(result.groups, sitting)
+  claim result.unused == sitting.ledger.unused
+  claim shows_reserve(result.interpretation, sitting.ledger.interpretation)
+  claim shows_reserve(result.replies, sitting.ledger.replies)
+  claim result.elapsed
+    == result.groups.sum(group => group.spent) + result.interpretation.spent + result.replies.spent
 
   ledger = sitting.ledger
   var clock = ledger.elapsed(), running_order = List<Debate>()
@@ -68,6 +90,11 @@ pub fn Report.new(sitting: Sitting) -> Report {
 }
 
 fn group_times(sitting: Sitting) -> List<GroupTime> {
+  claim shows_groups(result, sitting)
+  claim result.sum(time => time.spent) == sitting.ledger.accounts.sum(account => account.spent)
+  claim result.sum(time => time.spent + time.remaining)
+    == sitting.ledger.accounts.sum(account => account.spent + account.by_item.sum())
+
   var times = List<GroupTime>()
   for group, account in sitting.ledger.accounts {
     name = sitting.plan.groups[group].name

@@ -17,7 +17,30 @@ pub type Roster {
   speakers: List<Speaker>,
 }
 
+// Says that `speaker` has the group and the delay that the plan gives their member.
+pub spec fn Speaker.is_in(self, plan: Plan) -> Bool {
+  @member < plan.members.size
+    and @group < plan.groups.size
+    and plan.groups[@group].name == plan.members[@member].group
+    and match plan.members[@member].language {
+      some(language) => plan.rules.interpretation.delay_seconds.get(language) == @delay
+      none => @delay == 0
+    }
+}
+
+// Says that each of the plan's groups and members is found by its name, and nothing else is.
+pub spec fn Roster.is_of(self, plan: Plan) -> Bool {
+  (every at, group in plan.groups { @groups.get(group.name) == at })
+    and (every name, at in @groups { at < plan.groups.size and plan.groups[at].name == name })
+    and (every at, member in plan.members { @members.get(member.name) == at })
+    and (every name, at in @members { at < plan.members.size and plan.members[at].name == name })
+    and @speakers.size == plan.members.size
+    and every at, speaker in @speakers { speaker.member == at and speaker.is_in(plan) }
+}
+
 pub fn Roster.new(plan: Plan) -> Roster {
+  claim if succeeds { result.is_of(plan) }
+
   if plan.groups.is_empty() { fail PlanError.no_groups }
   if plan.agenda.is_empty() { fail PlanError.no_items }
 
@@ -39,6 +62,15 @@ pub fn Roster.speaker(self, name: Str) -> Speaker? { @speakers[try @members.get(
 
 // Sorts the plan's requests into a queue for each agenda item.
 pub fn Roster.queues(self, plan: Plan) -> List<List<Bid>> {
+  proved require @is_of(plan)
+
+  claim if succeeds { result.size == plan.agenda.size }
+  claim if succeeds {
+    every queue in result {
+      every bid in queue { bid.speaker.is_in(plan) }
+    }
+  }
+
   var queues = List.filled(plan.agenda.size, List<Bid>())
   for request in plan.requests {
     speaker = @speaker(request.speaker) else fail PlanError.unknown(:member, request.speaker)
@@ -56,6 +88,14 @@ fn delay_of(member: Member, plan: Plan) -> Seconds {
 }
 
 fn positions(kind: Kind, names: [Str]) -> Map<Text, Size> {
+  claim if succeeds {
+    every at, name in names { result.get(name) == at }
+  }
+
+  claim if succeeds {
+    every name, at in result { at < names.size and names[at] == name }
+  }
+
   var by_name = Map<Text, Size>()
   for at, name in names {
     if by_name.has(name) { fail PlanError.duplicate(kind, name) }

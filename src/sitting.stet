@@ -18,6 +18,14 @@ pub type Sitting {
 }
   // The seconds that the ledger accounts for are the sitting's length.
   claim @ledger.length == @plan.length_seconds
+  // Each position stands for the same group, member or item as it does in the plan.
+  claim @roster.is_of(@plan)
+  claim @ledger.accounts.size == @plan.groups.size
+  claim every account in @ledger.accounts { account.by_item.size == @plan.agenda.size }
+  claim @item <= @queues.size and @queues.size == @plan.agenda.size
+  claim every queue in @queues {
+    every bid in queue { bid.speaker.is_in(@plan) }
+  }
 
 pub fn Sitting.new(plan: Plan) -> Sitting {
   claim if succeeds { budget.is_shared_fairly(plan, result.ledger) }
