@@ -55,6 +55,40 @@ pub fn Plan.longest_delay(self) -> Int {
   @rules.interpretation.delay_seconds.values().max() else 0
 }
 
+pub spec fn Plan.has_group(self, name: Str) -> Bool {
+  any group in @groups { group.name == name }
+}
+
+pub spec fn Plan.has_item(self, title: Str) -> Bool {
+  any item in @agenda { item.title == title }
+}
+
+pub spec fn Plan.has_member(self, name: Str) -> Bool {
+  any member in @members { member.name == name }
+}
+
+// There's a group and an item, no name is listed twice, and each member's group and language are
+// listed.
+pub spec fn Plan.has_valid_lists(self) -> Bool {
+  @groups.size > 0
+    and @agenda.size > 0
+    and (every a in 0..@groups.size, b in 0..a { @groups[b].name != @groups[a].name })
+    and (every a in 0..@agenda.size, b in 0..a { @agenda[b].title != @agenda[a].title })
+    and (every a in 0..@members.size, b in 0..a { @members[b].name != @members[a].name })
+    and every member in @members {
+      @has_group(member.group)
+        and if member.language is some(language) {
+          @rules.interpretation.delay_seconds.has(language)
+        } else {
+          true
+        }
+    }
+}
+
+pub spec fn Plan.has_valid_requests(self) -> Bool {
+  every request in @requests { @has_member(request.speaker) and @has_item(request.item) }
+}
+
 pub type Kind = group | item | member | language
 
 // Why a plan can't be used.

@@ -28,10 +28,12 @@ pub spec fn Speaker.is_in(self, plan: Plan) -> Bool {
     }
 }
 
-// Says that each of the plan's groups and members is found by its name, and nothing else is.
+// Says that each of the plan's groups, items and members is found by its name, and nothing else is.
 pub spec fn Roster.is_of(self, plan: Plan) -> Bool {
   (every at, group in plan.groups { @groups.get(group.name) == at })
     and (every name, at in @groups { at < plan.groups.size and plan.groups[at].name == name })
+    and (every at, item in plan.agenda { @items.get(item.title) == at })
+    and (every title, at in @items { at < plan.agenda.size and plan.agenda[at].title == title })
     and (every at, member in plan.members { @members.get(member.name) == at })
     and (every name, at in @members { at < plan.members.size and plan.members[at].name == name })
     and @speakers.size == plan.members.size
@@ -39,6 +41,7 @@ pub spec fn Roster.is_of(self, plan: Plan) -> Bool {
 }
 
 pub fn Roster.new(plan: Plan) -> Roster {
+  claim succeeds == plan.has_valid_lists()
   claim if succeeds { result.is_of(plan) }
 
   if plan.groups.is_empty() { fail PlanError.no_groups }
@@ -64,6 +67,7 @@ pub fn Roster.speaker(self, name: Str) -> Speaker? { @speakers[try @members.get(
 pub fn Roster.queues(self, plan: Plan) -> List<List<Bid>> {
   proved require @is_of(plan)
 
+  claim succeeds == plan.has_valid_requests()
   claim if succeeds { result.size == plan.agenda.size }
   claim if succeeds {
     every queue in result {
@@ -88,6 +92,10 @@ fn delay_of(member: Member, plan: Plan) -> Seconds {
 }
 
 fn positions(kind: Kind, names: [Str]) -> Map<Text, Size> {
+  claim succeeds == every at in 0..names.size {
+    every before in 0..at { names[before] != names[at] }
+  }
+
   claim if succeeds {
     every at, name in names { result.get(name) == at }
   }
@@ -98,6 +106,7 @@ fn positions(kind: Kind, names: [Str]) -> Map<Text, Size> {
 
   var by_name = Map<Text, Size>()
   for at, name in names {
+    prove if by_name.get(name) is some(first) { first < at and names[first] == names[at] }
     if by_name.has(name) { fail PlanError.duplicate(kind, name) }
     by_name[name] = at
   }

@@ -28,6 +28,8 @@ pub type Sitting {
   }
 
 pub fn Sitting.new(plan: Plan) -> Sitting {
+  claim succeeds
+    == (plan.has_valid_lists() and plan.has_valid_requests() and budget.is_long_enough(plan))
   claim if succeeds { budget.is_shared_fairly(plan, result.ledger) }
   claim if succeeds { budget.follows_agenda(plan, result.ledger) }
   claim if succeeds {
