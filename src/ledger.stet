@@ -105,6 +105,31 @@ pub fn Ledger.trim_replies(edit self, needed: Seconds) {
   @unused += surplus
 }
 
+// Says that an item has lost time only if all the earlier ones are empty, and that none has gained.
+pub spec fn is_drawn_in_order(before: [Int], after: [Int]) -> Bool {
+  after.size == before.size and every item, seconds in after {
+    seconds == before[item]
+      or seconds < before[item] and every earlier in 0..item { after[earlier] == 0 }
+  }
+}
+
+// Says that the groups other than `group` have paid `owed` between them, in proportion to what they
+// had. If they had less than that, they've paid it all.
+pub spec fn others_paid(before: [Account], after: [Account], group: Int, owed: Int) -> Bool {
+  others_had = before.sum(account => account.by_item.sum()) - before[group].by_item.sum()
+  every other, was in before {
+    had = was.by_item.sum()
+    paid = had - after[other].by_item.sum()
+    other == group
+      or after[other].spent == was.spent
+        and if owed >= others_had {
+          paid == had
+        } else {
+          shares.is_proportional(paid, owed, had, others_had)
+        }
+  }
+}
+
 // Pays for a speech from the group's time, starting with the earliest item. If that isn't enough,
 // the rest comes from unused time, then from the other groups in proportion to what they have left,
 // and last from the reserves.
@@ -132,6 +157,17 @@ pub fn Ledger.charge(edit self, group: Size, seconds: Seconds) {
   claim if seconds <= (old @accounts).sum(account => account.by_item.sum()) + old @unused {
     @interpretation == old @interpretation and @replies == old @replies
   }
+
+  claim others_paid(old @accounts, @accounts, group, max(seconds - had - old @unused, 0))
+  claim every other, account in @accounts {
+    is_drawn_in_order((old @accounts)[other].by_item, account.by_item)
+  }
+
+  // Of the reserves, the one for replies pays first.
+  spec from_reserves =
+    max(seconds - (old @accounts).sum(account => account.by_item.sum()) - old @unused, 0)
+  claim @replies.left == max(old @replies.left - from_reserves, 0)
+  claim @interpretation.left == old @interpretation.left - max(from_reserves - old @replies.left, 0)
 
   var owed = seconds
   owed -= @accounts[group].withdraw(owed)
@@ -204,6 +240,7 @@ fn Account.withdraw(edit self, wanted: Seconds) -> Seconds {
   claim result == min(wanted, (old @by_item).sum())
   claim @by_item.sum() == (old @by_item).sum() - result
   claim @spent == old @spent and @by_item.size == (old @by_item).size
+  claim is_drawn_in_order(old @by_item, @by_item)
 
   var taken = 0
   for item in 0..@by_item.size {
@@ -227,19 +264,49 @@ fn levy(edit accounts: List<Account>, wanted: Seconds) -> Seconds {
       and account.by_item.sum() <= (old accounts)[group].by_item.sum()
   }
 
+  claim every group, account in accounts {
+    is_drawn_in_order((old accounts)[group].by_item, account.by_item)
+  }
+
+  spec whole = (old accounts).sum(account => account.by_item.sum())
+  claim every group, account in accounts {
+    had = (old accounts)[group].by_item.sum()
+    paid = had - account.by_item.sum()
+    if wanted >= whole { paid == had } else { shares.is_proportional(paid, wanted, had, whole) }
+  }
+
   balances = accounts.map(account => account.left())
   total = min(wanted, balances.sum())
   if total == 0 { return 0 }
 
   parts = shares.split(total, balances)
   prove every group, part in parts { part <= balances[group] }
+  prove balances.sum() == whole
+  prove every group, part in parts {
+    if wanted >= whole {
+      part == balances[group]
+    } else {
+      shares.is_proportional(part, wanted, balances[group], whole)
+    }
+  }
+
   for group, part in parts {
     invariant accounts.size == parts.size
     invariant every later in group..parts.size { accounts[later] == (old accounts)[later] }
+    invariant every done in 0..group {
+      accounts[done].by_item.sum() == balances[done] - parts[done]
+        and is_drawn_in_order((old accounts)[done].by_item, accounts[done].by_item)
+    }
+
     invariant accounts.sum(account => account.spent + account.by_item.sum())
       == (old accounts).sum(account => account.spent + account.by_item.sum()) - parts[..group].sum()
 
     _ = accounts[group].withdraw(part)
+  }
+
+  prove every group, account in accounts {
+    (old accounts)[group].by_item.sum() == balances[group]
+      and (old accounts)[group].by_item.sum() - account.by_item.sum() == parts[group]
   }
 
   total
