@@ -71,7 +71,7 @@ pub fn Roster.queues(self, plan: Plan) -> List<List<Bid>> {
   claim if succeeds { result.size == plan.agenda.size }
   claim if succeeds {
     every queue in result {
-      every bid in queue { bid.speaker.is_in(plan) }
+      every bid in queue { bid.speaker.is_in(plan) and bid.purpose == :speech }
     }
   }
 

@@ -26,6 +26,13 @@ pub type Sitting {
   claim every queue in @queues {
     every bid in queue { bid.speaker.is_in(@plan) }
   }
+  // A reply is waiting only if it was granted on this item, and it's as long as the rules say.
+  claim every item, queue in @queues {
+    every bid in queue {
+      bid.purpose == :speech or item == @item and bid.seconds == @plan.rules.replies.seconds
+    }
+  }
+  claim @replies_granted <= @plan.rules.replies.per_item
 
 pub fn Sitting.new(plan: Plan) -> Sitting {
   claim succeeds
@@ -49,22 +56,39 @@ pub fn Sitting.new(plan: Plan) -> Sitting {
 
 pub fn Sitting.is_over(self) -> Bool { @item == @queues.size }
 
-// What a speech of `seconds` does to the ledger.
-spec fn is_charged_fairly(before: Ledger, after: Ledger, speaker: Speaker, seconds: Int) -> Bool {
-  group = speaker.group
-  had = before.accounts[group].by_item.sum()
-  as_reply = after.replies.spent - before.replies.spent
+// What a speech of `seconds` in `slot` does to the ledger.
+spec fn is_charged_fairly(before: Ledger, after: Ledger, slot: Slot, seconds: Int) -> Bool {
+  group = slot.bid.speaker.group
+  delay = slot.bid.speaker.delay
+  as_reply = if slot.bid.purpose == :reply { min(seconds, slot.seconds) } else { 0 }
   charged = seconds - as_reply
+  had = before.accounts[group].by_item.sum()
+  unused = before.unused - max(delay - before.interpretation.left, 0)
+  from_reserves = max(charged - before.accounts.sum(account => account.by_item.sum()) - unused, 0)
 
-  // The group pays for no more than was spoken, and the delay is booked to interpretation.
-  0 <= charged <= seconds
-    and after.accounts[group].spent == before.accounts[group].spent + charged
+  // The group pays for what was spoken, apart from a reply's allowance, and never for the delay.
+  after.accounts[group].spent == before.accounts[group].spent + charged
     and after.accounts[group].by_item.sum() == max(had - charged, 0)
-    and after.interpretation.spent == before.interpretation.spent + speaker.delay
+    and after.interpretation.spent == before.interpretation.spent + delay
+    and after.replies.spent == before.replies.spent + as_reply
     // If the group can pay, nobody else does.
     and (charged > had or every other, account in before.accounts {
       other == group or after.accounts[other] == account
     })
+    // The rest comes from unused time, then the other groups, and then the reserves.
+    and after.unused == max(unused - max(charged - had, 0), 0)
+    and ledger.others_paid(before.accounts, after.accounts, group, max(charged - had - unused, 0))
+    and after.replies.left == max(before.replies.left - as_reply - from_reserves, 0)
+    and every other, account in before.accounts {
+      ledger.is_drawn_in_order(account.by_item, after.accounts[other].by_item)
+    }
+}
+
+// Says that `slot` is for one of the member's requests or replies on this item.
+spec fn Sitting.was_asked_for(self, slot: Slot, name: Str) -> Bool {
+  slots.answers(slot, @queues[@item])
+    and slot.bid.speaker.is_in(@plan)
+    and @plan.members[slot.bid.speaker.member].name == name
 }
 
 spec fn yielded_by(roster: Roster, group: Int, event: Event) -> Int {
@@ -75,8 +99,10 @@ spec fn yielded_by(roster: Roster, group: Int, event: Event) -> Int {
 pub fn Sitting.apply(edit self, event: Event) {
   claim if fails { identical(self, old self) }
   claim if succeeds and event is :spoke(speech) {
-    (old @roster).speaker(speech.speaker) is some(speaker)
-      and is_charged_fairly(old @ledger, @ledger, speaker, speech.seconds)
+    (old self).turn_of(speech.speaker) is some(slot)
+      and (old self).was_asked_for(slot, speech.speaker)
+      and is_charged_fairly(old @ledger, @ledger, slot, speech.seconds)
+      and @queues == (old @queues).with_item_at(@item, (old @queues)[@item].without(slot.position))
   }
 
   // Apart from speeches, a group loses time only by yielding it, or when the sitting ends.
@@ -182,7 +208,13 @@ fn Sitting.speaker(self, name: Str) -> Speaker {
   @roster.speaker(name) else fail Refusal.unknown_member(name)
 }
 
+spec fn Sitting.turn_of(self, name: Str) -> Slot? { @next_slot_of(try @roster.speaker(name)) }
+
 fn Sitting.next_slot_of(self, speaker: Speaker) -> Slot? {
+  claim if result is some(slot) {
+    slot.bid.speaker == speaker and slots.answers(slot, @queues[@item])
+  }
+
   own = @lineups(@item + 1)[0].slots.filter(slot => slot.bid.speaker == speaker)
   try @speaking_order(own, @rotation).first()
 }
@@ -202,6 +234,8 @@ pub fn Sitting.running_order(self) -> List<Lineup> {
 
 // Replies stand outside the rotation, and don't use up a group's turn.
 fn Sitting.speaking_order(self, turns: [Slot], rotation: Rotation) -> List<Slot> {
+  claim is_permutation(result, turns)
+
   replies = turns.filter(slot => slot.bid.purpose == :reply)
   speeches = rotation.alternate(turns.filter(slot => slot.bid.purpose == :speech))
   match @plan.rules.replies.timing {

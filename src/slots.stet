@@ -25,6 +25,13 @@ pub spec fn promised_to(slots: [Slot], group: Int) -> Int {
   })
 }
 
+// Says that `slot` is for the request at its position in `queue`, and no longer than was asked.
+pub spec fn answers(slot: Slot, queue: [Bid]) -> Bool {
+  slot.position < queue.size
+    and queue[slot.position] == slot.bid
+    and slot.seconds <= slot.bid.seconds
+}
+
 // Fills `queues`, which are those of `first_item` and the items after it. What a group doesn't need
 // on one item counts toward its next.
 pub fn fill_agenda(
@@ -34,6 +41,11 @@ pub fn fill_agenda(
   shortest: Positive,
   interpretation: Seconds,
 ) -> List<Lineup> {
+  claim result.size == queues.size
+  claim every ahead, lineup in result {
+    every slot in lineup.slots { answers(slot, queues[ahead]) }
+  }
+
   by_group = List.filled(ledger.accounts.size, 0)
   var funds = Funds { by_group, interpretation, replies: ledger.replies.left }
   var lineups = List<Lineup>()
@@ -54,6 +66,8 @@ pub fn fill(queue: [Bid], edit funds: Funds, shortest: Positive) -> Lineup {
   claim every slot in result.slots {
     min(slot.bid.seconds, shortest) <= slot.seconds <= slot.bid.seconds
   }
+
+  claim every slot in result.slots { answers(slot, queue) }
 
   // A group is promised exactly what leaves its funds, and no more than it has.
   claim funds.by_group.size == (old funds).by_group.size
