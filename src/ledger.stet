@@ -54,13 +54,21 @@ pub fn Ledger.reserved(self) -> Int {
   @interpretation.spent + @interpretation.left + @replies.spent + @replies.left
 }
 
+pub spec fn Ledger.spent(self) -> Int {
+  @accounts.sum(account => account.spent) + @interpretation.spent + @replies.spent
+}
+
 // How long the sitting has run.
 pub fn Ledger.elapsed(self) -> Int {
+  claim result == @spent()
+
   @accounts.sum(account => account.spent) + @interpretation.spent + @replies.spent
 }
 
 // How long the sitting can still run.
 pub fn Ledger.left(self) -> Int {
+  claim result == @length - @spent()
+
   @accounts.sum(account => account.left()) + @interpretation.left + @replies.left + @unused
 }
 
@@ -176,6 +184,16 @@ pub fn Ledger.charge(edit self, group: Size, seconds: Seconds) {
   owed -= draw(edit @replies.left, owed)
   @interpretation.left -= owed
   @accounts[group].spent += seconds
+}
+
+// Says that no group has spent anything, and that their time is the same apart from on `item`.
+pub spec fn differ_only_on(before: Ledger, after: Ledger, item: Int) -> Bool {
+  after.accounts.size == before.accounts.size and every group, was in before.accounts {
+    now = after.accounts[group]
+    now.spent == was.spent
+      and now.by_item.size == was.by_item.size
+      and every other, seconds in was.by_item { other == item or now.by_item[other] == seconds }
+  }
 }
 
 // Makes some of a group's time on an item unused.

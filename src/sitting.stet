@@ -91,8 +91,49 @@ spec fn Sitting.was_asked_for(self, slot: Slot, name: Str) -> Bool {
     and @plan.members[slot.bid.speaker.member].name == name
 }
 
+// The seconds go from one group to the other, on `item`, and nothing else changes.
+spec fn is_handed_over(
+  before: Ledger,
+  after: Ledger,
+  item: Int,
+  giver: Int,
+  receiver: Int,
+  seconds: Int,
+) -> Bool {
+  after.interpretation == before.interpretation
+    and after.replies == before.replies
+    and after.unused == before.unused
+    and ledger.differ_only_on(before, after, item)
+    and every group, account in before.accounts {
+      change = if group == giver { -seconds } else if group == receiver { seconds } else { 0 }
+      after.accounts[group].by_item[item] == account.by_item[item] + change
+    }
+}
+
 spec fn yielded_by(roster: Roster, group: Int, event: Event) -> Int {
   if event is :yielded(gift) and roster.group(gift.group) == group { gift.seconds } else { 0 }
+}
+
+// Which events are accepted.
+spec fn Sitting.allows(self, event: Event) -> Bool {
+  @item < @plan.agenda.size and match event {
+    :spoke(speech) => @turn_of(speech.speaker) is some(slot)
+      and @ledger.spent() + speech.seconds + slot.bid.speaker.delay <= @plan.length_seconds
+    :withdrew(mention) => any bid in @queues[@item] {
+      @plan.members[bid.speaker.member].name == mention.speaker
+    }
+    :granted_reply(mention) =>
+      @plan.has_member(mention.speaker) and @replies_granted < @plan.rules.replies.per_item
+    :yielded(gift) => (if gift.to is some(name) {
+      @plan.has_group(name) and name != gift.group
+    } else {
+      true
+    })
+      and any giver, group in @plan.groups {
+        group.name == gift.group and gift.seconds <= @ledger.accounts[giver].by_item[@item]
+      }
+    :closed => true
+  }
 }
 
 // An event that's refused changes nothing.
@@ -105,6 +146,18 @@ pub fn Sitting.apply(edit self, event: Event) {
       and @queues == (old @queues).with_item_at(@item, (old @queues)[@item].without(slot.position))
   }
 
+  claim if succeeds and event is :yielded(gift) and gift.to is some(name) {
+    every giver in 0..@plan.groups.size, receiver in 0..@plan.groups.size {
+      if @plan.groups[giver].name == gift.group and @plan.groups[receiver].name == name {
+        is_handed_over(old @ledger, @ledger, @item, giver, receiver, gift.seconds)
+      }
+    }
+  }
+
+  claim if event is :withdrew(_) | :granted_reply(_) { @ledger == old @ledger }
+  claim identical(@plan, old @plan)
+  claim @item == old @item + (if succeeds and event is :closed { 1 } else { 0 })
+
   // Apart from speeches, a group loses time only by yielding it, or when the sitting ends.
   claim if event is not :spoke(_) and not @is_over() {
     every group, account in (old @ledger).accounts {
@@ -112,6 +165,8 @@ pub fn Sitting.apply(edit self, event: Event) {
         >= account.by_item.sum() - yielded_by(old @roster, group, event)
     }
   }
+
+  claim succeeds == (old self).allows(event)
 
   if @is_over() { fail Refusal.sitting_is_over }
   match event {
