@@ -108,6 +108,36 @@ pub spec fn nobody_loses(before: Ledger, after: Ledger) -> Bool {
   }
 }
 
+// How much more than `had` each group has asked for in `queue`. A yielder counts as having enough.
+pub spec fn needs_of(queue: [Bid], had: [Int], yielder: Size?) -> [Int] {
+  range_list(0, had.size).map(group => {
+    if yielder is some(giver) and giver == group {
+      0
+    } else {
+      max(slots.asked_by(queue, group) - had[group], 0)
+    }
+  })
+}
+
+// Says that `free` seconds went to the groups in need, which had `had` on `item`. None gets more
+// than it needs, and one that's left in need has its share by seats, with nothing left unused.
+pub spec fn is_shared_out(
+  plan: Plan,
+  after: Ledger,
+  item: Int,
+  had: [Int],
+  needs: [Int],
+  free: Int,
+) -> Bool {
+  whole = shares.seats_in_need(plan.groups.map(group => Int(group.seats)), needs)
+  every group, account in after.accounts {
+    gain = account.by_item[item] - had[group]
+    0 <= gain <= needs[group]
+      and (gain == needs[group]
+        or after.unused == 0 and (gain + 1) * whole > free * plan.groups[group].seats)
+  }
+}
+
 // Sets the reserve for interpretation anew, and gives the rest of the house's free time to the
 // groups that have asked for more than they have on `item`. `queues` start with that item's.
 pub fn share_out(
@@ -118,7 +148,15 @@ pub fn share_out(
   open_replies: Count,
   yielder: Size?,
 ) -> Ledger {
+  proved require ledger.accounts.size == plan.groups.size
+  spec had = ledger.accounts.map(account => account.by_item[item])
+  spec free = ledger.interpretation.left + ledger.unused - result.interpretation.left
+
   claim result.length == ledger.length and nobody_loses(ledger, result)
+  claim result.replies == ledger.replies
+    and result.interpretation.spent == ledger.interpretation.spent
+  claim ledger.differs_only_on(result, item)
+  claim is_shared_out(plan, result, item, had, needs_of(queues[0], had, yielder), free)
 
   pool = ledger.interpretation_funds()
   var needs = slots.shortfalls(queues[0], ledger.time_on(item)).map(short => Int(min(short, pool)))
@@ -129,11 +167,71 @@ pub fn share_out(
     speakers_listed(plan, top_up(plan, ledger, item, needs, reserve), item, queues)
   })
 
-  top_up(plan, ledger, item, needs, interpretation)
+  shared = top_up(plan, ledger, item, needs, interpretation)
+  proof cap_is_harmless(
+    plan,
+    shared,
+    item,
+    had,
+    needs_of(queues[0], had, yielder),
+    needs,
+    pool - interpretation,
+    pool,
+  )
+  shared
+}
+
+// No group can get more than the whole pool, so capping the needs at that changes nothing.
+proof fn cap_is_harmless(
+  plan: Plan,
+  after: Ledger,
+  item: Int,
+  had: [Int],
+  needs: [Int],
+  capped: [Int],
+  free: Int,
+  pool: Int,
+) {
+  spec groups = plan.groups.size
+
+  require after.accounts.size == groups,
+    had.size == groups,
+    needs.size == groups,
+    capped.size == groups
+  require every account in after.accounts { 0 <= item < account.by_item.size }
+  require 0 <= free <= pool
+  require every group, need in needs { need >= 0 and capped[group] == min(need, pool) }
+  require every group, account in after.accounts {
+    account.by_item[item] - had[group] + after.unused <= free
+  }
+
+  require is_shared_out(plan, after, item, had, capped, free)
+
+  claim is_shared_out(plan, after, item, had, needs, free)
+
+  spec seats = plan.groups.map(group => Int(group.seats))
+  spec whole = shares.seats_in_need(seats, needs)
+  prove if pool > 0 { shares.seats_in_need(seats, capped) == whole }
+  prove every group, need in needs { need == 0 or whole >= plan.groups[group].seats }
+  prove every group, need in needs {
+    need == 0 or (free + 1) * whole > free * plan.groups[group].seats
+  }
 }
 
 fn top_up(plan: Plan, take ledger: Ledger, item: Size, needs: [Int], reserve: Seconds) -> Ledger {
+  require ledger.accounts.size == plan.groups.size and needs.size == plan.groups.size
+  spec had = (old ledger).accounts.map(account => account.by_item[item])
+  spec free = (old ledger).interpretation.left + (old ledger).unused - reserve
+
   claim result.length == (old ledger).length and nobody_loses(old ledger, result)
+  claim result.replies == (old ledger).replies
+  claim result.interpretation.spent == (old ledger).interpretation.spent
+  claim result.interpretation.left == reserve
+  claim (old ledger).differs_only_on(result, item)
+  claim is_shared_out(plan, result, item, had, needs, free)
+  claim every group, account in result.accounts {
+    account.by_item[item] - had[group] + result.unused <= free
+  }
 
   ledger.set_interpretation(reserve)
   for group, seconds in shares.split_up_to(ledger.unused, plan.seats(), needs) {

@@ -187,8 +187,8 @@ pub fn Ledger.charge(edit self, group: Size, seconds: Seconds) {
 }
 
 // Says that no group has spent anything, and that their time is the same apart from on `item`.
-pub spec fn differ_only_on(before: Ledger, after: Ledger, item: Int) -> Bool {
-  after.accounts.size == before.accounts.size and every group, was in before.accounts {
+pub spec fn Ledger.differs_only_on(self, after: Ledger, item: Int) -> Bool {
+  after.accounts.size == @accounts.size and every group, was in @accounts {
     now = after.accounts[group]
     now.spent == was.spent
       and now.by_item.size == was.by_item.size

@@ -57,28 +57,62 @@ fn spread(base: Seconds, share: Seconds, weights: [Int]) -> List<Int> {
   split(share, weights).map(part => base + part)
 }
 
+// The seats of the groups that need something.
+pub spec fn seats_in_need(seats: [Int], needs: [Int]) -> Int {
+  range_list(0, needs.size).sum(group => if needs[group] > 0 { seats[group] } else { 0 })
+}
+
 // Splits `pool` by seats, but gives no group more than it needs. What a group can't use is split
 // again among the rest.
 pub fn split_up_to(pool: Seconds, seats: [Int], needs: [Int]) -> List<Int> {
   require needs.all(need => need >= 0)
+  proved require seats.size == needs.size and seats.all(count => count >= 1)
 
   claim result.size == needs.size
   claim every group, share in result { 0 <= share <= needs[group] }
   claim result.sum() == pool or result.sum() < pool and result == needs
 
+  // A group that's left in need has at least its share by seats, to within a second.
+  claim every group, share in result {
+    share == needs[group] or (share + 1) * seats_in_need(seats, needs) > pool * seats[group]
+  }
+
+  spec whole = seats_in_need(seats, needs)
+  spec var is_first = true
   var given = List.filled(needs.size, 0), left = pool
   while left > 0 and given != needs {
     invariant left >= 0 and given.sum() + left == pool
+    invariant if is_first { left == pool and given.all(share => share == 0) }
+    invariant is_first or every group, share in given {
+      share == needs[group] or (share + 1) * whole > pool * seats[group]
+    }
 
     weights = List.filled_by(needs.size, group => {
       if given[group] < needs[group] { seats[group] } else { 0 }
     })
 
-    for group, offer in split(left, weights) {
+    // The first round's offers are the shares by seats, and later rounds only add to them.
+    prove if is_first { weights.sum() == whole }
+    spec before = given
+    offers = split(left, weights)
+    prove if is_first {
+      every group, offer in offers {
+        needs[group] == 0 or (offer + 1) * whole > pool * seats[group]
+      }
+    }
+
+    for group, offer in offers {
+      invariant every at, share in given {
+        share == if at < group { min(before[at] + offers[at], needs[at]) } else { before[at] }
+      }
+
       taken = min(offer, needs[group] - given[group])
       given[group] += taken
       left -= taken
     }
+
+    prove every group, share in given { (share + 1) * whole >= (before[group] + 1) * whole }
+    spec is_first = false
   }
 
   given

@@ -48,7 +48,7 @@ spec fn is_handed_over(
   after.interpretation == before.interpretation
     and after.replies == before.replies
     and after.unused == before.unused
-    and ledger.differ_only_on(before, after, item)
+    and before.differs_only_on(after, item)
     and every group, account in before.accounts {
       change = if group == giver { -seconds } else if group == receiver { seconds } else { 0 }
       after.accounts[group].by_item[item] == account.by_item[item] + change

@@ -108,11 +108,29 @@ pub fn fill(queue: [Bid], edit funds: Funds, shortest: Positive) -> Lineup {
   lineup
 }
 
+pub spec fn asked_by(queue: [Bid], group: Int) -> Int {
+  queue.sum(bid => if bid.purpose == :speech and bid.speaker.group == group {
+    bid.seconds
+  } else {
+    0
+  })
+}
+
 // How many more seconds each group needs for all of its requests to be heard in full. An i128 holds
 // any total of requests.
 pub fn shortfalls(queue: [Bid], by_group: [Int]) -> List<i128> {
+  claim result.size == by_group.size
+  claim every group, seconds in result {
+    seconds == max(asked_by(queue, group) - by_group[group], 0)
+  }
+
   var short = by_group.map(seconds => -i128(seconds))
-  for bid in queue {
+  for at, bid in queue {
+    invariant short.size == by_group.size
+    invariant every group, seconds in short {
+      seconds == asked_by(queue[..at], group) - by_group[group]
+    }
+
     if bid.purpose == :speech { short[bid.speaker.group] += bid.seconds }
   }
 
