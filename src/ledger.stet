@@ -212,6 +212,21 @@ pub fn Ledger.grant(edit self, group: Size, item: Size, seconds: Seconds) {
   @accounts[group].by_item[item] += seconds
 }
 
+spec fn is_carried_over(before: Account, after: Account, item: Int) -> Bool {
+  after.spent == before.spent
+    and after.by_item.size == before.by_item.size
+    and every other, seconds in before.by_item {
+      after.by_item[other]
+        == if other == item {
+          0
+        } else if other == item + 1 {
+          seconds + before.by_item[item]
+        } else {
+          seconds
+        }
+    }
+}
+
 // Moves each group's time from `item` to the next one.
 pub fn Ledger.carry_over(edit self, item: Size) {
   claim self == Ledger { ..old self, accounts: @accounts }
@@ -220,11 +235,14 @@ pub fn Ledger.carry_over(edit self, item: Size) {
     account.by_item.sum() == (old @accounts)[group].by_item.sum()
   }
 
+  claim every group, account in @accounts { is_carried_over((old @accounts)[group], account, item) }
+
   for edit account in @accounts { account.carry_over(item) }
 }
 
 fn Account.carry_over(edit self, item: Size) {
   claim @spent == old @spent and @by_item.sum() == (old @by_item).sum()
+  claim is_carried_over(old self, self, item)
 
   @by_item[item + 1] += @by_item[item]
   @by_item[item] = 0

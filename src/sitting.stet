@@ -62,22 +62,16 @@ pub fn Sitting.is_over(self) -> Bool { @item == @queues.size }
 pub fn Sitting.apply(edit self, event: Event) {
   claim succeeds == (old self).allows(event)
   claim if fails { identical(self, old self) }
-  claim if succeeds and event is :spoke(speech) {
-    (old self).turn_of(speech.speaker) is some(slot)
-      and (old self).was_asked_for(slot, speech.speaker)
-      and is_charged_fairly(old @ledger, @ledger, slot, speech.seconds)
-      and @queues == (old @queues).with_item_at(@item, (old @queues)[@item].without(slot.position))
-  }
-
-  claim if succeeds and event is :yielded(gift) and gift.to is some(name) {
-    every giver in 0..@plan.groups.size, receiver in 0..@plan.groups.size {
-      if @plan.groups[giver].name == gift.group and @plan.groups[receiver].name == name {
-        is_handed_over(old @ledger, @ledger, @item, giver, receiver, gift.seconds)
-      }
+  claim if succeeds {
+    match event {
+      :spoke(speech) => is_after_speech(old self, self, speech.speaker, speech.seconds)
+      :withdrew(mention) => is_after_withdrawal(old self, self, mention.speaker)
+      :granted_reply(mention) => is_after_grant(old self, self, mention.speaker)
+      :yielded(gift) => is_after_yield(old self, self, gift)
+      :closed => is_after_closing(old self, self)
     }
   }
 
-  claim if event is :withdrew(_) | :granted_reply(_) { @ledger == old @ledger }
   claim identical(@plan, old @plan)
   claim @item == old @item + (if succeeds and event is :closed { 1 } else { 0 })
 
@@ -101,6 +95,8 @@ pub fn Sitting.apply(edit self, event: Event) {
 
 // The chair may call anyone who has a turn on this item, even out of order.
 fn Sitting.record_speech(edit self, name: Str, seconds: Positive) {
+  claim if succeeds { is_after_speech(old self, self, name, seconds) }
+
   speaker = @speaker(name)
   slot = @next_slot_of(speaker) else fail Refusal.no_turn(name)
   most = @ledger.left() - speaker.delay
@@ -124,6 +120,8 @@ fn Sitting.record_speech(edit self, name: Str, seconds: Positive) {
 }
 
 fn Sitting.withdraw(edit self, name: Str) {
+  claim if succeeds { is_after_withdrawal(old self, self, name) }
+
   speaker = @speaker(name)
   position =
     @queues[@item].find_where(bid => bid.speaker == speaker) else fail Refusal.no_request(name)
@@ -131,6 +129,8 @@ fn Sitting.withdraw(edit self, name: Str) {
 }
 
 fn Sitting.grant_reply(edit self, name: Str) {
+  claim if succeeds { is_after_grant(old self, self, name) }
+
   speaker = @speaker(name)
   rules = @plan.rules.replies
   if @replies_granted >= rules.per_item { fail Refusal.no_replies_left }
@@ -139,9 +139,13 @@ fn Sitting.grant_reply(edit self, name: Str) {
   position = @queues[@item].count(bid => bid.purpose == :reply)
   @queues[@item].insert(position, Bid { speaker, seconds: rules.seconds, purpose: :reply })
   @replies_granted += 1
+  prove @queues[@item][position].purpose == :reply
+    and @queues[@item].without(position) == (old @queues)[@item]
 }
 
 fn Sitting.yield_time(edit self, gift: Yield) {
+  claim if succeeds { is_after_yield(old self, self, gift) }
+
   giver = @group(gift.group)
   receiver: Size? = if gift.to is some(name) { @group(name) } else { none }
   if receiver == giver { fail Refusal.yields_to_itself }
@@ -149,6 +153,8 @@ fn Sitting.yield_time(edit self, gift: Yield) {
   if gift.seconds > most { fail Refusal.yields_too_much(most) }
 
   @ledger.release(giver, @item, gift.seconds)
+  prove @ledger.accounts.map(account => account.by_item[@item])
+    == kept_after(old self, giver, gift.seconds)
   match receiver {
     some(group) => @ledger.grant(group, @item, gift.seconds)
     none => @share_out(yielder: giver)
@@ -156,6 +162,8 @@ fn Sitting.yield_time(edit self, gift: Yield) {
 }
 
 fn Sitting.close_item(edit self) {
+  claim is_after_closing(old self, self)
+
   @queues[@item].clear()
   @rotation = Rotation(@plan.seats())
   @replies_granted = 0
@@ -164,6 +172,7 @@ fn Sitting.close_item(edit self) {
 
   @ledger.carry_over(@item - 1)
   @ledger.trim_replies(@open_replies() * @plan.rules.replies.seconds)
+  prove @ledger.accounts.map(account => account.by_item[@item]) == carried_over(old self)
   @share_out(yielder: none)
 }
 

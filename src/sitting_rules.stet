@@ -1,6 +1,24 @@
 // The rules that `Sitting.apply` is proved to keep. None of this is run.
 part of sitting
 
+// The member's turn is paid for, and leaves the queue.
+spec fn is_after_speech(before: Sitting, after: Sitting, name: Str, seconds: Int) -> Bool {
+  before.turn_of(name) is some(slot)
+    and slots.answers(slot, before.queues[before.item])
+    and before.is_by(slot.bid, name)
+    and is_charged_fairly(before.ledger, after.ledger, slot, seconds)
+    and after.queues == before.queues_without(slot.position)
+    and after.replies_granted == before.replies_granted
+}
+
+spec fn Sitting.is_by(self, bid: Bid, name: Str) -> Bool {
+  bid.speaker.is_in(@plan) and @plan.members[bid.speaker.member].name == name
+}
+
+spec fn Sitting.queues_without(self, position: Int) -> [[Bid]] {
+  @queues.with_item_at(@item, @queues[@item].without(position))
+}
+
 // What a speech of `seconds` in `slot` does to the ledger.
 spec fn is_charged_fairly(before: Ledger, after: Ledger, slot: Slot, seconds: Int) -> Bool {
   group = slot.bid.speaker.group
@@ -29,29 +47,123 @@ spec fn is_charged_fairly(before: Ledger, after: Ledger, slot: Slot, seconds: In
     }
 }
 
-// Says that `slot` is for one of the member's requests or replies on this item.
-spec fn Sitting.was_asked_for(self, slot: Slot, name: Str) -> Bool {
-  slots.answers(slot, @queues[@item])
-    and slot.bid.speaker.is_in(@plan)
-    and @plan.members[slot.bid.speaker.member].name == name
+// One of the member's requests or replies is dropped, and no time moves.
+spec fn is_after_withdrawal(before: Sitting, after: Sitting, name: Str) -> Bool {
+  after.ledger == before.ledger and any position, bid in before.queues[before.item] {
+    before.is_by(bid, name)
+      and after.queues == before.queues_without(position)
+      and after.replies_granted
+        == before.replies_granted - (if bid.purpose == :reply { 1 } else { 0 })
+  }
 }
 
-// The seconds go from one group to the other, on `item`, and nothing else changes.
+// The member has one more reply, and no time moves.
+spec fn is_after_grant(before: Sitting, after: Sitting, name: Str) -> Bool {
+  after.ledger == before.ledger
+    and after.replies_granted == before.replies_granted + 1
+    and any position, bid in after.queues[after.item] {
+      bid.purpose == :reply
+        and after.is_by(bid, name)
+        and after.queues_without(position) == before.queues
+    }
+}
+
+// Only time on the current item moves, and the reserve for replies is left alone.
+spec fn is_after_yield(before: Sitting, after: Sitting, gift: Yield) -> Bool {
+  after.queues == before.queues
+    and after.replies_granted == before.replies_granted
+    and before.ledger.differs_only_on(after.ledger, before.item)
+    and after.ledger.replies == before.ledger.replies
+    and after.ledger.interpretation.spent == before.ledger.interpretation.spent
+    and every giver in 0..before.plan.groups.size {
+      before.plan.groups[giver].name != gift.group or match gift.to {
+        some(name) => is_handed_over(before, after, giver, name, gift.seconds)
+        none => is_given_to_house(before, after, giver, gift.seconds)
+      }
+    }
+}
+
+// What each group has on the current item once `giver` has parted with `seconds`.
+spec fn kept_after(before: Sitting, giver: Int, seconds: Int) -> [Int] {
+  had = before.ledger.accounts.map(account => account.by_item[before.item])
+  had.with_item_at(giver, had[giver] - seconds)
+}
+
+// The named group gets exactly those seconds, and no other group gets any.
 spec fn is_handed_over(
-  before: Ledger,
-  after: Ledger,
-  item: Int,
+  before: Sitting,
+  after: Sitting,
   giver: Int,
-  receiver: Int,
+  receiver: Str,
   seconds: Int,
 ) -> Bool {
-  after.interpretation == before.interpretation
-    and after.replies == before.replies
-    and after.unused == before.unused
-    and before.differs_only_on(after, item)
-    and every group, account in before.accounts {
-      change = if group == giver { -seconds } else if group == receiver { seconds } else { 0 }
-      after.accounts[group].by_item[item] == account.by_item[item] + change
+  after.ledger.interpretation == before.ledger.interpretation
+    and after.ledger.unused == before.ledger.unused
+    and every group, kept in kept_after(before, giver, seconds) {
+      gain = if before.plan.groups[group].name == receiver { seconds } else { 0 }
+      after.ledger.accounts[group].by_item[before.item] == kept + gain
+    }
+}
+
+// What the reserve for interpretation doesn't keep goes to the other groups that are short.
+spec fn is_given_to_house(before: Sitting, after: Sitting, giver: Int, seconds: Int) -> Bool {
+  kept = kept_after(before, giver, seconds)
+  needs = budget.needs_of(before.queues[before.item], kept, Size.of(giver))
+  free = before.ledger.unused
+    + seconds
+    + before.ledger.interpretation.left
+    - after.ledger.interpretation.left
+  budget.is_shared_out(before.plan, after.ledger, before.item, kept, needs, free)
+}
+
+// The later items keep their requests, and the reserve for replies keeps just what they allow.
+spec fn is_after_closing(before: Sitting, after: Sitting) -> Bool {
+  rules = before.plan.rules.replies
+  items_left = before.plan.agenda.size - before.item - 1
+  after.queues[before.item + 1..] == before.queues[before.item + 1..]
+    and after.replies_granted == 0
+    and after.ledger.replies.left
+      == min(before.ledger.replies.left, rules.per_item * items_left * rules.seconds)
+    and after.ledger.replies.spent == before.ledger.replies.spent
+    and after.ledger.interpretation.spent == before.ledger.interpretation.spent
+    and (every group, account in before.ledger.accounts {
+      after.ledger.accounts[group].spent == account.spent
+    })
+    and if items_left == 0 {
+      after.ledger.unused == before.plan.length_seconds - before.ledger.spent()
+    } else {
+      is_carried_forward(before, after)
+    }
+}
+
+// What each group has on the next item, with what it has left on this one.
+spec fn carried_over(before: Sitting) -> [Int] {
+  before.ledger.accounts.map(
+    account => account.by_item[before.item] + account.by_item[before.item + 1]
+  )
+}
+
+// Each group's time goes to its own next item, where those that are short get what the house frees.
+spec fn is_carried_forward(before: Sitting, after: Sitting) -> Bool {
+  next = before.item + 1
+  had = carried_over(before)
+  free = before.ledger.unused
+    + (before.ledger.replies.left - after.ledger.replies.left)
+    + (before.ledger.interpretation.left - after.ledger.interpretation.left)
+  budget.is_shared_out(
+    before.plan,
+    after.ledger,
+    next,
+    had,
+    budget.needs_of(before.queues[next], had, none),
+    free,
+  )
+    and every group, account in after.ledger.accounts {
+      every item, seconds in account.by_item {
+        item == next
+          or seconds
+            == if item == before.item { 0 } else { before.ledger.accounts[group].by_item[item] }
+      }
     }
 }
 
