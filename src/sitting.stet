@@ -207,6 +207,21 @@ fn Sitting.next_slot_of(self, speaker: Speaker) -> Slot? {
 // The speakers of this item and each later one, in the order that they'll be called. A Report has
 // the same by name.
 pub fn Sitting.running_order(self) -> List<Lineup> {
+  claim result.size == @queues.size - @item
+  claim every lineup in result {
+    every slot in lineup.slots { slot.bid.speaker.is_in(@plan) }
+  }
+
+  // It ends on time, and promises no group more than it has, in all or on this item.
+  claim @ledger.spent() + result.sum(lineup => slots.duration(lineup.slots)) <= @plan.length_seconds
+  claim every group, account in @ledger.accounts {
+    result.sum(lineup => slots.promised_to(lineup.slots, group)) <= account.by_item.sum()
+  }
+
+  claim every group, account in @ledger.accounts {
+    result.size == 0 or slots.promised_to(result[0].slots, group) <= account.by_item[@item]
+  }
+
   var lineups = @lineups(@queues.size)
   fresh = Rotation(@plan.seats())
   for ahead, edit lineup in lineups {

@@ -25,6 +25,13 @@ pub spec fn promised_to(slots: [Slot], group: Int) -> Int {
   })
 }
 
+// How long the slots take, with their interpretation.
+pub spec fn duration(slots: [Slot]) -> Int {
+  slots.sum(slot => slot.seconds + slot.bid.speaker.delay)
+}
+
+spec fn Funds.total(self) -> Int { @by_group.sum() + @interpretation + @replies }
+
 // Says that `slot` is for the request at its position in `queue`, and no longer than was asked.
 pub spec fn answers(slot: Slot, queue: [Bid]) -> Bool {
   slot.position < queue.size
@@ -41,20 +48,65 @@ pub fn fill_agenda(
   shortest: Positive,
   interpretation: Seconds,
 ) -> List<Lineup> {
+  require ledger.accounts.all(account => first_item + queues.size <= account.by_item.size)
+
   claim result.size == queues.size
   claim every ahead, lineup in result {
     every slot in lineup.slots { answers(slot, queues[ahead]) }
   }
 
+  // No group is promised more than it has, and all the turns fit in the time that can pay for them.
+  claim every group, account in ledger.accounts {
+    result.sum(lineup => promised_to(lineup.slots, group)) <= account.by_item.sum()
+  }
+
+  claim every group, account in ledger.accounts {
+    queues.size == 0 or promised_to(result[0].slots, group) <= account.by_item[first_item]
+  }
+
+  claim result.sum(lineup => duration(lineup.slots))
+    <= ledger.accounts.sum(account => account.by_item.sum()) + ledger.replies.left + interpretation
+
   by_group = List.filled(ledger.accounts.size, 0)
   var funds = Funds { by_group, interpretation, replies: ledger.replies.left }
   var lineups = List<Lineup>()
   for ahead, queue in queues {
-    for group, seconds in ledger.time_on(first_item + ahead) { funds.by_group[group] += seconds }
+    invariant lineups.size == ahead and funds.by_group.size == ledger.accounts.size
+    invariant every group, account in ledger.accounts {
+      funds.by_group[group] >= 0
+        and lineups.sum(lineup => promised_to(lineup.slots, group)) + funds.by_group[group]
+          == account.by_item[first_item..first_item + ahead].sum()
+    }
+
+    invariant every group, account in ledger.accounts {
+      ahead == 0 or promised_to(lineups[0].slots, group) <= account.by_item[first_item]
+    }
+
+    invariant lineups.sum(lineup => duration(lineup.slots)) + funds.total()
+      == ledger.accounts.sum(account => account.by_item[first_item..first_item + ahead].sum())
+        + ledger.replies.left
+        + interpretation
+
+    funds.add_item(ledger, first_item + ahead)
     lineups.push(fill(queue, edit funds, shortest))
   }
 
   lineups
+}
+
+fn Funds.add_item(edit self, ledger: Ledger, item: Size) {
+  require @by_group.size == ledger.accounts.size
+
+  claim @by_group.size == ledger.accounts.size
+  claim @interpretation == old @interpretation and @replies == old @replies
+  claim every group, account in ledger.accounts {
+    @by_group[group] == (old @by_group)[group] + account.by_item[item]
+  }
+
+  claim @by_group.sum()
+    == (old @by_group).sum() + ledger.accounts.sum(account => account.by_item[item])
+
+  for group, seconds in ledger.time_on(item) { @by_group[group] += seconds }
 }
 
 // Gives each request in turn what it asks for, or what its group has left. A reply draws on the
@@ -81,6 +133,8 @@ pub fn fill(queue: [Bid], edit funds: Funds, shortest: Positive) -> Lineup {
     == (old funds).replies - funds.replies
   claim result.slots.sum(slot => slot.bid.speaker.delay)
     == (old funds).interpretation - funds.interpretation
+
+  claim duration(result.slots) == (old funds).total() - funds.total()
 
   var lineup = Lineup {}
   for position, bid in queue {
