@@ -58,6 +58,17 @@ spec fn shows_reserve(time: ReservedTime, reserve: Reserve) -> Bool {
   time.spent == reserve.spent and time.remaining == reserve.left
 }
 
+spec fn promised_to(turns: [Turn], group: Str) -> Int {
+  turns.sum(turn => if turn.purpose == :speech and turn.group == group { turn.seconds } else { 0 })
+}
+
+spec fn duration(turns: [Turn]) -> Int { turns.sum(turn => turn.seconds + turn.interpretation) }
+
+// Each turn starts as the one before it ends.
+spec fn runs_from(start: Int, turns: [Turn]) -> Bool {
+  every at, turn in turns { turn.starts_at == start + duration(turns[..at]) }
+}
+
 pub fn Report.new(sitting: Sitting) -> Report {
   claim result.length == sitting.plan.length_seconds
   claim result.allotted + result.reserved + result.unused == result.length
@@ -70,12 +81,25 @@ pub fn Report.new(sitting: Sitting) -> Report {
   claim result.elapsed
     == result.groups.sum(group => group.spent) + result.interpretation.spent + result.replies.spent
 
-  ledger = sitting.ledger
-  var clock = ledger.elapsed(), running_order = List<Debate>()
-  for ahead, lineup in sitting.running_order() {
-    running_order.push(debate(sitting, sitting.item + ahead, lineup, edit clock))
+  // The running order can be kept.
+  claim every at, debate in result.running_order {
+    runs_from(
+      result.elapsed + result.running_order[..at].sum(earlier => duration(earlier.turns)),
+      debate.turns,
+    )
   }
 
+  claim result.elapsed + result.running_order.sum(debate => duration(debate.turns)) <= result.length
+  claim every group in result.groups {
+    result.running_order.sum(debate => promised_to(debate.turns, group.name)) <= group.remaining
+  }
+
+  claim every group in result.groups {
+    result.running_order.size == 0
+      or promised_to(result.running_order[0].turns, group.name) <= group.on_this_item
+  }
+
+  ledger = sitting.ledger
   Report {
     length: ledger.length,
     allotted: ledger.allotted(),
@@ -85,7 +109,7 @@ pub fn Report.new(sitting: Sitting) -> Report {
     groups: group_times(sitting),
     interpretation: reserved_time(ledger.interpretation),
     replies: reserved_time(ledger.replies),
-    running_order,
+    running_order: debates(sitting),
   }
 }
 
@@ -109,10 +133,65 @@ fn reserved_time(reserve: Reserve) -> ReservedTime {
   ReservedTime { spent: reserve.spent, remaining: reserve.left }
 }
 
+fn debates(sitting: Sitting) -> List<Debate> {
+  spec start = sitting.ledger.spent()
+
+  claim result.size == sitting.plan.agenda.size - sitting.item
+  claim every at, debate in result {
+    runs_from(start + result[..at].sum(earlier => duration(earlier.turns)), debate.turns)
+  }
+
+  claim start + result.sum(debate => duration(debate.turns)) <= sitting.plan.length_seconds
+  claim every group, account in sitting.ledger.accounts {
+    name = sitting.plan.groups[group].name
+    result.sum(debate => promised_to(debate.turns, name)) <= account.by_item.sum()
+      and (result.size == 0 or promised_to(result[0].turns, name) <= account.by_item[sitting.item])
+  }
+
+  lineups = sitting.running_order()
+  var clock = sitting.ledger.elapsed(), listed = List<Debate>()
+  for ahead, lineup in lineups {
+    invariant listed.size == ahead
+    invariant clock == start + listed.sum(debate => duration(debate.turns))
+    invariant clock == start + lineups[..ahead].sum(done => slots.duration(done.slots))
+    invariant every at, debate in listed {
+      runs_from(start + listed[..at].sum(earlier => duration(earlier.turns)), debate.turns)
+    }
+
+    invariant every at, group in sitting.plan.groups {
+      listed.sum(debate => promised_to(debate.turns, group.name))
+          == lineups[..ahead].sum(done => slots.promised_to(done.slots, at))
+        and (ahead == 0
+          or promised_to(listed[0].turns, group.name) == slots.promised_to(lineups[0].slots, at))
+    }
+
+    listed.push(debate(sitting, sitting.item + ahead, lineup, edit clock))
+  }
+
+  listed
+}
+
 fn debate(sitting: Sitting, item: Size, lineup: Lineup, edit clock: Int) -> Debate {
+  proved require every slot in lineup.slots { slot.bid.speaker.is_in(sitting.plan) }
+
+  claim runs_from(old clock, result.turns)
+  claim clock == old clock + duration(result.turns)
+  claim duration(result.turns) == slots.duration(lineup.slots)
+  claim every at, group in sitting.plan.groups {
+    promised_to(result.turns, group.name) == slots.promised_to(lineup.slots, at)
+  }
+
   var turns = List<Turn>()
-  for slot in lineup.slots {
+  for done, slot in lineup.slots {
+    invariant every at, group in sitting.plan.groups {
+      promised_to(turns, group.name) == slots.promised_to(lineup.slots[..done], at)
+    }
+
     member = sitting.plan.members[slot.bid.speaker.member]
+    prove every at, group in sitting.plan.groups {
+      (group.name == member.group) == (at == slot.bid.speaker.group)
+    }
+
     turns.push(Turn {
       starts_at: clock,
       speaker: member.name,
