@@ -5,7 +5,7 @@ import ./budget
 import ./events { Event, Refusal, Yield }
 import ./ledger { Ledger }
 import ./plan { Count, Plan, Positive }
-import ./roster { Bid, Roster, Speaker }
+import ./roster { Bid, Purpose, Roster, Speaker }
 import ./rotation { Rotation }
 import ./slots { Lineup, Slot }
 
@@ -200,7 +200,16 @@ fn Sitting.next_slot_of(self, speaker: Speaker) -> Slot? {
     slot.bid.speaker == speaker and slots.answers(slot, @queues[@item])
   }
 
-  own = @lineups(@item + 1)[0].slots.filter(slot => slot.bid.speaker == speaker)
+  // It's one of their turns. If they have a reply and a speech, it's the one that's heard first.
+  spec turns = @lineup().slots
+  spec first = if @plan.rules.replies.timing == :next { Purpose.reply } else { Purpose.speech }
+  claim (result is none) == turns.all(turn => turn.bid.speaker != speaker)
+  claim if result is some(slot) { turns.has(slot) }
+  claim if result is some(slot) and slot.bid.purpose != first {
+    every turn in turns { turn.bid.speaker != speaker or turn.bid.purpose != first }
+  }
+
+  own = @lineup().slots.filter(slot => slot.bid.speaker == speaker)
   try @speaking_order(own, @rotation).first()
 }
 
@@ -210,6 +219,11 @@ pub fn Sitting.running_order(self) -> List<Lineup> {
   claim result.size == @queues.size - @item
   claim every lineup in result {
     every slot in lineup.slots { slot.bid.speaker.is_in(@plan) }
+  }
+
+  // Those who may speak now are just those that it lists first.
+  claim if result.size > 0 and @lineup() returns current {
+    is_permutation(result[0].slots, current.slots)
   }
 
   // It ends on time, and promises no group more than it has, in all or on this item.
@@ -222,7 +236,9 @@ pub fn Sitting.running_order(self) -> List<Lineup> {
     result.size == 0 or slots.promised_to(result[0].slots, group) <= account.by_item[@item]
   }
 
-  var lineups = @lineups(@queues.size)
+  shortest = @plan.rules.shortest_speech_seconds
+  var lineups =
+    slots.fill_agenda(@ledger, @item, @queues[@item..], shortest, @ledger.interpretation_funds())
   fresh = Rotation(@plan.seats())
   for ahead, edit lineup in lineups {
     rotation = if ahead == 0 { @rotation } else { fresh }
@@ -244,8 +260,8 @@ fn Sitting.speaking_order(self, turns: [Slot], rotation: Rotation) -> List<Slot>
   }
 }
 
-// Who gets time on each item from this one up to `end`.
-fn Sitting.lineups(self, end: Size) -> List<Lineup> {
+// Who gets time on this item.
+fn Sitting.lineup(self) -> Lineup {
   shortest = @plan.rules.shortest_speech_seconds
-  slots.fill_agenda(@ledger, @item, @queues[@item..end], shortest, @ledger.interpretation_funds())
+  slots.fill_item(@ledger, @item, @queues[@item], shortest, @ledger.interpretation_funds())
 }

@@ -55,6 +55,11 @@ pub fn fill_agenda(
     every slot in lineup.slots { answers(slot, queues[ahead]) }
   }
 
+  claim if queues.size > 0
+      and fill_item(ledger, first_item, queues[0], shortest, interpretation) returns first {
+    result[0] == first
+  }
+
   // No group is promised more than it has, and all the turns fit in the time that can pay for them.
   claim every group, account in ledger.accounts {
     result.sum(lineup => promised_to(lineup.slots, group)) <= account.by_item.sum()
@@ -87,11 +92,36 @@ pub fn fill_agenda(
         + ledger.replies.left
         + interpretation
 
+    invariant if ahead == 0 {
+      funds.interpretation == interpretation and funds.replies == ledger.replies.left
+    }
+
+    invariant if ahead > 0
+        and fill_item(ledger, first_item, queues[0], shortest, interpretation) returns first {
+      lineups[0] == first
+    }
+
     funds.add_item(ledger, first_item + ahead)
+    prove if ahead == 0 {
+      funds.by_group == ledger.accounts.map(account => account.by_item[first_item])
+    }
+
     lineups.push(fill(queue, edit funds, shortest))
   }
 
   lineups
+}
+
+// Fills the queue of the item that's being debated, which doesn't depend on the later ones.
+pub fn fill_item(
+  ledger: Ledger,
+  item: Size,
+  queue: [Bid],
+  shortest: Positive,
+  interpretation: Seconds,
+) -> Lineup {
+  var funds = Funds { by_group: ledger.time_on(item), interpretation, replies: ledger.replies.left }
+  fill(queue, edit funds, shortest)
 }
 
 fn Funds.add_item(edit self, ledger: Ledger, item: Size) {
