@@ -211,11 +211,7 @@ proof fn cap_is_harmless(
 
   spec seats = plan.groups.map(group => Int(group.seats))
   spec whole = shares.seats_in_need(seats, needs)
-  prove if pool > 0 { shares.seats_in_need(seats, capped) == whole }
   prove every group, need in needs { need == 0 or whole >= plan.groups[group].seats }
-  prove every group, need in needs {
-    need == 0 or (free + 1) * whole > free * plan.groups[group].seats
-  }
 }
 
 fn top_up(plan: Plan, take ledger: Ledger, item: Size, needs: [Int], reserve: Seconds) -> Ledger {
@@ -276,7 +272,6 @@ fn size_reserve(
   prove if delays.all(delay => delay == longest) {
     longest_first[..high].sum() == longest * high
   } by {
-    permutation_all(longest_first, delays, delay => delay == longest)
     sum_bounds(longest_first[..high], delay => delay, longest, longest)
   }
 

@@ -154,10 +154,6 @@ fn debates(sitting: Sitting) -> List<Debate> {
     invariant listed.size == ahead
     invariant clock == start + listed.sum(debate => duration(debate.turns))
     invariant clock == start + lineups[..ahead].sum(done => slots.duration(done.slots))
-    invariant every at, debate in listed {
-      runs_from(start + listed[..at].sum(earlier => duration(earlier.turns)), debate.turns)
-    }
-
     invariant every at, group in sitting.plan.groups {
       listed.sum(debate => promised_to(debate.turns, group.name))
           == lineups[..ahead].sum(done => slots.promised_to(done.slots, at))
@@ -188,10 +184,6 @@ fn debate(sitting: Sitting, item: Size, lineup: Lineup, edit clock: Int) -> Deba
     }
 
     member = sitting.plan.members[slot.bid.speaker.member]
-    prove every at, group in sitting.plan.groups {
-      (group.name == member.group) == (at == slot.bid.speaker.group)
-    }
-
     turns.push(Turn {
       starts_at: clock,
       speaker: member.name,

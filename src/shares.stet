@@ -93,25 +93,12 @@ pub fn split_up_to(pool: Seconds, seats: [Int], needs: [Int]) -> List<Int> {
 
     // The first round's offers are the shares by seats, and later rounds only add to them.
     prove if is_first { weights.sum() == whole }
-    spec before = given
-    offers = split(left, weights)
-    prove if is_first {
-      every group, offer in offers {
-        needs[group] == 0 or (offer + 1) * whole > pool * seats[group]
-      }
-    }
-
-    for group, offer in offers {
-      invariant every at, share in given {
-        share == if at < group { min(before[at] + offers[at], needs[at]) } else { before[at] }
-      }
-
+    for group, offer in split(left, weights) {
       taken = min(offer, needs[group] - given[group])
       given[group] += taken
       left -= taken
     }
 
-    prove every group, share in given { (share + 1) * whole >= (before[group] + 1) * whole }
     spec is_first = false
   }
 

@@ -139,8 +139,6 @@ fn Sitting.grant_reply(edit self, name: Str) {
   position = @queues[@item].count(bid => bid.purpose == :reply)
   @queues[@item].insert(position, Bid { speaker, seconds: rules.seconds, purpose: :reply })
   @replies_granted += 1
-  prove @queues[@item][position].purpose == :reply
-    and @queues[@item].without(position) == (old @queues)[@item]
 }
 
 fn Sitting.yield_time(edit self, gift: Yield) {

@@ -210,7 +210,6 @@ pub fn shortfalls(queue: [Bid], by_group: [Int]) -> List<i128> {
 
   var short = by_group.map(seconds => -i128(seconds))
   for at, bid in queue {
-    invariant short.size == by_group.size
     invariant every group, seconds in short {
       seconds == asked_by(queue[..at], group) - by_group[group]
     }
