@@ -282,3 +282,15 @@ test "each closing leaves the reply time for the items that remain" {
     expect (sitting.ledger.replies.left, sitting.ledger.unused) == expected
   }
 }
+
+test "if brief speeches need more interpretation than there's time for, the last one waits" {
+  var plan = sample_plan(List.filled(67, request("Rita", "Budget", 1)))
+  plan.length_seconds = 360 + 600
+  plan.rules.interpretation.delay_seconds["mt"] = 9
+  plan.members[0].language = "mt"
+  for edit asked in plan.requests[60..] { asked.item = "Fisheries" }
+  sitting = Sitting(plan)
+  expect sitting.grid() == [[60, 60], [60, 60], [60, 60]]
+  expect sitting.running_order().map(lineup => lineup.waiting.map(wait => wait.lack))
+    == [[], [:interpretation_time]]
+}

@@ -78,13 +78,15 @@ test "at the opening, each request either has a turn or waits" (setup: Setup) {
   }
 }
 
-test "with a reserve that the library sized, nobody opens waiting for interpretation" (
+test "a reserve that the library sized is enough for the opening list, or is all that's spare" (
   setup: Setup,
 ) {
-  // With the shortest sitting, the base allowances may leave too little for any reserve.
-  plan = Setup { ..setup, reserve: none, spare: max(setup.spare, 600) }.plan()
-  for debate in Report(Sitting(plan)).running_order {
-    expect debate.waiting.all(waiting => waiting.lacks == :speaking_time)
+  plan = Setup { ..setup, reserve: none }.plan()
+  report = Report(Sitting(plan))
+  for waiting in report.running_order.flat_map(debate => debate.waiting) {
+    if waiting.lacks == :interpretation_time {
+      expect report.allotted == plan.rules.base_seconds * plan.groups.size * plan.agenda.size
+    }
   }
 }
 
