@@ -68,7 +68,7 @@ pub fn opening(plan: Plan, queues: [List<Bid>]) -> Ledger {
 
   claim if succeeds { follows_agenda(plan, result) }
   claim if succeeds { has_fair_reserves(plan, result, plan.longest_delay()) }
-  claim if succeeds { result.unused == 0 }
+  claim if succeeds { result.spent() == 0 and result.unused == 0 }
 
   rules = plan.rules
   var left: Seconds = plan.length_seconds

@@ -39,6 +39,11 @@ pub type Sitting {
 pub fn Sitting.new(plan: Plan) -> Sitting {
   claim succeeds
     == (plan.has_valid_lists() and plan.has_valid_requests() and budget.is_long_enough(plan))
+  claim if succeeds {
+    identical(result.plan, plan) and result.item == 0 and result.replies_granted == 0
+  }
+
+  claim if succeeds { result.ledger.spent() == 0 and result.ledger.unused == 0 }
   claim if succeeds { budget.is_shared_fairly(plan, result.ledger) }
   claim if succeeds { budget.follows_agenda(plan, result.ledger) }
   claim if succeeds {
