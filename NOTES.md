@@ -31,6 +31,8 @@ SPEC.md is a brief, so these are decisions that the owner may want to change.
 - A later item's list counts on the time that each group won't need on the earlier ones.
 - A group can yield only time that it has on the current item.
 - Closing an item drops its unheard requests and replies, and frees the reply time that it didn't use.
-- The reserve for interpretation covers the listed speakers, one more from each group, and every reply that can still be granted. If it runs out, unused time pays.
+- The reserve for interpretation covers the listed speakers, one more from each group, and every reply that can still be granted. It allows for the longest delays, and for no more speakers than have asked. If it runs out, unused time pays.
 - When an item closes or a group yields to the house, that reserve is sized again, now by the requests' real delays, even if the staff fixed the opening one. Then unused time goes by seats to the groups that are short on the current item, up to what they've asked for, and not to the yielder. So they may get more or less than was yielded.
+- An overrun takes a group's time from the current item first, and then in the order of the agenda, whichever group is paying.
+- A reply is cut, or waits, like a speech if an overrun has taken its reserve.
 - Of the reserves, an overrun takes the one for replies first. It never takes the time for its own interpretation.

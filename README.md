@@ -60,24 +60,45 @@ Those four modules in src/ are the interface. They use no files and no clock.
 
 ## What's proved, and what's only tested
 
-These are proved, for every call that returns:
+These are proved, for every call that returns. The rules for events are in
+[src/sitting_rules.stet](src/sitting_rules.stet).
 
-- In every report, allotted, reserved and unused seconds add up to the sitting's length, and none is
-  negative.
-- When a sitting opens, each group has its base allowance on every item, and its share of the rest is
-  within a second of its share of the seats.
-- A speaker's group is charged no more than the seconds spoken, and the delay is booked to
-  interpretation. No other group loses a second while that group can pay, and the ledger takes unused
-  time before another group's. Looking up a member's group and delay, and how much of a turn counts as
-  a reply, are only tested.
-- Apart from speeches, a group loses no more time than it yields, until the sitting ends.
-- An event that's refused changes nothing. Which events and plans are refused is only tested.
-- Filling an item's list promises no more than the funds that it's given, and alternating the speeches
-  loses nobody. Working out those funds is only tested.
+- **The report.** Allotted, reserved and unused seconds add up to the sitting's length, and none is
+  negative. Each group's own time stands beside its name.
+- **The running order.** Each turn starts as the one before it ends, and the last ends on time. No
+  group is promised more than it has, in all or on the current item. Who gets a turn, for how long and
+  in what order is only tested, and so are the speakers' names and the list of those who wait.
+- **The opening.** A plan is accepted just if it has a group and an item, its names are in order, and
+  its allowances and fixed reserves fit. Each group has its base allowance on every item. Its share of
+  the rest is within a second of its share of the seats, and is split by the weights just as closely.
+  The reserve for replies, and one that the staff fixed, are exactly as the rules say.
+- **Accepting an event.** Until the last item closes, an event is accepted just if it's a speech that
+  has a turn and fits the sitting, a withdrawal by someone with a request or a reply, a member's reply
+  within the item's limit, a yield of time that the group has on this item to another group or the
+  house, or a closing. One that's refused changes nothing. The reason that's given is only tested.
+- **A speech.** The speaker's group is charged for the seconds spoken, and the member's delay is booked
+  to interpretation. The reserve for replies pays for a turn only if it's a reply, and for no longer
+  than the rules allow. An overrun is paid in the order given above, from each group's nearest item
+  first. Which of a member's several requests was heard or withdrawn is only tested.
+- **A withdrawal or a grant of reply** moves no time.
+- **A yield.** The giver loses exactly those seconds, and a named group gains exactly those.
+- **A closing.** Each group's time goes to its own next item, and the reserve for replies keeps what
+  the later items allow, if it has that much. After the last item, all that wasn't spent is unused.
+- **Freed time.** After a closing or a yield to the house, what the reserves don't keep goes only to
+  groups that are short, up to what they've asked for, and not to the yielder. If one is still short,
+  it got at least its share by seats among them, to within a second, and nothing is left unused.
 
-These are only tested, by examples and on generated sittings: that the running order ends on time,
-and stays as listed while everyone keeps to time; that other groups pay for an overrun in proportion;
-and the size of the reserves. Examples alone test the split by weights, who receives yielded time, and
-the command's input and output. Alternation is compared with every possible order of small lists.
+**The size that the library gives the reserve for interpretation is only tested.** At the opening it's
+proved to allow for no more speakers than have asked, and if there's time, for every reply and as many
+speakers as there are groups, or all who asked if that's fewer. That leaves a wide range. After a
+closing or a yield to the house, the proofs allow any size that takes nothing from a group.
+
+What's only tested is compared with [a plain model](src/model.tests) of the rules, after each event of
+generated sittings with up to five groups and five items. That covers the whole report, each group's
+time on each item, who gets the odd seconds, and each refusal. The same sittings test that no other
+order alternates better, and that the list stays as it is while everyone keeps to time. Examples alone
+test the reasons for refusing a plan, that the opening shares don't depend on the members' languages,
+and the command's input and output.
+
 That nothing overflows or reads out of range is checked at run time, and tested with the largest
 numbers. A sitting with 30,000 requests and over 5,000 events runs in about a second.

@@ -1,4 +1,4 @@
-// A slow, plain sitting, written from README.md and NOTES.md. It shares only types with the
+// A slow, plain sitting that follows README.md and NOTES.md. It shares only types with the
 // library, and has to stay that way, or one slip would change both.
 import ./events { Event, Refusal, Yield }
 import ./generated { Setup, Step }
