@@ -76,10 +76,10 @@ These are proved, for every call that returns. The rules for events are in
   has a turn and fits the sitting, a withdrawal by someone with a request or a reply, a member's reply
   within the item's limit, a yield of time that the group has on this item to another group or the
   house, or a closing. One that's refused changes nothing. The reason that's given is only tested.
-- **A speech.** The speaker's group is charged for the seconds spoken, and the member's delay is booked
-  to interpretation. The reserve for replies pays for a turn only if it's a reply, and for no longer
-  than the rules allow. An overrun is paid in the order given above, from each group's nearest item
-  first. Which of a member's several requests was heard or withdrawn is only tested.
+- **A speech.** The member's delay is booked to interpretation. A reply is booked to the reserve for
+  replies, up to the length of its turn, and all other seconds spoken to the speaker's group. An
+  overrun is paid in the order given above, from each group's nearest item first. Which of a member's
+  several requests was heard or withdrawn is only tested.
 - **A withdrawal or a grant of reply** moves no time.
 - **A yield.** The giver loses exactly those seconds, and a named group gains exactly those.
 - **A closing.** Each group's time goes to its own next item, and the reserve for replies keeps what
