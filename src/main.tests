@@ -91,6 +91,15 @@ test "events come from a file or from standard input" with scenarios {
   })
 }
 
+test "a byte-order mark alone on the first line isn't an event" with scenarios {
+  events = each("", "\r\n", "\r\n" + `{"event": "closed"}`)
+  with_tool(() => {
+    write_file("plain", events)
+    write_file("marked", "\u{feff}{events}")
+    expect run_command("plan marked") == CommandResult { stdout: run_command("plan plain").stdout }
+  })
+}
+
 test "a bad event is refused, with its line" with scenarios {
   withdrew = `{"event": "withdrew", "speaker": "Bo"}`
   with_tool(() => {
