@@ -31,16 +31,17 @@ fn open_sitting(file: cli.File) -> Sitting {
 }
 
 fn replay(edit sitting: Sitting, file: cli.FileOrDash) {
-  source = io.reader_or_stdin(file.path()).read_all() catch e { fail Failure.read_failed("{e}") }
   var number = 0
-  for line in source.split('\n') {
+  io.reader_or_stdin(file.path()).each_line(line => {
     number += 1
-    if line.trim().is_empty() { continue }
+    if line.trim().is_empty() { return }
     event = json.decode_strict<Event>(line) catch e {
       fail Failure.refused("events, line {number}: {e}")
     }
 
     sitting.apply(event) catch e { fail Failure.refused("events, line {number}: {e}") }
+  }) catch io.Error(e) {
+    fail Failure.read_failed("{e}")
   }
 }
 
