@@ -110,6 +110,14 @@ test "a bad event is refused, with its line" with scenarios {
   })
 }
 
+test "a misspelled field is reported on its own line" with scenarios {
+  misspelled = `{"event": "yielded", "group": "Red", "seconds": 5, "too": "Blue"}`
+  with_tool(() => {
+    expect run_command("plan -", input: "\n\n{misspelled}")
+      == refusal("events, line 3: too isn't allowed here. Did you mean to?")
+  })
+}
+
 test "a missing file or argument exits with 2" with scenarios {
   with_tool(() => {
     expect run_command("x")
