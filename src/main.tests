@@ -118,6 +118,29 @@ test "a misspelled field is reported on its own line" with scenarios {
   })
 }
 
+test "whatever is wrong with an event, only its own line is named" with scenarios {
+  event = `{"event": "yielded", "group": "Red", "seconds": 5}`
+  field = each(`"event": "yielded"`, `"group": "Red"`, `"seconds": 5`)
+  (name, _) = field.cut(':')
+  mistake = each(
+    "",
+    "{field}, {field}",
+    "{field}, \"note\": 1",
+    "{field}, {name.replace("e", "ee").replace("o", "oo")}: 1",
+    "{name}: null",
+    "{name}: -1",
+    "{name}: \"Pink\"",
+    "{name}: [",
+  )
+
+  with_tool(() => {
+    result = run_command("plan -", input: "{event}\n\n{event.replace(field, mistake)}\n{event}")
+    expect result.exit_code == 1 and result.stdout == ""
+    expect result.stderr.starts_with("speaking-time: events, line 3: ")
+    expect result.stderr.count("line ") == 1
+  })
+}
+
 test "a missing file or argument exits with 2" with scenarios {
   with_tool(() => {
     expect run_command("x")
