@@ -36,7 +36,9 @@ fn replay(edit sitting: Sitting, file: cli.FileOrDash) {
     number += 1
     if line.trim().is_empty() { return }
     event = json.decode_strict<Event>(line) catch e {
-      fail Failure.refused("events, line {number}: {e}")
+      // The JSON reader sees one event at a time, so any line that it names is its first.
+      reason = "{e}"
+      fail Failure.refused("events, line {number}: {reason.trim_prefix("line 1: ")}")
     }
 
     sitting.apply(event) catch e { fail Failure.refused("events, line {number}: {e}") }
