@@ -6,10 +6,10 @@ every group's remaining time. [NOTES.md](NOTES.md) has the finer rules.
 
 ## The command
 
-    stet build
-    tmp/main examples/plan.json                          # the opening list
-    tmp/main examples/plan.json examples/events.jsonl    # the list after three events
-    echo '{"event": "closed"}' | tmp/main examples/plan.json - --json
+    stet build src/speaking-time/main.stet -o tmp/speaking-time
+    tmp/speaking-time examples/plan.json                          # the opening list
+    tmp/speaking-time examples/plan.json examples/events.jsonl    # the list after three events
+    echo '{"event": "closed"}' | tmp/speaking-time examples/plan.json - --json
 
 The second prints [examples/report.txt](examples/report.txt). Nothing is saved, so during a sitting,
 add a line to the events and run it again. In JSON, all times are seconds. It exits with 1 if the
@@ -42,12 +42,11 @@ the other groups in proportion to what they have left, and last the reserves.
 
 ## The library
 
+Add it to a Stet program with `stet add DIR plenary/speaking_time`, where DIR is this folder.
+
 ```stet
 import json
-import ./events { Speech }
-import ./plan { Plan }
-import ./report { Report }
-import ./sitting { Sitting }
+import plenary/speaking_time { Plan, Report, Sitting, Speech }
 
 pub fn after_first_speech(plan_json: Str) -> Report {
   var sitting = Sitting(json.decode_strict<Plan>(plan_json))  // This can fail with a PlanError.
@@ -56,7 +55,7 @@ pub fn after_first_speech(plan_json: Str) -> Report {
 }
 ```
 
-Those four modules in src/ are the interface. They use no files and no clock.
+[speaking_time.stet](speaking_time.stet) lists the interface. The library uses no files and no clock.
 
 ## What's proved, and what's only tested
 

@@ -4,14 +4,14 @@ part sitting_rules
 import ./budget
 import ./events { Event, Refusal, Yield }
 import ./ledger { Ledger }
-import ./plan { Count, Plan, Positive }
+import ./plan { Count, Plan, PlanError, Positive }
 import ./roster { Bid, Purpose, Roster, Speaker }
 import ./rotation { Rotation }
 import ./slots { Lineup, Slot }
 
 pub type Sitting {
   pub readonly plan: Plan,
-  pub readonly ledger: Ledger,
+  internal readonly ledger: Ledger,
   pub readonly item: Size = 0,  // The position of the agenda item that's being debated.
   roster: Roster,
   queues: List<List<Bid>>,  // Each item's requests that are still to be heard.
@@ -36,7 +36,7 @@ pub type Sitting {
   }
   claim @replies_granted <= @plan.rules.replies.per_item
 
-pub fn Sitting.new(plan: Plan) -> Sitting {
+pub fn Sitting.new(plan: Plan) -> Sitting fails PlanError {
   claim succeeds
     == (plan.has_valid_lists() and plan.has_valid_requests() and budget.is_long_enough(plan))
   claim if succeeds {
@@ -64,7 +64,7 @@ pub fn Sitting.new(plan: Plan) -> Sitting {
 pub fn Sitting.is_over(self) -> Bool { @item == @queues.size }
 
 // An event that's refused changes nothing.
-pub fn Sitting.apply(edit self, event: Event) {
+pub fn Sitting.apply(edit self, event: Event) fails Refusal {
   claim succeeds == (old self).allows(event)
   claim if fails { identical(self, old self) }
   claim if succeeds {
@@ -218,7 +218,7 @@ fn Sitting.next_slot_of(self, speaker: Speaker) -> Slot? {
 
 // The speakers of this item and each later one, in the order that they'll be called. A Report has
 // the same by name.
-pub fn Sitting.running_order(self) -> List<Lineup> {
+internal fn Sitting.running_order(self) -> List<Lineup> {
   claim result.size == @queues.size - @item
   claim every lineup in result {
     every slot in lineup.slots { slot.bid.speaker.is_in(@plan) }

@@ -2,7 +2,7 @@
 # Adds the library to a new program, as its users do, and calls it from there.
 set -e
 
-library=$(cd "$(dirname "$0")/.." && pwd)
+library=$PWD
 scratch=$(mktemp -d)
 trap 'rm -r "$scratch"' EXIT
 cd "$scratch"

@@ -3,6 +3,7 @@
 import json
 import os
 import subprocess
+import tempfile
 
 GROUPS, ITEMS, MEMBERS, LANGUAGES = 12, 40, 750, 24
 
@@ -25,13 +26,14 @@ plan = {
         "replies": {"per_item": 2},
     },
 }
-with open("plan.json", "w") as file:
-    json.dump(plan, file)
+plan_file = tempfile.NamedTemporaryFile("w")
+json.dump(plan, plan_file)
+plan_file.flush()
 
 
 def report_after(events):
     lines = "\n".join(json.dumps(event) for event in events)
-    command = [os.environ["PROGRAM"], "plan.json", "-", "--json"]
+    command = [os.environ["PROGRAM"], plan_file.name, "-", "--json"]
     run = subprocess.run(command, input=lines, stdout=subprocess.PIPE, text=True, check=True)
     report = json.loads(run.stdout)
     assert report["allotted"] + report["reserved"] + report["unused"] == plan["length_seconds"]

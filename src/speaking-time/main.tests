@@ -48,9 +48,9 @@ test "the report is printed as tables" with scenarios {
   })
 }
 
-const example_plan: [u8] = embed "../examples/plan.json"
-const example_events: [u8] = embed "../examples/events.jsonl"
-const example_report: [u8] = embed "../examples/report.txt"
+const example_plan: [u8] = embed "../../examples/plan.json"
+const example_events: [u8] = embed "../../examples/events.jsonl"
+const example_report: [u8] = embed "../../examples/report.txt"
 
 test "the example has an overrun, a reply, a yield and someone waiting" with scenarios {
   with_tool(() => {

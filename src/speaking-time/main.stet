@@ -5,12 +5,9 @@
 import cli
 import io
 import json
+import speaking_time { Event, Plan, Report, Sitting }
 import system
 import ./display
-import ./events { Event }
-import ./plan { Plan }
-import ./report { Report }
-import ./sitting { Sitting }
 
 // Prints a sitting's running order and each group's remaining time.
 data Options {

@@ -1,8 +1,7 @@
 // Lays a report out as tables for people to read.
 import printf
+import speaking_time { Debate, Purpose, Report, ReservedTime }
 import unicode
-import ./report { Debate, Report, ReservedTime }
-import ./roster { Purpose }
 
 pub fn render(report: Report) -> Text {
   var sections: List<Text> = [summary(report), group_table(report)]
