@@ -1,5 +1,5 @@
 // Checks a plan's names, and turns them into positions in its lists.
-import ./plan { Kind, Member, Plan, PlanError, Positive }
+import ./plan { Kind, Member, Plan, PlanError, Positive, Request }
 import ./shares { Seconds }
 
 // `delay` is the time for interpretation that follows each of the member's speeches.
@@ -63,6 +63,17 @@ pub fn Roster.group(self, name: Str) -> Size? { try @groups.get(name) }
 
 pub fn Roster.speaker(self, name: Str) -> Speaker? { @speakers[try @members.get(name)] }
 
+// Says that `queue` has just the requests for `item`, in their order, each with its own speaker and
+// seconds.
+pub spec fn is_queue_of(queue: [Bid], item: Int, requests: [Request], plan: Plan) -> Bool {
+  asked = requests.filter(request => request.item == plan.agenda[item].title)
+  queue.size == asked.size and every at, bid in queue {
+    plan.members[bid.speaker.member].name == asked[at].speaker
+      and bid.seconds == asked[at].seconds
+      and bid.purpose == :speech
+  }
+}
+
 // Sorts the plan's requests into a queue for each agenda item.
 pub fn Roster.queues(self, plan: Plan) -> List<List<Bid>> {
   proved require @is_of(plan)
@@ -75,8 +86,14 @@ pub fn Roster.queues(self, plan: Plan) -> List<List<Bid>> {
     }
   }
 
+  claim if succeeds {
+    every item, queue in result { is_queue_of(queue, item, plan.requests, plan) }
+  }
+
   var queues = List.filled(plan.agenda.size, List<Bid>())
-  for request in plan.requests {
+  for done, request in plan.requests {
+    invariant every item, queue in queues { is_queue_of(queue, item, plan.requests[..done], plan) }
+
     speaker = @speaker(request.speaker) else fail PlanError.unknown(:member, request.speaker)
     item = @items.get(request.item) else fail PlanError.unknown(:item, request.item)
     queues[item].push(Bid { speaker, seconds: request.seconds })

@@ -43,6 +43,10 @@ pub fn Sitting.new(plan: Plan) -> Sitting fails PlanError {
     identical(result.plan, plan) and result.item == 0 and result.replies_granted == 0
   }
 
+  claim if succeeds {
+    every item, queue in result.queues { roster.is_queue_of(queue, item, plan.requests, plan) }
+  }
+
   claim if succeeds { result.ledger.spent() == 0 and result.ledger.unused == 0 }
   claim if succeeds { budget.is_shared_fairly(plan, result.ledger) }
   claim if succeeds { budget.follows_agenda(plan, result.ledger) }
