@@ -23,7 +23,7 @@ plan or an event is refused, 2 for a wrong argument or an unreadable file, and 3
 | `base_seconds` | 0 | Every group gets this on every item. What the base and the reserves leave is shared by seats, and then by weights |
 | `shortest_speech_seconds` | 60 | A speaker waits rather than be cut to less |
 | `interpretation.delay_seconds` | none | For each language, the wait after a speech |
-| `interpretation.reserve_seconds` | sized for you | The opening reserve for those waits |
+| `interpretation.reserve_seconds` | sized for you | The reserve for those waits, until the first closing or yield to the house sizes it again |
 | `replies.per_item`, `replies.seconds` | 0, 60 | How many replies an item allows, and how long each is |
 | `replies.timing` | `next` | When a reply is heard: `next` or `end_of_item` |
 
@@ -66,11 +66,13 @@ These are proved, for every call that returns. The rules for events are in
   negative. Each group's own time stands beside its name.
 - **The running order.** Each turn starts as the one before it ends, and the last ends on time. No
   group is promised more than it has, in all or on the current item. Who gets a turn, for how long and
-  in what order is only tested, and so are the speakers' names and the list of those who wait.
+  in what order is only tested, and so are the speakers' names, the items' titles and the list of
+  those who wait.
 - **The opening.** A plan is accepted just if it has a group and an item, its names are in order, and
   its allowances and fixed reserves fit. Each group has its base allowance on every item. Its share of
   the rest is within a second of its share of the seats, and is split by the weights just as closely.
-  The reserve for replies, and one that the staff fixed, are exactly as the rules say.
+  The reserve for replies, and one that the staff fixed, are exactly as the rules say. Each item
+  starts with just the plan's requests for it, in their order.
 - **Accepting an event.** Until the last item closes, an event is accepted just if it's a speech that
   has a turn and fits the sitting, a withdrawal by someone with a request or a reply, a member's reply
   within the item's limit, a yield of time that the group has on this item to another group or the
@@ -95,9 +97,9 @@ closing or a yield to the house, the proofs allow any size that takes nothing fr
 What's only tested is compared with [a plain model](src/model.tests) of the rules, after each event of
 generated sittings with up to five groups and five items. That covers the whole report, each group's
 time on each item, who gets the odd seconds, and each refusal. The same sittings test that no other
-order alternates better, and that the list stays as it is while everyone keeps to time. Examples alone
-test the reasons for refusing a plan, that the opening shares don't depend on the members' languages,
-and the command's input and output.
+order alternates better, and that the current item's list stays as it is while everyone keeps to time.
+Examples alone test the reasons for refusing a plan, that the opening shares don't depend on the
+members' languages, the command's input and output, and that another program can add the library.
 
 That nothing overflows or reads out of range is checked at run time, and tested with the largest
 numbers. A sitting with 30,000 requests and over 5,000 events runs in about a second.
