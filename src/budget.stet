@@ -138,6 +138,24 @@ pub spec fn is_shared_out(
   }
 }
 
+// Says that no group bears another's overrun. Freed time makes up for an overrun only if no group
+// is left short by more than its own.
+pub spec fn refunds_overruns_last(
+  after: Ledger,
+  item: Int,
+  had: [Int],
+  needs: [Int],
+  overruns: [Int],
+) -> Bool {
+  every group, account in after.accounts {
+    gain = account.by_item[item] - had[group]
+    is_refunded = gain > 0 and needs[group] - gain < overruns[group]
+    not is_refunded or every other, theirs in after.accounts {
+      needs[other] - (theirs.by_item[item] - had[other]) <= overruns[other]
+    }
+  }
+}
+
 // Sets the reserve for interpretation anew, and gives the rest of the house's free time to the
 // groups that have asked for more than they have on `item`. `queues` start with that item's.
 pub fn share_out(

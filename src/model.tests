@@ -15,6 +15,7 @@ data Model {
   item: Int = 0,
   left: List<List<Int>>,  // Each group's time on each item.
   spent: List<Int>,
+  overran: List<Int>,
   interpretation: ReservedTime,
   replies: ReservedTime,
   unused: Int = 0,
@@ -76,6 +77,7 @@ fn Model.new(plan: Plan, reserve: Int) -> Model {
     plan,
     left: shares.map(share => in_proportion(share, weights).map(part => rules.base_seconds + part)),
     spent: List.filled(plan.groups.size, 0),
+    overran: List.filled(plan.groups.size, 0),
     interpretation: ReservedTime { spent: 0, remaining: reserve },
     replies: ReservedTime { spent: 0, remaining: for_replies },
     asks: plan.requests.map(request => Ask {
@@ -286,6 +288,7 @@ fn Model.speak(edit self, turn: Turn, seconds: Int) {
   group = @group(turn.group)
   _ = @asks.remove(@ask_behind(turn))
   if turn.purpose == :speech { @heard.push(group) }
+  if seconds > turn.seconds { @overran[group] += seconds - turn.seconds }
 
   var delay = turn.interpretation
   @interpretation.spent += delay
@@ -369,25 +372,32 @@ fn Model.share_out(edit self, reserve: Int, yielder: Int?) {
   self = @keeping(reserve, yielder)
 }
 
-// Keeps `reserve` for interpretation, and offers the rest by seats until nobody is short.
+// Keeps `reserve` for interpretation, and offers the rest in two rounds.
 fn Model.keeping(self, reserve: Int, yielder: Int?) -> Model {
   var next = copy self
   next.unused += next.interpretation.remaining - reserve
   next.interpretation.remaining = reserve
+  next.offer_unused(yielder, @overran)
+  next.offer_unused(yielder, List.filled(@left.size, 0))
+  next
+}
+
+// Offers unused time by seats, until no group is short by more than is `ignored` for it.
+fn Model.offer_unused(edit self, yielder: Int?, ignored: [Int]) {
   loop {
-    seats = numbers(@left.size).map(group => {
-      if yielder != group and next.shortfall(group) > 0 {
-        Int(@plan.groups[group].seats)
-      } else {
-        0
-      }
+    wanted = numbers(@left.size).map(group => {
+      if yielder == group { 0 } else { max(@shortfall(group) - ignored[group], 0) }
     })
 
-    if next.unused == 0 or seats.sum() == 0 { return next }
-    for group, offer in in_proportion(next.unused, seats) {
-      taken = min(offer, next.shortfall(group))
-      next.left[group][@item] += taken
-      next.unused -= taken
+    seats = numbers(@left.size).map(group => {
+      if wanted[group] > 0 { Int(@plan.groups[group].seats) } else { 0 }
+    })
+
+    if @unused == 0 or seats.sum() == 0 { return }
+    for group, offer in in_proportion(@unused, seats) {
+      taken = min(offer, wanted[group])
+      @left[group][@item] += taken
+      @unused -= taken
     }
   }
 }

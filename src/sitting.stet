@@ -16,13 +16,14 @@ pub type Sitting {
   roster: Roster,
   queues: List<List<Bid>>,  // Each item's requests that are still to be heard.
   rotation: Rotation,
+  overruns: List<Int>,        // How long each group's members have spoken past their turns, in all.
   replies_granted: Size = 0,  // This counts only the current item's.
 }
   // The seconds that the ledger accounts for are the sitting's length.
   claim @ledger.length == @plan.length_seconds
   // Each position stands for the same group, member or item as it does in the plan.
   claim @roster.is_of(@plan)
-  claim @ledger.accounts.size == @plan.groups.size
+  claim @ledger.accounts.size == @plan.groups.size and @overruns.size == @plan.groups.size
   claim every account in @ledger.accounts { account.by_item.size == @plan.agenda.size }
   claim @item <= @queues.size and @queues.size == @plan.agenda.size
   claim every queue in @queues {
@@ -35,6 +36,7 @@ pub type Sitting {
     }
   }
   claim @replies_granted <= @plan.rules.replies.per_item
+  claim every seconds in @overruns { seconds >= 0 }
 
 pub fn Sitting.new(plan: Plan) -> Sitting fails PlanError {
   claim succeeds
@@ -48,6 +50,7 @@ pub fn Sitting.new(plan: Plan) -> Sitting fails PlanError {
   }
 
   claim if succeeds { result.ledger.spent() == 0 and result.ledger.unused == 0 }
+  claim if succeeds { result.overruns.all(seconds => seconds == 0) }
   claim if succeeds { budget.is_shared_fairly(plan, result.ledger) }
   claim if succeeds { budget.follows_agenda(plan, result.ledger) }
   claim if succeeds {
@@ -62,6 +65,7 @@ pub fn Sitting.new(plan: Plan) -> Sitting fails PlanError {
     roster,
     queues,
     rotation: Rotation(plan.seats()),
+    overruns: List.filled(plan.groups.size, 0),
   }
 }
 
@@ -83,6 +87,7 @@ pub fn Sitting.apply(edit self, event: Event) fails Refusal {
 
   claim identical(@plan, old @plan)
   claim @item == old @item + (if succeeds and event is :closed { 1 } else { 0 })
+  claim if event is not :spoke(_) { @overruns == old @overruns }
 
   // Apart from speeches, a group loses time only by yielding it, or when the sitting ends.
   claim if event is not :spoke(_) and not @is_over() {
@@ -125,6 +130,7 @@ fn Sitting.record_speech(edit self, name: Str, seconds: Positive) {
     }
   }
 
+  @overruns[speaker.group] += max(seconds - slot.seconds, 0)
   _ = @queues[@item].remove(slot.position)
 }
 

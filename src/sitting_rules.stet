@@ -7,6 +7,7 @@ spec fn is_after_speech(before: Sitting, after: Sitting, name: Str, seconds: Int
     and slots.answers(slot, before.queues[before.item])
     and before.is_by(slot.bid, name)
     and is_charged_fairly(before.ledger, after.ledger, slot, seconds)
+    and is_overrun_counted(before.overruns, after.overruns, slot, seconds)
     and after.queues == before.queues_without(slot.position)
     and after.replies_granted == before.replies_granted
 }
@@ -45,6 +46,14 @@ spec fn is_charged_fairly(before: Ledger, after: Ledger, slot: Slot, seconds: In
     and every other, account in before.accounts {
       ledger.is_drawn_in_order(account.by_item, after.accounts[other].by_item)
     }
+}
+
+// What was spoken past the turn is added to the group's overrun, whoever's time paid for it.
+spec fn is_overrun_counted(before: [Int], after: [Int], slot: Slot, seconds: Int) -> Bool {
+  after.size == before.size and every group, was in before {
+    has_overrun = group == slot.bid.speaker.group and seconds > slot.seconds
+    after[group] == if has_overrun { was + seconds - slot.seconds } else { was }
+  }
 }
 
 // One of the member's requests or replies is dropped, and no time moves.
@@ -114,6 +123,7 @@ spec fn is_given_to_house(before: Sitting, after: Sitting, giver: Int, seconds: 
     + before.ledger.interpretation.left
     - after.ledger.interpretation.left
   budget.is_shared_out(before.plan, after.ledger, before.item, kept, needs, free)
+    and budget.refunds_overruns_last(after.ledger, before.item, kept, needs, before.overruns)
 }
 
 // The later items keep their requests, and the reserve for replies keeps just what they allow.
@@ -150,14 +160,9 @@ spec fn is_carried_forward(before: Sitting, after: Sitting) -> Bool {
   free = before.ledger.unused
     + (before.ledger.replies.left - after.ledger.replies.left)
     + (before.ledger.interpretation.left - after.ledger.interpretation.left)
-  budget.is_shared_out(
-    before.plan,
-    after.ledger,
-    next,
-    had,
-    budget.needs_of(before.queues[next], had, none),
-    free,
-  )
+  needs = budget.needs_of(before.queues[next], had, none)
+  budget.is_shared_out(before.plan, after.ledger, next, had, needs, free)
+    and budget.refunds_overruns_last(after.ledger, next, had, needs, before.overruns)
     and every group, account in after.ledger.accounts {
       every item, seconds in account.by_item {
         item == next
