@@ -120,22 +120,24 @@ pub spec fn needs_of(queue: [Bid], had: [Int], yielder: Size?) -> [Int] {
 }
 
 // Says that `free` seconds went to the groups in need, which had `had` on `item`. None gets more
-// than it needs, and one that's left in need has its share by seats, with nothing left unused.
+// than it needs, each has its share by seats in both rounds, and nothing is left unused while one
+// is in need.
 pub spec fn is_shared_out(
   plan: Plan,
   after: Ledger,
   item: Int,
   had: [Int],
   needs: [Int],
+  overruns: [Int],
   free: Int,
 ) -> Bool {
-  whole = shares.seats_in_need(plan.groups.map(group => Int(group.seats)), needs)
-  every group, account in after.accounts {
-    gain = account.by_item[item] - had[group]
-    0 <= gain <= needs[group]
-      and (gain == needs[group]
-        or after.unused == 0 and (gain + 1) * whole > free * plan.groups[group].seats)
-  }
+  seats = plan.groups.map(group => Int(group.seats))
+  gains = range_list(0, had.size).map(group => after.accounts[group].by_item[item] - had[group])
+  shares.follows_rounds(gains, free, seats, needs, overruns)
+    and every group, account in after.accounts {
+      gain = account.by_item[item] - had[group]
+      0 <= gain <= needs[group] and (gain == needs[group] or after.unused == 0)
+    }
 }
 
 // Says that no group bears another's overrun. Freed time makes up for an overrun only if no group
@@ -164,9 +166,10 @@ pub fn share_out(
   item: Size,
   queues: [List<Bid>],
   open_replies: Count,
+  overruns: [Int],
   yielder: Size?,
 ) -> Ledger {
-  proved require ledger.accounts.size == plan.groups.size
+  proved require ledger.accounts.size == plan.groups.size and overruns.size == plan.groups.size
   spec had = ledger.accounts.map(account => account.by_item[item])
   spec free = ledger.interpretation.left + ledger.unused - result.interpretation.left
 
@@ -174,66 +177,31 @@ pub fn share_out(
   claim result.replies == ledger.replies
     and result.interpretation.spent == ledger.interpretation.spent
   claim ledger.differs_only_on(result, item)
-  claim is_shared_out(plan, result, item, had, needs_of(queues[0], had, yielder), free)
+  claim is_shared_out(plan, result, item, had, needs_of(queues[0], had, yielder), overruns, free)
+  claim refunds_overruns_last(result, item, had, needs_of(queues[0], had, yielder), overruns)
 
   pool = ledger.interpretation_funds()
-  var needs = slots.shortfalls(queues[0], ledger.time_on(item)).map(short => Int(min(short, pool)))
+  var needs = slots.shortfalls(queues[0], ledger.time_on(item))
   if yielder is some(group) { needs[group] = 0 }
 
   delays = queues.flat_map(queue => queue.map(bid => Int(bid.speaker.delay)))
   interpretation = size_reserve(plan, pool, delays, open_replies, reserve => {
-    speakers_listed(plan, top_up(plan, ledger, item, needs, reserve), item, queues)
+    speakers_listed(plan, top_up(plan, ledger, item, needs, overruns, reserve), item, queues)
   })
 
-  shared = top_up(plan, ledger, item, needs, interpretation)
-  proof cap_is_harmless(
-    plan,
-    shared,
-    item,
-    had,
-    needs_of(queues[0], had, yielder),
-    needs,
-    pool - interpretation,
-    pool,
-  )
-  shared
+  top_up(plan, ledger, item, needs, overruns, interpretation)
 }
 
-// No group can get more than the whole pool, so capping the needs at that changes nothing.
-proof fn cap_is_harmless(
+fn top_up(
   plan: Plan,
-  after: Ledger,
-  item: Int,
-  had: [Int],
-  needs: [Int],
-  capped: [Int],
-  free: Int,
-  pool: Int,
-) {
-  spec groups = plan.groups.size
-
-  require after.accounts.size == groups,
-    had.size == groups,
-    needs.size == groups,
-    capped.size == groups
-  require every account in after.accounts { 0 <= item < account.by_item.size }
-  require 0 <= free <= pool
-  require every group, need in needs { need >= 0 and capped[group] == min(need, pool) }
-  require every group, account in after.accounts {
-    account.by_item[item] - had[group] + after.unused <= free
-  }
-
-  require is_shared_out(plan, after, item, had, capped, free)
-
-  claim is_shared_out(plan, after, item, had, needs, free)
-
-  spec seats = plan.groups.map(group => Int(group.seats))
-  spec whole = shares.seats_in_need(seats, needs)
-  prove every group, need in needs { need == 0 or whole >= plan.groups[group].seats }
-}
-
-fn top_up(plan: Plan, take ledger: Ledger, item: Size, needs: [Int], reserve: Seconds) -> Ledger {
+  take ledger: Ledger,
+  item: Size,
+  needs: [i128],
+  overruns: [Int],
+  reserve: Seconds,
+) -> Ledger {
   require ledger.accounts.size == plan.groups.size and needs.size == plan.groups.size
+  require overruns.size == plan.groups.size
   spec had = (old ledger).accounts.map(account => account.by_item[item])
   spec free = (old ledger).interpretation.left + (old ledger).unused - reserve
 
@@ -242,13 +210,11 @@ fn top_up(plan: Plan, take ledger: Ledger, item: Size, needs: [Int], reserve: Se
   claim result.interpretation.spent == (old ledger).interpretation.spent
   claim result.interpretation.left == reserve
   claim (old ledger).differs_only_on(result, item)
-  claim is_shared_out(plan, result, item, had, needs, free)
-  claim every group, account in result.accounts {
-    account.by_item[item] - had[group] + result.unused <= free
-  }
+  claim is_shared_out(plan, result, item, had, needs, overruns, free)
+  claim refunds_overruns_last(result, item, had, needs, overruns)
 
   ledger.set_interpretation(reserve)
-  for group, seconds in shares.split_up_to(ledger.unused, plan.seats(), needs) {
+  for group, seconds in shares.split_in_two_rounds(ledger.unused, plan.seats(), needs, overruns) {
     ledger.grant(group, item, seconds)
   }
 

@@ -43,7 +43,7 @@ test "a reserve that the library sizes never takes a base allowance" {
 test "sharing out keeps what the real speakers need, and gives the rest to the groups" {
   var plan = crowded_plan(50)
   for edit member in plan.members { member.language = "fr" }
-  ledger = share_out(plan, opened(plan), 0, queues_of(plan), 0, none)
+  ledger = share_out(plan, opened(plan), 0, queues_of(plan), 0, [0, 0, 0], none)
   expect (ledger.interpretation.left, ledger.unused) == ((6 + 3) * 4, 0)
   expect ledger.allotted() == opened(plan).allotted() + (6 + 3) * (10 - 4)
 }

@@ -64,7 +64,7 @@ pub spec fn seats_in_need(seats: [Int], needs: [Int]) -> Int {
 
 // Splits `pool` by seats, but gives no group more than it needs. What a group can't use is split
 // again among the rest.
-pub fn split_up_to(pool: Seconds, seats: [Int], needs: [Int]) -> List<Int> {
+fn split_up_to(pool: Seconds, seats: [Int], needs: [i128]) -> List<Int> {
   require needs.all(need => need >= 0)
   proved require seats.size == needs.size and seats.all(count => count >= 1)
 
@@ -80,7 +80,7 @@ pub fn split_up_to(pool: Seconds, seats: [Int], needs: [Int]) -> List<Int> {
   spec whole = seats_in_need(seats, needs)
   spec var is_first = true
   var given = List.filled(needs.size, 0), left = pool
-  while left > 0 and given != needs {
+  while left > 0 and not are_met(needs, given) {
     invariant left >= 0 and given.sum() + left == pool
     invariant if is_first { left == pool and given.all(share => share == 0) }
     invariant is_first or every group, share in given {
@@ -94,7 +94,7 @@ pub fn split_up_to(pool: Seconds, seats: [Int], needs: [Int]) -> List<Int> {
     // The first round's offers are the shares by seats, and later rounds only add to them.
     prove if is_first { weights.sum() == whole }
     for group, offer in split(left, weights) {
-      taken = min(offer, needs[group] - given[group])
+      taken = Int(min(offer, needs[group] - given[group]))
       given[group] += taken
       left -= taken
     }
@@ -103,4 +103,56 @@ pub fn split_up_to(pool: Seconds, seats: [Int], needs: [Int]) -> List<Int> {
   }
 
   given
+}
+
+fn are_met(needs: [i128], given: [Int]) -> Bool { needs == given.map(share => i128(share)) }
+
+// Says that `share` meets the group's need, or is at least its share of `pool` by seats among those
+// in need, to within a second.
+spec fn has_its_part(group: Int, share: Int, pool: Int, seats: [Int], needs: [Int]) -> Bool {
+  share >= needs[group] or (share + 1) * seats_in_need(seats, needs) > pool * seats[group]
+}
+
+// Says that the groups' needs beyond their overruns had first call on `pool`, and that the rest of
+// their needs shared what that left.
+pub spec fn follows_rounds(
+  given: [Int],
+  pool: Int,
+  seats: [Int],
+  needs: [Int],
+  overruns: [Int],
+) -> Bool {
+  first = range_list(0, needs.size).map(group => max(needs[group] - overruns[group], 0))
+  rest = range_list(0, needs.size).map(group => min(needs[group], overruns[group]))
+  every group, share in given {
+    has_its_part(group, share, pool, seats, first)
+      and (pool <= first.sum()
+        or has_its_part(group, share - first[group], pool - first.sum(), seats, rest))
+  }
+}
+
+// In the first round, each group's need counts for less by its overrun. What's left of `pool` then
+// goes to the rest of the needs.
+pub fn split_in_two_rounds(
+  pool: Seconds,
+  seats: [Int],
+  needs: [i128],
+  overruns: [Int],
+) -> List<Int> {
+  require needs.all(need => need >= 0) and overruns.all(overrun => overrun >= 0)
+  proved require seats.size == needs.size and overruns.size == needs.size
+  proved require seats.all(count => count >= 1)
+
+  claim result.size == needs.size
+  claim every group, share in result { 0 <= share <= needs[group] }
+  claim result.sum() == pool or result.sum() < pool and result == needs
+  claim follows_rounds(result, pool, seats, needs, overruns)
+  claim (every group, share in result { share <= max(needs[group] - overruns[group], 0) })
+    or every group, share in result { needs[group] - share <= overruns[group] }
+
+  beyond_overruns = List.filled_by(needs.size, group => max(needs[group] - overruns[group], 0))
+  first = split_up_to(pool, seats, beyond_overruns)
+  rest = List.filled_by(needs.size, group => needs[group] - first[group])
+  second = split_up_to(pool - first.sum(), seats, rest)
+  List.filled_by(needs.size, group => first[group] + second[group])
 }

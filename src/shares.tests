@@ -22,3 +22,9 @@ test "what one group doesn't need goes to the others" {
   expect split_up_to(90, [50, 30, 10], [10, 99, 99]) == [10, 60, 20]
   expect split_up_to(90, [50, 30, 10], [10, 0, 20]) == [10, 0, 20]
 }
+
+test "the second round is shared by seats too, among the needs that the first left" {
+  expect split_in_two_rounds(90, [50, 30, 10], [10, 99, 99], [0, 99, 99]) == [10, 60, 20]
+  expect split_in_two_rounds(90, [50, 30, 10], [10, 99, 99], [0, 99, 59]) == [10, 30, 50]
+  expect split_in_two_rounds(90, [50, 30, 10], [10, 20, 30], [99, 99, 0]) == [10, 20, 30]
+}

@@ -190,7 +190,8 @@ fn Sitting.close_item(edit self) {
 }
 
 fn Sitting.share_out(edit self, yielder: Size?) {
-  @ledger = budget.share_out(@plan, @ledger, @item, @queues[@item..], @open_replies(), yielder)
+  @ledger =
+    budget.share_out(@plan, @ledger, @item, @queues[@item..], @open_replies(), @overruns, yielder)
 }
 
 // How many replies can still be granted, on this item and the later ones.

@@ -122,7 +122,7 @@ spec fn is_given_to_house(before: Sitting, after: Sitting, giver: Int, seconds: 
     + seconds
     + before.ledger.interpretation.left
     - after.ledger.interpretation.left
-  budget.is_shared_out(before.plan, after.ledger, before.item, kept, needs, free)
+  budget.is_shared_out(before.plan, after.ledger, before.item, kept, needs, before.overruns, free)
     and budget.refunds_overruns_last(after.ledger, before.item, kept, needs, before.overruns)
 }
 
@@ -161,7 +161,7 @@ spec fn is_carried_forward(before: Sitting, after: Sitting) -> Bool {
     + (before.ledger.replies.left - after.ledger.replies.left)
     + (before.ledger.interpretation.left - after.ledger.interpretation.left)
   needs = budget.needs_of(before.queues[next], had, none)
-  budget.is_shared_out(before.plan, after.ledger, next, had, needs, free)
+  budget.is_shared_out(before.plan, after.ledger, next, had, needs, before.overruns, free)
     and budget.refunds_overruns_last(after.ledger, next, had, needs, before.overruns)
     and every group, account in after.ledger.accounts {
       every item, seconds in account.by_item {
