@@ -368,7 +368,15 @@ fn Model.share_out(edit self, reserve: Int, yielder: Int?) {
   pool = @interpretation.remaining + @unused
   delays = @asks.map(ask => @delay_of(ask.speaker))
   for_replies = @replies_to_come() * @longest_delay()
-  expect fair_reserves(pool, delays, for_replies, kept => @keeping(kept, yielder)).has(reserve)
+  sizes = fair_reserves(pool, delays, for_replies, kept => @keeping(kept, yielder))
+  if @plan.rules.interpretation.reserve_seconds is none {
+    expect sizes.has(reserve)
+  } else if reserve == @interpretation.remaining {
+    expect sizes.any(size => size <= reserve)
+  } else {
+    expect reserve > @interpretation.remaining and sizes.has(reserve)
+  }
+
   self = @keeping(reserve, yielder)
 }
 

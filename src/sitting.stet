@@ -97,6 +97,13 @@ pub fn Sitting.apply(edit self, event: Event) fails Refusal {
     }
   }
 
+  // Apart from speeches, nothing takes from a reserve that the staff fixed until the sitting ends.
+  claim if event is not :spoke(_)
+      and not @is_over()
+      and @plan.rules.interpretation.reserve_seconds is not none {
+    @ledger.interpretation.left >= (old @ledger).interpretation.left
+  }
+
   if @is_over() { fail Refusal.sitting_is_over }
   match event {
     :spoke(speech) => @record_speech(speech.speaker, speech.seconds)
