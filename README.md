@@ -23,7 +23,7 @@ plan or an event is refused, 2 for a wrong argument or an unreadable file, and 3
 | `base_seconds` | 0 | Every group gets this on every item. What the base and the reserves leave is shared by seats, and then by weights |
 | `shortest_speech_seconds` | 60 | A speaker waits rather than be cut to less |
 | `interpretation.delay_seconds` | none | For each language, the wait after a speech |
-| `interpretation.reserve_seconds` | sized for you | The reserve for those waits, until the first closing or yield to the house sizes it again |
+| `interpretation.reserve_seconds` | sized for you | The reserve for those waits. If you set it, a closing or a yield may add to what's left of it, but takes none of it until the sitting ends |
 | `replies.per_item`, `replies.seconds` | 0, 60 | How many replies an item allows, and how long each is |
 | `replies.timing` | `next` | When a reply is heard: `next` or `end_of_item` |
 

@@ -159,7 +159,8 @@ pub spec fn refunds_overruns_last(
 }
 
 // Sets the reserve for interpretation anew, and gives the rest of the house's free time to the
-// groups that have asked for more than they have on `item`. `queues` start with that item's.
+// groups that have asked for more than they have on `item`. `queues` start with that item's. A
+// reserve that the staff fixed can only grow.
 pub fn share_out(
   plan: Plan,
   ledger: Ledger,
@@ -176,6 +177,8 @@ pub fn share_out(
   claim result.length == ledger.length and nobody_loses(ledger, result)
   claim result.replies == ledger.replies
     and result.interpretation.spent == ledger.interpretation.spent
+  claim plan.rules.interpretation.reserve_seconds is none
+    or result.interpretation.left >= ledger.interpretation.left
   claim ledger.differs_only_on(result, item)
   claim is_shared_out(plan, result, item, had, needs_of(queues[0], had, yielder), overruns, free)
   claim refunds_overruns_last(result, item, had, needs_of(queues[0], had, yielder), overruns)
@@ -185,10 +188,12 @@ pub fn share_out(
   if yielder is some(group) { needs[group] = 0 }
 
   delays = queues.flat_map(queue => queue.map(bid => Int(bid.speaker.delay)))
-  interpretation = size_reserve(plan, pool, delays, open_replies, reserve => {
+  sized = size_reserve(plan, pool, delays, open_replies, reserve => {
     speakers_listed(plan, top_up(plan, ledger, item, needs, overruns, reserve), item, queues)
   })
 
+  is_fixed = plan.rules.interpretation.reserve_seconds is not none
+  interpretation = if is_fixed { max(sized, ledger.interpretation.left) } else { sized }
   top_up(plan, ledger, item, needs, overruns, interpretation)
 }
 

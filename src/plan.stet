@@ -31,7 +31,8 @@ pub data Interpretation {
   // For each language, how long the house waits after a speech for the interpreters to finish. A
   // member with no language needs no wait.
   delay_seconds: Map<Text, Seconds> = Map(),
-  // The reserve that the sitting opens with. If it's left out, the library sizes one.
+  // The reserve that the sitting opens with. A closing or a yield may add to what's left of it, but
+  // takes none of it until the sitting ends. If it's left out, the library sizes one.
   reserve_seconds: Seconds? = none,
 }
 
