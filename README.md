@@ -34,11 +34,21 @@ plan or an event is refused, 2 for a wrong argument or an unreadable file, and 3
 | `spoke` | `speaker`, `seconds` | The group pays for the seconds spoken, which leave out interpretation. Time left over goes to its other speakers |
 | `withdrew` | `speaker` | The request is dropped, and the group keeps the time |
 | `granted_reply` | `speaker` | The member gets a turn that the reserve for replies pays for |
-| `yielded` | `group`, `seconds`, and maybe `to` | The time goes to that group, or else to the other groups that are short |
+| `yielded` | `group`, `seconds`, and maybe `to` | The time goes to that group, or else to the house, which frees it |
 | `closed` | | The next item opens, and each group's time carries over. After the last item, what's left is unused |
 
 An overrun comes from the group's own time on this item, then its later items, then unused time, then
 the other groups in proportion to what they have left, and last the reserves.
+
+**Freed time** is what a closing or a yield to the house leaves once the reserves have what they keep.
+It goes by seats to the groups that are short on the current item, but not to the yielder. In a first
+round, each group's shortfall counts for less by all that its members have spoken past their turns.
+What's left then goes to the rest of the shortfalls.
+
+**A listed speaker can lose their turn if interpretation time runs out,** even if their group has time.
+That can happen when another group's early finishes add speakers to the list. A yield to the house
+mends it, since the reserve for interpretation is topped up first. Yield at least the seconds of
+interpretation that are missing.
 
 ## The library
 
@@ -79,27 +89,33 @@ These are proved, for every call that returns. The rules for events are in
   house, or a closing. One that's refused changes nothing. The reason that's given is only tested.
 - **A speech.** The member's delay is booked to interpretation. A reply is booked to the reserve for
   replies, up to the length of its turn, and all other seconds spoken to the speaker's group. An
-  overrun is paid in the order given above, from each group's nearest item first. Which of a member's
-  several requests was heard or withdrawn is only tested.
+  overrun is paid in the order given above, from each group's nearest item first. The seconds past
+  the turn are added to the group's total of overruns, which starts at zero and which nothing else
+  changes. Which of a member's several requests was heard or withdrawn is only tested.
 - **A withdrawal or a grant of reply** moves no time.
 - **A yield.** The giver loses exactly those seconds, and a named group gains exactly those.
 - **A closing.** Each group's time goes to its own next item, and the reserve for replies keeps what
   the later items allow, if it has that much. After the last item, all that wasn't spent is unused.
 - **Freed time.** After a closing or a yield to the house, what the reserves don't keep goes only to
-  groups that are short, up to what they've asked for, and not to the yielder. If one is still short,
-  it got at least its share by seats among them, to within a second, and nothing is left unused.
+  groups that are short, up to what they've asked for, and not to the yielder. Nothing is left
+  unused while one of them is short. In each round, a group gets all that counts of its shortfall, or
+  at least its share by seats to within a second. None of it makes up for an overrun while a group
+  that may receive it is still short by more than its own overrun.
+- **A reserve that the staff fixed** loses nothing to any event but a speech, until the sitting ends.
 
 **The size that the library gives the reserve for interpretation is only tested.** At the opening it's
 proved to allow for no more speakers than have asked, and if there's time, for every reply and as many
 speakers as there are groups, or all who asked if that's fewer. That leaves a wide range. After a
-closing or a yield to the house, the proofs allow any size that takes nothing from a group.
+closing or a yield to the house, the proofs allow any size that takes nothing from a group or from a
+fixed reserve. So it's only tested that a reserve grows when it should.
 
 What's only tested is compared with [a plain model](src/model.tests) of the rules, after each event of
 generated sittings with up to five groups and five items. That covers the whole report, each group's
 time on each item, who gets the odd seconds, and each refusal. The same sittings test that no other
 order alternates better, and that the current item's list stays as it is while everyone keeps to time.
 Examples alone test the reasons for refusing a plan, that the opening shares don't depend on the
-members' languages, the command's input and output, and that another program can add the library.
+members' languages, that a yield gives a speaker their lost turn back, the command's input and output,
+and that another program can add the library.
 
 That nothing overflows or reads out of range is checked at run time, and tested with the largest
 numbers. A sitting with 30,000 requests and over 5,000 events runs in about a second.

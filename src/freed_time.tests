@@ -30,6 +30,10 @@ fn times(report: Report) -> (List<Int>, Int) {
   (report.groups.map(group => group.on_this_item), report.unused)
 }
 
+fn speakers(report: Report) -> List<Text> {
+  report.running_order[0].turns.map(turn => turn.speaker)
+}
+
 // Each group has 120 seconds on each item, and closing One frees the 60 for its reply.
 fn plan_with_reply(ana_on_two: Int = 120, ben_on_two: Int = 180) -> Plan {
   var plan = even_plan(600)
@@ -158,7 +162,7 @@ test "a yield to the house makes a fixed reserve larger if it's too small" {
 
   report = after(plan, [yielded("Red", 90)])
   expect report.interpretation.remaining == 60 and times(report) == ([60, 180], 0)
-  expect report.running_order[0].turns.map(turn => turn.speaker) == ["Ana", "Ben"]
+  expect speakers(report) == ["Ana", "Ben"]
 }
 
 test "a fixed reserve that was made larger isn't made smaller again" {
@@ -171,4 +175,15 @@ test "a reserve that the library sized gives back what's no longer needed" {
   plan.rules.interpretation.reserve_seconds = none
   expect after(plan, []).interpretation.remaining == 60
   expect after(plan, [:closed]).interpretation.remaining == 20
+}
+
+test "a listed speaker can lose their turn to interpretation, and a yield to the house mends it" {
+  var plan = plan_with_fixed_reserve(640, reserve: 40)
+  plan.requests = [request("Ana", "One", 150), request("Abe", "One", 60), request("Ben", "One", 60)]
+  expect speakers(after(plan, [])) == ["Ana", "Ben"]
+
+  // Ana's early finish gives Abe a turn, and with it the time for interpreting Ben.
+  expect speakers(after(plan, [spoke("Ana", 60)])) == ["Abe"]
+  expect speakers(after(plan, [spoke("Ana", 60), yielded("Red", 19)])) == ["Abe"]
+  expect speakers(after(plan, [spoke("Ana", 60), yielded("Red", 20)])) == ["Ben", "Abe"]
 }
