@@ -23,6 +23,7 @@ pub type Rules = plan.Rules
 pub type Interpretation = plan.Interpretation
 pub type Replies = plan.Replies
 pub type Timing = plan.Timing
+pub type Floor = plan.Floor
 pub type PlanError = plan.PlanError
 pub type Kind = plan.Kind
 

@@ -187,7 +187,10 @@ pub fn share_out(
   var needs = slots.shortfalls(queues[0], ledger.time_on(item))
   if yielder is some(group) { needs[group] = 0 }
 
-  delays = queues.flat_map(queue => queue.map(bid => Int(bid.speaker.delay)))
+  delays = queues.flat_map(queue => {
+    queue.filter_map(bid => if bid.purpose == :floor { none } else { Int(bid.speaker.delay) })
+  })
+
   sized = size_reserve(plan, pool, delays, open_replies, reserve => {
     speakers_listed(plan, top_up(plan, ledger, item, needs, overruns, reserve), item, queues)
   })

@@ -7,6 +7,7 @@ pub type Event =
   | spoke(Speech)
   | withdrew(Mention)  // The speaker gives up their turn, and their group keeps the time.
   | granted_reply(Mention)
+  | raised_hand(Mention)  // The member asks for a floor turn.
   | yielded(Yield)
   | closed  // The debate ends, whoever is still to speak, and the next item opens.
 
@@ -28,6 +29,8 @@ pub type Refusal =
   | no_turn(Text)
   | no_request(Text)
   | no_replies_left
+  | no_floor_turns
+  | already_asked(Text)
   | past_the_end(most_seconds: Int)
   | yields_too_much(most_seconds: Int)
   | yields_to_itself
@@ -41,6 +44,8 @@ pub Refusal is Shown {
       :no_turn(name) => "\"{name}\" has no turn on this item"
       :no_request(name) => "\"{name}\" has no request on this item"
       :no_replies_left => "the rules allow no more replies on this item"
+      :no_floor_turns => "the rules allow no floor turns"
+      :already_asked(name) => "\"{name}\" already has a request or a raised hand on this item"
       :past_the_end(most) =>
         "the sitting ends after {most.with_noun("second", "seconds")} of this speech"
       :yields_too_much(most) => "the group has {most.with_noun("second", "seconds")} on this item"

@@ -1,8 +1,8 @@
 // Generated plans and events, for the tests that play whole sittings.
 import ./events { Event }
-import ./plan { Group, Item, Member, Plan, Replies, Timing }
+import ./plan { Floor, Group, Item, Member, Plan, Replies, Timing }
 import ./report { Report }
-import ./samples { granted_reply, request, spoke, withdrew, yielded }
+import ./samples { granted_reply, raised_hand, request, spoke, withdrew, yielded }
 
 pub type Short = Int where 1 <= it <= 300
 type Few = Int where 0 <= it <= 3
@@ -25,6 +25,8 @@ pub data Setup {
   reserve: Few?,
   replies: Few,
   timing: Timing,
+  floor_turns: Few,
+  floor_seconds: Short,
   requests: List<(MemberNumber, Position, Short)>,
 }
 
@@ -43,6 +45,7 @@ pub fn Setup.plan(self) -> Plan {
   plan.rules.shortest_speech_seconds = @shortest
   plan.rules.interpretation.reserve_seconds = @reserve.map(tens => tens * 10)
   plan.rules.replies = Replies { seconds: 30, per_item: @replies, timing: @timing }
+  plan.rules.floor = Floor { seconds: @floor_seconds, per_item: @floor_turns }
   for (member, item, seconds) in @requests {
     title = agenda[item % agenda.size].title
     plan.requests.push(request(plan.members[member].name, title, seconds))
@@ -57,12 +60,13 @@ pub type Step =
   | speaks(MemberNumber, Short)
   | withdraws(MemberNumber)
   | replies(MemberNumber)
+  | raises_hand(MemberNumber)
   | yields(Position, Short, Position?)
   | yields_all(Position, Position?)
   | closes
   | names_a_stranger(Stranger)
 
-type Stranger = speaks | withdraws | replies | yields | receives
+type Stranger = speaks | withdraws | replies | raises_hand | yields | receives
 
 // Returns none if the step needs a next speaker or time to yield, and there isn't any.
 pub fn Step.event(self, plan: Plan, report: Report) -> Event? {
@@ -73,6 +77,7 @@ pub fn Step.event(self, plan: Plan, report: Report) -> Event? {
     :speaks(member, seconds) => spoke(plan.members[member].name, seconds)
     :withdraws(member) => withdrew(plan.members[member].name)
     :replies(member) => granted_reply(plan.members[member].name)
+    :raises_hand(member) => raised_hand(plan.members[member].name)
     :yields(group, seconds, to) =>
       yielded(group_at(plan, group).name, seconds, to.map(other => group_at(plan, other).name))
     :yields_all(group, to) => {
@@ -84,6 +89,7 @@ pub fn Step.event(self, plan: Plan, report: Report) -> Event? {
     :names_a_stranger(:speaks) => spoke("stranger", 1)
     :names_a_stranger(:withdraws) => withdrew("stranger")
     :names_a_stranger(:replies) => granted_reply("stranger")
+    :names_a_stranger(:raises_hand) => raised_hand("stranger")
     :names_a_stranger(:yields) => yielded("stranger", 1)
     :names_a_stranger(:receives) => yielded(plan.groups[0].name, 1, to: "stranger")
   }

@@ -20,6 +20,7 @@ data Model {
   replies: ReservedTime,
   unused: Int = 0,
   asks: List<Ask>,
+  hands: List<Text> = [],
   granted: Int = 0,       // The replies on this item, unless they were withdrawn.
   heard: List<Int> = [],  // The groups that have spoken on this item, in order.
 }
@@ -99,9 +100,10 @@ fn Model.lists(self, for_interpretation: Int) -> List<Debate> {
       group = @member(speaker).group
       interpretation = @delay_of(speaker)
       alike = given.filter(turn => turn.purpose == purpose)
-      available = match purpose {
-        :reply => @replies.remaining - alike.sum(turn => turn.seconds)
-        :speech => @left[@group(group)][..item + 1].sum()
+      available = if purpose == :reply {
+        @replies.remaining - alike.sum(turn => turn.seconds)
+      } else {
+        @left[@group(group)][..item + 1].sum()
           - alike.filter(turn => turn.group == group).sum(turn => turn.seconds)
       }
 
@@ -142,12 +144,23 @@ fn Model.in_speaking_order(self, turns: [Turn], take heard: List<Int>) -> List<T
   if @plan.rules.replies.timing == :next { replies + speeches } else { speeches + replies }
 }
 
+fn Model.waiting_hands(self) -> List<Waiting> {
+  @hands.map(speaker => Waiting {
+    speaker,
+    group: @member(speaker).group,
+    purpose: :floor,
+    seconds: @plan.rules.floor.seconds,
+    lacks: :floor_turn,
+  })
+}
+
 fn Model.elapsed(self) -> Int { @spent.sum() + @interpretation.spent + @replies.spent }
 
 fn Model.running_order(self) -> List<Debate> {
   var debates = @lists(@interpretation.remaining + @unused), clock = @elapsed()
   for ahead, edit debate in debates {
     debate.turns = @in_speaking_order(debate.turns, if ahead == 0 { @heard } else { List() })
+    if ahead == 0 { debate.waiting += @waiting_hands() }
     for edit turn in debate.turns {
       turn.starts_at = clock
       clock += turn.seconds + turn.interpretation
@@ -230,13 +243,19 @@ fn Model.refusal(self, event: Event) -> Refusal? {
     }
     :withdrew(mention) => {
       if not @has_member(mention.speaker) { return :unknown_member(mention.speaker) }
-      if not @asks.any(ask => ask.item == @item and ask.speaker == mention.speaker) {
-        return :no_request(mention.speaker)
-      }
+      has_asked = @asks.any(ask => ask.item == @item and ask.speaker == mention.speaker)
+      if not has_asked and not @hands.has(mention.speaker) { return :no_request(mention.speaker) }
     }
     :granted_reply(mention) => {
       if not @has_member(mention.speaker) { return :unknown_member(mention.speaker) }
       if @granted == @plan.rules.replies.per_item { return :no_replies_left }
+    }
+    :raised_hand(mention) => {
+      if not @has_member(mention.speaker) { return :unknown_member(mention.speaker) }
+      if @plan.rules.floor.per_item == 0 { return :no_floor_turns }
+      if @hands.has(mention.speaker) or @find_ask(mention.speaker, :speech) is not none {
+        return :already_asked(mention.speaker)
+      }
     }
     :yielded(gift) => {
       if not @has_group(gift.group) { return :unknown_group(gift.group) }
@@ -258,6 +277,8 @@ fn Model.apply(edit self, event: Event, reserve: Int) {
     :withdrew(mention) => if @find_ask(mention.speaker, :reply) is some(reply) {
       _ = @asks.remove(reply)
       @granted -= 1
+    } else if @hands.find(mention.speaker) is some(hand) {
+      _ = @hands.remove(hand)
     } else {
       _ = @asks.remove(@find_ask(mention.speaker, :speech) else panic("it's accepted"))
     }
@@ -266,6 +287,7 @@ fn Model.apply(edit self, event: Event, reserve: Int) {
       @asks.push(Ask { speaker: mention.speaker, item: @item, seconds, purpose: :reply })
       @granted += 1
     }
+    :raised_hand(mention) => @hands.push(mention.speaker)
     :yielded(gift) => @yield_time(gift, reserve)
     :closed => @close(reserve)
   }
@@ -339,6 +361,7 @@ fn Model.yield_time(edit self, gift: Yield, reserve: Int) {
 fn Model.close(edit self, reserve: Int) {
   closed = @item
   @asks.retain(ask => ask.item != closed)
+  @hands.clear()
   @heard.clear()
   @granted = 0
   @item += 1

@@ -25,6 +25,7 @@ pub data Rules {
   shortest_speech_seconds: Positive = 60,  // A speaker waits rather than be cut to less.
   interpretation: Interpretation = Interpretation {},
   replies: Replies = Replies {},
+  floor: Floor = Floor {},
 }
 
 pub data Interpretation {
@@ -41,6 +42,10 @@ pub data Replies { seconds: Positive = 60, per_item: Count = 0, timing: Timing =
 
 // When a reply is heard.
 pub type Timing = next | end_of_item
+
+// An item allows `per_item` floor turns of up to `seconds` each, for those who wait or have raised
+// a hand. They're heard in spare time, so nothing is reserved for them.
+pub data Floor { seconds: Positive = 60, per_item: Count = 0 }
 
 pub Plan is Json
 

@@ -5,9 +5,9 @@ import ./shares { Seconds }
 // `delay` is the time for interpretation that follows each of the member's speeches.
 pub data Speaker { member: Size, group: Size, delay: Seconds = 0 }
 
-pub type Purpose = speech | reply
+pub type Purpose = speech | reply | floor
 
-// A request to speak, or a right of reply, that hasn't been heard yet.
+// A request to speak, a right of reply or a raised hand that hasn't been heard yet.
 pub data Bid { speaker: Speaker, seconds: Positive, purpose: Purpose = :speech }
 
 pub type Roster {

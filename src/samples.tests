@@ -8,6 +8,7 @@ pub fn request(speaker: Str, item: Str, seconds: Int) -> Request {
 
 pub fn spoke(speaker: Str, seconds: Int) -> Event { :spoke(Speech { speaker, seconds }) }
 pub fn granted_reply(speaker: Str) -> Event { :granted_reply(Mention { speaker }) }
+pub fn raised_hand(speaker: Str) -> Event { :raised_hand(Mention { speaker }) }
 pub fn withdrew(speaker: Str) -> Event { :withdrew(Mention { speaker }) }
 
 pub fn yielded(group: Str, seconds: Int, take to: Name? = none) -> Event {

@@ -14,7 +14,7 @@ pub type Sitting {
   internal readonly ledger: Ledger,
   pub readonly item: Size = 0,  // The position of the agenda item that's being debated.
   roster: Roster,
-  queues: List<List<Bid>>,  // Each item's requests that are still to be heard.
+  queues: List<List<Bid>>,  // Each item's replies, requests and hands that are still to be heard.
   rotation: Rotation,
   overruns: List<Int>,        // How long each group's members have spoken past their turns, in all.
   replies_granted: Size = 0,  // This counts only the current item's.
@@ -29,10 +29,14 @@ pub type Sitting {
   claim every queue in @queues {
     every bid in queue { bid.speaker.is_in(@plan) }
   }
-  // A reply is waiting only if it was granted on this item, and it's as long as the rules say.
+  // A reply or a hand is waiting only if it's from this item, and it's as long as the rules say.
   claim every item, queue in @queues {
     every bid in queue {
-      bid.purpose == :speech or item == @item and bid.seconds == @plan.rules.replies.seconds
+      match bid.purpose {
+        :speech => true
+        :reply => item == @item and bid.seconds == @plan.rules.replies.seconds
+        :floor => item == @item and bid.seconds == @plan.rules.floor.seconds
+      }
     }
   }
   claim @replies_granted <= @plan.rules.replies.per_item
@@ -80,6 +84,7 @@ pub fn Sitting.apply(edit self, event: Event) fails Refusal {
       :spoke(speech) => is_after_speech(old self, self, speech.speaker, speech.seconds)
       :withdrew(mention) => is_after_withdrawal(old self, self, mention.speaker)
       :granted_reply(mention) => is_after_grant(old self, self, mention.speaker)
+      :raised_hand(mention) => is_after_hand(old self, self, mention.speaker)
       :yielded(gift) => is_after_yield(old self, self, gift)
       :closed => is_after_closing(old self, self)
     }
@@ -109,6 +114,7 @@ pub fn Sitting.apply(edit self, event: Event) fails Refusal {
     :spoke(speech) => @record_speech(speech.speaker, speech.seconds)
     :withdrew(mention) => @withdraw(mention.speaker)
     :granted_reply(mention) => @grant_reply(mention.speaker)
+    :raised_hand(mention) => @raise_hand(mention.speaker)
     :yielded(gift) => @yield_time(gift)
     :closed => @close_item()
   }
@@ -135,6 +141,7 @@ fn Sitting.record_speech(edit self, name: Str, seconds: Positive) {
       @ledger.pay_for_reply(allowed)
       @ledger.charge(speaker.group, seconds - allowed)
     }
+    :floor => panic("a raised hand always waits")
   }
 
   @overruns[speaker.group] += max(seconds - slot.seconds, 0)
@@ -161,6 +168,19 @@ fn Sitting.grant_reply(edit self, name: Str) {
   position = @queues[@item].count(bid => bid.purpose == :reply)
   @queues[@item].insert(position, Bid { speaker, seconds: rules.seconds, purpose: :reply })
   @replies_granted += 1
+}
+
+fn Sitting.raise_hand(edit self, name: Str) {
+  claim if succeeds { is_after_hand(old self, self, name) }
+
+  speaker = @speaker(name)
+  rules = @plan.rules.floor
+  if rules.per_item == 0 { fail Refusal.no_floor_turns }
+  if @queues[@item].any(bid => bid.speaker == speaker and bid.purpose != :reply) {
+    fail Refusal.already_asked(name)
+  }
+
+  @queues[@item].push(Bid { speaker, seconds: rules.seconds, purpose: :floor })
 }
 
 fn Sitting.yield_time(edit self, gift: Yield) {

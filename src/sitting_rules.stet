@@ -56,7 +56,7 @@ spec fn is_overrun_counted(before: [Int], after: [Int], slot: Slot, seconds: Int
   }
 }
 
-// One of the member's requests or replies is dropped, and no time moves.
+// One of the member's requests, replies or hands is dropped, and no time moves.
 spec fn is_after_withdrawal(before: Sitting, after: Sitting, name: Str) -> Bool {
   after.ledger == before.ledger and any position, bid in before.queues[before.item] {
     before.is_by(bid, name)
@@ -75,6 +75,16 @@ spec fn is_after_grant(before: Sitting, after: Sitting, name: Str) -> Bool {
         and after.is_by(bid, name)
         and after.queues_without(position) == before.queues
     }
+}
+
+// The member's hand is last in the queue, and no time moves.
+spec fn is_after_hand(before: Sitting, after: Sitting, name: Str) -> Bool {
+  after.ledger == before.ledger
+    and after.replies_granted == before.replies_granted
+    and after.queues[after.item].last() is some(bid)
+    and bid.purpose == :floor
+    and after.is_by(bid, name)
+    and after.queues_without(after.queues[after.item].size - 1) == before.queues
 }
 
 // Only time on the current item moves, and the reserve for replies is left alone.
@@ -186,6 +196,11 @@ spec fn Sitting.allows(self, event: Event) -> Bool {
     }
     :granted_reply(mention) =>
       @plan.has_member(mention.speaker) and @replies_granted < @plan.rules.replies.per_item
+    :raised_hand(mention) => @plan.has_member(mention.speaker)
+      and @plan.rules.floor.per_item > 0
+      and every bid in @queues[@item] {
+        bid.purpose == :reply or @plan.members[bid.speaker.member].name != mention.speaker
+      }
     :yielded(gift) => (if gift.to is some(name) {
       @plan.has_group(name) and name != gift.group
     } else {

@@ -8,7 +8,7 @@ import ./shares { Seconds }
 pub data Slot { bid: Bid, position: Size, seconds: Positive }
 
 // Which kind of time a request is waiting for.
-pub type Lack = speaking_time | interpretation_time
+pub type Lack = speaking_time | interpretation_time | floor_turn
 pub data Wait { bid: Bid, lack: Lack }
 
 // One agenda item's requests, divided into those that will be heard and those that have to wait.
@@ -140,9 +140,9 @@ fn Funds.add_item(edit self, ledger: Ledger, item: Size) {
 }
 
 // Gives each request in turn what it asks for, or what its group has left. A reply draws on the
-// reserve for replies instead. A speech is never cut to
-// less than `shortest`, and waits instead. It also waits if there's no time to interpret it, since
-// its group can't be made to pay for that.
+// reserve for replies instead. A speech is never cut to less than `shortest`, and waits instead. It
+// also waits if there's no time to interpret it, since its group can't be made to pay for that. A
+// raised hand always waits here.
 pub fn fill(queue: [Bid], edit funds: Funds, shortest: Positive) -> Lineup {
   claim result.slots.size + result.waiting.size == queue.size
   claim every slot in result.slots {
@@ -171,6 +171,10 @@ pub fn fill(queue: [Bid], edit funds: Funds, shortest: Positive) -> Lineup {
     available = match bid.purpose {
       :speech => funds.by_group[bid.speaker.group]
       :reply => funds.replies
+      :floor => {
+        lineup.waiting.push(Wait { bid, lack: :floor_turn })
+        continue
+      }
     }
 
     seconds = min(bid.seconds, available)
@@ -180,9 +184,10 @@ pub fn fill(queue: [Bid], edit funds: Funds, shortest: Positive) -> Lineup {
       lineup.waiting.push(Wait { bid, lack: :interpretation_time })
     } else {
       funds.interpretation -= bid.speaker.delay
-      match bid.purpose {
-        :speech => funds.by_group[bid.speaker.group] -= seconds
-        :reply => funds.replies -= seconds
+      if bid.purpose == :reply {
+        funds.replies -= seconds
+      } else {
+        funds.by_group[bid.speaker.group] -= seconds
       }
 
       lineup.slots.push(Slot { bid, position, seconds })

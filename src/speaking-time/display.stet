@@ -43,6 +43,7 @@ fn debate_table(debate: Debate) -> Text {
     reason = match waiting.lacks {
       :speaking_time => "no time to speak"
       :interpretation_time => "no time to interpret"
+      :floor_turn => "no floor turn"
     }
 
     speaker = label(waiting.speaker, waiting.purpose)
@@ -58,6 +59,7 @@ fn label(speaker: Str, purpose: Purpose) -> Text {
   match purpose {
     :speech => speaker
     :reply => "{speaker} (reply)"
+    :floor => "{speaker} (floor)"
   }
 }
 
