@@ -186,6 +186,22 @@ pub fn Ledger.charge(edit self, group: Size, seconds: Seconds) {
   @accounts[group].spent += seconds
 }
 
+// Who pays for a floor turn, with its delay.
+pub data Bill {
+  house_delay: Seconds,  // The part of the delay that the house pays.
+  unused: Seconds,       // The part of the speech that unused time pays.
+  by_group: List<Int>,
+}
+
+// Books a floor turn's `seconds` to `group`, and the rest of the bill to interpretation. Each group
+// pays from its last item backwards.
+pub fn Ledger.settle(edit self, bill: Bill, group: Size, seconds: Seconds) {
+  @unused -= bill.house_delay - draw(edit @interpretation.left, bill.house_delay) + bill.unused
+  for payer, part in bill.by_group { @accounts[payer].withdraw_backwards(part) }
+  @accounts[group].spent += seconds
+  @interpretation.spent += bill.house_delay + bill.unused + bill.by_group.sum() - seconds
+}
+
 // Says that no group has spent anything, and that their time is the same apart from on `item`.
 pub spec fn Ledger.differs_only_on(self, after: Ledger, item: Int) -> Bool {
   after.accounts.size == @accounts.size and every group, was in @accounts {
@@ -286,6 +302,17 @@ fn Account.withdraw(edit self, wanted: Seconds) -> Seconds {
   }
 
   taken
+}
+
+fn Account.withdraw_backwards(edit self, seconds: Seconds) {
+  require seconds <= @left()
+
+  var owed = seconds
+  for item in reverse 0..@by_item.size {
+    part = min(@by_item[item], owed)
+    @by_item[item] -= part
+    owed -= part
+  }
 }
 
 // Takes up to `wanted` seconds from the accounts, in proportion to what they have left, and returns

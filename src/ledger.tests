@@ -53,3 +53,11 @@ test "interpretation is paid from its reserve, and then from unused time" {
   ledger.interpret(25)
   expect ledger.interpretation == Reserve { spent: 25, left: 0 } and ledger.unused == 45
 }
+
+test "a floor turn is paid from each group's last item backwards, and booked to its own" {
+  var ledger = sample()
+  ledger.settle(Bill { house_delay: 25, unused: 10, by_group: [120, 15, 0] }, 0, 140)
+  expect ledger.grid() == [[80, 0], [200, 85], [50, 50]]
+  expect ledger.accounts.map(account => account.spent) == [140, 0, 0]
+  expect ledger.interpretation == Reserve { spent: 30, left: 0 } and ledger.unused == 35
+}
