@@ -9,7 +9,7 @@ pub data Slot { bid: Bid, position: Size, seconds: Positive }
 
 // Which kind of time a request is waiting for.
 pub type Lack = speaking_time | interpretation_time | floor_turn
-pub data Wait { bid: Bid, lack: Lack }
+pub data Wait { bid: Bid, position: Size, lack: Lack }
 
 // One agenda item's requests, divided into those that will be heard and those that have to wait.
 pub data Lineup { slots: List<Slot> = [], waiting: List<Wait> = [] }
@@ -172,16 +172,16 @@ pub fn fill(queue: [Bid], edit funds: Funds, shortest: Positive) -> Lineup {
       :speech => funds.by_group[bid.speaker.group]
       :reply => funds.replies
       :floor => {
-        lineup.waiting.push(Wait { bid, lack: :floor_turn })
+        lineup.waiting.push(Wait { bid, position, lack: :floor_turn })
         continue
       }
     }
 
     seconds = min(bid.seconds, available)
     if seconds < min(bid.seconds, shortest) {
-      lineup.waiting.push(Wait { bid, lack: :speaking_time })
+      lineup.waiting.push(Wait { bid, position, lack: :speaking_time })
     } else if bid.speaker.delay > funds.interpretation {
-      lineup.waiting.push(Wait { bid, lack: :interpretation_time })
+      lineup.waiting.push(Wait { bid, position, lack: :interpretation_time })
     } else {
       funds.interpretation -= bid.speaker.delay
       if bid.purpose == :reply {
