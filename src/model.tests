@@ -16,12 +16,14 @@ data Model {
   left: List<List<Int>>,  // Each group's time on each item.
   spent: List<Int>,
   overran: List<Int>,
+  from_floor: List<Int>,  // What each group has spoken within its floor turns.
   interpretation: ReservedTime,
   replies: ReservedTime,
   unused: Int = 0,
   asks: List<Ask>,
   hands: List<Text> = [],
-  granted: Int = 0,       // The replies on this item, unless they were withdrawn.
+  granted: Int = 0,  // The replies on this item, unless they were withdrawn.
+  floor_heard: Int = 0,
   heard: List<Int> = [],  // The groups that have spoken on this item, in order.
 }
 
@@ -79,6 +81,7 @@ fn Model.new(plan: Plan, reserve: Int) -> Model {
     left: shares.map(share => in_proportion(share, weights).map(part => rules.base_seconds + part)),
     spent: List.filled(plan.groups.size, 0),
     overran: List.filled(plan.groups.size, 0),
+    from_floor: List.filled(plan.groups.size, 0),
     interpretation: ReservedTime { spent: 0, remaining: reserve },
     replies: ReservedTime { spent: 0, remaining: for_replies },
     asks: plan.requests.map(request => Ask {
@@ -154,13 +157,110 @@ fn Model.waiting_hands(self) -> List<Waiting> {
   })
 }
 
+fn Model.listed_turns(self) -> List<Turn> {
+  @lists(@interpretation.remaining + @unused).flat_map(debate => debate.turns)
+}
+
+// Each group's spare time, but none for the group `except`.
+fn Model.spare_times(self, listed: [Turn], except: Int? = none) -> List<Int> {
+  speeches = listed.filter(turn => turn.purpose == :speech)
+  numbers(@left.size).map(group => {
+    own = speeches.filter(turn => @group(turn.group) == group).sum(turn => turn.seconds)
+    if except == group { 0 } else { @left[group].sum() - own }
+  })
+}
+
+fn Model.spare_in_house(self, listed: [Turn]) -> Int {
+  held = listed.sum(turn => turn.interpretation) + @replies_to_come() * @longest_delay()
+  max(@interpretation.remaining + @unused - held, 0)
+}
+
+fn Model.take_backwards(edit self, group: Int, seconds: Int) {
+  var owed = seconds
+  for item in reverse 0..@plan.agenda.size { pay(edit owed, edit @left[group][item]) }
+}
+
+// Returns false if the groups other than `group` don't have `owed` to spare.
+fn Model.take_from_others(edit self, listed: [Turn], group: Int, owed: Int) -> Bool {
+  theirs = @spare_times(listed, except: group)
+  if owed > theirs.sum() { return false }
+  if owed > 0 {
+    for other, part in in_proportion(owed, theirs) { @take_backwards(other, part) }
+  }
+
+  true
+}
+
+// The sitting once `seconds` of a floor turn are paid for, or none if they can't be.
+fn Model.after_floor_turn(self, speaker: Str, seconds: Int) -> Model? {
+  listed = @listed_turns()
+  group = @group_of(speaker)
+  delay = @delay_of(speaker)
+  var next = copy self
+  next.interpretation.spent += delay
+  next.spent[group] += seconds
+  next.from_floor[group] += seconds
+  next.floor_heard += 1
+
+  var from_house = min(delay, @spare_in_house(listed))
+  if not next.take_from_others(listed, group, delay - from_house) { return none }
+  pay(edit from_house, edit next.interpretation.remaining)
+  pay(edit from_house, edit next.unused)
+
+  own = min(seconds, next.spare_times(listed)[group])
+  next.take_backwards(group, own)
+  unused = min(seconds - own, min(next.unused, next.spare_in_house(listed)))
+  next.unused -= unused
+  if not next.take_from_others(listed, group, seconds - own - unused) { return none }
+  next
+}
+
+fn Model.floor_length(self, asked: Int) -> Int { min(asked, @plan.rules.floor.seconds) }
+
+fn Model.has_had_more(self, group: Int, other: Int) -> Bool {
+  (@overran[group] + @from_floor[group]) * @plan.groups[other].seats
+    > (@overran[other] + @from_floor[other]) * @plan.groups[group].seats
+}
+
+// Adds the hands and the floor turns to the current item, by hearing each turn in a copy.
+fn Model.open_floor(self, edit debate: Debate) {
+  debate.waiting += @waiting_hands()
+  var heard = copy self
+  while heard.floor_heard < @plan.rules.floor.per_item {
+    able = debate.waiting.filter(wait => {
+      wait.purpose != :reply
+        and heard.after_floor_turn(wait.speaker, @floor_length(wait.seconds)) is not none
+    })
+
+    groups = able.map(wait => @group(wait.group))
+    lowest = groups.filter(group => not groups.any(other => heard.has_had_more(group, other))).min()
+      else return
+    wait = able[groups.find(lowest) else panic("it's one of them")]
+    _ = debate.waiting.remove(debate.waiting.find(wait) else panic("it's one of them"))
+
+    Waiting { speaker, group, .. } = wait
+    seconds = @floor_length(wait.seconds)
+    interpretation = @delay_of(speaker)
+    debate.turns.push(Turn {
+      starts_at: 0,
+      speaker,
+      group,
+      purpose: :floor,
+      seconds,
+      interpretation,
+    })
+
+    heard = heard.after_floor_turn(speaker, seconds) else panic("it can be paid for")
+  }
+}
+
 fn Model.elapsed(self) -> Int { @spent.sum() + @interpretation.spent + @replies.spent }
 
 fn Model.running_order(self) -> List<Debate> {
   var debates = @lists(@interpretation.remaining + @unused), clock = @elapsed()
   for ahead, edit debate in debates {
     debate.turns = @in_speaking_order(debate.turns, if ahead == 0 { @heard } else { List() })
-    if ahead == 0 { debate.waiting += @waiting_hands() }
+    if ahead == 0 { @open_floor(edit debate) }
     for edit turn in debate.turns {
       turn.starts_at = clock
       clock += turn.seconds + turn.interpretation
@@ -308,9 +408,11 @@ fn pay(edit owed: Int, edit source: Int) {
 
 fn Model.speak(edit self, turn: Turn, seconds: Int) {
   group = @group(turn.group)
+  if seconds > turn.seconds { @overran[group] += seconds - turn.seconds }
+  if turn.purpose == :floor { return @speak_from_floor(turn, seconds) }
+
   _ = @asks.remove(@ask_behind(turn))
   if turn.purpose == :speech { @heard.push(group) }
-  if seconds > turn.seconds { @overran[group] += seconds - turn.seconds }
 
   var delay = turn.interpretation
   @interpretation.spent += delay
@@ -320,8 +422,29 @@ fn Model.speak(edit self, turn: Turn, seconds: Int) {
   as_reply = if turn.purpose == :reply { min(seconds, turn.seconds) } else { 0 }
   @replies.spent += as_reply
   @replies.remaining -= as_reply
+  @charge(group, seconds - as_reply)
+}
 
-  var owed = seconds - as_reply
+// The speaker has no listed speech, or it would have come first, so all their requests wait.
+fn Model.speak_from_floor(edit self, turn: Turn, seconds: Int) {
+  within = min(seconds, turn.seconds)
+  self = @after_floor_turn(turn.speaker, within) else panic("a floor turn can be paid for")
+  @charge(@group(turn.group), seconds - within)
+  if @hands.find(turn.speaker) is some(hand) {
+    _ = @hands.remove(hand)
+  } else {
+    ask = @asks.find_where(ask => {
+      (ask.item, ask.purpose) == (@item, :speech)
+        and ask.speaker == turn.speaker
+        and @floor_length(ask.seconds) == turn.seconds
+    })
+
+    _ = @asks.remove(ask else panic("a turn was asked for"))
+  }
+}
+
+fn Model.charge(edit self, group: Int, seconds: Int) {
+  var owed = seconds
   @spent[group] += owed
   for edit own in @left[group] { pay(edit owed, edit own) }
   pay(edit owed, edit @unused)
@@ -364,6 +487,7 @@ fn Model.close(edit self, reserve: Int) {
   @hands.clear()
   @heard.clear()
   @granted = 0
+  @floor_heard = 0
   @item += 1
 
   still_needed = min(@replies.remaining, @replies_to_come() * @plan.rules.replies.seconds)

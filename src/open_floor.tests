@@ -53,6 +53,19 @@ fn after(plan: Plan, events: [Event]) -> Report {
   Report(sitting)
 }
 
+// The current item's turns.
+fn order(report: Report) -> List<Text> {
+  report.running_order[0].turns.map(turn => {
+    "{turn.speaker} {turn.seconds}" + if turn.purpose == :floor { " floor" } else { "" }
+  })
+}
+
+fn on_floor(report: Report) -> List<Text> {
+  report.running_order[0].turns.filter(turn => turn.purpose == :floor).map(turn => turn.speaker)
+}
+
+fn remaining(report: Report) -> List<Int> { report.groups.map(group => group.remaining) }
+
 fn waiting(report: Report) -> List<Text> {
   report.running_order[0].waiting.map(
     wait => "{wait.speaker} {wait.seconds} {wait.purpose.name} lacks {wait.lacks.name}"
@@ -106,4 +119,97 @@ test "a hand counts in no shortfall and no reserve's size" {
   plan.give_french_to("Ana")
   report = after(plan, [raised_hand("Ana"), yielded("Blue", 50)])
   expect (report.interpretation.remaining, report.unused) == (0, 50)
+}
+
+test "those who wait get floor turns after the speeches, and no time moves yet" {
+  report = after(plan_a(), [])
+  expect order(report) == ["Ana 180", "Ben 120", "Abe 60 floor", "Amy 45 floor"]
+  expect report.running_order[0].turns.map(turn => turn.starts_at) == [0, 180, 300, 360]
+  expect waiting(report).is_empty() and remaining(report) == [180, 180, 180]
+}
+
+test "the other groups pay for the seconds really spoken, by their spare time" {
+  (seconds, blue, green) = each((60, 45, 135), (40, 50, 150), (80, 40, 120))
+  report = after(plan_a(), [spoke("Ana", 180), spoke("Ben", 120), spoke("Abe", seconds)])
+  expect report.groups[0].spent == 180 + seconds and remaining(report) == [0, blue, green]
+  expect order(report) == ["Amy 45 floor"]
+}
+
+test "hands share the floor turns with those who wait" {
+  hands = [raised_hand("Bob"), raised_hand("Gus")]
+  report = after(plan_a(), hands)
+  expect on_floor(report) == ["Abe", "Bob"]
+  expect waiting(report) == ["Amy 45 speech lacks speaking_time", "Gus 60 floor lacks floor_turn"]
+  expect on_floor(after(plan_a(), hands + [withdrew("Bob")])) == ["Abe", "Gus"]
+}
+
+test "an overrun puts a group back, and a floor turn can be heard out of order" {
+  events = [raised_hand("Bob"), spoke("Ana", 190)]
+  expect order(after(plan_a(), events)) == ["Ben 120", "Bob 60 floor", "Abe 60 floor"]
+
+  report = after(plan_a(), events + [spoke("Abe", 60)])
+  expect remaining(report) == [0, 161, 129]
+  expect order(report) == ["Ben 120", "Bob 60 floor"]
+  expect waiting(report) == ["Amy 45 speech lacks speaking_time"]
+}
+
+test "floor turns go by each group's count per seat" {
+  var plan = plan_of(400, ["Blue", "Red"], 5)
+  plan.groups[1].seats = 30
+  plan.rules.floor.seconds = 30
+  hands = ["Ana", "Abe", "Amy", "Ben", "Bob"].map(name => raised_hand(name))
+  expect on_floor(after(plan, hands)) == ["Ben", "Ana", "Abe", "Amy", "Bob"]
+}
+
+fn plan_with_two_items(ben_on_two: Int) -> Plan {
+  var plan = plan_of(480, ["Red", "Blue"], 1)
+  plan.agenda.push(Item { title: "Two" })
+  plan.requests = [
+    request("Ana", "One", 120),
+    request("Abe", "One", 60),
+    request("Ana", "Two", 100),
+    request("Ben", "Two", ben_on_two),
+  ]
+
+  plan
+}
+
+test "a floor turn is paid from the last item, and leaves the speeches there alone" {
+  opening = after(plan_with_two_items(190), [])
+  expect on_floor(opening) == ["Abe"] and opening.running_order[1].turns[0].starts_at == 180
+
+  report = after(plan_with_two_items(190), [spoke("Ana", 120), spoke("Abe", 60)])
+  expect remaining(report) == [100, 200] and report.groups[1].on_this_item == 120
+  expect report.running_order[1] == opening.running_order[1]
+  expect waiting(after(plan_with_two_items(201), [])) == ["Abe 60 speech lacks speaking_time"]
+}
+
+fn plan_with_small_reserve(ben: Int) -> Plan {
+  var plan = plan_of(245, ["Red", "Blue"], 1)
+  plan.rules.interpretation.reserve_seconds = 5
+  plan.give_french_to("Ana")
+  plan.requests = [request("Ben", "One", ben)]
+  plan
+}
+
+test "the other groups pay for a delay that the house can't, and the speaker's never does" {
+  events = [raised_hand("Ana"), spoke("Ben", 100), spoke("Ana", 60)]
+  report = after(plan_with_small_reserve(100), events)
+  expect remaining(report) == [60, 5]
+  expect (report.interpretation.spent, report.interpretation.remaining) == (20, 0)
+  expect waiting(after(plan_with_small_reserve(110), [raised_hand("Ana")]))
+    == ["Ana 60 floor lacks floor_turn"]
+}
+
+test "the house keeps the delay of a reply that can still be granted" {
+  var plan = plan_of(450, ["Red", "Blue"], 1)
+  plan.rules.replies = Replies { seconds: 60, per_item: 1 }
+  plan.rules.interpretation.reserve_seconds = 30
+  plan.give_french_to("Abe")
+  plan.requests = [request("Ana", "One", 180), request("Ben", "One", 60)]
+  expect after(plan, [yielded("Blue", 40)]).unused == 40
+
+  report = after(plan, [yielded("Blue", 40), raised_hand("Abe"), spoke("Abe", 60)])
+  expect (report.interpretation.remaining, report.unused) == (10, 10)
+  expect remaining(report) == [180, 110]
 }

@@ -3,11 +3,13 @@ part sitting_rules
 
 import ./budget
 import ./events { Event, Refusal, Yield }
+import ./floor
 import ./ledger { Ledger }
 import ./plan { Count, Plan, PlanError, Positive }
 import ./roster { Bid, Purpose, Roster, Speaker }
 import ./rotation { Rotation }
 import ./slots { Lineup, Slot }
+import ./spare { Spare }
 
 pub type Sitting {
   pub readonly plan: Plan,
@@ -16,8 +18,10 @@ pub type Sitting {
   roster: Roster,
   queues: List<List<Bid>>,  // Each item's replies, requests and hands that are still to be heard.
   rotation: Rotation,
-  overruns: List<Int>,        // How long each group's members have spoken past their turns, in all.
+  overruns: List<Int>,  // How long each group's members have spoken past their turns, in all.
+  floor_seconds: List<Int>,  // How long they've spoken within their floor turns, in all.
   replies_granted: Size = 0,  // This counts only the current item's.
+  floor_turns_heard: Size = 0,  // And so does this.
 }
   // The seconds that the ledger accounts for are the sitting's length.
   claim @ledger.length == @plan.length_seconds
@@ -70,6 +74,7 @@ pub fn Sitting.new(plan: Plan) -> Sitting fails PlanError {
     queues,
     rotation: Rotation(plan.seats()),
     overruns: List.filled(plan.groups.size, 0),
+    floor_seconds: List.filled(plan.groups.size, 0),
   }
 }
 
@@ -130,18 +135,25 @@ fn Sitting.record_speech(edit self, name: Str, seconds: Positive) {
   if seconds > most { fail Refusal.past_the_end(most) }
 
   // Interpretation is paid first, so that an overrun can't take the time that it needs.
-  @ledger.interpret(speaker.delay)
+  allowed = min(seconds, slot.seconds)
   match slot.bid.purpose {
     :speech => {
+      @ledger.interpret(speaker.delay)
       @ledger.charge(speaker.group, seconds)
       @rotation.record_speech(speaker.group)
     }
     :reply => {
-      allowed = min(seconds, slot.seconds)
+      @ledger.interpret(speaker.delay)
       @ledger.pay_for_reply(allowed)
       @ledger.charge(speaker.group, seconds - allowed)
     }
-    :floor => panic("a raised hand always waits")
+    :floor => {
+      var spare = @spare(@listed())
+      @ledger.settle(spare.pay(speaker, allowed), speaker.group, allowed)
+      @ledger.charge(speaker.group, seconds - allowed)
+      @floor_seconds[speaker.group] += allowed
+      @floor_turns_heard += 1
+    }
   }
 
   @overruns[speaker.group] += max(seconds - slot.seconds, 0)
@@ -207,6 +219,7 @@ fn Sitting.close_item(edit self) {
   @queues[@item].clear()
   @rotation = Rotation(@plan.seats())
   @replies_granted = 0
+  @floor_turns_heard = 0
   @item += 1
   if @is_over() { return @ledger.adjourn() }
 
@@ -251,6 +264,10 @@ fn Sitting.next_slot_of(self, speaker: Speaker) -> Slot? {
   }
 
   own = @lineup().slots.filter(slot => slot.bid.speaker == speaker)
+  if own.is_empty() {
+    return try @floor_turns().first_where(slot => slot.bid.speaker == speaker)
+  }
+
   try @speaking_order(own, @rotation).first()
 }
 
@@ -277,13 +294,12 @@ internal fn Sitting.running_order(self) -> List<Lineup> {
     result.size == 0 or slots.promised_to(result[0].slots, group) <= account.by_item[@item]
   }
 
-  shortest = @plan.rules.shortest_speech_seconds
-  var lineups =
-    slots.fill_agenda(@ledger, @item, @queues[@item..], shortest, @ledger.interpretation_funds())
+  var lineups = @listed()
   fresh = Rotation(@plan.seats())
   for ahead, edit lineup in lineups {
     rotation = if ahead == 0 { @rotation } else { fresh }
     lineup.slots = @speaking_order(lineup.slots, rotation)
+    if ahead == 0 { lineup.add_floor_turns(@floor_turns()) }
   }
 
   lineups
@@ -301,8 +317,29 @@ fn Sitting.speaking_order(self, turns: [Slot], rotation: Rotation) -> List<Slot>
   }
 }
 
-// Who gets time on this item.
+// Which speeches and replies get time on this item.
 fn Sitting.lineup(self) -> Lineup {
   shortest = @plan.rules.shortest_speech_seconds
   slots.fill_item(@ledger, @item, @queues[@item], shortest, @ledger.interpretation_funds())
+}
+
+// The same, for this item and each later one.
+fn Sitting.listed(self) -> List<Lineup> {
+  shortest = @plan.rules.shortest_speech_seconds
+  slots.fill_agenda(@ledger, @item, @queues[@item..], shortest, @ledger.interpretation_funds())
+}
+
+fn Sitting.spare(self, listed: [Lineup]) -> Spare {
+  Spare(@ledger, listed, for_replies: i128(@open_replies()) * @plan.longest_delay())
+}
+
+// This item's floor turns, in the order that they'll be called.
+fn Sitting.floor_turns(self) -> List<Slot> {
+  rules = @plan.rules.floor
+  most = rules.per_item - @floor_turns_heard
+  if most == 0 { return [] }
+
+  listed = @listed()
+  counts = List.filled_by(@overruns.size, group => @overruns[group] + @floor_seconds[group])
+  floor.hand_out(listed[0].waiting, rules.seconds, most, @spare(listed), counts, @plan.seats())
 }

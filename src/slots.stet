@@ -14,6 +14,13 @@ pub data Wait { bid: Bid, position: Size, lack: Lack }
 // One agenda item's requests, divided into those that will be heard and those that have to wait.
 pub data Lineup { slots: List<Slot> = [], waiting: List<Wait> = [] }
 
+// Puts `turns` after the other slots. Those who have them no longer wait.
+pub fn Lineup.add_floor_turns(edit self, turns: [Slot]) {
+  positions = Set.of(turns.map(turn => turn.position))
+  @waiting.retain(wait => not positions.has(wait.position))
+  @slots.extend(turns)
+}
+
 // The time that hasn't been promised to a speaker yet.
 pub data Funds { by_group: List<Int>, interpretation: Seconds = 0, replies: Seconds = 0 }
 

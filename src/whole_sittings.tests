@@ -161,6 +161,13 @@ fn expect_paid_in_order(before: Report, after: Report, turn: Turn, seconds: Int)
   }
 }
 
+// What's spoken past a floor turn is paid like any other speech, once the turn has been.
+fn expect_overrun_paid_afterwards(take sitting: Sitting, after: Report, turn: Turn, seconds: Int) {
+  sitting.apply(spoke(turn.speaker, min(seconds, turn.seconds)))
+  past = Turn { ..turn, interpretation: 0 }
+  expect_paid_in_order(Report(sitting), after, past, max(seconds - turn.seconds, 0))
+}
+
 test "a speech is accepted if it fits the sitting, and paid for in the right order" (
   setup: Setup,
   steps: List<Step>,
@@ -176,7 +183,11 @@ test "a speech is accepted if it fits the sitting, and paid for in the right ord
         expect tried.apply(spoke(turn.speaker, length)) fails :past_the_end(most)
       } else {
         tried.apply(spoke(turn.speaker, length))
-        expect_paid_in_order(before, Report(tried), turn, length)
+        if turn.purpose == :floor {
+          expect_overrun_paid_afterwards(sitting, Report(tried), turn, length)
+        } else {
+          expect_paid_in_order(before, Report(tried), turn, length)
+        }
       }
     }
   })
