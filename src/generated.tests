@@ -54,10 +54,16 @@ pub fn Setup.plan(self) -> Plan {
   plan
 }
 
+// Every member who may raises a hand, and then `steps` follow.
+pub fn after_all_hands(steps: [Step]) -> List<Step> {
+  List.filled_by(7, member => Step.raises_hand(member)) + steps
+}
+
 pub type Step =
   | next_speaks(Short)
   | next_overruns(Short)
   | speaks(MemberNumber, Short)
+  | last_speaks(Short)  // That's a floor turn, if the item has any.
   | withdraws(MemberNumber)
   | replies(MemberNumber)
   | raises_hand(MemberNumber)
@@ -75,6 +81,8 @@ pub fn Step.event(self, plan: Plan, report: Report) -> Event? {
     :next_speaks(seconds) => spoke((try next).speaker, seconds)
     :next_overruns(extra) => spoke((try next).speaker, (try next).seconds + extra * 4)
     :speaks(member, seconds) => spoke(plan.members[member].name, seconds)
+    :last_speaks(seconds) =>
+      spoke((try report.running_order.first()?.turns.last()).speaker, seconds)
     :withdraws(member) => withdrew(plan.members[member].name)
     :replies(member) => granted_reply(plan.members[member].name)
     :raises_hand(member) => raised_hand(plan.members[member].name)

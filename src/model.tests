@@ -605,3 +605,11 @@ test "each event is accepted or refused as in the model, and leaves the same sit
 ) {
   play_both(setup.plan(), steps)
 }
+
+test "with many hands and brief floor turns, a sitting still goes as in the model" (
+  setup: Setup,
+  steps: List<Step>,
+) {
+  busy = Setup { ..setup, floor_turns: 3, floor_seconds: setup.floor_seconds / 5 + 1 }
+  play_both(busy.plan(), generated.after_all_hands(steps))
+}

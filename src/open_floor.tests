@@ -213,3 +213,25 @@ test "the house keeps the delay of a reply that can still be granted" {
   expect (report.interpretation.remaining, report.unused) == (10, 10)
   expect remaining(report) == [180, 110]
 }
+
+test "turns that were heard count toward the item's limit, and their seconds for the sitting" {
+  var plan = plan_of(400, ["Red", "Blue"], 1)
+  plan.agenda.push(Item { title: "Two" })
+  heard: List<Event> = [raised_hand("Ana"), spoke("Ana", 1)]
+  hands = [raised_hand("Ana"), raised_hand("Ben")]
+  expect on_floor(after(plan, hands)) == ["Ana"]
+  expect on_floor(after(plan, heard + hands)).is_empty()
+  expect on_floor(after(plan, heard + [:closed] + hands)) == ["Ben"]
+}
+
+test "a floor turn follows the replies, and doesn't use up its group's place in the alternation" {
+  var plan = plan_of(660, ["Red", "Blue"], 2)
+  plan.rules.replies = Replies { seconds: 60, per_item: 1, timing: :end_of_item }
+  plan.requests = [request("Ana", "One", 100), request("Ben", "One", 100)]
+  events = [raised_hand("Abe"), raised_hand("Bob"), granted_reply("Bob"), spoke("Abe", 60)]
+  expect order(after(plan, events)) == ["Ana 100", "Ben 100", "Bob 60", "Bob 60 floor"]
+}
+
+test "a request with a floor turn still counts in its group's shortfall" {
+  expect remaining(after(plan_a(), [yielded("Green", 140)])) == [315, 180, 40]
+}

@@ -1,8 +1,8 @@
 // Plays generated sittings, and holds each report against the rules, as a user would read them.
 import ./generated { Setup, Short, Step }
-import ./plan { Count, Plan, Positive, Replies }
+import ./plan { Count, Floor, Plan, Positive, Replies }
 import ./report { Report, Turn }
-import ./samples { spoke }
+import ./samples { raised_hand, spoke }
 import ./sitting { Sitting }
 
 // Passes `check` the sitting at its opening, and after each step.
@@ -193,11 +193,59 @@ test "a speech is accepted if it fits the sitting, and paid for in the right ord
   })
 }
 
+// Each item's speeches and replies, whenever they start.
+fn listed(report: Report) -> List<List<Turn>> {
+  report.running_order.map(debate => {
+    debate.turns.filter(turn => turn.purpose != :floor).map(turn => Turn { ..turn, starts_at: 0 })
+  })
+}
+
+test "a raised hand moves no time, and changes no speech or reply" (
+  setup: Setup,
+  steps: List<Step>,
+) {
+  play(setup.plan(), steps, sitting => {
+    var raised = copy sitting
+    for member in sitting.plan.members {
+      raised.apply(raised_hand(member.name)) catch _ {}
+    }
+
+    expect raised.ledger == sitting.ledger and listed(Report(raised)) == listed(Report(sitting))
+  })
+}
+
+test "a floor turn that keeps to time changes no speech or reply, nor bills its group for a delay" (
+  setup: Setup,
+  steps: List<Step>,
+  brief: Short,
+) {
+  play(setup.plan(), generated.after_all_hands(steps), sitting => {
+    before = Report(sitting)
+    debate = before.running_order.first() else return
+    for at, turn in debate.turns {
+      has_earlier_turn = debate.turns[..at].any(earlier => earlier.speaker == turn.speaker)
+      if turn.purpose != :floor or has_earlier_turn { continue }
+
+      own = before.groups.find_where(group => group.name == turn.group) else panic("it's listed")
+      for seconds in [turn.seconds, min(brief, turn.seconds)] {
+        var heard = copy sitting
+        heard.apply(spoke(turn.speaker, seconds))
+        after = Report(heard)
+        expect listed(after) == listed(before)
+        expect after.groups[own].spent == before.groups[own].spent + seconds
+        expect after.groups[own].remaining >= before.groups[own].remaining - seconds
+        expect after.interpretation.spent == before.interpretation.spent + turn.interpretation
+      }
+    }
+  })
+}
+
 test "no number is too large" (
   setup: Setup,
   steps: List<Step>,
   sizes: [Positive; 4],
   replies: Count,
+  floor: Floor,
 ) {
   var plan = setup.plan()
   plan.length_seconds = Int.max_value()
@@ -205,6 +253,7 @@ test "no number is too large" (
   plan.agenda[0].weight = sizes[1]
   plan.rules.interpretation.delay_seconds["language 0"] = sizes[2]
   plan.rules.replies = Replies { seconds: 1, per_item: replies / 2 / plan.agenda.size }
+  plan.rules.floor = floor
   for edit asked in plan.requests { asked.seconds = sizes[3] }
 
   var sitting = Sitting(plan)

@@ -85,3 +85,30 @@ check_groups(end, spent)
 assert len(events) > 5000
 assert (end["elapsed"], end["unused"]) == (elapsed, plan["length_seconds"] - elapsed)
 assert end["running_order"] == []
+
+# The same sitting with an open floor. Only a third of the members ask ahead, so there's time to
+# spare. The others raise a hand on the first item, and its floor turns are heard in reverse.
+plan["rules"]["floor"] = {"per_item": MEMBERS, "seconds": 20}
+plan["requests"] = [asked for asked in plan["requests"] if int(asked["speaker"][1:]) < MEMBERS // 3]
+plan_file = tempfile.NamedTemporaryFile("w")
+json.dump(plan, plan_file)
+plan_file.flush()
+
+
+def listed(report):
+    return [
+        [(turn["speaker"], turn["seconds"]) for turn in debate["turns"] if turn["purpose"] != "floor"]
+        for debate in report["running_order"]
+    ]
+
+
+hands = [{"event": "raised_hand", "speaker": f"m{n}"} for n in range(MEMBERS // 3, MEMBERS)]
+raised = report_after(hands)
+floor = [turn for turn in raised["running_order"][0]["turns"] if turn["purpose"] == "floor"]
+assert len(floor) >= len(hands)
+
+speeches = [{"event": "spoke", "speaker": turn["speaker"], "seconds": 20} for turn in reversed(floor)]
+heard = report_after(hands + speeches)
+assert listed(heard) == listed(raised) == listed(report_after([]))
+assert heard["elapsed"] == sum(20 + turn["interpretation"] for turn in floor)
+assert heard["running_order"][0]["waiting"] == []

@@ -1,7 +1,7 @@
 // These tests import the library by its name, so they see only what its users do.
 import speaking_time {
-  Debate, Group, GroupTime, Interpretation, Item, Member, Mention, Plan, Replies, Report, Request,
-  ReservedTime, Rules, Sitting, Speech, Turn, Waiting, Yield,
+  Debate, Floor, Group, GroupTime, Interpretation, Item, Member, Mention, Plan, Replies, Report,
+  Request, ReservedTime, Rules, Sitting, Speech, Turn, Waiting, Yield,
 }
 
 // Red gets 200 seconds and Blue 100.
@@ -71,6 +71,25 @@ test "a caller can build a plan, apply each kind of event and read the whole rep
 
   sitting.apply(:closed)
   expect sitting.is_over()
+}
+
+test "a caller can open the floor, raise a hand and record its turn" {
+  var plan = small_plan()
+  plan.rules.floor = Floor { seconds: 20, per_item: 1 }
+  var sitting = Sitting(plan)
+  sitting.apply(:spoke(Speech { speaker: "Bo", seconds: 90 }))
+  sitting.apply(:raised_hand(Mention { speaker: "Bo" }))
+  expect Report(sitting).running_order[0].turns.last() == Turn {
+    starts_at: 280,
+    speaker: "Bo",
+    group: "Blue",
+    purpose: :floor,
+    seconds: 20,
+    interpretation: 0,
+  }
+
+  sitting.apply(:spoke(Speech { speaker: "Bo", seconds: 20 }))
+  expect Report(sitting).groups.map(group => group.remaining) == [190, 0]
 }
 
 test "a caller can tell why a plan or an event is refused" {

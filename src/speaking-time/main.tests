@@ -60,6 +60,46 @@ test "the example has an overrun, a reply, a yield and someone waiting" with sce
   })
 }
 
+test "floor turns and waiting hands are marked" with scenarios {
+  rules = `"rules": {"floor": {"per_item": 1, "seconds": 30}}, "requests"`
+  events = """
+    \{"event": "spoke", "speaker": "Rita", "seconds": 90}
+    \{"event": "spoke", "speaker": "Bo", "seconds": 100}
+    \{"event": "raised_hand", "speaker": "Bo"}
+    \{"event": "raised_hand", "speaker": "Rita"}
+    """
+  expected = """
+    Budget
+     3:10  Rita (floor)  Red   0:30
+    waits  Bo (floor)    Blue  0:30  no floor turn
+
+    """
+  with_tool(() => {
+    write_file("open", small_plan.replace(`"requests"`, rules))
+    expect run_command("open -", input: events).stdout.ends_with(expected)
+    expect run_command("open - --json", input: events).stdout.contains(`"lacks": "floor_turn"`)
+  })
+}
+
+test "a hand or a floor rule that can't be used is refused" with scenarios {
+  hand = `{"event": "raised_hand", "speaker": "Bo"}`
+  with_tool(() => {
+    expect run_command("plan -", input: hand)
+      == refusal("events, line 1: the rules allow no floor turns")
+    expect run_changed_plan(`"requests"`, `"rules": {"floor": {"seconds": 0}}, "requests"`)
+      == refusal(`plan: "rules.floor.seconds": must be at least 1`)
+    expect run_changed_plan(`"requests"`, `"rules": {"floor": {"per_item": -1}}, "requests"`)
+      == refusal(`plan: "rules.floor.per_item": must be at least 0`)
+
+    write_file(
+      "open",
+      small_plan.replace(`"requests"`, `"rules": {"floor": {"per_item": 1}}, "requests"`),
+    )
+    expect run_command("open -", input: hand)
+      == refusal(`events, line 1: "Bo" already has a request or a raised hand on this item`)
+  })
+}
+
 test "the report can be read back as JSON" with scenarios {
   with_tool(() => {
     report = json.decode_strict<Report>(run_command("plan --json").stdout)
