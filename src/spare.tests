@@ -44,3 +44,11 @@ test "the delay and the seconds each have their own odd seconds" {
   var spare = Spare { by_group: [0, 10, 30], house: 0, unused: 0 }
   expect spare.pay(speaker_with(1), 1).by_group == [0, 0, 2]
 }
+
+test "unused time that one floor turn has taken can't pay for the next" {
+  var spare = some_spare()
+  _ = spare.pay(speaker_with(0), 50)
+  expect spare == Spare { by_group: [0, 30, 10], house: 15, unused: 5 }
+  _ = spare.pay(speaker_with(12), 1)
+  expect spare == Spare { by_group: [0, 30, 10], house: 2, unused: 2 }
+}
