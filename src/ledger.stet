@@ -154,6 +154,7 @@ pub fn Ledger.charge(edit self, group: Size, seconds: Seconds) {
   claim @interpretation.spent == old @interpretation.spent and @replies.spent == old @replies.spent
   claim @accounts[group].spent == (old @accounts)[group].spent + seconds
   claim @accounts[group].by_item.sum() == max(had - seconds, 0)
+  claim if seconds == 0 { self == old self }
 
   // Nobody else pays until the group has nothing left, and no other group until nothing is unused.
   claim @unused == max(old @unused - max(seconds - had, 0), 0)
@@ -193,11 +194,80 @@ pub data Bill {
   by_group: List<Int>,
 }
 
+// Says that an item has lost time only if all the later ones are empty, and that none has gained.
+pub spec fn is_drawn_backwards(before: [Int], after: [Int]) -> Bool {
+  after.size == before.size and every item, seconds in after {
+    seconds == before[item]
+      or seconds < before[item] and every later in item + 1..after.size { after[later] == 0 }
+  }
+}
+
+// Drawing backwards leaves the items before `end` what they had, or else all that's left.
+pub proof fn early_items_pay_last(before: [Int], after: [Int], first: Int, end: Int) {
+  require 0 <= first <= end <= before.size and is_drawn_backwards(before, after)
+  require every closed in 0..first { before[closed] == 0 }
+
+  claim after[first..end].sum() >= min(before[first..end].sum(), after.sum())
+
+  prove after.sum() == after[..first].sum() + after[first..end].sum() + after[end..].sum()
+  prove after[..first].sum() <= 0
+  prove after[first..end] == before[first..end] or after[end..].all(seconds => seconds == 0)
+}
+
+// Says that `bill` was paid for `seconds` of speech by `group`, and for `delay` after it.
+pub spec fn is_settled(
+  before: Ledger,
+  after: Ledger,
+  bill: Bill,
+  group: Int,
+  seconds: Int,
+  delay: Int,
+) -> Bool {
+  from_reserve = min(bill.house_delay, before.interpretation.left)
+  after.length == before.length
+    and after.replies == before.replies
+    and after.interpretation.spent == before.interpretation.spent + delay
+    and after.interpretation.left == before.interpretation.left - from_reserve
+    and after.unused == before.unused - (bill.house_delay - from_reserve) - bill.unused
+    and after.accounts.size == before.accounts.size
+    and every payer, was in before.accounts {
+      now = after.accounts[payer]
+      now.spent == was.spent + (if payer == group { seconds } else { 0 })
+        and now.by_item.sum() == was.by_item.sum() - bill.by_group[payer]
+        and is_drawn_backwards(was.by_item, now.by_item)
+    }
+}
+
 // Books a floor turn's `seconds` to `group`, and the rest of the bill to interpretation. Each group
 // pays from its last item backwards.
 pub fn Ledger.settle(edit self, bill: Bill, group: Size, seconds: Seconds) {
+  require bill.by_group.size == @accounts.size
+  proved require every payer, account in @accounts { bill.by_group[payer] <= account.by_item.sum() }
+  spec delay = bill.house_delay + bill.unused + bill.by_group.sum() - seconds
+
+  claim is_settled(old self, self, bill, group, seconds, delay)
+  claim @spent() == (old self).spent() + seconds + delay
+
   @unused -= bill.house_delay - draw(edit @interpretation.left, bill.house_delay) + bill.unused
-  for payer, part in bill.by_group { @accounts[payer].withdraw_backwards(part) }
+  for payer, part in bill.by_group {
+    invariant @accounts.size == bill.by_group.size
+    invariant @accounts.sum(account => account.spent)
+      == (old @accounts).sum(account => account.spent)
+    invariant every later in payer..@accounts.size { @accounts[later] == (old @accounts)[later] }
+    invariant every done in 0..payer {
+      @accounts[done].spent == (old @accounts)[done].spent
+        and @accounts[done].by_item.sum()
+          == (old @accounts)[done].by_item.sum() - bill.by_group[done]
+        and is_drawn_backwards((old @accounts)[done].by_item, @accounts[done].by_item)
+    }
+
+    invariant @accounts.sum(account => account.spent + account.by_item.sum())
+      == (old @accounts).sum(account => account.spent + account.by_item.sum())
+        - bill.by_group[..payer].sum()
+
+    @accounts[payer].withdraw_backwards(part)
+  }
+
   @accounts[group].spent += seconds
   @interpretation.spent += bill.house_delay + bill.unused + bill.by_group.sum() - seconds
 }
@@ -305,10 +375,19 @@ fn Account.withdraw(edit self, wanted: Seconds) -> Seconds {
 }
 
 fn Account.withdraw_backwards(edit self, seconds: Seconds) {
-  require seconds <= @left()
+  proved require seconds <= @by_item.sum()
+
+  claim @spent == old @spent and @by_item.sum() == (old @by_item).sum() - seconds
+  claim is_drawn_backwards(old @by_item, @by_item)
 
   var owed = seconds
   for item in reverse 0..@by_item.size {
+    invariant @by_item.size == (old @by_item).size and @by_item[..item] == (old @by_item)[..item]
+    invariant 0 <= owed <= @by_item[..item].sum()
+    invariant @by_item.sum() - owed == (old @by_item).sum() - seconds
+    invariant owed == 0 or every later in item..@by_item.size { @by_item[later] == 0 }
+    invariant is_drawn_backwards(old @by_item, @by_item)
+
     part = min(@by_item[item], owed)
     @by_item[item] -= part
     owed -= part

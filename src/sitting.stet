@@ -4,11 +4,12 @@ part sitting_rules
 import ./budget
 import ./events { Event, Refusal, Yield }
 import ./floor
-import ./ledger { Ledger }
+import ./ledger { Bill, Ledger }
 import ./plan { Count, Plan, PlanError, Positive }
 import ./roster { Bid, Purpose, Roster, Speaker }
 import ./rotation { Rotation }
 import ./slots { Lineup, Slot }
+import ./shares { Seconds }
 import ./spare { Spare }
 
 pub type Sitting {
@@ -29,7 +30,12 @@ pub type Sitting {
   claim @roster.is_of(@plan)
   claim @ledger.accounts.size == @plan.groups.size and @overruns.size == @plan.groups.size
   claim every account in @ledger.accounts { account.by_item.size == @plan.agenda.size }
+  claim @floor_seconds.size == @plan.groups.size
   claim @item <= @queues.size and @queues.size == @plan.agenda.size
+  // No group has time on an item that's closed.
+  claim every account in @ledger.accounts {
+    every closed in 0..@item { account.by_item[closed] == 0 }
+  }
   claim every queue in @queues {
     every bid in queue { bid.speaker.is_in(@plan) }
   }
@@ -44,6 +50,7 @@ pub type Sitting {
     }
   }
   claim @replies_granted <= @plan.rules.replies.per_item
+  claim @floor_turns_heard <= @plan.rules.floor.per_item
   claim every seconds in @overruns { seconds >= 0 }
 
 pub fn Sitting.new(plan: Plan) -> Sitting fails PlanError {
@@ -59,6 +66,10 @@ pub fn Sitting.new(plan: Plan) -> Sitting fails PlanError {
 
   claim if succeeds { result.ledger.spent() == 0 and result.ledger.unused == 0 }
   claim if succeeds { result.overruns.all(seconds => seconds == 0) }
+  claim if succeeds {
+    result.floor_seconds.all(seconds => seconds == 0) and result.floor_turns_heard == 0
+  }
+
   claim if succeeds { budget.is_shared_fairly(plan, result.ledger) }
   claim if succeeds { budget.follows_agenda(plan, result.ledger) }
   claim if succeeds {
@@ -97,7 +108,13 @@ pub fn Sitting.apply(edit self, event: Event) fails Refusal {
 
   claim identical(@plan, old @plan)
   claim @item == old @item + (if succeeds and event is :closed { 1 } else { 0 })
-  claim if event is not :spoke(_) { @overruns == old @overruns }
+  claim if event is not :spoke(_) {
+    @overruns == old @overruns and @floor_seconds == old @floor_seconds
+  }
+
+  claim if succeeds and event is not :spoke(_) {
+    @floor_turns_heard == if event is :closed { 0 } else { old @floor_turns_heard }
+  }
 
   // Apart from speeches, a group loses time only by yielding it, or when the sitting ends.
   claim if event is not :spoke(_) and not @is_over() {
@@ -127,6 +144,8 @@ pub fn Sitting.apply(edit self, event: Event) fails Refusal {
 
 // The chair may call anyone who has a turn on this item, even out of order.
 fn Sitting.record_speech(edit self, name: Str, seconds: Positive) {
+  proved require @item < @queues.size
+
   claim if succeeds { is_after_speech(old self, self, name, seconds) }
 
   speaker = @speaker(name)
@@ -134,30 +153,59 @@ fn Sitting.record_speech(edit self, name: Str, seconds: Positive) {
   most = @ledger.left() - speaker.delay
   if seconds > most { fail Refusal.past_the_end(most) }
 
-  // Interpretation is paid first, so that an overrun can't take the time that it needs.
-  allowed = min(seconds, slot.seconds)
-  match slot.bid.purpose {
-    :speech => {
-      @ledger.interpret(speaker.delay)
-      @ledger.charge(speaker.group, seconds)
-      @rotation.record_speech(speaker.group)
-    }
-    :reply => {
-      @ledger.interpret(speaker.delay)
-      @ledger.pay_for_reply(allowed)
-      @ledger.charge(speaker.group, seconds - allowed)
-    }
-    :floor => {
-      var spare = @spare(@listed())
-      @ledger.settle(spare.pay(speaker, allowed), speaker.group, allowed)
-      @ledger.charge(speaker.group, seconds - allowed)
-      @floor_seconds[speaker.group] += allowed
-      @floor_turns_heard += 1
-    }
+  if slot.bid.purpose == :floor {
+    @pay_for_floor_turn(slot, seconds)
+    @floor_seconds[speaker.group] += min(seconds, slot.seconds)
+    @floor_turns_heard += 1
+  } else {
+    @pay_for_listed_turn(slot, seconds)
   }
 
+  if slot.bid.purpose == :speech { @rotation.record_speech(speaker.group) }
   @overruns[speaker.group] += max(seconds - slot.seconds, 0)
   _ = @queues[@item].remove(slot.position)
+}
+
+fn Sitting.pay_for_listed_turn(edit self, slot: Slot, seconds: Positive) {
+  proved require seconds + slot.bid.speaker.delay <= @plan.length_seconds - @ledger.spent()
+
+  claim identical(self, Sitting { ..old self, ledger: @ledger })
+  claim is_charged_fairly(old @ledger, @ledger, slot, slot.bid.speaker.delay, seconds)
+
+  // Interpretation is paid first, so that an overrun can't take the time that it needs.
+  @ledger.interpret(slot.bid.speaker.delay)
+  as_reply = if slot.bid.purpose == :reply { min(seconds, slot.seconds) } else { 0 }
+  @ledger.pay_for_reply(as_reply)
+  @ledger.charge(slot.bid.speaker.group, seconds - as_reply)
+}
+
+fn Sitting.pay_for_floor_turn(edit self, slot: Slot, seconds: Positive) {
+  proved require @item < @queues.size and slot.bid.purpose == :floor
+  proved require @spare(@listed()).has_room(slot.bid.speaker, slot.seconds)
+  proved require seconds + slot.bid.speaker.delay <= @plan.length_seconds - @ledger.spent()
+
+  claim identical(self, Sitting { ..old self, ledger: @ledger })
+  claim is_floor_turn_paid(old self, @ledger, slot, seconds)
+
+  within = min(seconds, slot.seconds)
+  @ledger = @after_floor_turn(slot.bid.speaker, within)
+  @ledger.charge(slot.bid.speaker.group, seconds - within)
+}
+
+// The ledger once spare time has paid for `seconds` from the floor, and for the delay.
+fn Sitting.after_floor_turn(self, speaker: Speaker, seconds: Seconds) -> Ledger {
+  proved require @item < @queues.size
+  proved require @spare(@listed()).has_room(speaker, seconds)
+
+  claim is_paid_from_spare_time(self, result, speaker, seconds)
+  claim harms_nobody(self, result, speaker, seconds)
+  claim result.length == @ledger.length
+    and result.spent() == @ledger.spent() + seconds + speaker.delay
+
+  var spare = @spare(@listed()), ledger = copy @ledger
+  ledger.settle(spare.pay(speaker, seconds), speaker.group, seconds)
+  proof slots.stays_covered(@listed(), @ledger, ledger, @item)
+  ledger
 }
 
 fn Sitting.withdraw(edit self, name: Str) {
@@ -220,10 +268,10 @@ fn Sitting.close_item(edit self) {
   @rotation = Rotation(@plan.seats())
   @replies_granted = 0
   @floor_turns_heard = 0
+  if @item + 1 == @queues.size { @ledger.adjourn() } else { @ledger.carry_over(@item) }
   @item += 1
-  if @is_over() { return @ledger.adjourn() }
+  if @is_over() { return }
 
-  @ledger.carry_over(@item - 1)
   @ledger.trim_replies(@open_replies() * @plan.rules.replies.seconds)
   prove @ledger.accounts.map(account => account.by_item[@item]) == carried_over(old self)
   @share_out(yielder: none)
@@ -247,18 +295,29 @@ fn Sitting.speaker(self, name: Str) -> Speaker {
   @roster.speaker(name) else fail Refusal.unknown_member(name)
 }
 
-spec fn Sitting.turn_of(self, name: Str) -> Slot? { @next_slot_of(try @roster.speaker(name)) }
+spec fn Sitting.turn_of(self, name: Str) -> Slot? {
+  if @item == @queues.size { none } else { @next_slot_of(try @roster.speaker(name)) }
+}
 
 fn Sitting.next_slot_of(self, speaker: Speaker) -> Slot? {
-  claim if result is some(slot) {
-    slot.bid.speaker == speaker and slots.answers(slot, @queues[@item])
-  }
+  proved require @item < @queues.size
 
-  // It's one of their turns. If they have a reply and a speech, it's the one that's heard first.
+  claim if result is some(slot) { slot.bid.speaker == speaker and @is_asked_for(slot) }
+
+  // It's one of their turns. If they have several kinds, it's the one that's heard first.
   spec turns = @lineup().slots
   spec first = if @plan.rules.replies.timing == :next { Purpose.reply } else { Purpose.speech }
-  claim (result is none) == turns.all(turn => turn.bid.speaker != speaker)
-  claim if result is some(slot) { turns.has(slot) }
+  claim if turns.all(turn => turn.bid.speaker != speaker) {
+    result == @floor_turns().first_where(turn => turn.bid.speaker == speaker)
+  } else {
+    result is some(slot) and turns.has(slot)
+  }
+
+  claim if result is some(slot) and slot.bid.purpose == :floor {
+    @floor_turns_heard < @plan.rules.floor.per_item
+      and @spare(@listed()).has_room(speaker, slot.seconds)
+  }
+
   claim if result is some(slot) and slot.bid.purpose != first {
     every turn in turns { turn.bid.speaker != speaker or turn.bid.purpose != first }
   }
@@ -280,11 +339,11 @@ internal fn Sitting.running_order(self) -> List<Lineup> {
   }
 
   // Those who may speak now are just those that it lists first.
-  claim if result.size > 0 and @lineup() returns current {
-    is_permutation(result[0].slots, current.slots)
+  claim if result.size > 0 and @lineup() returns current and @floor_turns() returns from_floor {
+    is_permutation(result[0].slots, current.slots + from_floor)
   }
 
-  // It ends on time, and promises no group more than it has, in all or on this item.
+  // It ends on time, and its speeches promise no group more than it has, in all or on this item.
   claim @ledger.spent() + result.sum(lineup => slots.duration(lineup.slots)) <= @plan.length_seconds
   claim every group, account in @ledger.accounts {
     result.sum(lineup => slots.promised_to(lineup.slots, group)) <= account.by_item.sum()
@@ -299,14 +358,17 @@ internal fn Sitting.running_order(self) -> List<Lineup> {
   for ahead, edit lineup in lineups {
     rotation = if ahead == 0 { @rotation } else { fresh }
     lineup.slots = @speaking_order(lineup.slots, rotation)
-    if ahead == 0 { lineup.add_floor_turns(@floor_turns()) }
   }
+
+  if not @is_over() { lineups[0].add_floor_turns(@floor_turns()) }
 
   lineups
 }
 
 // Replies stand outside the rotation, and don't use up a group's turn.
 fn Sitting.speaking_order(self, turns: [Slot], rotation: Rotation) -> List<Slot> {
+  proved require every slot in turns { slot.bid.purpose != :floor }
+
   claim is_permutation(result, turns)
 
   replies = turns.filter(slot => slot.bid.purpose == :reply)
@@ -330,11 +392,26 @@ fn Sitting.listed(self) -> List<Lineup> {
 }
 
 fn Sitting.spare(self, listed: [Lineup]) -> Spare {
+  proved require listed == @listed()
+
   Spare(@ledger, listed, for_replies: i128(@open_replies()) * @plan.longest_delay())
 }
 
 // This item's floor turns, in the order that they'll be called.
 fn Sitting.floor_turns(self) -> List<Slot> {
+  proved require @item < @queues.size
+
+  claim @floor_turns_heard + result.size <= @plan.rules.floor.per_item
+  claim every turn in result {
+    floor.answers(turn, @queues[@item], @plan.rules.floor.seconds)
+  }
+
+  claim every turn in result { @spare(@listed()).has_room(turn.bid.speaker, turn.seconds) }
+  claim if @listed() returns lineups {
+    @ledger.spent() + lineups.sum(lineup => slots.duration(lineup.slots)) + slots.duration(result)
+      <= @plan.length_seconds
+  }
+
   rules = @plan.rules.floor
   most = rules.per_item - @floor_turns_heard
   if most == 0 { return [] }

@@ -2,14 +2,27 @@
 part of sitting
 
 // The member's turn is paid for, and leaves the queue.
-spec fn is_after_speech(before: Sitting, after: Sitting, name: Str, seconds: Int) -> Bool {
+spec fn is_after_speech(before: Sitting, after: Sitting, name: Str, seconds: Positive) -> Bool {
   before.turn_of(name) is some(slot)
-    and slots.answers(slot, before.queues[before.item])
+    and before.is_asked_for(slot)
     and before.is_by(slot.bid, name)
-    and is_charged_fairly(before.ledger, after.ledger, slot, seconds)
+    and (if slot.bid.purpose == :floor {
+      is_floor_turn_paid(before, after.ledger, slot, seconds)
+    } else {
+      is_charged_fairly(before.ledger, after.ledger, slot, slot.bid.speaker.delay, seconds)
+    })
+    and is_floor_turn_counted(before, after, slot, seconds)
     and is_overrun_counted(before.overruns, after.overruns, slot, seconds)
     and after.queues == before.queues_without(slot.position)
     and after.replies_granted == before.replies_granted
+}
+
+spec fn Sitting.is_asked_for(self, slot: Slot) -> Bool {
+  if slot.bid.purpose == :floor {
+    floor.answers(slot, @queues[@item], @plan.rules.floor.seconds)
+  } else {
+    slots.answers(slot, @queues[@item])
+  }
 }
 
 spec fn Sitting.is_by(self, bid: Bid, name: Str) -> Bool {
@@ -20,10 +33,15 @@ spec fn Sitting.queues_without(self, position: Int) -> [[Bid]] {
   @queues.with_item_at(@item, @queues[@item].without(position))
 }
 
-// What a speech of `seconds` in `slot` does to the ledger.
-spec fn is_charged_fairly(before: Ledger, after: Ledger, slot: Slot, seconds: Int) -> Bool {
+// What `seconds` of speech in `slot`, and a wait of `delay`, do to the ledger.
+spec fn is_charged_fairly(
+  before: Ledger,
+  after: Ledger,
+  slot: Slot,
+  delay: Int,
+  seconds: Int,
+) -> Bool {
   group = slot.bid.speaker.group
-  delay = slot.bid.speaker.delay
   as_reply = if slot.bid.purpose == :reply { min(seconds, slot.seconds) } else { 0 }
   charged = seconds - as_reply
   had = before.accounts[group].by_item.sum()
@@ -45,6 +63,55 @@ spec fn is_charged_fairly(before: Ledger, after: Ledger, slot: Slot, seconds: In
     and after.replies.left == max(before.replies.left - as_reply - from_reserves, 0)
     and every other, account in before.accounts {
       ledger.is_drawn_in_order(account.by_item, after.accounts[other].by_item)
+    }
+}
+
+// Spare time pays for the turn and its delay. What's spoken past it is then an ordinary overrun.
+spec fn is_floor_turn_paid(before: Sitting, after: Ledger, slot: Slot, seconds: Positive) -> Bool {
+  within = min(seconds, slot.seconds)
+  paid = before.after_floor_turn(slot.bid.speaker, within)
+  is_paid_from_spare_time(before, paid, slot.bid.speaker, within)
+    and harms_nobody(before, paid, slot.bid.speaker, within)
+    and if seconds == within {
+      after == paid
+    } else {
+      is_charged_fairly(paid, after, slot, 0, seconds - within)
+    }
+}
+
+// The house pays what it can of the delay. The speaker's group pays what it can of the seconds, and
+// then unused time does. The other groups pay the rest, and nobody pays more than they can spare.
+spec fn is_paid_from_spare_time(
+  before: Sitting,
+  after: Ledger,
+  speaker: Speaker,
+  seconds: Int,
+) -> Bool {
+  listed = before.listed()
+  spare = before.spare(listed)
+  spare.is_left_by(before.ledger, listed, before.open_replies() * before.plan.longest_delay())
+    and any bill: Bill {
+      spare.is_billed(bill, speaker, seconds)
+        and ledger.is_settled(before.ledger, after, bill, speaker.group, seconds, speaker.delay)
+    }
+}
+
+// There's still time for every listed speech and reply, and the speaker's group has lost no more
+// than was spoken.
+spec fn harms_nobody(before: Sitting, after: Ledger, speaker: Speaker, seconds: Int) -> Bool {
+  slots.is_covered(before.listed(), after, before.item)
+    and after.accounts[speaker.group].by_item.sum()
+      >= before.ledger.accounts[speaker.group].by_item.sum() - seconds
+}
+
+// A floor turn counts toward the item's limit, and what was spoken within it toward its group's
+// count.
+spec fn is_floor_turn_counted(before: Sitting, after: Sitting, slot: Slot, seconds: Int) -> Bool {
+  is_floor = slot.bid.purpose == :floor
+  after.floor_turns_heard == before.floor_turns_heard + (if is_floor { 1 } else { 0 })
+    and every group, was in before.floor_seconds {
+      has_spoken = is_floor and group == slot.bid.speaker.group
+      after.floor_seconds[group] == if has_spoken { was + min(seconds, slot.seconds) } else { was }
     }
 }
 

@@ -16,6 +16,11 @@ pub data Lineup { slots: List<Slot> = [], waiting: List<Wait> = [] }
 
 // Puts `turns` after the other slots. Those who have them no longer wait.
 pub fn Lineup.add_floor_turns(edit self, turns: [Slot]) {
+  proved require every turn in turns { turn.bid.purpose == :floor }
+
+  claim @slots == old @slots + turns
+  claim every group: Int { promised_to(@slots, group) == promised_to(old @slots, group) }
+
   positions = Set.of(turns.map(turn => turn.position))
   @waiting.retain(wait => not positions.has(wait.position))
   @slots.extend(turns)
@@ -37,6 +42,57 @@ pub spec fn duration(slots: [Slot]) -> Int {
   slots.sum(slot => slot.seconds + slot.bid.speaker.delay)
 }
 
+pub spec fn delays(slots: [Slot]) -> Int { slots.sum(slot => slot.bid.speaker.delay) }
+
+pub spec fn reply_seconds(slots: [Slot]) -> Int {
+  slots.sum(slot => if slot.bid.purpose == :reply { slot.seconds } else { 0 })
+}
+
+// Says that `ledger` can pay for all of `lineups`, which start with `first_item`'s. Each group has
+// the time for its speeches by the item that they're on.
+pub spec fn is_covered(lineups: [Lineup], ledger: Ledger, first_item: Int) -> Bool {
+  lineups.sum(lineup => delays(lineup.slots)) <= ledger.interpretation.left + ledger.unused
+    and lineups.sum(lineup => reply_seconds(lineup.slots)) <= ledger.replies.left
+    and every group, account in ledger.accounts {
+      0 <= first_item <= account.by_item.size - lineups.size and every count in 0..=lineups.size {
+        lineups[..count].sum(lineup => promised_to(lineup.slots, group))
+          <= account.by_item[first_item..first_item + count].sum()
+      }
+    }
+}
+
+// Speeches stay covered if each group pays from its last item backwards, and keeps enough in all.
+pub proof fn stays_covered(lineups: [Lineup], before: Ledger, after: Ledger, first_item: Int) {
+  require is_covered(lineups, before, first_item)
+  require every account in before.accounts {
+    every closed in 0..first_item { account.by_item[closed] == 0 }
+  }
+
+  require after.accounts.size == before.accounts.size and after.replies == before.replies
+  require lineups.sum(lineup => delays(lineup.slots)) <= after.interpretation.left + after.unused
+  require every group, account in after.accounts {
+    ledger.is_drawn_backwards(before.accounts[group].by_item, account.by_item)
+      and lineups.sum(lineup => promised_to(lineup.slots, group)) <= account.by_item.sum()
+  }
+
+  claim is_covered(lineups, after, first_item)
+
+  prove every group in 0..after.accounts.size, count in 0..=lineups.size {
+    lineups[..count].sum(lineup => promised_to(lineup.slots, group))
+      <= after.accounts[group].by_item[first_item..first_item + count].sum()
+  } by {
+    ledger.early_items_pay_last(
+      before.accounts[group].by_item,
+      after.accounts[group].by_item,
+      first_item,
+      first_item + count,
+    )
+    prove every lineup in lineups { promised_to(lineup.slots, group) >= 0 }
+    prove lineups[..count].sum(lineup => promised_to(lineup.slots, group))
+      <= lineups.sum(lineup => promised_to(lineup.slots, group))
+  }
+}
+
 spec fn Funds.total(self) -> Int { @by_group.sum() + @interpretation + @replies }
 
 // Says that `slot` is for the request at its position in `queue`, and no longer than was asked.
@@ -44,6 +100,10 @@ pub spec fn answers(slot: Slot, queue: [Bid]) -> Bool {
   slot.position < queue.size
     and queue[slot.position] == slot.bid
     and slot.seconds <= slot.bid.seconds
+}
+
+pub spec fn is_from(wait: Wait, queue: [Bid]) -> Bool {
+  wait.position < queue.size and queue[wait.position] == wait.bid
 }
 
 // Fills `queues`, which are those of `first_item` and the items after it. What a group doesn't need
@@ -59,7 +119,11 @@ pub fn fill_agenda(
 
   claim result.size == queues.size
   claim every ahead, lineup in result {
-    every slot in lineup.slots { answers(slot, queues[ahead]) }
+    every slot in lineup.slots { answers(slot, queues[ahead]) and slot.bid.purpose != :floor }
+  }
+
+  claim every ahead, lineup in result {
+    every wait in lineup.waiting { is_from(wait, queues[ahead]) }
   }
 
   claim if queues.size > 0
@@ -78,6 +142,10 @@ pub fn fill_agenda(
 
   claim result.sum(lineup => duration(lineup.slots))
     <= ledger.accounts.sum(account => account.by_item.sum()) + ledger.replies.left + interpretation
+
+  claim if interpretation == ledger.interpretation.left + ledger.unused {
+    is_covered(result, ledger, first_item)
+  }
 
   by_group = List.filled(ledger.accounts.size, 0)
   var funds = Funds { by_group, interpretation, replies: ledger.replies.left }
@@ -98,6 +166,16 @@ pub fn fill_agenda(
       == ledger.accounts.sum(account => account.by_item[first_item..first_item + ahead].sum())
         + ledger.replies.left
         + interpretation
+
+    invariant lineups.sum(lineup => delays(lineup.slots)) + funds.interpretation == interpretation
+    invariant lineups.sum(lineup => reply_seconds(lineup.slots)) + funds.replies
+      == ledger.replies.left
+    invariant every group, account in ledger.accounts {
+      every count in 0..=ahead {
+        lineups[..count].sum(lineup => promised_to(lineup.slots, group))
+          <= account.by_item[first_item..first_item + count].sum()
+      }
+    }
 
     invariant if ahead == 0 {
       funds.interpretation == interpretation and funds.replies == ledger.replies.left
@@ -156,7 +234,8 @@ pub fn fill(queue: [Bid], edit funds: Funds, shortest: Positive) -> Lineup {
     min(slot.bid.seconds, shortest) <= slot.seconds <= slot.bid.seconds
   }
 
-  claim every slot in result.slots { answers(slot, queue) }
+  claim every slot in result.slots { answers(slot, queue) and slot.bid.purpose != :floor }
+  claim every wait in result.waiting { is_from(wait, queue) }
 
   // A group is promised exactly what leaves its funds, and no more than it has.
   claim funds.by_group.size == (old funds).by_group.size
@@ -166,10 +245,8 @@ pub fn fill(queue: [Bid], edit funds: Funds, shortest: Positive) -> Lineup {
   }
 
   // The same holds for the reserves, which can't be negative.
-  claim result.slots.sum(slot => if slot.bid.purpose == :reply { slot.seconds } else { 0 })
-    == (old funds).replies - funds.replies
-  claim result.slots.sum(slot => slot.bid.speaker.delay)
-    == (old funds).interpretation - funds.interpretation
+  claim reply_seconds(result.slots) == (old funds).replies - funds.replies
+  claim delays(result.slots) == (old funds).interpretation - funds.interpretation
 
   claim duration(result.slots) == (old funds).total() - funds.total()
 

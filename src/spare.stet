@@ -11,13 +11,67 @@ pub type Spare {
   pub readonly house: Seconds,
   pub readonly unused: Seconds,
 }
+  claim @unused <= @house and every seconds in @by_group { seconds >= 0 }
+
+pub spec fn Spare.total(self) -> Int { @by_group.sum() + @house }
+
+// Says that this is the spare time that `lineups` leave in `ledger`.
+pub spec fn Spare.is_left_by(self, ledger: Ledger, lineups: [Lineup], for_replies: Int) -> Bool {
+  held = lineups.sum(lineup => slots.delays(lineup.slots)) + for_replies
+  @house == max(ledger.interpretation.left + ledger.unused - held, 0)
+    and @unused == min(ledger.unused, @house)
+    and @by_group.size == ledger.accounts.size
+    and every group, account in ledger.accounts {
+      @by_group[group]
+        == account.by_item.sum() - lineups.sum(lineup => slots.promised_to(lineup.slots, group))
+    }
+}
 
 // `lineups` are those of all the remaining items. The house also holds back `for_replies`, for
 // interpreting the replies that can still be granted.
 pub fn Spare.new(ledger: Ledger, lineups: [Lineup], for_replies: i128) -> Spare {
+  proved require for_replies >= 0
+  proved require every lineup in lineups {
+    every slot in lineup.slots { slot.bid.purpose != :floor }
+  }
+
+  proved require every group, account in ledger.accounts {
+    lineups.sum(lineup => slots.promised_to(lineup.slots, group)) <= account.by_item.sum()
+  }
+
+  claim result.is_left_by(ledger, lineups, for_replies)
+  claim result.by_group.sum() + lineups.sum(lineup => slots.duration(lineup.slots))
+    == ledger.accounts.sum(account => account.by_item.sum())
+      + lineups.sum(lineup => slots.reply_seconds(lineup.slots))
+      + lineups.sum(lineup => slots.delays(lineup.slots))
+
   var by_group = ledger.accounts.map(account => account.left()), delays = 0
-  for lineup in lineups {
-    for slot in lineup.slots {
+  for ahead, lineup in lineups {
+    invariant by_group.size == ledger.accounts.size
+    invariant delays == lineups[..ahead].sum(done => slots.delays(done.slots))
+    invariant every group, account in ledger.accounts {
+      by_group[group]
+        == account.by_item.sum()
+          - lineups[..ahead].sum(done => slots.promised_to(done.slots, group))
+    }
+
+    invariant by_group.sum() + lineups[..ahead].sum(done => slots.duration(done.slots))
+      == ledger.accounts.sum(account => account.by_item.sum())
+        + lineups[..ahead].sum(done => slots.reply_seconds(done.slots))
+        + delays
+
+    spec had = by_group
+    spec earlier = delays
+    for at, slot in lineup.slots {
+      invariant by_group.size == had.size
+      invariant delays == earlier + slots.delays(lineup.slots[..at])
+      invariant every group, seconds in had {
+        by_group[group] == seconds - slots.promised_to(lineup.slots[..at], group)
+      }
+
+      invariant by_group.sum() + slots.duration(lineup.slots[..at])
+        == had.sum() + slots.reply_seconds(lineup.slots[..at]) + delays - earlier
+
       if slot.bid.purpose == :speech { by_group[slot.bid.speaker.group] -= slot.seconds }
       delays += slot.bid.speaker.delay
     }
@@ -27,8 +81,48 @@ pub fn Spare.new(ledger: Ledger, lineups: [Lineup], for_replies: i128) -> Spare 
   Spare { by_group, house, unused: min(ledger.unused, house) }
 }
 
+// Says that the house and the other groups have the delay, and that `seconds` are left after it.
+pub spec fn Spare.has_room(self, speaker: Speaker, seconds: Int) -> Bool {
+  house_keeps = max(@house - speaker.delay, 0)
+  levied = max(speaker.delay - @house, 0)
+  speaker.group < @by_group.size
+    and levied <= @by_group.sum() - @by_group[speaker.group]
+    and seconds <= @by_group.sum() - levied + min(@unused, house_keeps)
+}
+
+// Says that nobody has more than they had in `earlier`.
+pub spec fn Spare.is_within(self, earlier: Spare) -> Bool {
+  @house <= earlier.house
+    and @unused <= earlier.unused
+    and @by_group.size == earlier.by_group.size
+    and every group, seconds in @by_group { seconds <= earlier.by_group[group] }
+}
+
+// What can be paid for after other floor turns can be paid for before them too.
+pub proof fn had_room(spare: Spare, earlier: Spare, speaker: Speaker, seconds: Int) {
+  require spare.is_within(earlier) and spare.has_room(speaker, seconds)
+
+  claim earlier.has_room(speaker, seconds)
+
+  prove spare.by_group.without(speaker.group).sum() <= earlier.by_group.without(speaker.group).sum()
+}
+
+// Says that `bill` is for just the delay and `seconds`, and asks for nothing but spare time. The
+// speaker's group pays what it can of the seconds, whatever the delay is.
+pub spec fn Spare.is_billed(self, bill: Bill, speaker: Speaker, seconds: Int) -> Bool {
+  own = min(seconds, @by_group[speaker.group])
+  bill.by_group.size == @by_group.size
+    and bill.by_group[speaker.group] == own
+    and bill.house_delay == min(speaker.delay, @house)
+    and bill.unused == min(seconds - own, min(@unused, @house - bill.house_delay))
+    and bill.house_delay + bill.unused + bill.by_group.sum() == speaker.delay + seconds
+    and every group, part in bill.by_group { 0 <= part <= @by_group[group] }
+}
+
 // Says whether both the delay and `seconds` of speech can be paid for in full.
 pub fn Spare.can_pay(self, speaker: Speaker, seconds: Seconds) -> Bool {
+  claim result == @has_room(speaker, seconds)
+
   own = @by_group[speaker.group]
   from_house = min(speaker.delay, @house)
   others_keep = @by_group.sum() - own - (speaker.delay - from_house)
@@ -38,7 +132,10 @@ pub fn Spare.can_pay(self, speaker: Speaker, seconds: Seconds) -> Bool {
 // Takes a floor turn out of the spare time. The house pays the delay, and the speaker's group and
 // then unused time pay the seconds. The other groups make up what's missing of each.
 pub fn Spare.pay(edit self, speaker: Speaker, seconds: Seconds) -> Bill {
-  require @can_pay(speaker, seconds)
+  proved require @has_room(speaker, seconds)
+
+  claim (old self).is_billed(result, speaker, seconds)
+  claim @is_within(old self) and @total() == (old self).total() - speaker.delay - seconds
 
   had = copy @by_group
   house_delay = min(speaker.delay, @house)
@@ -57,9 +154,19 @@ pub fn Spare.pay(edit self, speaker: Speaker, seconds: Seconds) -> Bill {
 
 // Takes `owed` from the groups other than `exempt`, in proportion to what they have.
 fn levy_others(edit by_group: List<Int>, exempt: Size, owed: Seconds) {
+  proved require exempt < by_group.size and by_group.all(seconds => seconds >= 0)
+  proved require owed <= by_group.sum() - by_group[exempt]
+
+  claim by_group.size == (old by_group).size and by_group.sum() == (old by_group).sum() - owed
+  claim by_group[exempt] == (old by_group)[exempt]
+  claim every group, seconds in by_group { 0 <= seconds <= (old by_group)[group] }
+
   if owed == 0 { return }
 
   var weights = copy by_group
   weights[exempt] = 0
-  for group, part in shares.split(owed, weights) { by_group[group] -= part }
+  parts = shares.split(owed, weights)
+  prove owed <= weights.sum()
+  prove every group, part in parts { part <= weights[group] }
+  for group, part in parts { by_group[group] -= part }
 }
