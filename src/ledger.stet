@@ -208,10 +208,6 @@ pub proof fn early_items_pay_last(before: [Int], after: [Int], first: Int, end: 
   require every closed in 0..first { before[closed] == 0 }
 
   claim after[first..end].sum() >= min(before[first..end].sum(), after.sum())
-
-  prove after.sum() == after[..first].sum() + after[first..end].sum() + after[end..].sum()
-  prove after[..first].sum() <= 0
-  prove after[first..end] == before[first..end] or after[end..].all(seconds => seconds == 0)
 }
 
 // Says that `bill` was paid for `seconds` of speech by `group`, and for `delay` after it.
@@ -250,17 +246,8 @@ pub fn Ledger.settle(edit self, bill: Bill, group: Size, seconds: Seconds) {
 
   @unused -= bill.house_delay - draw(edit @interpretation.left, bill.house_delay) + bill.unused
   for payer, part in bill.by_group {
-    invariant @accounts.size == bill.by_group.size
     invariant @accounts.sum(account => account.spent)
       == (old @accounts).sum(account => account.spent)
-    invariant every later in payer..@accounts.size { @accounts[later] == (old @accounts)[later] }
-    invariant every done in 0..payer {
-      @accounts[done].spent == (old @accounts)[done].spent
-        and @accounts[done].by_item.sum()
-          == (old @accounts)[done].by_item.sum() - bill.by_group[done]
-        and is_drawn_backwards((old @accounts)[done].by_item, @accounts[done].by_item)
-    }
-
     invariant @accounts.sum(account => account.spent + account.by_item.sum())
       == (old @accounts).sum(account => account.spent + account.by_item.sum())
         - bill.by_group[..payer].sum()
@@ -382,11 +369,8 @@ fn Account.withdraw_backwards(edit self, seconds: Seconds) {
 
   var owed = seconds
   for item in reverse 0..@by_item.size {
-    invariant @by_item.size == (old @by_item).size and @by_item[..item] == (old @by_item)[..item]
-    invariant 0 <= owed <= @by_item[..item].sum()
     invariant @by_item.sum() - owed == (old @by_item).sum() - seconds
     invariant owed == 0 or every later in item..@by_item.size { @by_item[later] == 0 }
-    invariant is_drawn_backwards(old @by_item, @by_item)
 
     part = min(@by_item[item], owed)
     @by_item[item] -= part

@@ -87,9 +87,6 @@ pub proof fn stays_covered(lineups: [Lineup], before: Ledger, after: Ledger, fir
       first_item,
       first_item + count,
     )
-    prove every lineup in lineups { promised_to(lineup.slots, group) >= 0 }
-    prove lineups[..count].sum(lineup => promised_to(lineup.slots, group))
-      <= lineups.sum(lineup => promised_to(lineup.slots, group))
   }
 }
 

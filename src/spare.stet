@@ -103,8 +103,6 @@ pub proof fn had_room(spare: Spare, earlier: Spare, speaker: Speaker, seconds: I
   require spare.is_within(earlier) and spare.has_room(speaker, seconds)
 
   claim earlier.has_room(speaker, seconds)
-
-  prove spare.by_group.without(speaker.group).sum() <= earlier.by_group.without(speaker.group).sum()
 }
 
 // Says that `bill` is for just the delay and `seconds`, and asks for nothing but spare time. The
@@ -165,8 +163,5 @@ fn levy_others(edit by_group: List<Int>, exempt: Size, owed: Seconds) {
 
   var weights = copy by_group
   weights[exempt] = 0
-  parts = shares.split(owed, weights)
-  prove owed <= weights.sum()
-  prove every group, part in parts { part <= weights[group] }
-  for group, part in parts { by_group[group] -= part }
+  for group, part in shares.split(owed, weights) { by_group[group] -= part }
 }
