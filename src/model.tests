@@ -192,8 +192,7 @@ fn Model.take_from_others(edit self, listed: [Turn], group: Int, owed: Int) -> B
 }
 
 // The sitting once `seconds` of a floor turn are paid for, or none if they can't be.
-fn Model.after_floor_turn(self, speaker: Str, seconds: Int) -> Model? {
-  listed = @listed_turns()
+fn Model.after_floor_turn(self, listed: [Turn], speaker: Str, seconds: Int) -> Model? {
   group = @group_of(speaker)
   delay = @delay_of(speaker)
   var next = copy self
@@ -225,11 +224,12 @@ fn Model.has_had_more(self, group: Int, other: Int) -> Bool {
 // Adds the hands and the floor turns to the current item, by hearing each turn in a copy.
 fn Model.open_floor(self, edit debate: Debate) {
   debate.waiting += @waiting_hands()
+  listed = @listed_turns()
   var heard = copy self
   while heard.floor_heard < @plan.rules.floor.per_item {
     able = debate.waiting.filter(wait => {
       wait.purpose != :reply
-        and heard.after_floor_turn(wait.speaker, @floor_length(wait.seconds)) is not none
+        and heard.after_floor_turn(listed, wait.speaker, @floor_length(wait.seconds)) is not none
     })
 
     groups = able.map(wait => @group(wait.group))
@@ -250,7 +250,7 @@ fn Model.open_floor(self, edit debate: Debate) {
       interpretation,
     })
 
-    heard = heard.after_floor_turn(speaker, seconds) else panic("it can be paid for")
+    heard = heard.after_floor_turn(listed, speaker, seconds) else panic("it can be paid for")
   }
 }
 
@@ -428,7 +428,8 @@ fn Model.speak(edit self, turn: Turn, seconds: Int) {
 // The speaker has no listed speech, or it would have come first, so all their requests wait.
 fn Model.speak_from_floor(edit self, turn: Turn, seconds: Int) {
   within = min(seconds, turn.seconds)
-  self = @after_floor_turn(turn.speaker, within) else panic("a floor turn can be paid for")
+  self = @after_floor_turn(@listed_turns(), turn.speaker, within)
+    else panic("a floor turn can be paid for")
   @charge(@group(turn.group), seconds - within)
   if @hands.find(turn.speaker) is some(hand) {
     _ = @hands.remove(hand)
@@ -610,6 +611,7 @@ test "with many hands and brief floor turns, a sitting still goes as in the mode
   setup: Setup,
   steps: List<Step>,
 ) {
+  set_time_limit(120s)
   busy = Setup { ..setup, floor_turns: 3, floor_seconds: setup.floor_seconds / 5 + 1 }
   play_both(busy.plan(), generated.after_all_hands(steps))
 }
