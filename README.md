@@ -26,14 +26,16 @@ plan or an event is refused, 2 for a wrong argument or an unreadable file, and 3
 | `interpretation.reserve_seconds` | sized for you | The reserve for those waits. If you set it, a closing or a yield may add to what's left of it, but takes none of it until the sitting ends |
 | `replies.per_item`, `replies.seconds` | 0, 60 | How many replies an item allows, and how long each is |
 | `replies.timing` | `next` | When a reply is heard: `next` or `end_of_item` |
+| `floor.per_item`, `floor.seconds` | 0, 60 | How many floor turns an item allows, and how long each is. Nothing is reserved for them |
 
 **The events** are a line of JSON each, and are about the item that's being debated.
 
 | `event` | With | What happens |
 |-|-|-|
 | `spoke` | `speaker`, `seconds` | The group pays for the seconds spoken, which leave out interpretation. Time left over goes to its other speakers |
-| `withdrew` | `speaker` | The request is dropped, and the group keeps the time |
+| `withdrew` | `speaker` | The request or hand is dropped, and the group keeps the time |
 | `granted_reply` | `speaker` | The member gets a turn that the reserve for replies pays for |
+| `raised_hand` | `speaker` | The member asks for a floor turn. It's refused if they still have a request or a hand on this item |
 | `yielded` | `group`, `seconds`, and maybe `to` | The time goes to that group, or else to the house, which frees it |
 | `closed` | | The next item opens, and each group's time carries over. After the last item, what's left is unused |
 
@@ -45,10 +47,17 @@ It goes by seats to the groups that are short on the current item, but not to th
 round, each group's shortfall counts for less by all that its members have spoken past their turns.
 What's left then goes to the rest of the shortfalls.
 
+**Floor turns** fill spare time, which is what no listed speech or reply needs on any item. They go to
+the current item's waiting requests and raised hands, one at a time, to the group with the least floor
+time and overrun per seat. They follow the item's speeches and replies, with the purpose `floor`. A hand
+that gets none waits, and lacks `floor_turn`. No time moves until `spoke` records the turn. The house
+then pays the delay, and the speaker's group and then unused time pay the seconds. The other groups
+make up the rest of each, and every group pays from its last item backwards.
+
 **A listed speaker can lose their turn if interpretation time runs out,** even if their group has time.
-That can happen when another group's early finishes add speakers to the list. A yield to the house
-mends it, since the reserve for interpretation is topped up first. Yield at least the seconds of
-interpretation that are missing.
+That can happen when another group's early finishes add speakers to the list, and floor turns
+can use up the margin that's kept for them. A yield to the house mends it, since the reserve for
+interpretation is topped up first. Yield at least the seconds of interpretation that are missing.
 
 ## The library
 
@@ -74,25 +83,33 @@ These are proved, for every call that returns. The rules for events are in
 
 - **The report.** Allotted, reserved and unused seconds add up to the sitting's length, and none is
   negative. Each group's own time stands beside its name.
-- **The running order.** Each turn starts as the one before it ends, and the last ends on time. No
-  group is promised more than it has, in all or on the current item. Who gets a turn, for how long and
-  in what order is only tested, and so are the speakers' names, the items' titles and the list of
-  those who wait.
+- **The running order.** Each turn starts as the one before it ends, and the last ends on time,
+  floor turns included. No group's speeches come to more than it has, in all or on the current item.
+  Who gets a turn, for how long and in what order is only tested, and so are the speakers' names, the
+  items' titles and the list of those who wait.
 - **The opening.** A plan is accepted just if it has a group and an item, its names are in order, and
   its allowances and fixed reserves fit. Each group has its base allowance on every item. Its share of
   the rest is within a second of its share of the seats, and is split by the weights just as closely.
   The reserve for replies, and one that the staff fixed, are exactly as the rules say. Each item
   starts with just the plan's requests for it, in their order.
 - **Accepting an event.** Until the last item closes, an event is accepted just if it's a speech that
-  has a turn and fits the sitting, a withdrawal by someone with a request or a reply, a member's reply
-  within the item's limit, a yield of time that the group has on this item to another group or the
+  has a turn and fits the sitting, a withdrawal by someone with a request, a reply or a hand, a
+  member's reply within the item's limit, a hand from a member with no request or hand on this item if
+  the rules allow floor turns, a yield of time that the group has on this item to another group or the
   house, or a closing. One that's refused changes nothing. The reason that's given is only tested.
-- **A speech.** The member's delay is booked to interpretation. A reply is booked to the reserve for
+- **A speech or a reply.** The member's delay is booked to interpretation. A reply is booked to the reserve for
   replies, up to the length of its turn, and all other seconds spoken to the speaker's group. An
   overrun is paid in the order given above, from each group's nearest item first. The seconds past
   the turn are added to the group's total of overruns, which starts at zero and which nothing else
   changes. Which of a member's several requests was heard or withdrawn is only tested.
-- **A withdrawal or a grant of reply** moves no time.
+- **A floor turn** answers a request or a hand, at the length that the rules give, and an item never
+  has more than they allow. Its delay is booked to interpretation and its seconds to the speaker's
+  group. Both come only from spare time, in the order given above, and that group pays for none of the
+  delay. If it keeps to time, there's still time for every listed speech and reply, with its delay, by
+  the item that it's on. Seconds past the turn are then paid and counted as an overrun. That the list
+  stays exactly as it was is only tested, and so is how the other groups divide their part.
+- **A withdrawal, a raised hand or a grant of reply** moves no time. That a hand changes no listed turn
+  and no reserve's size is only tested.
 - **A yield.** The giver loses exactly those seconds, and a named group gains exactly those.
 - **A closing.** Each group's time goes to its own next item, and the reserve for replies keeps what
   the later items allow, if it has that much. After the last item, all that wasn't spent is unused.
@@ -119,3 +136,4 @@ and that another program can add the library.
 
 That nothing overflows or reads out of range is checked at run time, and tested with the largest
 numbers. A sitting with 30,000 requests and over 5,000 events runs in about a second.
+Each floor turn that's heard works out every item's list, so 30,000 of those add about five seconds.
