@@ -89,7 +89,9 @@ spec fn is_paid_from_spare_time(
 ) -> Bool {
   listed = before.listed()
   spare = before.spare(listed)
-  spare.is_left_by(before.ledger, listed, before.open_replies() * before.plan.longest_delay())
+  items_left = before.plan.agenda.size - before.item
+  replies = before.plan.rules.replies.per_item * items_left - before.replies_granted
+  spare.is_left_by(before.ledger, listed, replies * before.plan.longest_delay())
     and any bill: Bill {
       spare.is_billed(bill, speaker, seconds)
         and ledger.is_settled(before.ledger, after, bill, speaker.group, seconds, speaker.delay)
