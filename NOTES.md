@@ -8,11 +8,13 @@ No question about the spec is open.
 3. An overrun takes all of that group's remaining time before it takes a second of anyone else's.
 4. Every group gets its base allowance, and a share of the rest that's proportional to its seats.
 5. The running order can be kept: it ends on time, floor turns and all, and its speeches promise no group more than it has.
-6. No group gives two speeches in a row on an item if the list could have avoided it. Replies and floor turns don't count.
+6. No group gives two speeches in a row on an item if the list could have avoided it. Replies and floor turns don't count. A last word does, though the list can't move it.
 7. An event that's refused changes nothing.
 8. Freed time never makes up for a group's overrun while a group that may receive it is still short by more than its own overrun.
 9. Until the sitting ends, no closing or yield takes a second from a reserve that the staff fixed.
 10. Neither a raised hand, nor a floor turn that keeps to time, takes a second from any listed speech or reply, on any item.
+11. A last word that's listed as a speech is the last turn of its item.
+12. Marking a request as the last word changes no group's opening share, and no turn's length in the opening list.
 
 ## Other rules
 The owner has decided these nine.
@@ -33,7 +35,7 @@ These are the finer ones.
 - A plan is refused if the base allowances, the replies and a reserve that the staff fixed don't fit. A reserve that the library sizes takes at most what those leave.
 - Names must match exactly, and be unique among their kind. A member's language must be in the rules, and a member with none has no delay.
 - A group's requests get time in the order of the plan, and the last one may be cut. A later request that's brief enough to fit in full can pass one that waits.
-- A member may make several requests on one item. `spoke` is about their first turn in the running order. `withdrew` drops their pending reply if they have one, and otherwise their first request or their hand.
+- A member may make several requests on one item. `spoke` is about their first turn in the running order. `withdrew` drops their pending reply if they have one, and otherwise their first request in the plan, even if that's the last word, or their hand.
 - The chair may call anyone who has a turn on the current item, out of order too, but nobody who waits.
 - Each item starts with the largest group, and the turn then goes to the group that has waited longest. A group with more than half of the remaining speeches takes every other turn.
 - Replies stand outside that rotation, are heard in the order they were granted, and have first call on interpretation time. A reply's overrun is charged to the speaker's group. A withdrawn reply can be granted again.
@@ -51,12 +53,20 @@ These are for floor turns.
 - Nothing is reserved for floor turns, and hands count in no shortfall and no reserve's size. A request that has a floor turn still counts in its group's shortfall.
 - A hand is refused if the rules allow no floor turns, or if the member still has a request or a hand on this item. A reply doesn't count. A hand is accepted even if the item's floor turns have all been heard, and then it waits.
 - A group's spare time is all its remaining time, less its listed speeches on all items. So it can include its base allowance for a later item, and time that a request of its own is waiting to use.
-- The house's spare time is the reserve for interpretation plus unused time, less the delays of all listed speeches and replies, and less the longest delay for each reply that can still be granted, down to zero. It keeps no margin for speakers that an early finish adds.
+- The house's spare time is the reserve for interpretation plus unused time, less the delays of all listed speeches and replies, and less the longest delay for each reply that can still be granted, down to zero. It keeps no margin for speakers that an early finish adds. The owner has confirmed this, and the use of a later item's base allowance.
 - A floor turn's delay is paid first: from the house's spare time, reserve before unused time, and then from the other groups' spare time. Its seconds then come from its own group's spare time, then unused time within the house's spare time, then the other groups' spare time.
 - Other groups pay in proportion to their spare time. The delay and the seconds are split one after the other, each with its own odd seconds. Every group pays from its last item backwards.
 - The candidates are the current item's waiting requests in the plan's order, and then its hands in the order raised. A reply that waits isn't one. A member with several waiting requests is a candidate for each.
 - A floor turn lasts `floor.seconds`, or the request's length if that's less, and is never cut. It ends the request, however much longer that was.
 - Turns are handed out one at a time, to candidates who could be paid for in full after the earlier ones. Each goes to the first such candidate of the group with the lowest count per seat, compared exactly, and on a tie to the group that's first in the plan.
 - A group's count is its overrun, plus the seconds spoken within its floor turns in this sitting, plus the seconds of its floor turns just handed out. Delays don't count.
-- Floor turns come after the current item's speeches and replies, stand outside the rotation, and are worked out afresh after every event. Later items show none.
+- Floor turns come after the current item's speeches and replies but before its last word, stand outside the rotation, and are worked out afresh after every event. Later items show none.
 - Time moves only when a floor turn is spoken, from the spare time as it then stands, even out of order. Seconds past the turn are an ordinary overrun, paid afterwards.
+
+These are for the last word.
+
+- A request's `last_word` is true or false, and any other value is refused, `null` too. A plan with two on one item is refused, even if they're one member's, and the message names the item.
+- A last word gets its seconds in the plan's order, and is cut or waits like any request. If it waits and gets a floor turn, that stands where any floor turn would.
+- The other speeches alternate so as to keep rule 6. While the last word is listed, its group takes every other turn once it has half or more of the other remaining speeches. Any other group needs more than half of those. So marking a request can change the order of the others, and who starts.
+- A member's other turns on the item all come before their last word, a floor turn too, so `spoke` records those first.
+- A last word that's called out of order counts in the rotation like any speech, and the item stays open.
