@@ -18,7 +18,13 @@ pub data Plan {
 pub data Group { name: Name, seats: Positive }
 pub data Item { title: Name, weight: Positive = 1 }
 pub data Member { name: Name, group: Name, language: Name? = none }
-pub data Request { speaker: Name, item: Name, seconds: Positive }
+
+pub data Request {
+  speaker: Name,
+  item: Name,
+  seconds: Positive,
+  last_word: Bool = false,  // It's heard at the very end of its item, which can have only one.
+}
 
 pub data Rules {
   base_seconds: Seconds = 0,  // Every group gets this on every item, whatever its size.
@@ -91,14 +97,24 @@ pub spec fn Plan.has_valid_lists(self) -> Bool {
     }
 }
 
+// Each request's speaker and item are listed, and no item has two last words.
 pub spec fn Plan.has_valid_requests(self) -> Bool {
-  every request in @requests { @has_member(request.speaker) and @has_item(request.item) }
+  (every request in @requests { @has_member(request.speaker) and @has_item(request.item) })
+    and every item in @agenda {
+      @requests.count(request => request.last_word and request.item == item.title) <= 1
+    }
 }
 
 pub type Kind = group | item | member | language
 
 // Why a plan can't be used.
-pub type PlanError = no_groups | no_items | duplicate(Kind, Text) | unknown(Kind, Text) | too_short
+pub type PlanError =
+  | no_groups
+  | no_items
+  | duplicate(Kind, Text)
+  | unknown(Kind, Text)
+  | too_short
+  | two_last_words(Text)  // This holds the item's title.
 
 pub PlanError is Shown {
   fn text(self) -> Text {
@@ -108,6 +124,7 @@ pub PlanError is Shown {
       :duplicate(kind, name) => "the {kind.name} \"{name}\" is listed twice"
       :unknown(kind, name) => "the {kind.name} \"{name}\" isn't listed"
       :too_short => "the sitting is too short for the base allowances and the reserves"
+      :two_last_words(title) => "the item \"{title}\" has more than one last word"
     }
   }
 }

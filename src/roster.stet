@@ -8,7 +8,12 @@ pub data Speaker { member: Size, group: Size, delay: Seconds = 0 }
 pub type Purpose = speech | reply | floor
 
 // A request to speak, a right of reply or a raised hand that hasn't been heard yet.
-pub data Bid { speaker: Speaker, seconds: Positive, purpose: Purpose = :speech }
+pub data Bid {
+  speaker: Speaker,
+  seconds: Positive,
+  purpose: Purpose = :speech,
+  last_word: Bool = false,
+}
 
 pub type Roster {
   groups: Map<Text, Size>,
@@ -63,13 +68,14 @@ pub fn Roster.group(self, name: Str) -> Size? { try @groups.get(name) }
 
 pub fn Roster.speaker(self, name: Str) -> Speaker? { @speakers[try @members.get(name)] }
 
-// Says that `queue` has just the requests for `item`, in their order, each with its own speaker and
-// seconds.
+// Says that `queue` has just the requests for `item`, in their order, each with its own speaker,
+// seconds and mark.
 pub spec fn is_queue_of(queue: [Bid], item: Int, requests: [Request], plan: Plan) -> Bool {
   asked = requests.filter(request => request.item == plan.agenda[item].title)
   queue.size == asked.size and every at, bid in queue {
     plan.members[bid.speaker.member].name == asked[at].speaker
       and bid.seconds == asked[at].seconds
+      and bid.last_word == asked[at].last_word
       and bid.purpose == :speech
   }
 }
@@ -96,7 +102,11 @@ pub fn Roster.queues(self, plan: Plan) -> List<List<Bid>> {
 
     speaker = @speaker(request.speaker) else fail PlanError.unknown(:member, request.speaker)
     item = @items.get(request.item) else fail PlanError.unknown(:item, request.item)
-    queues[item].push(Bid { speaker, seconds: request.seconds })
+    if request.last_word and queues[item].any(bid => bid.last_word) {
+      fail PlanError.two_last_words(request.item)
+    }
+
+    queues[item].push(Bid { speaker, seconds: request.seconds, last_word: request.last_word })
   }
 
   queues

@@ -6,6 +6,10 @@ pub fn request(speaker: Str, item: Str, seconds: Int) -> Request {
   Request { speaker, item, seconds }
 }
 
+pub fn last_word(speaker: Str, item: Str, seconds: Int) -> Request {
+  Request { speaker, item, seconds, last_word: true }
+}
+
 pub fn spoke(speaker: Str, seconds: Int) -> Event { :spoke(Speech { speaker, seconds }) }
 pub fn granted_reply(speaker: Str) -> Event { :granted_reply(Mention { speaker }) }
 pub fn raised_hand(speaker: Str) -> Event { :raised_hand(Mention { speaker }) }

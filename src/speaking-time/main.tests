@@ -100,6 +100,23 @@ test "a hand or a floor rule that can't be used is refused" with scenarios {
   })
 }
 
+test "a request's last_word is true or false, and nothing else" with scenarios {
+  value = each(`"yes"`, `"true"`, "1", "0", "null", "[]")
+  reason = if value == "null" { "is null" } else { "must be true or false" }
+  with_tool(() => {
+    expect run_changed_plan("120", `120, "last_word": false`) == run_command("plan")
+    expect run_changed_plan("120", `120, "last_word": ` + value)
+      == refusal(`plan: "requests[0].last_word": ` + reason)
+  })
+}
+
+test "two last words on one item are refused, and the item is named" with scenarios {
+  with_tool(() => {
+    expect run_changed_plan(`"seconds"`, `"last_word": true, "seconds"`)
+      == refusal(`plan: the item "Budget" has more than one last word`)
+  })
+}
+
 test "the report can be read back as JSON" with scenarios {
   with_tool(() => {
     report = json.decode_strict<Report>(run_command("plan --json").stdout)
