@@ -21,7 +21,8 @@ pub fn Rotation.record_speech(edit self, group: Size) {
 }
 
 // Returns the slots in speaking order. Each group's own speakers stay in the order they came in.
-pub fn Rotation.alternate(self, slots: [Slot]) -> List<Slot> {
+// `closer` is the group whose last word will follow them, if there is one.
+pub fn Rotation.alternate(self, slots: [Slot], closer: Size? = none) -> List<Slot> {
   // Nobody is dropped from the list, or added to it.
   claim is_permutation(result, slots)
 
@@ -30,7 +31,7 @@ pub fn Rotation.alternate(self, slots: [Slot]) -> List<Slot> {
 
   var rotation = copy self, place_of = Map<Size, Int>()
   for place in 0..slots.size {
-    group = rotation.next(pending, slots.size - place)
+    group = rotation.next(pending, slots.size - place, closer)
     position = pending[group].pop() else panic("next picks a group that has a speech left")
     place_of[position] = place
     rotation.record_speech(group)
@@ -40,9 +41,14 @@ pub fn Rotation.alternate(self, slots: [Slot]) -> List<Slot> {
 }
 
 // A group with most of the remaining speeches takes every other turn. If it waited for all the
-// other groups each time, its speakers would pile up at the end.
-fn Rotation.next(self, pending: [List<Size>], speeches_left: Int) -> Size {
-  @groups.first_where(group => @last_heard != group and pending[group].size * 2 > speeches_left)
+// other groups each time, its speakers would pile up at the end. For the `closer`, half is enough,
+// since another group also has to come between its last speech here and its last word.
+fn Rotation.next(self, pending: [List<Size>], speeches_left: Int, closer: Size?) -> Size {
+  @groups.first_where(group => {
+    doubled = pending[group].size * 2
+    @last_heard != group
+      and (doubled > speeches_left or (doubled == speeches_left and closer == group))
+  })
     else @groups.first_where(group => not pending[group].is_empty())
     else panic("a speech is left")
 }

@@ -13,10 +13,10 @@ fn slots_of(groups: [Int]) -> List<Slot> {
   })
 }
 
-fn order(groups: [Int], after: Size? = none) -> List<Int> {
+fn order(groups: [Int], after: Size? = none, closer: Size? = none) -> List<Int> {
   var rotation = Rotation(seats)
   if after is some(group) { rotation.record_speech(group) }
-  rotation.alternate(slots_of(groups)).map(slot => Int(slot.bid.speaker.group))
+  rotation.alternate(slots_of(groups), closer).map(slot => Int(slot.bid.speaker.group))
 }
 
 test "groups take turns, from the largest down" {
@@ -33,39 +33,47 @@ test "a group with most of the speakers takes every other turn" {
   expect order([0, 0, 1]) == [0, 1, 0]
 }
 
+test "the group with the last word goes early, but only if it would otherwise speak twice in a row" {
+  expect order([1, 0], closer: 0) == [0, 1]
+  expect order([1, 2, 0], closer: 0) == [1, 0, 2]
+  expect order([1, 2, 0], closer: 2) == [1, 2, 0]
+}
+
 test "a group's own speakers keep their order" (groups: List<Group>, group: Group) {
   ordered = Rotation(seats).alternate(slots_of(groups.map(each => Int(each))))
   own = ordered.filter(slot => slot.bid.speaker.group == group)
   expect own.map(slot => slot.position).is_sorted()
 }
 
-fn repeats(groups: [Int], after: Size?) -> Int {
+fn repeats(groups: [Int], after: Size?, closer: Size?) -> Int {
   var count = 0, previous = after
   for group in groups {
     if previous == group { count += 1 }
     previous = group
   }
 
-  count
+  if closer is not none and previous == closer { count + 1 } else { count }
 }
 
 // Tries every order.
-fn fewest_repeats(counts: [Int], after: Size?) -> Int {
+fn fewest_repeats(counts: [Int], after: Size?, closer: Size?) -> Int {
   var outcomes = List<Int>()
   for group, count in counts {
     if count == 0 { continue }
     var rest = copy counts
     rest[group] -= 1
-    outcomes.push(fewest_repeats(rest, group) + (if after == group { 1 } else { 0 }))
+    outcomes.push(fewest_repeats(rest, group, closer) + (if after == group { 1 } else { 0 }))
   }
 
-  outcomes.min() else 0
+  outcomes.min() else repeats([], after, closer)
 }
 
 test "no other order has fewer speeches in a row from one group" {
   counts = [each(0..=4), each(0..=3), each(0..=2), each(0..=1)]
   after: Size? = each(none, 0, 1, 2)
+  closer: Size? = each(none, 0, 1, 2, 3)
   var groups = List<Int>()
   for group, count in counts { groups.grow_by(count, group) }
-  expect repeats(order(groups, after), after) == fewest_repeats(counts, after)
+  expect repeats(order(groups, after, closer), after, closer)
+    == fewest_repeats(counts, after, closer)
 }
