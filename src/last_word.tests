@@ -1,6 +1,8 @@
 // The rapporteur's last word, as a report shows it.
-import ./plan { Group, Item, Member, Plan, Request }
-import ./samples { last_word, request }
+import ./events { Event }
+import ./plan { Group, Item, Member, Plan, Replies, Request }
+import ./report { Report }
+import ./samples { granted_reply, last_word, raised_hand, request, spoke, withdrew }
 import ./sitting { Sitting }
 
 // The groups have equal seats, and 180 seconds each on every item.
@@ -19,6 +21,26 @@ fn plan_of(requests: [Request], items: [Str] = ["One"]) -> Plan {
     requests,
   }
 }
+
+fn plan_a() -> Plan {
+  plan_of([last_word("Ana", "One", 120), request("Ben", "One", 90), request("Gus", "One", 60)])
+}
+
+fn after(plan: Plan, events: [Event]) -> Report {
+  var sitting = Sitting(plan)
+  for event in events { sitting.apply(event) }
+  Report(sitting)
+}
+
+// The turns of the current item, or of a later one, each with its start.
+fn order(report: Report, ahead: Int = 0) -> List<Text> {
+  report.running_order[ahead].turns.map(turn => {
+    "{turn.starts_at}: {turn.speaker} {turn.seconds}"
+      + if turn.purpose == :speech { "" } else { " {turn.purpose.name}" }
+  })
+}
+
+fn remaining(report: Report) -> List<Int> { report.groups.map(group => group.remaining) }
 
 fn two_items() -> Plan {
   requests = [
@@ -42,4 +64,89 @@ test "one member can't have two last words on an item either" {
   var plan = two_items()
   plan.requests.push(last_word("Ben", "Two", 30))
   expect Sitting(plan) fails :two_last_words("Two")
+}
+
+test "a last word is listed at the end of its item" {
+  var plan = plan_a()
+  expect order(after(plan, [])) == ["0: Ben 90", "90: Gus 60", "150: Ana 120"]
+  expect remaining(after(plan, [])) == [180, 180, 180]
+
+  plan.requests[0].last_word = false
+  expect order(after(plan, [])) == ["0: Ana 120", "120: Ben 90", "210: Gus 60"]
+}
+
+test "so is a later item's" {
+  report = after(two_items(), [])
+  expect order(report) == ["0: Ben 90", "90: Ana 120"]
+  expect order(report, ahead: 1) == ["210: Gus 60", "270: Ben 60"]
+}
+
+test "a member's ordinary speech is heard before their last word, but withdrawn in the plan's order" {
+  var plan = plan_a()
+  plan.requests[2] = request("Ana", "One", 60)
+  expect order(after(plan, [])) == ["0: Ana 60", "60: Ben 90", "150: Ana 120"]
+
+  report = after(plan, [spoke("Ana", 60)])
+  expect order(report) == ["60: Ben 90", "150: Ana 120"] and remaining(report)[0] == 120
+  expect order(after(plan, [withdrew("Ana")])) == ["0: Ana 60", "60: Ben 90"]
+}
+
+test "a last word follows the replies and the floor turns" {
+  var plan = Plan { ..plan_a(), length_seconds: 600 }
+  plan.rules.replies = Replies { seconds: 60, per_item: 1, timing: :end_of_item }
+  plan.rules.floor.per_item = 1
+  events = [granted_reply("Ana"), raised_hand("Bob")]
+  expect order(after(plan, events))
+    == ["0: Ben 90", "90: Gus 60", "150: Ana 60 reply", "210: Bob 60 floor", "270: Ana 120"]
+
+  report = after(plan, events + [spoke("Ana", 60)])
+  expect order(report) == ["60: Ben 90", "150: Gus 60", "210: Bob 60 floor", "270: Ana 120"]
+  expect remaining(report)[0] == 180
+}
+
+test "a last word is cut, waits or gets a floor turn like any request" {
+  var plan = plan_a()
+  plan.requests.insert(0, request("Abe", "One", 100))
+  expect order(after(plan, [])) == ["0: Abe 100", "100: Ben 90", "190: Gus 60", "250: Ana 80"]
+
+  plan.requests[0].seconds = 150
+  expect after(plan, []).running_order[0].waiting.map(wait => "{wait.speaker} {wait.lacks.name}")
+    == ["Ana speaking_time"]
+
+  plan.rules.floor.per_item = 2
+  expect order(after(plan, [raised_hand("Bob")]))
+    == ["0: Abe 150", "150: Ben 90", "240: Gus 60", "300: Ana 60 floor", "360: Bob 60 floor"]
+}
+
+test "a last word can be called out of order or withdrawn, and the item stays open" {
+  heard = after(plan_a(), [spoke("Ana", 120)])
+  expect order(heard) == ["120: Ben 90", "210: Gus 60"] and remaining(heard)[0] == 60
+
+  withdrawn = after(plan_a(), [withdrew("Ana")])
+  expect order(withdrawn) == ["0: Ben 90", "90: Gus 60"] and remaining(withdrawn)[0] == 180
+}
+
+test "a member's floor turn is heard before their last word" {
+  var plan = plan_of([last_word("Ana", "One", 180), request("Ana", "One", 90)])
+  plan.rules.floor.per_item = 1
+  expect order(after(plan, [])) == ["0: Ana 60 floor", "60: Ana 180"]
+
+  report = after(plan, [spoke("Ana", 60)])
+  expect order(report) == ["60: Ana 180"] and remaining(report) == [180, 150, 150]
+}
+
+test "the other speeches make way, so that no group speaks twice in a row" {
+  var plan =
+    plan_of([last_word("Gus", "One", 60), request("Gus", "One", 30), request("Abe", "One", 60)])
+
+  expect order(after(plan, [])) == ["0: Gus 30", "30: Abe 60", "90: Gus 60"]
+
+  plan.requests = [
+    last_word("Ana", "One", 60),
+    request("Abe", "One", 60),
+    request("Ben", "One", 60),
+    request("Bob", "One", 60),
+  ]
+
+  expect order(after(plan, [])) == ["0: Ben 60", "60: Abe 60", "120: Bob 60", "180: Ana 60"]
 }

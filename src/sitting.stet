@@ -322,9 +322,11 @@ fn Sitting.next_slot_of(self, speaker: Speaker) -> Slot? {
     every turn in turns { turn.bid.speaker != speaker or turn.bid.purpose != first }
   }
 
+  // Floor turns are slow to work out, and follow every turn but a last word.
   own = @lineup().slots.filter(slot => slot.bid.speaker == speaker)
-  if own.is_empty() {
-    return try @floor_turns().first_where(slot => slot.bid.speaker == speaker)
+  if own.all(slot => slot.is_last_word())
+      and @floor_turns().first_where(slot => slot.bid.speaker == speaker) is some(turn) {
+    return turn
   }
 
   try @speaking_order(own, @rotation).first()
@@ -354,28 +356,32 @@ internal fn Sitting.running_order(self) -> List<Lineup> {
   }
 
   var lineups = @listed()
+  if not @is_over() { lineups[0].add_floor_turns(@floor_turns()) }
+
   fresh = Rotation(@plan.seats())
   for ahead, edit lineup in lineups {
     rotation = if ahead == 0 { @rotation } else { fresh }
     lineup.slots = @speaking_order(lineup.slots, rotation)
   }
 
-  if not @is_over() { lineups[0].add_floor_turns(@floor_turns()) }
-
   lineups
 }
 
-// Replies stand outside the rotation, and don't use up a group's turn.
+// Replies and floor turns stand outside the rotation, and don't use up a group's turn.
 fn Sitting.speaking_order(self, turns: [Slot], rotation: Rotation) -> List<Slot> {
-  proved require every slot in turns { slot.bid.purpose != :floor }
-
   claim is_permutation(result, turns)
 
   replies = turns.filter(slot => slot.bid.purpose == :reply)
-  speeches = rotation.alternate(turns.filter(slot => slot.bid.purpose == :speech))
+  from_floor = turns.filter(slot => slot.bid.purpose == :floor)
+  last_word = turns.filter(slot => slot.is_last_word())
+  speeches = rotation.alternate(
+    turns.filter(slot => slot.bid.purpose == :speech and not slot.is_last_word()),
+    closer: last_word.first()?.bid.speaker.group,
+  )
+
   match @plan.rules.replies.timing {
-    :next => replies + speeches
-    :end_of_item => speeches + replies
+    :next => replies + speeches + from_floor + last_word
+    :end_of_item => speeches + replies + from_floor + last_word
   }
 }
 

@@ -7,6 +7,9 @@ import ./shares { Seconds }
 // A request that's been given time. `position` is its place in the item's queue.
 pub data Slot { bid: Bid, position: Size, seconds: Positive }
 
+// A last word that waits and gets a floor turn is just a floor turn.
+pub fn Slot.is_last_word(self) -> Bool { @bid.last_word and @bid.purpose == :speech }
+
 // Which kind of time a request is waiting for.
 pub type Lack = speaking_time | interpretation_time | floor_turn
 pub data Wait { bid: Bid, position: Size, lack: Lack }

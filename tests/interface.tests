@@ -92,6 +92,16 @@ test "a caller can open the floor, raise a hand and record its turn" {
   expect Report(sitting).groups.map(group => group.remaining) == [190, 0]
 }
 
+test "a caller can give one request on an item the last word" {
+  var plan = small_plan()
+  plan.requests[0] = Request { speaker: "Rita", item: "Budget", seconds: 120, last_word: true }
+  expect Report(Sitting(plan)).running_order[0].turns.map(turn => turn.speaker)
+    == ["Rui", "Bo", "Rita"]
+
+  plan.requests[2].last_word = true
+  expect Sitting(plan) fails :two_last_words("Budget")
+}
+
 test "a caller can tell why a plan or an event is refused" {
   expect Sitting(Plan { ..small_plan(), members: [] }) fails :unknown(:member, "Rita")
 

@@ -100,6 +100,18 @@ test "a hand or a floor rule that can't be used is refused" with scenarios {
   })
 }
 
+test "a last word is printed last, with no mark" with scenarios {
+  expected = """
+    Budget
+    0:00  Bo    Blue  1:40
+    1:40  Rita  Red   1:30
+
+    """
+  with_tool(() => {
+    expect run_changed_plan("90", `90, "last_word": true`).stdout.ends_with(expected)
+  })
+}
+
 test "a request's last_word is true or false, and nothing else" with scenarios {
   value = each(`"yes"`, `"true"`, "1", "0", "null", "[]")
   reason = if value == "null" { "is null" } else { "must be true or false" }
