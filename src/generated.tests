@@ -28,6 +28,7 @@ pub data Setup {
   floor_turns: Few,
   floor_seconds: Short,
   requests: List<(MemberNumber, Position, Short)>,
+  last_words: [Position?; 5],  // Which of each item's requests is marked. This wraps around too.
 }
 
 pub fn Setup.plan(self) -> Plan {
@@ -51,6 +52,14 @@ pub fn Setup.plan(self) -> Plan {
     plan.requests.push(request(plan.members[member].name, title, seconds))
   }
 
+  for item, choice in @last_words {
+    asked =
+      List.filled_by(@requests.size, at => at).filter(at => @requests[at].1 % agenda.size == item)
+    if choice is some(nth) and not asked.is_empty() {
+      plan.requests[asked[nth % asked.size]].last_word = true
+    }
+  }
+
   plan
 }
 
@@ -63,7 +72,7 @@ pub type Step =
   | next_speaks(Short)
   | next_overruns(Short)
   | speaks(MemberNumber, Short)
-  | last_speaks(Short)  // That's a floor turn, if the item has any.
+  | last_speaks(Short)  // That's the last word or a floor turn, if the item has any.
   | withdraws(MemberNumber)
   | replies(MemberNumber)
   | raises_hand(MemberNumber)

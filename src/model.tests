@@ -8,7 +8,10 @@ import ./roster { Purpose }
 import ./sitting { Sitting }
 
 // A request or a reply that's still to be heard.
-data Ask { speaker: Text, item: Int, seconds: Int, purpose: Purpose }
+data Ask { speaker: Text, item: Int, seconds: Int, purpose: Purpose, last_word: Bool = false }
+
+// An item's list before it's put in order. `last_word` is a position in its turns.
+data Listing { debate: Debate, last_word: Int? }
 
 data Model {
   plan: Plan,
@@ -89,15 +92,17 @@ fn Model.new(plan: Plan, reserve: Int) -> Model {
       item: plan.agenda.find_where(item => item.title == request.item) else panic("it's listed"),
       seconds: request.seconds,
       purpose: :speech,
+      last_word: request.last_word,
     }),
   }
 }
 
 // Who gets time on each remaining item, in the order that they asked, with replies first.
-fn Model.lists(self, for_interpretation: Int) -> List<Debate> {
-  var debates = List<Debate>(), given = List<Turn>()
+fn Model.lists(self, for_interpretation: Int) -> List<Listing> {
+  var listings = List<Listing>(), given = List<Turn>()
   for item in @item..@plan.agenda.size {
     var debate = Debate { title: @plan.agenda[item].title, turns: [], waiting: [] }
+    var last_word: Int? = none
     for ask in @asks.filter(ask => ask.item == item).sorted_by(ask => ask.purpose != :reply) {
       Ask { speaker, purpose, .. } = ask
       group = @member(speaker).group
@@ -118,23 +123,32 @@ fn Model.lists(self, for_interpretation: Int) -> List<Debate> {
       } else {
         seconds = min(ask.seconds, available)
         turn = Turn { starts_at: 0, speaker, group, purpose, seconds, interpretation }
+        if ask.last_word { last_word = debate.turns.size }
         debate.turns.push(turn)
         given.push(turn)
       }
     }
 
-    debates.push(debate)
+    listings.push(Listing { debate, last_word })
   }
 
-  debates
+  listings
 }
 
-fn Model.in_speaking_order(self, turns: [Turn], take heard: List<Int>) -> List<Turn> {
+// Orders all but the `last_word`, which will follow.
+fn Model.in_speaking_order(
+  self,
+  turns: [Turn],
+  last_word: Turn?,
+  take heard: List<Int>,
+) -> List<Turn> {
   var pending = turns.filter(turn => turn.purpose == :speech), speeches = List<Turn>()
   while not pending.is_empty() {
     groups = pending.map(turn => @group(turn.group))
     next = groups.find_min_by(group => {
-      has_most = groups.count(other => other == group) * 2 > groups.size and heard.last() != group
+      own = groups.count(other => other == group)
+      is_last = last_word is some(turn) and @group(turn.group) == group
+      has_most = own + (if is_last { 1 } else { 0 }) > groups.size - own and heard.last() != group
       last_spoke = heard.find_last_where(other => other == group) else -1
       (not has_most, last_spoke, -@plan.groups[group].seats, group)
     }) else panic("a speech is left")
@@ -158,7 +172,7 @@ fn Model.waiting_hands(self) -> List<Waiting> {
 }
 
 fn Model.listed_turns(self) -> List<Turn> {
-  @lists(@interpretation.remaining + @unused).flat_map(debate => debate.turns)
+  @lists(@interpretation.remaining + @unused).flat_map(listing => listing.debate.turns)
 }
 
 // Each group's spare time, but none for the group `except`.
@@ -257,14 +271,20 @@ fn Model.open_floor(self, edit debate: Debate) {
 fn Model.elapsed(self) -> Int { @spent.sum() + @interpretation.spent + @replies.spent }
 
 fn Model.running_order(self) -> List<Debate> {
-  var debates = @lists(@interpretation.remaining + @unused), clock = @elapsed()
-  for ahead, edit debate in debates {
-    debate.turns = @in_speaking_order(debate.turns, if ahead == 0 { @heard } else { List() })
+  var debates = List<Debate>(), clock = @elapsed()
+  for ahead, listing in @lists(@interpretation.remaining + @unused) {
+    var debate = copy listing.debate
+    last_word: Turn? = if listing.last_word is some(at) { debate.turns.remove(at) } else { none }
+    debate.turns =
+      @in_speaking_order(debate.turns, last_word, if ahead == 0 { @heard } else { List() })
     if ahead == 0 { @open_floor(edit debate) }
+    if last_word is some(turn) { debate.turns.push(turn) }
     for edit turn in debate.turns {
       turn.starts_at = clock
       clock += turn.seconds + turn.interpretation
     }
+
+    debates.push(debate)
   }
 
   debates
@@ -302,7 +322,7 @@ fn fair_reserves(
   for speakers in 0..=delays.size {
     reserve = min(for_replies + delays.sorted().last_items(speakers).sum(), pool)
     model = keeping(reserve)
-    listed = model.lists(Int.max_value()).sum(debate => debate.turns.size)
+    listed = model.lists(Int.max_value()).sum(listing => listing.debate.turns.size)
     is_enough = speakers >= min(listed + model.plan.groups.size, delays.size)
     if is_enough and not fewer_would_do { reserves.push(reserve) }
     fewer_would_do = is_enough
@@ -330,6 +350,10 @@ fn model_of(opened: Sitting) -> Model {
 
 fn Model.turn_of(self, speaker: Str) -> Turn? {
   try @running_order()[0].turns.first_where(turn => turn.speaker == speaker)
+}
+
+fn Model.is_last_word_listed(self) -> Bool {
+  @lists(@interpretation.remaining + @unused)[0].last_word is not none
 }
 
 fn Model.refusal(self, event: Event) -> Refusal? {
@@ -408,10 +432,11 @@ fn pay(edit owed: Int, edit source: Int) {
 
 fn Model.speak(edit self, turn: Turn, seconds: Int) {
   group = @group(turn.group)
+  is_last_word = @is_last_word_listed() and @running_order()[0].turns.last() == turn
   if seconds > turn.seconds { @overran[group] += seconds - turn.seconds }
   if turn.purpose == :floor { return @speak_from_floor(turn, seconds) }
 
-  _ = @asks.remove(@ask_behind(turn))
+  _ = @asks.remove(@ask_behind(turn, is_last_word))
   if turn.purpose == :speech { @heard.push(group) }
 
   var delay = turn.interpretation
@@ -425,8 +450,9 @@ fn Model.speak(edit self, turn: Turn, seconds: Int) {
   @charge(group, seconds - as_reply)
 }
 
-// The speaker has no listed speech, or it would have come first, so all their requests wait.
+// Only a last word can follow a floor turn, so all the speaker's other requests wait.
 fn Model.speak_from_floor(edit self, turn: Turn, seconds: Int) {
+  is_last_word_listed = @is_last_word_listed()
   within = min(seconds, turn.seconds)
   self = @after_floor_turn(@listed_turns(), turn.speaker, within)
     else panic("a floor turn can be paid for")
@@ -437,6 +463,7 @@ fn Model.speak_from_floor(edit self, turn: Turn, seconds: Int) {
     ask = @asks.find_where(ask => {
       (ask.item, ask.purpose) == (@item, :speech)
         and ask.speaker == turn.speaker
+        and not (ask.last_word and is_last_word_listed)
         and @floor_length(ask.seconds) == turn.seconds
     })
 
@@ -463,9 +490,9 @@ fn Model.charge(edit self, group: Int, seconds: Int) {
 }
 
 // The speaker's first request that has a turn. A brief one can pass their longer one that waits.
-fn Model.ask_behind(self, turn: Turn) -> Int {
+fn Model.ask_behind(self, turn: Turn, is_last_word: Bool) -> Int {
   @asks.find_where(ask => {
-    (ask.item, ask.purpose) == (@item, turn.purpose)
+    (ask.item, ask.purpose, ask.last_word) == (@item, turn.purpose, is_last_word)
       and ask.speaker == turn.speaker
       and (ask.seconds == turn.seconds or turn.seconds >= @plan.rules.shortest_speech_seconds)
   }) else panic("a turn was asked for")

@@ -78,6 +78,24 @@ test "at the opening, each request either has a turn or waits" (setup: Setup) {
   }
 }
 
+// An item's turns, whenever they start and in whatever order.
+fn lengths(turns: [Turn]) -> List<Text> {
+  turns.map(turn => "{turn.speaker} {turn.purpose.name} {turn.seconds}").sorted()
+}
+
+test "marking a last word changes nothing at the opening but the order" (setup: Setup) {
+  var plan = setup.plan()
+  marked = Report(Sitting(plan))
+  for edit asked in plan.requests { asked.last_word = false }
+  plain = Report(Sitting(plan))
+
+  expect Report { ..marked, running_order: [] } == Report { ..plain, running_order: [] }
+  for item, debate in marked.running_order {
+    expect lengths(debate.turns) == lengths(plain.running_order[item].turns)
+    expect debate.waiting == plain.running_order[item].waiting
+  }
+}
+
 test "a reserve that the library sized is enough for the opening list, or is all that's spare" (
   setup: Setup,
 ) {
@@ -101,11 +119,13 @@ fn repeats(groups: [Text]) -> Int {
 }
 
 // No order can do better than this, since a group needs another group's speech between each two of
-// its own. `just_heard` is the group that gave the latest speech, if any has.
-fn unavoidable_repeats(just_heard: [Text], groups: [Text]) -> Int {
+// its own. `just_heard` is the group that gave the latest speech, if any has. A last word
+// has to stay at the end of `groups`, so it can't come between two speeches.
+fn unavoidable_repeats(just_heard: [Text], groups: [Text], has_last_word: Bool) -> Int {
+  movable = if has_last_word { groups[..groups.size - 1] } else { groups }
   forced = groups.map(group => {
     gaps = (just_heard + groups).count(other => other == group) - 1
-    max(gaps - groups.count(other => other != group), 0)
+    max(gaps - movable.count(other => other != group), 0)
   })
 
   forced.max() else 0
@@ -119,10 +139,12 @@ test "whatever has happened, no other order has fewer speeches in a row from one
   var sitting = Sitting(plan), just_heard = List<Text>()
   for step in steps + [:closes] {
     report = Report(sitting)
+    lineups = sitting.running_order()
     for ahead, debate in report.running_order {
+      has_last_word = lineups[ahead].slots.any(slot => slot.is_last_word())
       before = if ahead == 0 { copy just_heard } else { List<Text>() }
       groups = debate.turns.filter(turn => turn.purpose == :speech).map(turn => turn.group)
-      expect repeats(before + groups) == unavoidable_repeats(before, groups)
+      expect repeats(before + groups) == unavoidable_repeats(before, groups, has_last_word)
     }
 
     event = step.event(plan, report) else continue
