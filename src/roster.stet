@@ -96,9 +96,20 @@ pub fn Roster.queues(self, plan: Plan) -> List<List<Bid>> {
     every item, queue in result { is_queue_of(queue, item, plan.requests, plan) }
   }
 
+  claim if succeeds {
+    every queue in result { queue.count(bid => bid.last_word) <= 1 }
+  }
+
   var queues = List.filled(plan.agenda.size, List<Bid>())
   for done, request in plan.requests {
     invariant every item, queue in queues { is_queue_of(queue, item, plan.requests[..done], plan) }
+    invariant every item, queue in queues {
+      queue.count(bid => bid.last_word)
+        == plan.requests[..done].count(
+          asked => asked.last_word and asked.item == plan.agenda[item].title
+        )
+        <= 1
+    }
 
     speaker = @speaker(request.speaker) else fail PlanError.unknown(:member, request.speaker)
     item = @items.get(request.item) else fail PlanError.unknown(:item, request.item)

@@ -49,6 +49,8 @@ pub type Sitting {
       }
     }
   }
+  // No item has two last words.
+  claim every queue in @queues { queue.count(bid => bid.last_word) <= 1 }
   claim @replies_granted <= @plan.rules.replies.per_item
   claim @floor_turns_heard <= @plan.rules.floor.per_item
   claim every seconds in @overruns { seconds >= 0 }
@@ -309,6 +311,9 @@ fn Sitting.next_slot_of(self, speaker: Speaker) -> Slot? {
   spec first = if @plan.rules.replies.timing == :next { Purpose.reply } else { Purpose.speech }
   claim if turns.all(turn => turn.bid.speaker != speaker) {
     result == @floor_turns().first_where(turn => turn.bid.speaker == speaker)
+  } else if turns.all(turn => turn.bid.speaker != speaker or turn.is_last_word())
+      and @floor_turns().first_where(turn => turn.bid.speaker == speaker) is some(from_floor) {
+    result == from_floor
   } else {
     result is some(slot) and turns.has(slot)
   }
@@ -319,7 +324,14 @@ fn Sitting.next_slot_of(self, speaker: Speaker) -> Slot? {
   }
 
   claim if result is some(slot) and slot.bid.purpose != first {
-    every turn in turns { turn.bid.speaker != speaker or turn.bid.purpose != first }
+    every turn in turns {
+      turn.bid.speaker != speaker or turn.bid.purpose != first or turn.is_last_word()
+    }
+  }
+
+  // A last word is never used up while its speaker has another turn.
+  claim if result is some(slot) and slot.is_last_word() {
+    every turn in turns + @floor_turns() { turn.bid.speaker != speaker or turn.is_last_word() }
   }
 
   // Floor turns are slow to work out, and follow every turn but a last word.
@@ -343,6 +355,11 @@ internal fn Sitting.running_order(self) -> List<Lineup> {
   // Those who may speak now are just those that it lists first.
   claim if result.size > 0 and @lineup() returns current and @floor_turns() returns from_floor {
     is_permutation(result[0].slots, current.slots + from_floor)
+  }
+
+  // Nobody is listed after a last word.
+  claim every lineup in result {
+    every at, slot in lineup.slots { not slot.is_last_word() or at == lineup.slots.size - 1 }
   }
 
   // It ends on time, and its speeches promise no group more than it has, in all or on this item.
@@ -370,6 +387,15 @@ internal fn Sitting.running_order(self) -> List<Lineup> {
 // Replies and floor turns stand outside the rotation, and don't use up a group's turn.
 fn Sitting.speaking_order(self, turns: [Slot], rotation: Rotation) -> List<Slot> {
   claim is_permutation(result, turns)
+  claim every at, slot in result {
+    slot.is_last_word() == (at >= turns.size - slots.last_words(turns))
+  }
+
+  // If any turn but a last word is of the kind that's heard first, the list starts with one.
+  spec first = if @plan.rules.replies.timing == :next { Purpose.reply } else { Purpose.speech }
+  claim if turns.any(turn => turn.bid.purpose == first and not turn.is_last_word()) {
+    result[0].bid.purpose == first
+  }
 
   replies = turns.filter(slot => slot.bid.purpose == :reply)
   from_floor = turns.filter(slot => slot.bid.purpose == :floor)
@@ -379,10 +405,15 @@ fn Sitting.speaking_order(self, turns: [Slot], rotation: Rotation) -> List<Slot>
     closer: last_word.first()?.bid.speaker.group,
   )
 
-  match @plan.rules.replies.timing {
-    :next => replies + speeches + from_floor + last_word
-    :end_of_item => speeches + replies + from_floor + last_word
+  prove every slot in speeches { slot.bid.purpose == :speech and not slot.is_last_word() }
+  debate = match @plan.rules.replies.timing {
+    :next => replies + speeches + from_floor
+    :end_of_item => speeches + replies + from_floor
   }
+
+  prove every slot in debate { not slot.is_last_word() }
+  prove last_word.size == slots.last_words(turns)
+  debate + last_word
 }
 
 // Which speeches and replies get time on this item.

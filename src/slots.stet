@@ -21,7 +21,7 @@ pub data Lineup { slots: List<Slot> = [], waiting: List<Wait> = [] }
 pub fn Lineup.add_floor_turns(edit self, turns: [Slot]) {
   proved require every turn in turns { turn.bid.purpose == :floor }
 
-  claim @slots == old @slots + turns
+  claim @slots == old @slots + turns and last_words(@slots) == last_words(old @slots)
   claim every group: Int { promised_to(@slots, group) == promised_to(old @slots, group) }
 
   positions = Set.of(turns.map(turn => turn.position))
@@ -44,6 +44,8 @@ pub spec fn promised_to(slots: [Slot], group: Int) -> Int {
 pub spec fn duration(slots: [Slot]) -> Int {
   slots.sum(slot => slot.seconds + slot.bid.speaker.delay)
 }
+
+pub spec fn last_words(slots: [Slot]) -> Int { slots.count(slot => slot.is_last_word()) }
 
 pub spec fn delays(slots: [Slot]) -> Int { slots.sum(slot => slot.bid.speaker.delay) }
 
@@ -124,6 +126,10 @@ pub fn fill_agenda(
 
   claim every ahead, lineup in result {
     every wait in lineup.waiting { is_from(wait, queues[ahead]) }
+  }
+
+  claim every ahead, lineup in result {
+    last_words(lineup.slots) <= queues[ahead].count(bid => bid.last_word)
   }
 
   claim if queues.size > 0
@@ -236,6 +242,7 @@ pub fn fill(queue: [Bid], edit funds: Funds, shortest: Positive) -> Lineup {
 
   claim every slot in result.slots { answers(slot, queue) and slot.bid.purpose != :floor }
   claim every wait in result.waiting { is_from(wait, queue) }
+  claim last_words(result.slots) <= queue.count(bid => bid.last_word)
 
   // A group is promised exactly what leaves its funds, and no more than it has.
   claim funds.by_group.size == (old funds).by_group.size
