@@ -359,7 +359,9 @@ internal fn Sitting.running_order(self) -> List<Lineup> {
 
   // Nobody is listed after a last word.
   claim every lineup in result {
-    every at, slot in lineup.slots { not slot.is_last_word() or at == lineup.slots.size - 1 }
+    every at, slot in lineup.slots {
+      if slot.bid.last_word and slot.bid.purpose == :speech { at == lineup.slots.size - 1 }
+    }
   }
 
   // It ends on time, and its speeches promise no group more than it has, in all or on this item.
