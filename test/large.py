@@ -112,3 +112,18 @@ heard = report_after(hands + speeches)
 assert listed(heard) == listed(raised) == listed(report_after([]))
 assert heard["elapsed"] == sum(20 + turn["interpretation"] for turn in floor)
 assert heard["running_order"][0]["waiting"] == []
+
+# The same again, but each item's first request is its last word. It's heard after the floor turns.
+for asked in plan["requests"]:
+    asked["last_word"] = asked["speaker"] == "m0"
+plan_file = tempfile.NamedTemporaryFile("w")
+json.dump(plan, plan_file)
+plan_file.flush()
+
+marked = report_after(hands)
+assert [debate["turns"][-1]["speaker"] for debate in marked["running_order"]] == ["m0"] * ITEMS
+assert [sorted(turns) for turns in listed(marked)] == [sorted(turns) for turns in listed(raised)]
+
+*others, last_word = marked["running_order"][0]["turns"]
+speeches = [{"event": "spoke", "speaker": turn["speaker"], "seconds": turn["seconds"]} for turn in others]
+assert report_after(hands + speeches)["running_order"][0]["turns"] == [last_word]
