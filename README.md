@@ -28,6 +28,12 @@ plan or an event is refused, 2 for a wrong argument or an unreadable file, and 3
 | `replies.timing` | `next` | When a reply is heard: `next` or `end_of_item` |
 | `floor.per_item`, `floor.seconds` | 0, 60 | How many floor turns an item allows, and how long each is. Nothing is reserved for them |
 
+**A last word** is a request with `"last_word": true`, such as a rapporteur's, and a plan with two on
+one item is refused. It gets its time like any request, so it may be cut or wait. If it gets time, it's
+listed at the very end of its item, after the replies and floor turns too, as an ordinary `speech`. The
+other speeches are ordered so that no group speaks twice in a row if that can be avoided. `spoke`
+records the member's other turns first. Calling a last word out of order doesn't close the item.
+
 **The events** are a line of JSON each, and are about the item that's being debated.
 
 | `event` | With | What happens |
@@ -49,10 +55,10 @@ What's left then goes to the rest of the shortfalls.
 
 **Floor turns** fill spare time, which is what no listed speech or reply needs on any item. They go to
 the current item's waiting requests and raised hands, one at a time, to the group with the least floor
-time and overrun per seat. They follow the item's speeches and replies, with the purpose `floor`. A hand
-that gets none waits, and lacks `floor_turn`. No time moves until `spoke` records the turn. The house
-then pays the delay, and the speaker's group and then unused time pay the seconds. The other groups
-make up the rest of each, and every group pays from its last item backwards.
+time and overrun per seat. They follow the item's speeches and replies, but not its last word, with
+the purpose `floor`. A hand that gets none waits, and lacks `floor_turn`. No time moves until `spoke`
+records the turn. The house then pays the delay, and the speaker's group and then unused time pay the
+seconds. The other groups make up the rest of each, and every group pays from its last item backwards.
 
 **A listed speaker can lose their turn if interpretation time runs out,** even if their group has time.
 That can happen when another group's early finishes add speakers to the list, and floor turns
@@ -85,13 +91,16 @@ These are proved, for every call that returns. The rules for events are in
   negative. Each group's own time stands beside its name.
 - **The running order.** Each turn starts as the one before it ends, and the last ends on time,
   floor turns included. No group's speeches come to more than it has, in all or on the current item.
-  Who gets a turn, for how long and in what order is only tested, and so are the speakers' names, the
-  items' titles and the list of those who wait.
-- **The opening.** A plan is accepted just if it has a group and an item, its names are in order, and
-  its allowances and fixed reserves fit. Each group has its base allowance on every item. Its share of
-  the rest is within a second of its share of the seats, and is split by the weights just as closely.
-  The reserve for replies, and one that the staff fixed, are exactly as the rules say. Each item
-  starts with just the plan's requests for it, in their order.
+  Who gets a turn, for how long and in what order is only tested, apart from a last word's place. So
+  are the speakers' names, the items' titles and the list of those who wait.
+- **A last word** that's listed as a speech is the last turn of its item, on later items too, and
+  `spoke` never records it while its speaker has another turn. That the report copies this order is
+  only tested, and so is that marking a request changes no opening share and no opening turn's length.
+- **The opening.** A plan is accepted just if it has a group and an item, its names are in order, no
+  item has two last words, and its allowances and fixed reserves fit. Each group has its base allowance
+  on every item. Its share of the rest is within a second of its share of the seats, and is split by
+  the weights just as closely. The reserve for replies, and one that the staff fixed, are exactly as
+  the rules say. Each item starts with just the plan's requests for it, in their order.
 - **Accepting an event.** Until the last item closes, an event is accepted just if it's a speech that
   has a turn and fits the sitting, a withdrawal by someone with a request, a reply or a hand, a
   member's reply within the item's limit, a hand from a member with no request or hand on this item if
