@@ -61,9 +61,10 @@ records the turn. The house then pays the delay, and the speaker's group and the
 seconds. The other groups make up the rest of each, and every group pays from its last item backwards.
 
 **A listed speaker can lose their turn if interpretation time runs out,** even if their group has time.
-That can happen when another group's early finishes add speakers to the list, and floor turns
+That can happen when another group's early finish or overrun adds speakers to the list, and floor turns
 can use up the margin that's kept for them. A yield to the house mends it, since the reserve for
-interpretation is topped up first. Yield at least the seconds of interpretation that are missing.
+interpretation is topped up first. Yield at least the seconds of interpretation that are missing. If
+you set `reserve_seconds`, it can take more.
 
 ## The library
 
@@ -84,56 +85,63 @@ pub fn after_first_speech(plan_json: Str) -> Report {
 
 ## What's proved, and what's only tested
 
-These are proved, for every call that returns. The rules for events are in
+These are proved of the library, for every call that returns. The rules for events are in
 [src/sitting_rules.stet](src/sitting_rules.stet).
 
 - **The report.** Allotted, reserved and unused seconds add up to the sitting's length, and none is
   negative. Each group's own time stands beside its name.
 - **The running order.** Each turn starts as the one before it ends, and the last ends on time,
   floor turns included. No group's speeches come to more than it has, in all or on the current item.
-  Who gets a turn, for how long and in what order is only tested, apart from a last word's place. So
-  are the speakers' names, the items' titles and the list of those who wait.
 - **A last word** that's listed as a speech is the last turn of its item, on later items too, and
-  `spoke` never records it while its speaker has another turn. That the report copies this order is
-  only tested, and so is that marking a request changes no opening share and no opening turn's length.
-- **The opening.** A plan is accepted just if it has a group and an item, its names are in order, no
-  item has two last words, and its allowances and fixed reserves fit. Each group has its base allowance
-  on every item. Its share of the rest is within a second of its share of the seats, and is split by
-  the weights just as closely. The reserve for replies, and one that the staff fixed, are exactly as
-  the rules say. Each item starts with just the plan's requests for it, in their order.
-- **Accepting an event.** Until the last item closes, an event is accepted just if it's a speech that
-  has a turn and fits the sitting, a withdrawal by someone with a request, a reply or a hand, a
-  member's reply within the item's limit, a hand from a member with no request or hand on this item if
-  the rules allow floor turns, a yield of time that the group has on this item to another group or the
-  house, or a closing. One that's refused changes nothing. The reason that's given is only tested.
-- **A speech or a reply.** The member's delay is booked to interpretation. A reply is booked to the reserve for
-  replies, up to the length of its turn, and all other seconds spoken to the speaker's group. An
-  overrun is paid in the order given above, from each group's nearest item first. The seconds past
-  the turn are added to the group's total of overruns, which starts at zero and which nothing else
-  changes. Which of a member's several requests was heard or withdrawn is only tested.
+  `spoke` never records it while its speaker has another turn on that item. That the report copies this
+  order is only tested, and so is that marking a request changes no opening share or turn's length.
+- **Accepting a plan.** A plan is accepted just if it has a group and an item, no group, item or member
+  is listed twice, every name that it uses is listed, no item has two last words, and the base
+  allowances, the replies and a fixed reserve fit the sitting.
+- **The opening.** Each group has its base allowance on every item. Its share of the rest follows the
+  seats, and is split among the items by their weights, each to within a second. The reserve for
+  replies, and one that the staff fixed, are exactly as the rules say. Every request is taken in
+  unchanged, under its own item.
+- **Accepting an event.** An event that's refused changes nothing. Until the last item closes, just
+  these are accepted:
+  - `spoke`, if the member has a turn of any kind, and it ends within the sitting, delay included
+  - `withdrew`, if the member has a request, a reply or a hand on this item
+  - `granted_reply`, for any member, within the item's limit
+  - `raised_hand`, if the rules allow floor turns and the member has no request or hand on this item
+  - `yielded`, of time that the group has on this item, to another group or the house
+  - `closed`
+- **A speech or a reply.** The member's delay is booked to interpretation. A reply is booked to the
+  reserve for replies, up to the length of its turn, and all other seconds spoken to the speaker's
+  group. An overrun is paid in the order given above, from each group's nearest item first. The
+  seconds past the turn are added to the group's total of overruns, which starts at zero and never falls.
 - **A floor turn** answers a request or a hand, at the length that the rules give, and an item never
   has more than they allow. Its delay is booked to interpretation and its seconds to the speaker's
   group. Both come only from spare time, in the order given above, and that group pays for none of the
   delay. If it keeps to time, there's still time for every listed speech and reply, with its delay, by
-  the item that it's on. Seconds past the turn are then paid and counted as an overrun. That the list
+  the item that it's on. Seconds past the turn are paid and counted as an overrun. That the list
   stays exactly as it was is only tested, and so is how the other groups divide their part.
-- **A withdrawal, a raised hand or a grant of reply** moves no time. That a hand changes no listed turn
-  and no reserve's size is only tested.
+- **A withdrawal, a raised hand or a grant of reply** moves no time. That a hand changes no listed
+  turn, and doesn't count when a reserve is next sized, is only tested.
 - **A yield.** The giver loses exactly those seconds, and a named group gains exactly those.
 - **A closing.** Each group's time goes to its own next item, and the reserve for replies keeps what
   the later items allow, if it has that much. After the last item, all that wasn't spent is unused.
 - **Freed time.** After a closing or a yield to the house, what the reserves don't keep goes only to
-  groups that are short, up to what they've asked for, and not to the yielder. Nothing is left
-  unused while one of them is short. In each round, a group gets all that counts of its shortfall, or
-  at least its share by seats to within a second. None of it makes up for an overrun while a group
-  that may receive it is still short by more than its own overrun.
-- **A reserve that the staff fixed** loses nothing to any event but a speech, until the sitting ends.
+  groups that are short on the item that's now open, up to what they've asked for, and not to the
+  yielder. None is left unused if one of those is still short. In each round, a group gets all that
+  counts of its shortfall, or at least its share by seats to within a second. Freed time never makes up
+  for an overrun while a group that may receive it is still short by more than its own overrun.
+- **A reserve that the staff fixed** loses time only to `spoke`, until the sitting ends. That includes
+  replies, floor turns and overruns.
 
-**The size that the library gives the reserve for interpretation is only tested.** At the opening it's
-proved to allow for no more speakers than have asked, and if there's time, for every reply and as many
-speakers as there are groups, or all who asked if that's fewer. That leaves a wide range. After a
-closing or a yield to the house, the proofs allow any size that takes nothing from a group or from a
-fixed reserve. So it's only tested that a reserve grows when it should.
+**Who gets a turn, for how long and in what order is only tested,** apart from the limits above. So are
+the names and titles in the running order, the list of those who wait, which of a member's several
+requests was heard or withdrawn, and the reason that's given for a refusal.
+
+**The size that the library gives the reserve for interpretation is only tested.** The proofs set wide
+limits. At the opening, it holds at most the longest delay for every reply and every request. If
+there's time, it holds at least that delay for every reply and for one speaker per group, or per request
+if there are fewer. After a closing or a yield to the house, the proofs allow any size that takes
+nothing from a group or from a fixed reserve. So it's only tested that a reserve grows when it should.
 
 What's only tested is compared with [a plain model](src/model.tests) of the rules, after each event of
 generated sittings with up to five groups and five items. That covers the whole report, each group's
