@@ -1,0 +1,102 @@
+// Listed speakers keep their turns, as a report shows it.
+import ./events { Event }
+import ./plan { Group, Item, Member, Plan, Request }
+import ./report { Report }
+import ./samples { last_word, request, spoke, yielded }
+import ./sitting { Sitting }
+
+fn asks(speaker: Str, seconds: Int) -> Request { request(speaker, "One", seconds) }
+
+// A1, A2 and so on each ask for `seconds`.
+fn brief_requests(count: Int, seconds: Int) -> List<Request> {
+  List.filled_by(count, at => asks("A{at + 1}", seconds))
+}
+
+// The groups have equal seats, and the item is One. Everyone has the same delay, and a member's
+// initial tells their group.
+fn plan_of(length_seconds: Int, requests: [Request], delay: Int = 0) -> Plan {
+  var plan = Plan {
+    length_seconds,
+    groups: ["Red", "Blue", "Green"].map(name => Group { name, seats: 10 }),
+    agenda: [Item { title: "One" }],
+    requests,
+  }
+
+  for asked in requests {
+    group = plan.groups["ABG".find(asked.speaker[0]) else panic("it's a group's initial")].name
+    plan.members.push_unique(Member { name: asked.speaker, group, language: asked.speaker })
+    plan.rules.interpretation.delay_seconds[asked.speaker] = delay
+  }
+
+  plan
+}
+
+fn after(plan: Plan, events: [Event]) -> Report {
+  var sitting = Sitting(plan)
+  for event in events { sitting.apply(event) }
+  Report(sitting)
+}
+
+// The current item's turns, each with its start.
+fn order(report: Report) -> List<Text> {
+  report.running_order[0].turns.map(turn => {
+    "{turn.starts_at}: {turn.speaker} {turn.seconds}"
+      + if turn.purpose == :speech { "" } else { " {turn.purpose.name}" }
+  })
+}
+
+fn waiting(report: Report) -> List<Text> {
+  report.running_order[0].waiting.map(wait => "{wait.speaker} lacks {wait.lacks.name}")
+}
+
+fn remaining(report: Report) -> List<Int> { report.groups.map(group => group.remaining) }
+
+test "one group's overrun doesn't silence another group" {
+  requests = [asks("Ana", 120), asks("Abe", 180)] + brief_requests(5, 10) + [asks("Ben", 60)]
+  plan = plan_of(960, requests, delay: 10)
+  expect order(after(plan, [])) == ["0: Ana 120", "130: Ben 60", "200: Abe 180"]
+
+  report = after(plan, [spoke("Ana", 245)])
+  expect order(report) == ["255: Ben 60", "325: A1 10", "345: A2 10", "365: A3 10", "385: A4 10"]
+  expect waiting(report) == ["Abe lacks speaking_time", "A5 lacks interpretation_time"]
+  expect remaining(report) == [55, 300, 300] and report.interpretation.remaining == 50
+}
+
+// Red has 180 seconds, so Ana's request passes Al's.
+fn plan_where_al_waits(ana: Request = asks("Ana", 50)) -> Plan {
+  plan_of(540, [asks("Abe", 130), asks("Al", 120), ana, asks("Ben", 90)])
+}
+
+test "an early finish doesn't take away a listed last word, and nor does a gift" {
+  plan = plan_where_al_waits(last_word("Ana", "One", 50))
+  expect waiting(after(plan, [])) == ["Al lacks speaking_time"]
+
+  report = after(plan, [spoke("Abe", 120)])
+  expect order(report) == ["120: Ben 90", "210: Ana 50"]
+  expect waiting(report) == ["Al lacks speaking_time"] and remaining(report)[0] == 60
+  expect order(after(plan, [spoke("Abe", 120), yielded("Blue", 50, to: "Red")]))
+    == ["120: Ben 90", "210: Al 60", "270: Ana 50"]
+}
+
+test "someone who waited gets what the listed speakers leave, and speaks after them" {
+  expect order(after(plan_where_al_waits(), [spoke("Abe", 60)]))
+    == ["60: Ben 90", "150: Ana 50", "200: Al 70"]
+  expect order(after(plan_where_al_waits(), [spoke("Abe", 60), yielded("Blue", 20, to: "Red")]))
+    == ["60: Ben 90", "150: Ana 50", "200: Al 90"]
+}
+
+// The reserve is 25, so Ana waits for interpretation.
+fn plan_with_long_delay() -> Plan {
+  var plan = plan_of(565, [asks("Ana", 60), asks("Ben", 60), asks("Gus", 60)], delay: 10)
+  plan.rules.interpretation.delay_seconds["Ana"] = 30
+  plan.rules.interpretation.reserve_seconds = 25
+  plan
+}
+
+test "too small a yield doesn't give the listed speakers' interpretation to someone who waits" {
+  report = after(plan_with_long_delay(), [yielded("Red", 5)])
+  expect order(report) == ["0: Ben 60", "70: Gus 60"] and report.interpretation.remaining == 30
+  expect waiting(report) == ["Ana lacks interpretation_time"]
+  expect order(after(plan_with_long_delay(), [yielded("Red", 25)]))
+    == ["0: Ana 60", "90: Ben 60", "160: Gus 60"]
+}
