@@ -1,6 +1,6 @@
 // Generated plans and events, for the tests that play whole sittings.
 import ./events { Event }
-import ./plan { Floor, Group, Item, Member, Plan, Replies, Timing }
+import ./plan { Floor, Group, Item, Member, Plan, Replies, Request, Timing }
 import ./report { Report }
 import ./samples { granted_reply, raised_hand, request, spoke, withdrew, yielded }
 
@@ -60,6 +60,41 @@ pub fn Setup.plan(self) -> Plan {
     }
   }
 
+  plan
+}
+
+type Followers = Int where 0 <= it <= 8
+type Brief = Int where 1 <= it <= 40
+
+// A plan in which time is short, and brief requests can pass longer ones.
+pub data Crowd {
+  setup: Setup,
+  followers: [Followers; 3],  // How many brief requests follow each of the first three.
+  brief: Brief,
+}
+
+// Each request is from a member of its own, so that a report tells them apart.
+pub fn Crowd.plan(self) -> Plan {
+  var plan = Setup {
+    ..@setup,
+    last_group: @setup.last_group % 3,
+    last_item: @setup.last_item % 2,
+    spare: @setup.spare / 3,
+    requests: @setup.requests.first_items(8),
+  }.plan()
+
+  var speakers = List<Member>()
+  for at, asked in replace(edit plan.requests, []) {
+    member = plan.members[@setup.requests[at].0]
+    follower = request(asked.speaker, asked.item, @brief)
+    for each_one in [asked] + List.filled(@followers.get(at) else 0, follower) {
+      name = "speaker {speakers.size}"
+      speakers.push(Member { ..member, name })
+      plan.requests.push(Request { ..each_one, speaker: name })
+    }
+  }
+
+  plan.members = speakers + plan.members
   plan
 }
 

@@ -1,5 +1,6 @@
 // Plays generated sittings, and holds each report against the rules, as a user would read them.
-import ./generated { Setup, Short, Step }
+import ./events { Event }
+import ./generated { Crowd, Setup, Short, Step }
 import ./plan { Count, Floor, Plan, Positive, Replies }
 import ./report { Report, Turn }
 import ./samples { raised_hand, spoke }
@@ -259,6 +260,61 @@ test "a floor turn that keeps to time changes no speech or reply, nor bills its 
         expect after.interpretation.spent == before.interpretation.spent + turn.interpretation
       }
     }
+  })
+}
+
+// Passes `check` each accepted event that leaves the item open, with the reports around it.
+fn play_events(plan: Plan, steps: [Step], check: fn(Report, Event, Report)) {
+  var sitting = Sitting(plan)
+  for step in steps {
+    before = Report(sitting)
+    event = step.event(plan, before) else continue
+    sitting.apply(event) catch _ { continue }
+    if event is not :closed { check(before, event, Report(sitting)) }
+  }
+}
+
+fn speech_of(speaker: Str, report: Report) -> Turn? {
+  try report.running_order[0].turns.first_where(
+    turn => turn.speaker == speaker and turn.purpose == :speech
+  )
+}
+
+// If a speech that was listed is now shorter or has to wait, then the replies and the other
+// speeches that were listed leave too little for it, whoever else has a turn now.
+fn expect_nothing_lost_to_waiting(plan: Plan, before: Report, after: Report) {
+  kept = after.running_order[0].turns.filter(turn => {
+    turn.purpose == :reply
+      or turn.purpose == :speech and speech_of(turn.speaker, before) is not none
+  })
+
+  for_delays = after.interpretation.remaining + after.unused - kept.sum(turn => turn.interpretation)
+  for asked in plan.requests {
+    was = speech_of(asked.speaker, before) else continue
+    group = after.groups.first_where(group => group.name == was.group) else panic("it's listed")
+    spare = group.on_this_item - speech_seconds(kept, was.group)
+    if speech_of(asked.speaker, after) is some(now) {
+      expect now.seconds >= was.seconds or spare == 0
+    } else if still_asks(asked.speaker, after) {
+      expect spare < min(asked.seconds, plan.rules.shortest_speech_seconds)
+        or for_delays < was.interpretation
+    }
+  }
+}
+
+fn still_asks(speaker: Str, report: Report) -> Bool {
+  debate = report.running_order[0]
+  debate.turns.any(turn => turn.speaker == speaker and turn.purpose != :reply)
+    or debate.waiting.any(wait => wait.speaker == speaker and wait.purpose != :reply)
+}
+
+test "no listed speech loses a second, or its interpretation, to a request that was waiting" (
+  crowd: Crowd,
+  steps: List<Step>,
+) {
+  plan = crowd.plan()
+  play_events(plan, steps, (before, _, after) => {
+    expect_nothing_lost_to_waiting(plan, before, after)
   })
 }
 
