@@ -15,27 +15,29 @@ No question about the spec is open.
 10. Neither a raised hand, nor a floor turn that keeps to time, takes a second from any listed speech or reply, on any item.
 11. A last word that's listed as a speech is the last turn of its item.
 12. Marking a request as the last word changes no group's opening share, and no turn's length in the opening list.
+13. On the current item, no listed speech loses a second, or its interpretation, to a request that was waiting.
 
 ## Other rules
-The owner has decided these nine.
+The owner has decided these ten.
 
 1. **The base allowance is for each item,** so that a small group can be heard in every debate. Agenda weights divide only the proportional shares.
 2. **A group's opening share doesn't depend on its speakers' languages.** So an opening reserve that the library sizes allows the longest delay in the rules for every speaker, even if no member has that language. That can hold back a lot, and then the staff should set `reserve_seconds`. What such a reserve doesn't need is given back as items close, which is too late for the last item. That part does depend on languages: a group that alone is short gets 30 seconds less of it if its speaker has a 30-second delay.
-3. **If interpretation time runs out, the speaker waits,** even if their group has time, since the group can't be charged. They may still get a floor turn. The end of the agenda is hit first, and within an item the last requests in the plan. So when one group's early finishes, withdrawals or gifts of time add many speakers, another group's listed speaker can lose their turn. A yield to the house mends it. A plan whose base allowances and replies fill the whole sitting is accepted, though nobody who needs interpreting has a turn at the opening.
+3. **If interpretation time runs out, the speaker waits,** even if their group has time, since the group can't be charged. They may still get a floor turn. The end of the agenda is hit first, and within an item the last requests in its order. So speakers who are added to the current item can cost a later item's listed speaker their turn, and a reply can cost anyone theirs. A yield to the house mends it. A plan whose base allowances and replies fill the whole sitting is accepted, though nobody who needs interpreting has a turn at the opening.
 4. **A group's "own remaining time" is its time in the whole sitting.** An overrun empties the group's later items before anyone else pays.
 5. **A group keeps time that it has no speakers for, until the sitting ends.** It carries over to the group's next item, unless the group yields it or it pays for a floor turn. So a sitting can end with most of its time unused, while another group's speakers were cut.
 6. **A speech that runs past the end of the sitting is refused,** with the most that can be recorded, since the seconds couldn't add up otherwise.
 7. **A reserve that the staff fixed lasts for the whole sitting.** A closing or a yield never makes what's left of it smaller, even after it has grown. It's made larger when the size that the library works out, as if it weren't fixed, is more than it has left. That size can be too small for the list if many brief requests have passed a long one that waits, and it then takes a larger yield to end a wait for interpretation. Interpretation draws on it, and so does an overrun, last of all. After the last item, what's left is unused.
 8. **Freed time makes up for an overrun last.** It's shared by seats in two rounds. In the first, each group's shortfall counts for less by its overrun, down to zero. What's left goes to the rest of the shortfalls, so none lies unused while a group is short. The yielder gets nothing in either round. A group's overrun is the total of the seconds that its members have spoken past their turns so far, in speeches, replies and floor turns, whoever's time paid for them. A turn is as long as the running order gave it just before the speech. Nothing reduces the total, not even an early finish or getting the time back.
 9. **No request can be added during the sitting.** A late speaker can only raise a hand for a floor turn. Adding a request to the plan works the sitting out again from its opening, which can change every group's share, or refuse an event that was accepted before.
+10. **Listed speakers come before those who wait.** An item's order starts as the plan's. At each accepted event, before it takes effect, the current item's waiting requests move behind its listed speeches, and otherwise keep their order. One with only a floor turn counts as waiting. That order decides seconds, interpretation, a group's speaking order, floor turns, withdrawals and the waiting list. A later item keeps the plan's order until it opens.
 
 These are the finer ones.
 
 - Time is counted in whole seconds. Odd seconds go to the largest remainders, and on a tie to whoever is listed first.
 - A plan is refused if the base allowances, the replies and a reserve that the staff fixed don't fit. A reserve that the library sizes takes at most what those leave.
 - Names must match exactly, and be unique among their kind. A member's language must be in the rules, and a member with none has no delay.
-- A group's requests get time in the order of the plan, and the last one may be cut. A later request that's brief enough to fit in full can pass one that waits.
-- A member may make several requests on one item. `spoke` is about their first turn in the running order. `withdrew` drops their pending reply if they have one, and otherwise their first request in the plan, even if that's the last word, or their hand.
+- A group's requests get time in the item's order, and the last one may be cut. A later request that's brief enough to fit in full can pass one that waits.
+- A member may make several requests on one item. `spoke` is about their first turn in the running order. `withdrew` drops their pending reply if they have one, and otherwise their first request in the item's order, even if that's the last word, or their hand.
 - The chair may call anyone who has a turn on the current item, out of order too, but nobody who waits.
 - Each item starts with the largest group, and the turn then goes to the group that has waited longest. A group with more than half of the remaining speeches takes every other turn.
 - Replies stand outside that rotation, are heard in the order they were granted, and have first call on interpretation time. A reply's overrun is charged to the speaker's group. A withdrawn reply can be granted again.
@@ -56,7 +58,7 @@ These are for floor turns.
 - The house's spare time is the reserve for interpretation plus unused time, less the delays of all listed speeches and replies, and less the longest delay for each reply that can still be granted, down to zero. It keeps no margin for speakers that an early finish adds. The owner has confirmed this, and the use of a later item's base allowance.
 - A floor turn's delay is paid first: from the house's spare time, reserve before unused time, and then from the other groups' spare time. Its seconds then come from its own group's spare time, then unused time within the house's spare time, then the other groups' spare time.
 - Other groups pay in proportion to their spare time. The delay and the seconds are split one after the other, each with its own odd seconds. Every group pays from its last item backwards.
-- The candidates are the current item's waiting requests in the plan's order, and then its hands in the order raised. A reply that waits isn't one. A member with several waiting requests is a candidate for each.
+- The candidates are the current item's waiting requests in its order, and then its hands in the order raised. A reply that waits isn't one. A member with several waiting requests is a candidate for each.
 - A floor turn lasts `floor.seconds`, or the request's length if that's less, and is never cut. It ends the request, however much longer that was.
 - Turns are handed out one at a time, to candidates who could be paid for in full after the earlier ones. Each goes to the first such candidate of the group with the lowest count per seat, compared exactly, and on a tie to the group that's first in the plan.
 - A group's count is its overrun, plus the seconds spoken within its floor turns in this sitting, plus the seconds of its floor turns just handed out. Delays don't count.
@@ -66,7 +68,7 @@ These are for floor turns.
 These are for the last word.
 
 - A request's `last_word` is true or false, and any other value is refused, `null` too. A plan with two on one item is refused, even if they're one member's, and the message names the item.
-- A last word gets its seconds in the plan's order, and is cut or waits like any request. If it waits and gets a floor turn, that stands where any floor turn would.
+- A last word gets its seconds in the item's order, and is cut or waits like any request. If it waits and gets a floor turn, that stands where any floor turn would.
 - The other speeches alternate so as to keep rule 6. While the last word is listed, its group takes every other turn once it has half or more of the other remaining speeches. Any other group needs more than half of those. So marking a request can change the order of the others, and who starts.
 - A member's other turns on the item all come before their last word, a floor turn too, so `spoke` records those first.
 - A last word that's called out of order counts in the rotation like any speech, and the item stays open.

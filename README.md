@@ -60,11 +60,16 @@ the purpose `floor`. A hand that gets none waits, and lacks `floor_turn`. No tim
 records the turn. The house then pays the delay, and the speaker's group and then unused time pay the
 seconds. The other groups make up the rest of each, and every group pays from its last item backwards.
 
-**A listed speaker can lose their turn if interpretation time runs out,** even if their group has time.
-That can happen when another group's early finish or overrun adds speakers to the list, and floor turns
-can use up the margin that's kept for them. A yield to the house mends it, since the reserve for
-interpretation is topped up first. Yield at least the seconds of interpretation that are missing. If
-you set `reserve_seconds`, it can take more.
+**Listed speakers come before those who wait.** An item's requests get time in the plan's order until
+its first event. Each accepted event first moves the current item's waiting requests behind its listed
+speeches, so they get only the seconds and the interpretation that those leave. A request with only a
+floor turn counts as waiting.
+
+**A listed speaker can still lose their turn** to an overrun, or if their group yields its time. Replies
+have first call on interpretation, so **granting a reply can cost a speaker their turn,** even in another
+group that has time. A later item's list can change until it opens. A yield to the house mends a wait
+for interpretation, since that reserve is topped up first. Yield at least the seconds of interpretation
+that are missing. If you set `reserve_seconds`, it can take more.
 
 ## The library
 

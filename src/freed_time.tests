@@ -177,13 +177,13 @@ test "a reserve that the library sized gives back what's no longer needed" {
   expect after(plan, [:closed]).interpretation.remaining == 20
 }
 
-test "a listed speaker can lose their turn to interpretation, and a yield to the house mends it" {
+test "someone who waited may still lack interpretation, and a yield to the house mends it" {
   var plan = plan_with_fixed_reserve(640, reserve: 40)
   plan.requests = [request("Ana", "One", 150), request("Abe", "One", 60), request("Ben", "One", 60)]
   expect speakers(after(plan, [])) == ["Ana", "Ben"]
 
-  // Ana's early finish gives Abe a turn, and with it the time for interpreting Ben.
-  expect speakers(after(plan, [spoke("Ana", 60)])) == ["Abe"]
-  expect speakers(after(plan, [spoke("Ana", 60), yielded("Red", 19)])) == ["Abe"]
+  // Ana's early finish leaves seconds for Abe, but the time for interpretation is Ben's.
+  expect speakers(after(plan, [spoke("Ana", 60)])) == ["Ben"]
+  expect speakers(after(plan, [spoke("Ana", 60), yielded("Red", 19)])) == ["Ben"]
   expect speakers(after(plan, [spoke("Ana", 60), yielded("Red", 20)])) == ["Ben", "Abe"]
 }

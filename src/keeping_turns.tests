@@ -1,8 +1,8 @@
 // Listed speakers keep their turns, as a report shows it.
 import ./events { Event }
-import ./plan { Group, Item, Member, Plan, Request }
+import ./plan { Floor, Group, Item, Member, Plan, Request }
 import ./report { Report }
-import ./samples { last_word, request, spoke, yielded }
+import ./samples { granted_reply, last_word, raised_hand, request, spoke, withdrew, yielded }
 import ./sitting { Sitting }
 
 fn asks(speaker: Str, seconds: Int) -> Request { request(speaker, "One", seconds) }
@@ -99,4 +99,59 @@ test "too small a yield doesn't give the listed speakers' interpretation to some
   expect waiting(report) == ["Ana lacks interpretation_time"]
   expect order(after(plan_with_long_delay(), [yielded("Red", 25)]))
     == ["0: Ana 60", "90: Ben 60", "160: Gus 60"]
+}
+
+test "a floor turn doesn't count as being listed" {
+  var plan = plan_where_al_waits()
+  plan.rules.floor.per_item = 1
+  expect order(after(plan, [])) == ["0: Abe 130", "130: Ben 90", "220: Ana 50", "270: Al 60 floor"]
+  expect order(after(plan, [spoke("Abe", 120)]))
+    == ["120: Ben 90", "210: Ana 50", "260: Al 60 floor"]
+}
+
+test "a withdrawal drops a member's listed request before one that waits" {
+  plan = plan_of(540, [asks("Abe", 130), asks("Ana", 120), asks("Ana", 50)])
+  report = after(plan, [withdrew("Ana")])
+  expect order(report) == ["0: Abe 130"] and waiting(report) == ["Ana lacks speaking_time"]
+}
+
+test "a raised hand moves those who wait too, but an event that's refused doesn't" {
+  var plan = plan_with_long_delay()
+  plan.requests.push(asks("Abe", 180))
+  plan.members += ["Abe", "Al"].map(name => Member { name, group: "Red" })
+  plan.rules.floor = Floor { seconds: 600, per_item: 1 }
+  plan.rules.interpretation.delay_seconds["Ana"] = 600
+
+  var sitting = Sitting(plan)
+  expect sitting.apply(
+    each(
+      spoke("Ben", 999),
+      withdrew("Al"),
+      granted_reply("Al"),
+      raised_hand("Ben"),
+      yielded("Red", 999),
+    )
+  ) fails _
+  expect waiting(Report(sitting)) == ["Ana lacks interpretation_time"]
+
+  // Ana is now behind Abe, who has all of Red's time.
+  sitting.apply(raised_hand("Al"))
+  expect waiting(Report(sitting)) == ["Ana lacks speaking_time", "Al lacks floor_turn"]
+}
+
+test "a later item keeps the plan's order until it opens" {
+  var plan = Plan { ..plan_where_al_waits(), length_seconds: 1080 }
+  plan.agenda.insert(0, Item { title: "Zero" })
+  plan.requests.push(request("Abe", "Zero", 180))
+  expect after(plan, []).running_order[1].waiting.map(wait => wait.speaker) == ["Al"]
+  expect waiting(after(plan, [spoke("Abe", 170), :closed])) == ["Ana lacks speaking_time"]
+}
+
+test "a reply still has first call on interpretation, and can cost a speaker their turn" {
+  var plan = plan_of(570, [asks("Ana", 60), asks("Ben", 60), asks("Gus", 60)], delay: 10)
+  plan.rules.interpretation.reserve_seconds = 30
+  plan.rules.replies.per_item = 1
+  report = after(plan, [granted_reply("Ben")])
+  expect order(report) == ["0: Ben 60 reply", "70: Ana 60", "140: Ben 60"]
+  expect waiting(report) == ["Gus lacks interpretation_time"]
 }

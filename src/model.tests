@@ -1,17 +1,25 @@
 // A slow, plain sitting that follows README.md and NOTES.md. It shares only types with the
 // library, and has to stay that way, or one slip would change both.
 import ./events { Event, Refusal, Yield }
-import ./generated { Setup, Step }
-import ./plan { Member, Plan }
+import ./generated { Crowd, Setup, Step }
+import ./plan { Member, Plan, Request }
 import ./report { Debate, GroupTime, Report, ReservedTime, Turn, Waiting }
 import ./roster { Purpose }
 import ./sitting { Sitting }
 
-// A request or a reply that's still to be heard.
-data Ask { speaker: Text, item: Int, seconds: Int, purpose: Purpose, last_word: Bool = false }
+// A request or a reply that's still to be heard. `number` is a request's place in the plan.
+data Ask {
+  speaker: Text,
+  item: Int,
+  seconds: Int,
+  purpose: Purpose,
+  last_word: Bool = false,
+  number: Int? = none,
+}
 
-// An item's list before it's put in order. `last_word` is a position in its turns.
-data Listing { debate: Debate, last_word: Int? }
+// An item's list before it's put in order. `last_word` is a position in its turns, and `unlisted`
+// has the asks that wait.
+data Listing { debate: Debate, last_word: Int?, unlisted: List<Ask> }
 
 data Model {
   plan: Plan,
@@ -87,22 +95,20 @@ fn Model.new(plan: Plan, reserve: Int) -> Model {
     from_floor: List.filled(plan.groups.size, 0),
     interpretation: ReservedTime { spent: 0, remaining: reserve },
     replies: ReservedTime { spent: 0, remaining: for_replies },
-    asks: plan.requests.map(request => Ask {
-      speaker: request.speaker,
-      item: plan.agenda.find_where(item => item.title == request.item) else panic("it's listed"),
-      seconds: request.seconds,
-      purpose: :speech,
-      last_word: request.last_word,
+    asks: numbers(plan.requests.size).map(number => {
+      Request { speaker, item: title, seconds, last_word } = plan.requests[number]
+      item = plan.agenda.find_where(listed => listed.title == title) else panic("it's listed")
+      Ask { speaker, item, seconds, purpose: :speech, last_word, number }
     }),
   }
 }
 
-// Who gets time on each remaining item, in the order that they asked, with replies first.
+// Who gets time on each remaining item, in the order of `asks`, with replies first.
 fn Model.lists(self, for_interpretation: Int) -> List<Listing> {
   var listings = List<Listing>(), given = List<Turn>()
   for item in @item..@plan.agenda.size {
     var debate = Debate { title: @plan.agenda[item].title, turns: [], waiting: [] }
-    var last_word: Int? = none
+    var last_word: Int? = none, unlisted = List<Ask>()
     for ask in @asks.filter(ask => ask.item == item).sorted_by(ask => ask.purpose != :reply) {
       Ask { speaker, purpose, .. } = ask
       group = @member(speaker).group
@@ -118,8 +124,10 @@ fn Model.lists(self, for_interpretation: Int) -> List<Listing> {
       waiting = Waiting { speaker, group, purpose, seconds: ask.seconds, lacks: :speaking_time }
       if available < ask.seconds and available < @plan.rules.shortest_speech_seconds {
         debate.waiting.push(waiting)
+        unlisted.push(ask)
       } else if given.sum(turn => turn.interpretation) + interpretation > for_interpretation {
         debate.waiting.push(Waiting { ..waiting, lacks: :interpretation_time })
+        unlisted.push(ask)
       } else {
         seconds = min(ask.seconds, available)
         turn = Turn { starts_at: 0, speaker, group, purpose, seconds, interpretation }
@@ -129,7 +137,7 @@ fn Model.lists(self, for_interpretation: Int) -> List<Listing> {
       }
     }
 
-    listings.push(Listing { debate, last_word })
+    listings.push(Listing { debate, last_word, unlisted })
   }
 
   listings
@@ -396,6 +404,9 @@ fn Model.refusal(self, event: Event) -> Refusal? {
 
 // `reserve` is what the library kept for interpretation, in case the event sizes that again.
 fn Model.apply(edit self, event: Event, reserve: Int) {
+  unlisted = @lists(@interpretation.remaining + @unused)[0].unlisted
+  @asks.sort_by(ask => ask.purpose == :speech and unlisted.has(ask))
+
   match event {
     :spoke(speech) => @speak(@turn_of(speech.speaker) else panic("it's accepted"), speech.seconds)
     :withdrew(mention) => if @find_ask(mention.speaker, :reply) is some(reply) {
@@ -632,6 +643,11 @@ test "each event is accepted or refused as in the model, and leaves the same sit
   steps: List<Step>,
 ) {
   play_both(setup.plan(), steps)
+}
+
+test "a crowded sitting goes as in the model too" (crowd: Crowd, steps: List<Step>) {
+  set_time_limit(120s)
+  play_both(crowd.plan(), steps)
 }
 
 test "with many hands and brief floor turns, a sitting still goes as in the model" (

@@ -11,7 +11,7 @@ pub data Plan {
   groups: List<Group>,
   agenda: List<Item>,
   members: List<Member> = [],
-  requests: List<Request> = [],  // A group's speakers get time in the order of their requests.
+  requests: List<Request> = [],  // Each item opens with its requests getting time in this order.
   rules: Rules = Rules {},
 }
 

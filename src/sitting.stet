@@ -151,9 +151,14 @@ fn Sitting.record_speech(edit self, name: Str, seconds: Positive) {
   claim if succeeds { is_after_speech(old self, self, name, seconds) }
 
   speaker = @speaker(name)
-  slot = @next_slot_of(speaker) else fail Refusal.no_turn(name)
+  lineup = @lineup()
+  slot = @next_slot_of(speaker, lineup) else fail Refusal.no_turn(name)
   most = @ledger.left() - speaker.delay
   if seconds > most { fail Refusal.past_the_end(most) }
+
+  // If the member made the same request twice, the first of them has the earlier turn.
+  var queue = lineup.listed_first(@queues[@item])
+  _ = queue.remove(queue.find(@queues[@item][slot.position]) else panic("no request was dropped"))
 
   if slot.bid.purpose == :floor {
     @pay_for_floor_turn(slot, seconds)
@@ -165,7 +170,7 @@ fn Sitting.record_speech(edit self, name: Str, seconds: Positive) {
 
   if slot.bid.purpose == :speech { @rotation.record_speech(speaker.group) }
   @overruns[speaker.group] += max(seconds - slot.seconds, 0)
-  _ = @queues[@item].remove(slot.position)
+  @queues[@item] = queue
 }
 
 fn Sitting.pay_for_listed_turn(edit self, slot: Slot, seconds: Positive) {
@@ -214,9 +219,10 @@ fn Sitting.withdraw(edit self, name: Str) {
   claim if succeeds { is_after_withdrawal(old self, self, name) }
 
   speaker = @speaker(name)
-  position =
-    @queues[@item].find_where(bid => bid.speaker == speaker) else fail Refusal.no_request(name)
-  if @queues[@item].remove(position).purpose == :reply { @replies_granted -= 1 }
+  var queue = @listed_first()
+  position = queue.find_where(bid => bid.speaker == speaker) else fail Refusal.no_request(name)
+  if queue.remove(position).purpose == :reply { @replies_granted -= 1 }
+  @queues[@item] = queue
 }
 
 fn Sitting.grant_reply(edit self, name: Str) {
@@ -227,6 +233,7 @@ fn Sitting.grant_reply(edit self, name: Str) {
   if @replies_granted >= rules.per_item { fail Refusal.no_replies_left }
 
   // Replies are at the front of the queue, so they have first call on interpretation.
+  @queues[@item] = @listed_first()
   position = @queues[@item].count(bid => bid.purpose == :reply)
   @queues[@item].insert(position, Bid { speaker, seconds: rules.seconds, purpose: :reply })
   @replies_granted += 1
@@ -242,6 +249,7 @@ fn Sitting.raise_hand(edit self, name: Str) {
     fail Refusal.already_asked(name)
   }
 
+  @queues[@item] = @listed_first()
   @queues[@item].push(Bid { speaker, seconds: rules.seconds, purpose: :floor })
 }
 
@@ -254,6 +262,7 @@ fn Sitting.yield_time(edit self, gift: Yield) {
   most = @ledger.accounts[giver].by_item[@item]
   if gift.seconds > most { fail Refusal.yields_too_much(most) }
 
+  @queues[@item] = @listed_first()
   @ledger.release(giver, @item, gift.seconds)
   prove @ledger.accounts.map(account => account.by_item[@item])
     == kept_after(old self, giver, gift.seconds)
@@ -279,6 +288,10 @@ fn Sitting.close_item(edit self) {
   @share_out(yielder: none)
 }
 
+// This item's queue, with the requests that wait behind the listed speeches. An accepted event puts
+// it in this order before it takes effect, so that they get only what the listed speeches leave.
+fn Sitting.listed_first(self) -> List<Bid> { @lineup().listed_first(@queues[@item]) }
+
 fn Sitting.share_out(edit self, yielder: Size?) {
   @ledger =
     budget.share_out(@plan, @ledger, @item, @queues[@item..], @open_replies(), @overruns, yielder)
@@ -298,16 +311,16 @@ fn Sitting.speaker(self, name: Str) -> Speaker {
 }
 
 spec fn Sitting.turn_of(self, name: Str) -> Slot? {
-  if @item == @queues.size { none } else { @next_slot_of(try @roster.speaker(name)) }
+  if @item == @queues.size { none } else { @next_slot_of(try @roster.speaker(name), @lineup()) }
 }
 
-fn Sitting.next_slot_of(self, speaker: Speaker) -> Slot? {
-  proved require @item < @queues.size
+fn Sitting.next_slot_of(self, speaker: Speaker, lineup: Lineup) -> Slot? {
+  proved require @item < @queues.size and lineup == @lineup()
 
   claim if result is some(slot) { slot.bid.speaker == speaker and @is_asked_for(slot) }
 
   // It's one of their turns. If they have several kinds, it's the one that's heard first.
-  spec turns = @lineup().slots
+  spec turns = lineup.slots
   spec first = if @plan.rules.replies.timing == :next { Purpose.reply } else { Purpose.speech }
   claim if turns.all(turn => turn.bid.speaker != speaker) {
     result == @floor_turns().first_where(turn => turn.bid.speaker == speaker)
@@ -335,7 +348,7 @@ fn Sitting.next_slot_of(self, speaker: Speaker) -> Slot? {
   }
 
   // Floor turns are slow to work out, and follow every turn but a last word.
-  own = @lineup().slots.filter(slot => slot.bid.speaker == speaker)
+  own = lineup.slots.filter(slot => slot.bid.speaker == speaker)
   if own.all(slot => slot.is_last_word())
       and @floor_turns().first_where(slot => slot.bid.speaker == speaker) is some(turn) {
     return turn

@@ -29,6 +29,22 @@ pub fn Lineup.add_floor_turns(edit self, turns: [Slot]) {
   @slots.extend(turns)
 }
 
+// Returns the queue that this was filled from, with the requests that wait behind the listed
+// speeches. Replies stay at the front, whether they wait or not.
+pub fn Lineup.listed_first(self, queue: [Bid]) -> List<Bid> {
+  var moved = queue.filter(bid => bid.purpose == :reply)
+  moved.reserve(queue.size)
+  for slot in @slots {
+    if slot.bid.purpose != :reply { moved.push(slot.bid) }
+  }
+
+  for wait in @waiting {
+    if wait.bid.purpose != :reply { moved.push(wait.bid) }
+  }
+
+  moved
+}
+
 // The time that hasn't been promised to a speaker yet.
 pub data Funds { by_group: List<Int>, interpretation: Seconds = 0, replies: Seconds = 0 }
 
