@@ -155,3 +155,18 @@ test "a reply still has first call on interpretation, and can cost a speaker the
   expect order(report) == ["0: Ben 60 reply", "70: Ana 60", "140: Ben 60"]
   expect waiting(report) == ["Gus lacks interpretation_time"]
 }
+
+fn plan_with_long_speeches(brief: Int) -> Plan {
+  requests = ["Ana", "Ben", "Gus"].map(name => asks(name, 240)) + brief_requests(brief, 30)
+  var plan = plan_of(600, requests, delay: 10)
+  plan.rules.shortest_speech_seconds = 180
+  plan
+}
+
+test "one more brief request doesn't make the reserve so large that it silences the others" {
+  plan = plan_with_long_speeches(brief: each(5, 6))
+  report = after(plan, [])
+  expect report.interpretation.remaining == 60 and remaining(report) == [180, 180, 180]
+  expect order(report) == ["0: Ana 180", "190: Ben 180", "380: Gus 180"]
+  expect waiting(report) == plan.requests[3..].map(asked => "{asked.speaker} lacks speaking_time")
+}
