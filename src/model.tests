@@ -317,43 +317,27 @@ fn Model.report(self) -> Report {
   }
 }
 
-// The sizes that the reserve for interpretation may have. It covers `replies`, and the longest
-// `delays` for some number of speakers. That number is enough for those who are then listed and one
-// more from each group, and one fewer wouldn't be. `keeping` gives the sitting with each reserve.
-fn fair_reserves(
-  pool: Int,
-  delays: [Int],
-  for_replies: Int,
-  keeping: fn(Int) -> Model,
-) -> List<Int> {
-  var reserves = List<Int>(), fewer_would_do = false
+// The reserve for interpretation covers the replies, and the longest `delays` for the fewest
+// speakers that are enough for those who are then listed and one more from each group. `keeping`
+// gives the sitting with each reserve.
+fn fair_reserve(pool: Int, delays: [Int], for_replies: Int, keeping: fn(Int) -> Model) -> Int {
   for speakers in 0..=delays.size {
     reserve = min(for_replies + delays.sorted().last_items(speakers).sum(), pool)
     model = keeping(reserve)
     listed = model.lists(Int.max_value()).sum(listing => listing.debate.turns.size)
-    is_enough = speakers >= min(listed + model.plan.groups.size, delays.size)
-    if is_enough and not fewer_would_do { reserves.push(reserve) }
-    fewer_would_do = is_enough
+    if speakers >= min(listed + model.plan.groups.size, delays.size) { return reserve }
   }
 
-  reserves
+  panic("allowing for every request is enough")
 }
 
-// The rules can allow more than one size of reserve, so the model takes the library's if it's fair.
-fn model_of(opened: Sitting) -> Model {
-  plan = opened.plan
-  reserve = opened.ledger.interpretation.left
-  model = Model(plan, reserve)
-  if plan.rules.interpretation.reserve_seconds is some(fixed) {
-    expect reserve == fixed
-  } else {
-    delays = List.filled(plan.requests.size, model.longest_delay())
-    for_replies = plan.rules.replies.per_item * plan.agenda.size * model.longest_delay()
-    fair = fair_reserves(spare_seconds(plan), delays, for_replies, kept => Model(plan, kept))
-    expect fair.has(reserve)
-  }
+fn model_of(plan: Plan) -> Model {
+  if plan.rules.interpretation.reserve_seconds is some(fixed) { return Model(plan, fixed) }
 
-  model
+  longest = Model(plan, 0).longest_delay()
+  delays = List.filled(plan.requests.size, longest)
+  for_replies = plan.rules.replies.per_item * plan.agenda.size * longest
+  Model(plan, fair_reserve(spare_seconds(plan), delays, for_replies, kept => Model(plan, kept)))
 }
 
 fn Model.turn_of(self, speaker: Str) -> Turn? {
@@ -402,8 +386,7 @@ fn Model.refusal(self, event: Event) -> Refusal? {
   none
 }
 
-// `reserve` is what the library kept for interpretation, in case the event sizes that again.
-fn Model.apply(edit self, event: Event, reserve: Int) {
+fn Model.apply(edit self, event: Event) {
   unlisted = @lists(@interpretation.remaining + @unused)[0].unlisted
   @asks.sort_by(ask => ask.purpose == :speech and unlisted.has(ask))
 
@@ -423,8 +406,8 @@ fn Model.apply(edit self, event: Event, reserve: Int) {
       @granted += 1
     }
     :raised_hand(mention) => @hands.push(mention.speaker)
-    :yielded(gift) => @yield_time(gift, reserve)
-    :closed => @close(reserve)
+    :yielded(gift) => @yield_time(gift)
+    :closed => @close()
   }
 }
 
@@ -509,18 +492,18 @@ fn Model.ask_behind(self, turn: Turn, is_last_word: Bool) -> Int {
   }) else panic("a turn was asked for")
 }
 
-fn Model.yield_time(edit self, gift: Yield, reserve: Int) {
+fn Model.yield_time(edit self, gift: Yield) {
   giver = @group(gift.group)
   @left[giver][@item] -= gift.seconds
   if gift.to is some(name) {
     @left[@group(name)][@item] += gift.seconds
   } else {
     @unused += gift.seconds
-    @share_out(reserve, giver)
+    @share_out(giver)
   }
 }
 
-fn Model.close(edit self, reserve: Int) {
+fn Model.close(edit self) {
   closed = @item
   @asks.retain(ask => ask.item != closed)
   @hands.clear()
@@ -539,31 +522,20 @@ fn Model.close(edit self, reserve: Int) {
     if is_last { @unused += unspent } else { by_item[closed + 1] += unspent }
   }
 
-  if is_last {
-    @unused += replace(edit @interpretation.remaining, 0)
-  } else {
-    @share_out(reserve, none)
-  }
+  if is_last { @unused += replace(edit @interpretation.remaining, 0) } else { @share_out(none) }
 }
 
 fn Model.replies_to_come(self) -> Int {
   @plan.rules.replies.per_item * (@plan.agenda.size - @item) - @granted
 }
 
-fn Model.share_out(edit self, reserve: Int, yielder: Int?) {
+fn Model.share_out(edit self, yielder: Int?) {
   pool = @interpretation.remaining + @unused
   delays = @asks.map(ask => @delay_of(ask.speaker))
   for_replies = @replies_to_come() * @longest_delay()
-  sizes = fair_reserves(pool, delays, for_replies, kept => @keeping(kept, yielder))
-  if @plan.rules.interpretation.reserve_seconds is none {
-    expect sizes.has(reserve)
-  } else if reserve == @interpretation.remaining {
-    expect sizes.any(size => size <= reserve)
-  } else {
-    expect reserve > @interpretation.remaining and sizes.has(reserve)
-  }
-
-  self = @keeping(reserve, yielder)
+  sized = fair_reserve(pool, delays, for_replies, kept => @keeping(kept, yielder))
+  is_fixed = @plan.rules.interpretation.reserve_seconds is not none
+  self = @keeping(if is_fixed { max(sized, @interpretation.remaining) } else { sized }, yielder)
 }
 
 // Keeps `reserve` for interpretation, and offers the rest in two rounds.
@@ -608,8 +580,16 @@ fn expect_same(sitting: Sitting, model: Model) {
 }
 
 test "a sitting opens as the model does" (setup: Setup) {
-  sitting = Sitting(setup.plan())
-  expect_same(sitting, model_of(sitting))
+  expect_same(Sitting(setup.plan()), model_of(setup.plan()))
+}
+
+test "so does a crowded one, whatever its length" (crowd: Crowd) {
+  var plan = crowd.plan()
+  plan.rules.interpretation.reserve_seconds = none
+  for _ in 0..20 {
+    expect_same(Sitting(plan), model_of(plan))
+    plan.length_seconds += 7
+  }
 }
 
 test "a plan is accepted just if its allowances and reserves fit" (setup: Setup) {
@@ -624,14 +604,14 @@ test "a plan is accepted just if its allowances and reserves fit" (setup: Setup)
 }
 
 fn play_both(plan: Plan, steps: [Step]) {
-  var sitting = Sitting(plan), model = model_of(sitting)
+  var sitting = Sitting(plan), model = model_of(plan)
   for step in steps {
     event = step.event(plan, model.report()) else continue
     if model.refusal(event) is some(refusal) {
       expect sitting.apply(event) fails refusal
     } else {
       sitting.apply(event)
-      model.apply(event, sitting.ledger.interpretation.left)
+      model.apply(event)
     }
 
     expect_same(sitting, model)
