@@ -48,6 +48,11 @@ records the member's other turns first. Calling a last word out of order doesn't
 An overrun comes from the group's own time on this item, then its later items, then unused time, then
 the other groups in proportion to what they have left, and last the reserves.
 
+**The reserve for interpretation** is sized at the opening, unless you set it, and again at each closing
+and yield to the house. It covers the replies, the listed speakers and one more from each group, and
+allows for the fewest speakers that meet that rule. **In a plan of over 1,000 requests,** it still meets
+the rule, but may allow for more.
+
 **Freed time** is what a closing or a yield to the house leaves once the reserves have what they keep.
 It goes by seats to the groups that are short on the current item, but not to the yielder. In a first
 round, each group's shortfall counts for less by all that its members have spoken past their turns.

@@ -229,11 +229,15 @@ fn top_up(
   ledger
 }
 
+// In a plan with more requests, it's too slow to try each size of reserve in turn.
+const most_requests_for_full_search = 1_000
+
 // Returns how much of `pool` to keep for interpretation: enough for any reply, for the speakers
 // that are listed, and for one more from each group. `delays` has one for each request.
 //
-// A larger reserve leaves time for fewer speakers, as `listed_with` tells, so this searches for the
-// number of speakers at which the two meet.
+// `listed_with` tells how many speakers a reserve leaves time for. A larger one can list more, when
+// brief requests pass a long one that no longer fits, so only counting up is sure to find the
+// fewest speakers that are enough. A huge plan halves the range instead, and may allow for more.
 fn size_reserve(
   plan: Plan,
   pool: Seconds,
@@ -256,9 +260,16 @@ fn size_reserve(
   while low < high {
     invariant min(plan.groups.size, delays.size) <= high <= delays.size
 
-    speakers = (low + high) / 2
-    listed = listed_with(enough_for(longest_first[..speakers], for_replies, pool))
-    if listed + plan.groups.size <= speakers { high = speakers } else { low = speakers + 1 }
+    speakers = if plan.requests.size <= most_requests_for_full_search {
+      low
+    } else {
+      (low + high) / 2
+    }
+
+    most_listed = speakers - plan.groups.size
+    is_enough = most_listed >= 0
+      and listed_with(enough_for(longest_first[..speakers], for_replies, pool)) <= most_listed
+    if is_enough { high = speakers } else { low = speakers + 1 }
   }
 
   prove if delays.all(delay => delay == longest) {

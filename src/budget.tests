@@ -47,3 +47,9 @@ test "sharing out keeps what the real speakers need, and gives the rest to the g
   expect (ledger.interpretation.left, ledger.unused) == ((6 + 3) * 4, 0)
   expect ledger.allotted() == opened(plan).allotted() + (6 + 3) * (10 - 4)
 }
+
+test "in a huge plan too, the reserve covers the listed speakers and one more from each group" {
+  plan = crowded_plan(143)
+  expect plan.requests.size == 1_001
+  expect opened(plan).interpretation.left == (6 + 3) * 10
+}

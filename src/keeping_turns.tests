@@ -164,7 +164,7 @@ fn plan_with_long_speeches(brief: Int) -> Plan {
 }
 
 test "one more brief request doesn't make the reserve so large that it silences the others" {
-  plan = plan_with_long_speeches(brief: each(5, 6))
+  plan = plan_with_long_speeches(brief: each(5, 6, 997))
   report = after(plan, [])
   expect report.interpretation.remaining == 60 and remaining(report) == [180, 180, 180]
   expect order(report) == ["0: Ana 180", "190: Ben 180", "380: Gus 180"]
