@@ -170,3 +170,38 @@ test "one more brief request doesn't make the reserve so large that it silences 
   expect order(report) == ["0: Ana 180", "190: Ben 180", "380: Gus 180"]
   expect waiting(report) == plan.requests[3..].map(asked => "{asked.speaker} lacks speaking_time")
 }
+
+// Abe waits for 20 more seconds, so the brief requests pass him and take all of the reserve.
+fn plan_with_fixed_reserve() -> Plan {
+  requests = [asks("Abe", 180)] + brief_requests(8, 10) + [asks("Ben", 60)]
+  var plan = plan_of(380, requests, delay: 10)
+  plan.rules.interpretation.reserve_seconds = 80
+  plan.rules.shortest_speech_seconds = 120
+  plan
+}
+
+test "yielding the missing seconds to the house ends a wait for interpretation" {
+  lacking: List<Text> = ["Abe lacks speaking_time", "Ben lacks interpretation_time"]
+  expect waiting(after(plan_with_fixed_reserve(), [])) == lacking
+
+  report = after(plan_with_fixed_reserve(), [yielded("Green", 10)])
+  expect report.interpretation.remaining == 90 and remaining(report) == [100, 100, 90]
+  expect order(report)
+    == ["0: A1 10", "20: Ben 60"] + List.filled_by(7, at => "{90 + at * 20}: A{at + 2} 10")
+  expect waiting(report) == ["Abe lacks speaking_time"]
+
+  short = after(plan_with_fixed_reserve(), [yielded("Green", 9)])
+  expect short.interpretation.remaining == 89 and remaining(short)[0] == 100
+  expect waiting(short) == lacking
+}
+
+test "a fixed reserve grows to cover the brief requests that a yield really lists" {
+  var plan = plan_with_fixed_reserve()
+  plan.members.push(Member { name: "Ana", group: "Red", language: "Abe" })
+  plan.requests.insert(0, asks("Ana", 100))
+
+  // With 20 seconds of the reserve as well, Red could list Abe in place of the brief requests.
+  report = after(plan, [yielded("Green", 100)])
+  expect waiting(report) == ["Abe lacks speaking_time", "A8 lacks speaking_time"]
+  expect report.interpretation.remaining == 110 and remaining(report) == [170, 100, 0]
+}
