@@ -319,7 +319,7 @@ fn Model.report(self) -> Report {
 
 // The reserve for interpretation covers the replies, and the longest `delays` for the fewest
 // speakers that are enough for those who are then listed and one more from each group. `keeping`
-// gives the sitting with each reserve.
+// gives the sitting that each reserve leads to.
 fn fair_reserve(pool: Int, delays: [Int], for_replies: Int, keeping: fn(Int) -> Model) -> Int {
   for speakers in 0..=delays.size {
     reserve = min(for_replies + delays.sorted().last_items(speakers).sum(), pool)
@@ -533,13 +533,19 @@ fn Model.share_out(edit self, yielder: Int?) {
   pool = @interpretation.remaining + @unused
   delays = @asks.map(ask => @delay_of(ask.speaker))
   for_replies = @replies_to_come() * @longest_delay()
-  sized = fair_reserve(pool, delays, for_replies, kept => @keeping(kept, yielder))
-  is_fixed = @plan.rules.interpretation.reserve_seconds is not none
-  self = @keeping(if is_fixed { max(sized, @interpretation.remaining) } else { sized }, yielder)
+  self = @keeping(fair_reserve(pool, delays, for_replies, kept => @keeping(kept, yielder)), yielder)
 }
 
-// Keeps `reserve` for interpretation, and offers the rest in two rounds.
-fn Model.keeping(self, reserve: Int, yielder: Int?) -> Model {
+// Keeps `wanted` for interpretation, or all of a fixed reserve if that's more, and offers the rest
+// in two rounds.
+fn Model.keeping(self, wanted: Int, yielder: Int?) -> Model {
+  is_fixed = @plan.rules.interpretation.reserve_seconds is not none
+  reserve = if is_fixed and wanted < @interpretation.remaining {
+    @interpretation.remaining
+  } else {
+    wanted
+  }
+
   var next = copy self
   next.unused += next.interpretation.remaining - reserve
   next.interpretation.remaining = reserve

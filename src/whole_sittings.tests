@@ -3,7 +3,7 @@ import ./events { Event }
 import ./generated { Crowd, Setup, Short, Step }
 import ./plan { Count, Floor, Plan, Positive, Replies }
 import ./report { Report, Turn }
-import ./samples { raised_hand, spoke }
+import ./samples { raised_hand, spoke, yielded }
 import ./sitting { Sitting }
 
 // Passes `check` the sitting at its opening, and after each step.
@@ -315,6 +315,36 @@ test "no listed speech loses a second, or its interpretation, to a request that 
   plan = crowd.plan()
   play_events(plan, steps, (before, _, after) => {
     expect_nothing_lost_to_waiting(plan, before, after)
+  })
+}
+
+// The house frees no time while anyone waits for interpretation.
+fn expect_interpretation_paid_first(before: Report, after: Report) {
+  waiting = after.running_order.flat_map(debate => debate.waiting)
+  if waiting.any(wait => wait.lacks == :interpretation_time) {
+    expect after.unused == 0
+    for at, group in after.groups { expect group.remaining <= before.groups[at].remaining }
+  }
+}
+
+test "no group gains from a closing or a yield to the house while anyone lacks interpretation" (
+  crowd: Crowd,
+  steps: List<Step>,
+) {
+  var plan = crowd.plan()
+  plan.rules.interpretation.reserve_seconds = each(none, 0, 15, 30, 60)
+  plan.length_seconds += 60
+  play(plan, steps, sitting => {
+    if sitting.is_over() { return }
+
+    before = Report(sitting)
+    giver = before.groups[before.groups.size - 1]
+    gifts = [1, 5, 25].filter(seconds => seconds <= giver.on_this_item)
+    for event in gifts.map(seconds => yielded(giver.name, seconds)) + [:closed] {
+      var freed = copy sitting
+      freed.apply(event)
+      expect_interpretation_paid_first(before, Report(freed))
+    }
   })
 }
 
