@@ -26,7 +26,7 @@ The owner has decided these ten.
 4. **A group's "own remaining time" is its time in the whole sitting.** An overrun empties the group's later items before anyone else pays.
 5. **A group keeps time that it has no speakers for, until the sitting ends.** It carries over to the group's next item, unless the group yields it or it pays for a floor turn. So a sitting can end with most of its time unused, while another group's speakers were cut.
 6. **A speech that runs past the end of the sitting is refused,** with the most that can be recorded, since the seconds couldn't add up otherwise.
-7. **A reserve that the staff fixed lasts for the whole sitting.** A closing or a yield never makes what's left of it smaller, even after it has grown. It's made larger when the size that the library works out, as if it weren't fixed, is more than it has left. That size can be too small for the list if many brief requests have passed a long one that waits, and it then takes a larger yield to end a wait for interpretation. Interpretation draws on it, and so does an overrun, last of all. After the last item, what's left is unused.
+7. **A reserve that the staff fixed lasts for the whole sitting.** A closing or a yield never makes what's left of it smaller, even after it has grown. It's made larger when what it has left doesn't meet the rule for the reserve's size, which is judged by the list that the reserve really gives. Interpretation draws on it, and so does an overrun, last of all. After the last item, what's left is unused.
 8. **Freed time makes up for an overrun last.** It's shared by seats in two rounds. In the first, each group's shortfall counts for less by its overrun, down to zero. What's left goes to the rest of the shortfalls, so none lies unused while a group is short. The yielder gets nothing in either round. A group's overrun is the total of the seconds that its members have spoken past their turns so far, in speeches, replies and floor turns, whoever's time paid for them. A turn is as long as the running order gave it just before the speech. Nothing reduces the total, not even an early finish or getting the time back.
 9. **No request can be added during the sitting.** A late speaker can only raise a hand for a floor turn. Adding a request to the plan works the sitting out again from its opening, which can change every group's share, or refuse an event that was accepted before.
 10. **Listed speakers come before those who wait.** An item's order starts as the plan's. At each accepted event, before it takes effect, the current item's waiting requests move behind its listed speeches, and otherwise keep their order. One with only a floor turn counts as waiting. That order decides seconds, interpretation, a group's speaking order, floor turns, withdrawals and the waiting list. A later item keeps the plan's order until it opens.

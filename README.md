@@ -74,7 +74,7 @@ floor turn counts as waiting.
 have first call on interpretation, so **granting a reply can cost a speaker their turn,** even in another
 group that has time. A later item's list can change until it opens. A yield to the house mends a wait
 for interpretation, since that reserve is topped up first. Yield at least the seconds of interpretation
-that are missing. If you set `reserve_seconds`, it can take more.
+that are missing.
 
 ## The library
 

@@ -191,13 +191,15 @@ pub fn share_out(
     queue.filter_map(bid => if bid.purpose == :floor { none } else { Int(bid.speaker.delay) })
   })
 
+  // Each size is judged by the list that it would really give, so never by less than is kept.
+  is_fixed = plan.rules.interpretation.reserve_seconds is not none
+  kept = if is_fixed { ledger.interpretation.left } else { 0 }
   sized = size_reserve(plan, pool, delays, open_replies, reserve => {
-    speakers_listed(plan, top_up(plan, ledger, item, needs, overruns, reserve), item, queues)
+    shared = top_up(plan, ledger, item, needs, overruns, max(reserve, kept))
+    speakers_listed(plan, shared, item, queues)
   })
 
-  is_fixed = plan.rules.interpretation.reserve_seconds is not none
-  interpretation = if is_fixed { max(sized, ledger.interpretation.left) } else { sized }
-  top_up(plan, ledger, item, needs, overruns, interpretation)
+  top_up(plan, ledger, item, needs, overruns, max(sized, kept))
 }
 
 fn top_up(

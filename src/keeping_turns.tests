@@ -171,7 +171,7 @@ test "one more brief request doesn't make the reserve so large that it silences 
   expect waiting(report) == plan.requests[3..].map(asked => "{asked.speaker} lacks speaking_time")
 }
 
-// Abe waits for 20 more seconds, so the brief requests pass him and take all of the reserve.
+// Red is 20 seconds short of listing Abe, so the brief requests pass him and take all the reserve.
 fn plan_with_fixed_reserve() -> Plan {
   requests = [asks("Abe", 180)] + brief_requests(8, 10) + [asks("Ben", 60)]
   var plan = plan_of(380, requests, delay: 10)
