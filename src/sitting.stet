@@ -266,6 +266,9 @@ fn Sitting.yield_time(edit self, gift: Yield) {
   @ledger.release(giver, @item, gift.seconds)
   prove @ledger.accounts.map(account => account.by_item[@item])
     == kept_after(old self, giver, gift.seconds)
+  spec kept = kept_after(old self, giver, gift.seconds)
+  prove budget.needs_of(@queues[@item], kept, giver)
+    == budget.needs_of((old @queues)[@item], kept, giver)
   match receiver {
     some(group) => @ledger.grant(group, @item, gift.seconds)
     none => @share_out(yielder: giver)
@@ -290,7 +293,14 @@ fn Sitting.close_item(edit self) {
 
 // This item's queue, with the requests that wait behind the listed speeches. An accepted event puts
 // it in this order before it takes effect, so that they get only what the listed speeches leave.
-fn Sitting.listed_first(self) -> List<Bid> { @lineup().listed_first(@queues[@item]) }
+fn Sitting.listed_first(self) -> List<Bid> {
+  claim is_permutation(result, @queues[@item])
+  claim every group: Int {
+    slots.asked_by(result, group) == slots.asked_by(@queues[@item], group)
+  }
+
+  @lineup().listed_first(@queues[@item])
+}
 
 fn Sitting.share_out(edit self, yielder: Size?) {
   @ledger =
@@ -314,8 +324,12 @@ spec fn Sitting.turn_of(self, name: Str) -> Slot? {
   if @item == @queues.size { none } else { @next_slot_of(try @roster.speaker(name), @lineup()) }
 }
 
+// `lineup` is this item's.
 fn Sitting.next_slot_of(self, speaker: Speaker, lineup: Lineup) -> Slot? {
-  proved require @item < @queues.size and lineup == @lineup()
+  proved require @item < @queues.size
+  proved require every slot in lineup.slots {
+    slots.answers(slot, @queues[@item]) and slot.bid.purpose != :floor
+  }
 
   claim if result is some(slot) { slot.bid.speaker == speaker and @is_asked_for(slot) }
 

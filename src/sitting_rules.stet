@@ -13,7 +13,8 @@ spec fn is_after_speech(before: Sitting, after: Sitting, name: Str, seconds: Pos
     })
     and is_floor_turn_counted(before, after, slot, seconds)
     and is_overrun_counted(before.overruns, after.overruns, slot, seconds)
-    and after.queues == before.queues_without(slot.position)
+    and before.listed_first().find(before.queues[before.item][slot.position]) is some(position)
+    and after.queues == before.queues_with(before.listed_first().without(position))
     and after.replies_granted == before.replies_granted
 }
 
@@ -29,8 +30,12 @@ spec fn Sitting.is_by(self, bid: Bid, name: Str) -> Bool {
   bid.speaker.is_in(@plan) and @plan.members[bid.speaker.member].name == name
 }
 
+spec fn Sitting.queues_with(self, current: [Bid]) -> [[Bid]] {
+  @queues.with_item_at(@item, current)
+}
+
 spec fn Sitting.queues_without(self, position: Int) -> [[Bid]] {
-  @queues.with_item_at(@item, @queues[@item].without(position))
+  @queues_with(@queues[@item].without(position))
 }
 
 // What `seconds` of speech in `slot`, and a wait of `delay`, do to the ledger.
@@ -127,9 +132,9 @@ spec fn is_overrun_counted(before: [Int], after: [Int], slot: Slot, seconds: Int
 
 // One of the member's requests, replies or hands is dropped, and no time moves.
 spec fn is_after_withdrawal(before: Sitting, after: Sitting, name: Str) -> Bool {
-  after.ledger == before.ledger and any position, bid in before.queues[before.item] {
+  after.ledger == before.ledger and any position, bid in before.listed_first() {
     before.is_by(bid, name)
-      and after.queues == before.queues_without(position)
+      and after.queues == before.queues_with(before.listed_first().without(position))
       and after.replies_granted
         == before.replies_granted - (if bid.purpose == :reply { 1 } else { 0 })
   }
@@ -142,7 +147,7 @@ spec fn is_after_grant(before: Sitting, after: Sitting, name: Str) -> Bool {
     and any position, bid in after.queues[after.item] {
       bid.purpose == :reply
         and after.is_by(bid, name)
-        and after.queues_without(position) == before.queues
+        and after.queues_without(position) == before.queues_with(before.listed_first())
     }
 }
 
@@ -153,12 +158,13 @@ spec fn is_after_hand(before: Sitting, after: Sitting, name: Str) -> Bool {
     and after.queues[after.item].last() is some(bid)
     and bid.purpose == :floor
     and after.is_by(bid, name)
-    and after.queues_without(after.queues[after.item].size - 1) == before.queues
+    and after.queues_without(after.queues[after.item].size - 1)
+      == before.queues_with(before.listed_first())
 }
 
 // Only time on the current item moves, and the reserve for replies is left alone.
 spec fn is_after_yield(before: Sitting, after: Sitting, gift: Yield) -> Bool {
-  after.queues == before.queues
+  after.queues == before.queues_with(before.listed_first())
     and after.replies_granted == before.replies_granted
     and before.ledger.differs_only_on(after.ledger, before.item)
     and after.ledger.replies == before.ledger.replies

@@ -29,16 +29,38 @@ pub fn Lineup.add_floor_turns(edit self, turns: [Slot]) {
   @slots.extend(turns)
 }
 
+// Says that everything in `queue` either has a slot or waits.
+pub spec fn Lineup.divides(self, queue: [Bid]) -> Bool {
+  is_permutation(@slots.map(slot => slot.bid) + @waiting.map(wait => wait.bid), queue)
+}
+
+// The requests and hands.
+spec fn requests_in(bids: [Bid]) -> [Bid] { bids.filter(bid => bid.purpose != :reply) }
+
 // Returns the queue that this was filled from, with the requests that wait behind the listed
 // speeches. Replies stay at the front, whether they wait or not.
 pub fn Lineup.listed_first(self, queue: [Bid]) -> List<Bid> {
+  proved require @divides(queue)
+
+  claim is_permutation(result, queue)
+  claim result
+    == queue.filter(bid => bid.purpose == :reply)
+      + requests_in(@slots.map(slot => slot.bid))
+      + requests_in(@waiting.map(wait => wait.bid))
+
   var moved = queue.filter(bid => bid.purpose == :reply)
   moved.reserve(queue.size)
-  for slot in @slots {
+  spec replies = moved
+  for at, slot in @slots {
+    invariant moved == replies + requests_in(@slots[..at].map(done => done.bid))
+
     if slot.bid.purpose != :reply { moved.push(slot.bid) }
   }
 
-  for wait in @waiting {
+  spec listed = moved
+  for at, wait in @waiting {
+    invariant moved == listed + requests_in(@waiting[..at].map(done => done.bid))
+
     if wait.bid.purpose != :reply { moved.push(wait.bid) }
   }
 
@@ -251,7 +273,7 @@ fn Funds.add_item(edit self, ledger: Ledger, item: Size) {
 // also waits if there's no time to interpret it, since its group can't be made to pay for that. A
 // raised hand always waits here.
 pub fn fill(queue: [Bid], edit funds: Funds, shortest: Positive) -> Lineup {
-  claim result.slots.size + result.waiting.size == queue.size
+  claim result.slots.size + result.waiting.size == queue.size and result.divides(queue)
   claim every slot in result.slots {
     min(slot.bid.seconds, shortest) <= slot.seconds <= slot.bid.seconds
   }
