@@ -268,6 +268,29 @@ fn Funds.add_item(edit self, ledger: Ledger, item: Size) {
   for group, seconds in ledger.time_on(item) { @by_group[group] += seconds }
 }
 
+spec fn ahead_of(position: Int, slots: [Slot]) -> [Slot] {
+  slots.filter(slot => slot.position < position)
+}
+
+spec fn Funds.left_after(self, slots: [Slot], group: Int) -> Int {
+  (@by_group.get(group) else 0) - promised_to(slots, group)
+}
+
+// Says that a speech is cut, or waits, only for lack of what the turns ahead of it in the queue
+// leave of `funds`. So it loses nothing to a request that's behind it.
+spec fn Lineup.is_filled_in_order(self, funds: Funds, shortest: Int) -> Bool {
+  (every slot in @slots {
+    left = funds.left_after(ahead_of(slot.position, @slots), slot.bid.speaker.group)
+    slot.bid.purpose != :speech or slot.seconds == min(slot.bid.seconds, left)
+  })
+    and every wait in @waiting {
+      ahead = ahead_of(wait.position, @slots)
+      wait.bid.purpose != :speech
+        or funds.left_after(ahead, wait.bid.speaker.group) < min(wait.bid.seconds, shortest)
+        or funds.interpretation - delays(ahead) < wait.bid.speaker.delay
+    }
+}
+
 // Gives each request in turn what it asks for, or what its group has left. A reply draws on the
 // reserve for replies instead. A speech is never cut to less than `shortest`, and waits instead. It
 // also waits if there's no time to interpret it, since its group can't be made to pay for that. A
@@ -281,6 +304,7 @@ pub fn fill(queue: [Bid], edit funds: Funds, shortest: Positive) -> Lineup {
   claim every slot in result.slots { answers(slot, queue) and slot.bid.purpose != :floor }
   claim every wait in result.waiting { is_from(wait, queue) }
   claim last_words(result.slots) <= queue.count(bid => bid.last_word)
+  claim result.is_filled_in_order(old funds, shortest)
 
   // A group is promised exactly what leaves its funds, and no more than it has.
   claim funds.by_group.size == (old funds).by_group.size
@@ -297,6 +321,19 @@ pub fn fill(queue: [Bid], edit funds: Funds, shortest: Positive) -> Lineup {
 
   var lineup = Lineup {}
   for position, bid in queue {
+    invariant every slot in lineup.slots { slot.position < position }
+    invariant every wait in lineup.waiting { wait.position < position }
+    invariant lineup.divides(queue[..position])
+    invariant funds.by_group.size == (old funds).by_group.size
+    invariant every group, had in (old funds).by_group {
+      promised_to(lineup.slots, group) == had - funds.by_group[group]
+    }
+
+    invariant delays(lineup.slots) == (old funds).interpretation - funds.interpretation
+    invariant lineup.is_filled_in_order(old funds, shortest)
+    invariant duration(lineup.slots) == (old funds).total() - funds.total()
+
+    prove ahead_of(position, lineup.slots) == lineup.slots
     available = match bid.purpose {
       :speech => funds.by_group[bid.speaker.group]
       :reply => funds.replies
@@ -319,7 +356,9 @@ pub fn fill(queue: [Bid], edit funds: Funds, shortest: Positive) -> Lineup {
         funds.by_group[bid.speaker.group] -= seconds
       }
 
+      spec earlier = lineup.slots
       lineup.slots.push(Slot { bid, position, seconds })
+      prove every at in 0..=position { ahead_of(at, lineup.slots) == ahead_of(at, earlier) }
     }
   }
 
