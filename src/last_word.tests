@@ -81,14 +81,13 @@ test "so is a later item's" {
   expect order(report, ahead: 1) == ["210: Gus 60", "270: Ben 60"]
 }
 
-test "a member's ordinary speech is heard before their last word, but withdrawn in the plan's order" {
+test "a member's ordinary speech is heard before their last word" {
   var plan = plan_a()
   plan.requests[2] = request("Ana", "One", 60)
   expect order(after(plan, [])) == ["0: Ana 60", "60: Ben 90", "150: Ana 120"]
 
   report = after(plan, [spoke("Ana", 60)])
   expect order(report) == ["60: Ben 90", "150: Ana 120"] and remaining(report)[0] == 120
-  expect order(after(plan, [withdrew("Ana")])) == ["0: Ana 60", "60: Ben 90"]
 }
 
 test "a last word follows the replies and the floor turns" {
@@ -149,4 +148,16 @@ test "the other speeches make way, so that no group speaks twice in a row" {
   ]
 
   expect order(after(plan, [])) == ["0: Ben 60", "60: Abe 60", "120: Bob 60", "180: Ana 60"]
+}
+
+test "a withdrawal drops a member's other request before their last word" {
+  var plan = plan_a()
+  plan.requests[2] = request("Ana", "One", 60)
+  expect order(after(plan, [withdrew("Ana")])) == ["0: Ben 90", "90: Ana 120"]
+
+  twice = after(plan, [withdrew("Ana"), withdrew("Ana")])
+  expect order(twice) == ["0: Ben 90"] and remaining(twice)[0] == 180
+
+  early = after(plan, [withdrew("Ana"), spoke("Ana", 120)])
+  expect order(early) == ["120: Ben 90"] and remaining(early)[0] == 60
 }
