@@ -130,10 +130,12 @@ spec fn is_overrun_counted(before: [Int], after: [Int], slot: Slot, seconds: Int
   }
 }
 
-// One of the member's requests, replies or hands is dropped, and no time moves.
+// One of the member's requests, replies or hands is dropped, and no time moves. It's their last
+// word only if that's all they have on this item.
 spec fn is_after_withdrawal(before: Sitting, after: Sitting, name: Str) -> Bool {
   after.ledger == before.ledger and any position, bid in before.listed_first() {
     before.is_by(bid, name)
+      and (not bid.last_word or after.queues[after.item].all(kept => not before.is_by(kept, name)))
       and after.queues == before.queues_with(before.listed_first().without(position))
       and after.replies_granted
         == before.replies_granted - (if bid.purpose == :reply { 1 } else { 0 })
