@@ -16,6 +16,7 @@ No question about the spec is open.
 11. A last word that's listed as a speech is the last turn of its item.
 12. Marking a request as the last word changes no group's opening share, and no turn's length in the opening list.
 13. On the current item, no listed speech loses a second, or its interpretation, to a request that was waiting.
+14. A withdrawal never drops a last word while its member has another request on the item.
 
 ## Other rules
 The owner has decided these ten.
@@ -37,7 +38,7 @@ These are the finer ones.
 - A plan is refused if the base allowances, the replies and a reserve that the staff fixed don't fit. A reserve that the library sizes takes at most what those leave.
 - Names must match exactly, and be unique among their kind. A member's language must be in the rules, and a member with none has no delay.
 - A group's requests get time in the item's order, and the last one may be cut. A later request that's brief enough to fit in full can pass one that waits.
-- A member may make several requests on one item. `spoke` is about their first turn in the running order. `withdrew` drops their pending reply if they have one, and otherwise their first request in the item's order, even if that's the last word, or their hand.
+- A member may make several requests on one item. `spoke` is about their first turn in the running order. `withdrew` drops their pending reply if they have one, and otherwise their first request in the item's order that isn't a last word, and otherwise their last word or their hand.
 - The chair may call anyone who has a turn on the current item, out of order too, but nobody who waits.
 - Each item starts with the largest group, and the turn then goes to the group that has waited longest. A group with more than half of the remaining speeches takes every other turn.
 - Replies stand outside that rotation, are heard in the order they were granted, and have first call on interpretation time. A reply's overrun is charged to the speaker's group. A withdrawn reply can be granted again.

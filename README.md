@@ -31,8 +31,10 @@ plan or an event is refused, 2 for a wrong argument or an unreadable file, and 3
 **A last word** is a request with `"last_word": true`, such as a rapporteur's, and a plan with two on
 one item is refused. It gets its time like any request, so it may be cut or wait. If it gets time, it's
 listed at the very end of its item, after the replies and floor turns too, as an ordinary `speech`. The
-other speeches are ordered so that no group speaks twice in a row if that can be avoided. `spoke`
-records the member's other turns first. Calling a last word out of order doesn't close the item.
+other speeches are ordered so that no group speaks twice in a row if that can be avoided. Calling a last
+word out of order doesn't close the item. An event can't name its turn: `spoke` records the member's
+other turns first, and `withdrew` drops their reply or their other request first. So to record an early
+last word, first withdraw the other request.
 
 **The events** are a line of JSON each, and are about the item that's being debated.
 

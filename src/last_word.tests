@@ -161,3 +161,13 @@ test "a withdrawal drops a member's other request before their last word" {
   early = after(plan, [withdrew("Ana"), spoke("Ana", 120)])
   expect order(early) == ["120: Ben 90"] and remaining(early)[0] == 60
 }
+
+test "so it does with a request that waits, and a reply goes before either" {
+  var plan = plan_of([last_word("Ana", "One", 180), request("Ana", "One", 90)])
+  plan.length_seconds += 60
+  plan.rules.replies.per_item = 1
+  for (withdrawals, waiting) in [(1, 1), (2, 0)] {
+    report = after(plan, [granted_reply("Ana")] + List.filled(withdrawals, withdrew("Ana")))
+    expect order(report) == ["0: Ana 180"] and report.running_order[0].waiting.size == waiting
+  }
+}

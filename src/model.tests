@@ -398,7 +398,9 @@ fn Model.apply(edit self, event: Event) {
     } else if @hands.find(mention.speaker) is some(hand) {
       _ = @hands.remove(hand)
     } else {
-      _ = @asks.remove(@find_ask(mention.speaker, :speech) else panic("it's accepted"))
+      own = numbers(@asks.size)
+        .filter(at => @asks[at].item == @item and @asks[at].speaker == mention.speaker)
+      _ = @asks.remove(own.min_by(at => (@asks[at].last_word, at)) else panic("it's accepted"))
     }
     :granted_reply(mention) => {
       seconds = @plan.rules.replies.seconds

@@ -220,7 +220,9 @@ fn Sitting.withdraw(edit self, name: Str) {
 
   speaker = @speaker(name)
   var queue = @listed_first()
-  position = queue.find_where(bid => bid.speaker == speaker) else fail Refusal.no_request(name)
+  position = queue.find_where(bid => bid.speaker == speaker and not bid.last_word)
+    else queue.find_where(bid => bid.speaker == speaker)
+    else fail Refusal.no_request(name)
   if queue.remove(position).purpose == :reply { @replies_granted -= 1 }
   @queues[@item] = queue
 }
