@@ -4,6 +4,7 @@ import json
 import os
 import subprocess
 import tempfile
+from collections import Counter
 
 GROUPS, ITEMS, MEMBERS, LANGUAGES = 12, 40, 750, 24
 
@@ -127,3 +128,30 @@ assert [sorted(turns) for turns in listed(marked)] == [sorted(turns) for turns i
 *others, last_word = marked["running_order"][0]["turns"]
 speeches = [{"event": "spoke", "speaker": turn["speaker"], "seconds": turn["seconds"]} for turn in others]
 assert report_after(hands + speeches)["running_order"][0]["turns"] == [last_word]
+
+# The largest plan whose reserve allows for the fewest speakers, and one that's far larger. The first
+# item closes, and then a group keeps yielding to the house. The fixed reserve starts far too small.
+for size in (1_000, 30_000):
+    plan["length_seconds"] = 100 * size
+    plan["agenda"] = plan["agenda"][:2]
+    plan["requests"] = [
+        {"speaker": f"m{n % MEMBERS}", "item": "i1", "seconds": 10 if n % 5 else 600} for n in range(size)
+    ]
+    plan["rules"] = {"interpretation": {**plan["rules"]["interpretation"], "reserve_seconds": size}}
+    plan_file = tempfile.NamedTemporaryFile("w")
+    json.dump(plan, plan_file)
+    plan_file.flush()
+
+    gift = {"event": "yielded", "group": f"g{GROUPS - 1}", "seconds": size // 10}
+    before = report_after([{"event": "closed"}])
+    after = report_after([{"event": "closed"}] + [gift] * 100)
+    lacks = [{wait["lacks"] for wait in each["running_order"][0]["waiting"]} for each in (before, after)]
+    assert "interpretation_time" in lacks[0] and lacks[1] == {"speaking_time"}
+
+    # No other group's listed speaker has lost a second.
+    lost = Counter()
+    for sign, report in ((1, before), (-1, after)):
+        for turn in report["running_order"][0]["turns"]:
+            if turn["group"] != gift["group"]:
+                lost[turn["speaker"]] += sign * turn["seconds"]
+    assert max(lost.values()) <= 0
