@@ -158,6 +158,7 @@ fn Sitting.record_speech(edit self, name: Str, seconds: Positive) {
 
   // If the member made the same request twice, the first of them has the earlier turn.
   var queue = lineup.listed_first(@queues[@item])
+  prove queue == @listed_first() and @turn_of(name) == slot
   _ = queue.remove(queue.find(@queues[@item][slot.position]) else panic("no request was dropped"))
 
   if slot.bid.purpose == :floor {
@@ -234,8 +235,9 @@ fn Sitting.grant_reply(edit self, name: Str) {
   rules = @plan.rules.replies
   if @replies_granted >= rules.per_item { fail Refusal.no_replies_left }
 
-  // Replies are at the front of the queue, so they have first call on interpretation.
   @queues[@item] = @listed_first()
+
+  // Replies are at the front of the queue, so they have first call on interpretation.
   position = @queues[@item].count(bid => bid.purpose == :reply)
   @queues[@item].insert(position, Bid { speaker, seconds: rules.seconds, purpose: :reply })
   @replies_granted += 1
@@ -266,9 +268,8 @@ fn Sitting.yield_time(edit self, gift: Yield) {
 
   @queues[@item] = @listed_first()
   @ledger.release(giver, @item, gift.seconds)
-  prove @ledger.accounts.map(account => account.by_item[@item])
-    == kept_after(old self, giver, gift.seconds)
   spec kept = kept_after(old self, giver, gift.seconds)
+  prove @ledger.accounts.map(account => account.by_item[@item]) == kept
   prove budget.needs_of(@queues[@item], kept, giver)
     == budget.needs_of((old @queues)[@item], kept, giver)
   match receiver {
@@ -297,6 +298,7 @@ fn Sitting.close_item(edit self) {
 // it in this order before it takes effect, so that they get only what the listed speeches leave.
 fn Sitting.listed_first(self) -> List<Bid> {
   claim is_permutation(result, @queues[@item])
+  claim @lineup().is_listed_first(@queues[@item], result)
   claim every group: Int {
     slots.asked_by(result, group) == slots.asked_by(@queues[@item], group)
   }

@@ -37,16 +37,20 @@ pub spec fn Lineup.divides(self, queue: [Bid]) -> Bool {
 // The requests and hands.
 spec fn requests_in(bids: [Bid]) -> [Bid] { bids.filter(bid => bid.purpose != :reply) }
 
+// Says that `moved` has the replies in `queue`, then the listed speeches, and then the rest.
+pub spec fn Lineup.is_listed_first(self, queue: [Bid], moved: [Bid]) -> Bool {
+  moved
+    == queue.filter(bid => bid.purpose == :reply)
+      + requests_in(@slots.map(slot => slot.bid))
+      + requests_in(@waiting.map(wait => wait.bid))
+}
+
 // Returns the queue that this was filled from, with the requests that wait behind the listed
 // speeches. Replies stay at the front, whether they wait or not.
 pub fn Lineup.listed_first(self, queue: [Bid]) -> List<Bid> {
   proved require @divides(queue)
 
-  claim is_permutation(result, queue)
-  claim result
-    == queue.filter(bid => bid.purpose == :reply)
-      + requests_in(@slots.map(slot => slot.bid))
-      + requests_in(@waiting.map(wait => wait.bid))
+  claim is_permutation(result, queue) and @is_listed_first(queue, result)
 
   var moved = queue.filter(bid => bid.purpose == :reply)
   moved.reserve(queue.size)
