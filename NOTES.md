@@ -45,7 +45,7 @@ These are the finer ones.
 - A later item's list counts on the time that each group won't need on the earlier ones, so it can change even if everyone keeps to time. A group that gains time may use it for someone who waited, and then have less for a speaker who was listed later.
 - A group can yield only time that it has on the current item.
 - Closing an item drops its unheard requests, replies and hands, and frees the reply time that it didn't use.
-- The reserve for interpretation covers the listed speakers, one more from each group, and every reply that can still be granted. It allows for the longest delays, and for no more speakers than have asked. Of the numbers of speakers that meet this rule, it allows for the fewest, though in a plan of over 1,000 requests it may allow for more. If it runs out, unused time pays.
+- The reserve for interpretation covers the listed speakers, one more from each group, and every reply that can still be granted. It allows for the longest delays, and for no more speakers than have asked. Of the numbers of speakers that meet this rule, it allows for the fewest, though in a plan of over 1,000 requests, counting those that were heard or dropped, it may allow for more. If it runs out, unused time pays.
 - When an item closes or a group yields to the house, that reserve is sized again, now by the requests' real delays, though a fixed one can only grow. Then unused time goes, in the two rounds, to the groups that are short on the current item, up to what they've asked for, and not to the yielder. So they may get more or less than was yielded.
 - An overrun, in a floor turn too, takes a group's time from the current item first, and then in the order of the agenda, whichever group is paying.
 - A reply is cut, or waits, like a speech if an overrun has taken its reserve.
@@ -64,7 +64,7 @@ These are for floor turns.
 - Turns are handed out one at a time, to candidates who could be paid for in full after the earlier ones. Each goes to the first such candidate of the group with the lowest count per seat, compared exactly, and on a tie to the group that's first in the plan.
 - A group's count is its overrun, plus the seconds spoken within its floor turns in this sitting, plus the seconds of its floor turns just handed out. Delays don't count.
 - Floor turns come after the current item's speeches and replies but before its last word, stand outside the rotation, and are worked out afresh after every event. Later items show none.
-- Time moves only when a floor turn is spoken, from the spare time as it then stands, even out of order. Seconds past the turn are an ordinary overrun, paid afterwards.
+- Time moves only when a floor turn is spoken, from the spare time as it then stands, even out of order. Seconds past the turn are an ordinary overrun, paid afterwards, so they can cut a listed speech like any other overrun.
 
 These are for the last word.
 

@@ -107,6 +107,11 @@ These are proved of the library, for every call that returns. The rules for even
 - **A last word** that's listed as a speech is the last turn of its item, on later items too, and
   `spoke` never records it while its speaker has another turn on that item. That the report copies this
   order is only tested, and so is that marking a request changes no opening share or turn's length.
+- **Listed speakers.** Each accepted event but a closing moves the current item's waiting requests
+  behind its listed speeches, and drops none but the one that was heard or withdrawn. A speech is cut,
+  or waits, only for lack of what the turns ahead of it in that order leave. So a request that was
+  waiting gets no seconds or interpretation ahead of one that was listed. That the move alone changes
+  no turn is only tested, and so is that a yield to the house keeps enough to interpret those listed.
 - **Accepting a plan.** A plan is accepted just if it has a group and an item, no group, item or member
   is listed twice, every name that it uses is listed, no item has two last words, and the base
   allowances, the replies and a fixed reserve fit the sitting.
@@ -132,7 +137,8 @@ These are proved of the library, for every call that returns. The rules for even
   delay. If it keeps to time, there's still time for every listed speech and reply, with its delay, by
   the item that it's on. Seconds past the turn are paid and counted as an overrun. That the list
   stays exactly as it was is only tested, and so is how the other groups divide their part.
-- **A withdrawal, a raised hand or a grant of reply** moves no time. That a hand changes no listed
+- **A withdrawal, a raised hand or a grant of reply** moves no time. A withdrawal drops a last word
+  only if its member has no reply and no other request on the item. That a hand changes no listed
   turn, and doesn't count when a reserve is next sized, is only tested.
 - **A yield.** The giver loses exactly those seconds, and a named group gains exactly those.
 - **A closing.** Each group's time goes to its own next item, and the reserve for replies keeps what
@@ -153,16 +159,20 @@ requests was heard or withdrawn, and the reason that's given for a refusal.
 limits. At the opening, it holds at most the longest delay for every reply and every request. If
 there's time, it holds at least that delay for every reply and for one speaker per group, or per request
 if there are fewer. After a closing or a yield to the house, the proofs allow any size that takes
-nothing from a group or from a fixed reserve. So it's only tested that a reserve grows when it should.
+nothing from a group or from a fixed reserve. So it's only tested that a reserve grows when it should,
+and that it allows for the fewest speakers.
 
 What's only tested is compared with [a plain model](src/model.tests) of the rules, after each event of
 generated sittings with up to five groups and five items. That covers the whole report, each group's
 time on each item, who gets the odd seconds, and each refusal. The same sittings test that no other
 order alternates better, and that the current item's list stays as it is while everyone keeps to time.
+Crowded ones test that no report shows a listed speech losing to a request that was waiting, and that
+no group gains from a closing or a yield to the house while anyone lacks interpretation.
 Examples alone test the reasons for refusing a plan, that the opening shares don't depend on the
-members' languages, that a yield gives a speaker their lost turn back, the command's input and output,
+members' languages, that a yield ends a wait for interpretation, the command's input and output,
 and that another program can add the library.
 
 That nothing overflows or reads out of range is checked at run time, and tested with the largest
 numbers. A sitting with 30,000 requests and over 5,000 events runs in about a second.
 Each floor turn that's heard works out every item's list, so 30,000 of those add about five seconds.
+With 1,000 requests, finding the fewest speakers takes about 3 ms at each closing or yield to the house.
