@@ -1,9 +1,8 @@
 // What time a closing or a yield to the house frees, and who gets it.
-import ./events { Event }
+import ./helpers { after }
 import ./plan { Group, Item, Member, Plan, Replies }
 import ./report { Report }
 import ./samples { granted_reply, request, spoke, yielded }
-import ./sitting { Sitting }
 
 // Red and Blue have equal seats, and the items One and Two have equal weights.
 fn even_plan(length_seconds: Int) -> Plan {
@@ -17,12 +16,6 @@ fn even_plan(length_seconds: Int) -> Plan {
       Member { name: "Ben", group: "Blue" },
     ],
   }
-}
-
-fn after(plan: Plan, events: [Event]) -> Report {
-  var sitting = Sitting(plan)
-  for event in events { sitting.apply(event) }
-  Report(sitting)
 }
 
 // Each group's time on the current item, and then the unused time.

@@ -1,5 +1,5 @@
 // Listed speakers keep their turns, as a report shows it.
-import ./events { Event }
+import ./helpers { after, order, remaining, waiting }
 import ./plan { Floor, Group, Item, Member, Plan, Request }
 import ./report { Report }
 import ./samples { granted_reply, last_word, raised_hand, request, spoke, withdrew, yielded }
@@ -31,26 +31,6 @@ fn plan_of(length_seconds: Int, requests: [Request], delay: Int = 0) -> Plan {
   plan
 }
 
-fn after(plan: Plan, events: [Event]) -> Report {
-  var sitting = Sitting(plan)
-  for event in events { sitting.apply(event) }
-  Report(sitting)
-}
-
-// The current item's turns, each with its start.
-fn order(report: Report) -> List<Text> {
-  report.running_order[0].turns.map(turn => {
-    "{turn.starts_at}: {turn.speaker} {turn.seconds}"
-      + if turn.purpose == :speech { "" } else { " {turn.purpose.name}" }
-  })
-}
-
-fn waiting(report: Report) -> List<Text> {
-  report.running_order[0].waiting.map(wait => "{wait.speaker} lacks {wait.lacks.name}")
-}
-
-fn remaining(report: Report) -> List<Int> { report.groups.map(group => group.remaining) }
-
 test "one group's overrun doesn't silence another group" {
   requests = [asks("Ana", 120), asks("Abe", 180)] + brief_requests(5, 10) + [asks("Ben", 60)]
   plan = plan_of(960, requests, delay: 10)
@@ -58,7 +38,7 @@ test "one group's overrun doesn't silence another group" {
 
   report = after(plan, [spoke("Ana", 245)])
   expect order(report) == ["255: Ben 60", "325: A1 10", "345: A2 10", "365: A3 10", "385: A4 10"]
-  expect waiting(report) == ["Abe lacks speaking_time", "A5 lacks interpretation_time"]
+  expect waiting(report) == ["Abe 180 lacks speaking_time", "A5 10 lacks interpretation_time"]
   expect remaining(report) == [55, 300, 300] and report.interpretation.remaining == 50
 }
 
@@ -69,11 +49,11 @@ fn plan_where_al_waits(ana: Request = asks("Ana", 50)) -> Plan {
 
 test "an early finish doesn't take away a listed last word, and nor does a gift" {
   plan = plan_where_al_waits(last_word("Ana", "One", 50))
-  expect waiting(after(plan, [])) == ["Al lacks speaking_time"]
+  expect waiting(after(plan, [])) == ["Al 120 lacks speaking_time"]
 
   report = after(plan, [spoke("Abe", 120)])
   expect order(report) == ["120: Ben 90", "210: Ana 50"]
-  expect waiting(report) == ["Al lacks speaking_time"] and remaining(report)[0] == 60
+  expect waiting(report) == ["Al 120 lacks speaking_time"] and remaining(report)[0] == 60
   expect order(after(plan, [spoke("Abe", 120), yielded("Blue", 50, to: "Red")]))
     == ["120: Ben 90", "210: Al 60", "270: Ana 50"]
 }
@@ -96,7 +76,7 @@ fn plan_with_long_delay() -> Plan {
 test "too small a yield doesn't give the listed speakers' interpretation to someone who waits" {
   report = after(plan_with_long_delay(), [yielded("Red", 5)])
   expect order(report) == ["0: Ben 60", "70: Gus 60"] and report.interpretation.remaining == 30
-  expect waiting(report) == ["Ana lacks interpretation_time"]
+  expect waiting(report) == ["Ana 60 lacks interpretation_time"]
   expect order(after(plan_with_long_delay(), [yielded("Red", 25)]))
     == ["0: Ana 60", "90: Ben 60", "160: Gus 60"]
 }
@@ -112,7 +92,7 @@ test "a floor turn doesn't count as being listed" {
 test "a withdrawal drops a member's listed request before one that waits" {
   plan = plan_of(540, [asks("Abe", 130), asks("Ana", 120), asks("Ana", 50)])
   report = after(plan, [withdrew("Ana")])
-  expect order(report) == ["0: Abe 130"] and waiting(report) == ["Ana lacks speaking_time"]
+  expect order(report) == ["0: Abe 130"] and waiting(report) == ["Ana 120 lacks speaking_time"]
 }
 
 test "a raised hand moves those who wait too, but an event that's refused doesn't" {
@@ -132,11 +112,11 @@ test "a raised hand moves those who wait too, but an event that's refused doesn'
       yielded("Red", 999),
     )
   ) fails _
-  expect waiting(Report(sitting)) == ["Ana lacks interpretation_time"]
+  expect waiting(Report(sitting)) == ["Ana 60 lacks interpretation_time"]
 
   // Ana is now behind Abe, who has all of Red's time.
   sitting.apply(raised_hand("Al"))
-  expect waiting(Report(sitting)) == ["Ana lacks speaking_time", "Al lacks floor_turn"]
+  expect waiting(Report(sitting)) == ["Ana 60 lacks speaking_time", "Al 600 floor lacks floor_turn"]
 }
 
 test "a later item keeps the plan's order until it opens" {
@@ -144,7 +124,7 @@ test "a later item keeps the plan's order until it opens" {
   plan.agenda.insert(0, Item { title: "Zero" })
   plan.requests.push(request("Abe", "Zero", 180))
   expect after(plan, []).running_order[1].waiting.map(wait => wait.speaker) == ["Al"]
-  expect waiting(after(plan, [spoke("Abe", 170), :closed])) == ["Ana lacks speaking_time"]
+  expect waiting(after(plan, [spoke("Abe", 170), :closed])) == ["Ana 50 lacks speaking_time"]
 }
 
 test "a reply still has first call on interpretation, and can cost a speaker their turn" {
@@ -153,7 +133,7 @@ test "a reply still has first call on interpretation, and can cost a speaker the
   plan.rules.replies.per_item = 1
   report = after(plan, [granted_reply("Ben")])
   expect order(report) == ["0: Ben 60 reply", "70: Ana 60", "140: Ben 60"]
-  expect waiting(report) == ["Gus lacks interpretation_time"]
+  expect waiting(report) == ["Gus 60 lacks interpretation_time"]
 }
 
 fn plan_with_long_speeches(brief: Int) -> Plan {
@@ -168,7 +148,8 @@ test "one more brief request doesn't make the reserve so large that it silences 
   report = after(plan, [])
   expect report.interpretation.remaining == 60 and remaining(report) == [180, 180, 180]
   expect order(report) == ["0: Ana 180", "190: Ben 180", "380: Gus 180"]
-  expect waiting(report) == plan.requests[3..].map(asked => "{asked.speaker} lacks speaking_time")
+  expect waiting(report)
+    == plan.requests[3..].map(asked => "{asked.speaker} 30 lacks speaking_time")
 }
 
 // Red is 20 seconds short of listing Abe, so the brief requests pass him and take all the reserve.
@@ -181,14 +162,14 @@ fn plan_with_fixed_reserve() -> Plan {
 }
 
 test "yielding the missing seconds to the house ends a wait for interpretation" {
-  lacking: List<Text> = ["Abe lacks speaking_time", "Ben lacks interpretation_time"]
+  lacking: List<Text> = ["Abe 180 lacks speaking_time", "Ben 60 lacks interpretation_time"]
   expect waiting(after(plan_with_fixed_reserve(), [])) == lacking
 
   report = after(plan_with_fixed_reserve(), [yielded("Green", 10)])
   expect report.interpretation.remaining == 90 and remaining(report) == [100, 100, 90]
   expect order(report)
     == ["0: A1 10", "20: Ben 60"] + List.filled_by(7, at => "{90 + at * 20}: A{at + 2} 10")
-  expect waiting(report) == ["Abe lacks speaking_time"]
+  expect waiting(report) == ["Abe 180 lacks speaking_time"]
 
   short = after(plan_with_fixed_reserve(), [yielded("Green", 9)])
   expect short.interpretation.remaining == 89 and remaining(short)[0] == 100
@@ -202,6 +183,6 @@ test "a fixed reserve grows to cover the brief requests that a yield really list
 
   // With 20 seconds of the reserve as well, Red could list Abe in place of the brief requests.
   report = after(plan, [yielded("Green", 100)])
-  expect waiting(report) == ["Abe lacks speaking_time", "A8 lacks speaking_time"]
+  expect waiting(report) == ["Abe 180 lacks speaking_time", "A8 10 lacks speaking_time"]
   expect report.interpretation.remaining == 110 and remaining(report) == [170, 100, 0]
 }

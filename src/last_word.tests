@@ -1,7 +1,6 @@
 // The rapporteur's last word, as a report shows it.
-import ./events { Event }
+import ./helpers { after, order, remaining, waiting }
 import ./plan { Group, Item, Member, Plan, Replies, Request }
-import ./report { Report }
 import ./samples { granted_reply, last_word, raised_hand, request, spoke, withdrew }
 import ./sitting { Sitting }
 
@@ -25,22 +24,6 @@ fn plan_of(requests: [Request], items: [Str] = ["One"]) -> Plan {
 fn plan_a() -> Plan {
   plan_of([last_word("Ana", "One", 120), request("Ben", "One", 90), request("Gus", "One", 60)])
 }
-
-fn after(plan: Plan, events: [Event]) -> Report {
-  var sitting = Sitting(plan)
-  for event in events { sitting.apply(event) }
-  Report(sitting)
-}
-
-// The turns of the current item, or of a later one, each with its start.
-fn order(report: Report, ahead: Int = 0) -> List<Text> {
-  report.running_order[ahead].turns.map(turn => {
-    "{turn.starts_at}: {turn.speaker} {turn.seconds}"
-      + if turn.purpose == :speech { "" } else { " {turn.purpose.name}" }
-  })
-}
-
-fn remaining(report: Report) -> List<Int> { report.groups.map(group => group.remaining) }
 
 fn two_items() -> Plan {
   requests = [
@@ -109,8 +92,7 @@ test "a last word is cut, waits or gets a floor turn like any request" {
   expect order(after(plan, [])) == ["0: Abe 100", "100: Ben 90", "190: Gus 60", "250: Ana 80"]
 
   plan.requests[0].seconds = 150
-  expect after(plan, []).running_order[0].waiting.map(wait => "{wait.speaker} {wait.lacks.name}")
-    == ["Ana speaking_time"]
+  expect waiting(after(plan, [])) == ["Ana 120 lacks speaking_time"]
 
   plan.rules.floor.per_item = 2
   expect order(after(plan, [raised_hand("Bob")]))
@@ -166,8 +148,8 @@ test "so it does with a request that waits, and a reply goes before either" {
   var plan = plan_of([last_word("Ana", "One", 180), request("Ana", "One", 90)])
   plan.length_seconds += 60
   plan.rules.replies.per_item = 1
-  for (withdrawals, waiting) in [(1, 1), (2, 0)] {
+  for (withdrawals, left) in [(1, 1), (2, 0)] {
     report = after(plan, [granted_reply("Ana")] + List.filled(withdrawals, withdrew("Ana")))
-    expect order(report) == ["0: Ana 180"] and report.running_order[0].waiting.size == waiting
+    expect order(report) == ["0: Ana 180"] and waiting(report).size == left
   }
 }

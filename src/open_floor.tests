@@ -1,9 +1,9 @@
 // Raised hands and floor turns, as a report shows them.
 import ./events { Event }
-import ./plan { Floor, Group, Item, Member, Plan, Replies }
+import ./helpers { after, order, remaining, waiting }
+import ./plan { Group, Item, Member, Plan, Replies }
 import ./report { Report }
 import ./samples { granted_reply, raised_hand, request, spoke, withdrew, yielded }
-import ./sitting { Sitting }
 
 // The groups have equal seats, and the item is One. A member's initial tells their group.
 fn plan_of(length_seconds: Int, groups: [Str], floor_turns: Int) -> Plan {
@@ -47,34 +47,13 @@ fn Plan.give_french_to(edit self, name: Str) {
   }
 }
 
-fn after(plan: Plan, events: [Event]) -> Report {
-  var sitting = Sitting(plan)
-  for event in events { sitting.apply(event) }
-  Report(sitting)
-}
-
-// The current item's turns.
-fn order(report: Report) -> List<Text> {
-  report.running_order[0].turns.map(turn => {
-    "{turn.speaker} {turn.seconds}" + if turn.purpose == :floor { " floor" } else { "" }
-  })
-}
-
 fn on_floor(report: Report) -> List<Text> {
   report.running_order[0].turns.filter(turn => turn.purpose == :floor).map(turn => turn.speaker)
 }
 
-fn remaining(report: Report) -> List<Int> { report.groups.map(group => group.remaining) }
-
-fn waiting(report: Report) -> List<Text> {
-  report.running_order[0].waiting.map(
-    wait => "{wait.speaker} {wait.seconds} {wait.purpose.name} lacks {wait.lacks.name}"
-  )
-}
-
 test "without the floor rule, those with no time wait, and a hand is refused" {
   expect waiting(after(plan_a(floor_turns: 0), []))
-    == ["Abe 90 speech lacks speaking_time", "Amy 45 speech lacks speaking_time"]
+    == ["Abe 90 lacks speaking_time", "Amy 45 lacks speaking_time"]
   expect after(plan_a(floor_turns: 0), [raised_hand("Gus")]) fails :no_floor_turns
 }
 
@@ -123,8 +102,7 @@ test "a hand counts in no shortfall and no reserve's size" {
 
 test "those who wait get floor turns after the speeches, and no time moves yet" {
   report = after(plan_a(), [])
-  expect order(report) == ["Ana 180", "Ben 120", "Abe 60 floor", "Amy 45 floor"]
-  expect report.running_order[0].turns.map(turn => turn.starts_at) == [0, 180, 300, 360]
+  expect order(report) == ["0: Ana 180", "180: Ben 120", "300: Abe 60 floor", "360: Amy 45 floor"]
   expect waiting(report).is_empty() and remaining(report) == [180, 180, 180]
 }
 
@@ -132,25 +110,26 @@ test "the other groups pay for the seconds really spoken, by their spare time" {
   (seconds, blue, green) = each((60, 45, 135), (40, 50, 150), (80, 40, 120))
   report = after(plan_a(), [spoke("Ana", 180), spoke("Ben", 120), spoke("Abe", seconds)])
   expect report.groups[0].spent == 180 + seconds and remaining(report) == [0, blue, green]
-  expect order(report) == ["Amy 45 floor"]
+  expect order(report) == ["{300 + seconds}: Amy 45 floor"]
 }
 
 test "hands share the floor turns with those who wait" {
   hands = [raised_hand("Bob"), raised_hand("Gus")]
   report = after(plan_a(), hands)
   expect on_floor(report) == ["Abe", "Bob"]
-  expect waiting(report) == ["Amy 45 speech lacks speaking_time", "Gus 60 floor lacks floor_turn"]
+  expect waiting(report) == ["Amy 45 lacks speaking_time", "Gus 60 floor lacks floor_turn"]
   expect on_floor(after(plan_a(), hands + [withdrew("Bob")])) == ["Abe", "Gus"]
 }
 
 test "an overrun puts a group back, and a floor turn can be heard out of order" {
   events = [raised_hand("Bob"), spoke("Ana", 190)]
-  expect order(after(plan_a(), events)) == ["Ben 120", "Bob 60 floor", "Abe 60 floor"]
+  expect order(after(plan_a(), events))
+    == ["190: Ben 120", "310: Bob 60 floor", "370: Abe 60 floor"]
 
   report = after(plan_a(), events + [spoke("Abe", 60)])
   expect remaining(report) == [0, 161, 129]
-  expect order(report) == ["Ben 120", "Bob 60 floor"]
-  expect waiting(report) == ["Amy 45 speech lacks speaking_time"]
+  expect order(report) == ["250: Ben 120", "370: Bob 60 floor"]
+  expect waiting(report) == ["Amy 45 lacks speaking_time"]
 }
 
 test "floor turns go by each group's count per seat" {
@@ -181,7 +160,7 @@ test "a floor turn is paid from the last item, and leaves the speeches there alo
   report = after(plan_with_two_items(190), [spoke("Ana", 120), spoke("Abe", 60)])
   expect remaining(report) == [100, 200] and report.groups[1].on_this_item == 120
   expect report.running_order[1] == opening.running_order[1]
-  expect waiting(after(plan_with_two_items(201), [])) == ["Abe 60 speech lacks speaking_time"]
+  expect waiting(after(plan_with_two_items(201), [])) == ["Abe 60 lacks speaking_time"]
 }
 
 fn plan_with_small_reserve(ben: Int) -> Plan {
@@ -229,7 +208,8 @@ test "a floor turn follows the replies, and doesn't use up its group's place in 
   plan.rules.replies = Replies { seconds: 60, per_item: 1, timing: :end_of_item }
   plan.requests = [request("Ana", "One", 100), request("Ben", "One", 100)]
   events = [raised_hand("Abe"), raised_hand("Bob"), granted_reply("Bob"), spoke("Abe", 60)]
-  expect order(after(plan, events)) == ["Ana 100", "Ben 100", "Bob 60", "Bob 60 floor"]
+  expect order(after(plan, events))
+    == ["60: Ana 100", "160: Ben 100", "260: Bob 60 reply", "320: Bob 60 floor"]
 }
 
 test "a request with a floor turn still counts in its group's shortfall" {

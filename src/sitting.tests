@@ -1,3 +1,4 @@
+import ./helpers { sitting_after }
 import ./plan { Item, Replies, Timing }
 import ./samples { granted_reply, request, sample_plan, spoke, withdrew, yielded }
 
@@ -62,12 +63,6 @@ fn busy_plan() -> Plan {
   ])
 }
 
-fn after(events: [Event], plan: Plan = busy_plan()) -> Sitting {
-  var sitting = Sitting(plan)
-  for event in events { sitting.apply(event) }
-  sitting
-}
-
 // Each remaining item's speakers and their seconds.
 fn Sitting.turns(self) -> List<Text> {
   @running_order().map(lineup => {
@@ -78,47 +73,52 @@ fn Sitting.turns(self) -> List<Text> {
 }
 
 test "a speech that keeps to time leaves the rest of the list alone" {
-  expect after([]).turns() == ["Rita 200, Bea 240, Gus 120, Rui 160", "Rita 360"]
-  expect after([spoke("Rita", 200)]).turns() == ["Bea 240, Gus 120, Rui 160", "Rita 360"]
+  expect Sitting(busy_plan()).turns() == ["Rita 200, Bea 240, Gus 120, Rui 160", "Rita 360"]
+  expect sitting_after(busy_plan(), [spoke("Rita", 200)]).turns()
+    == ["Bea 240, Gus 120, Rui 160", "Rita 360"]
 }
 
 test "time that a speaker leaves goes to their own group's speakers" {
-  expect after([spoke("Rita", 100)]).turns()[0] == "Bea 240, Rui 200, Gus 120, Rosa 60"
-  expect after([withdrew("Rita")]).turns()[0] == "Rui 200, Bea 240, Gus 120, Rosa 160"
+  expect sitting_after(busy_plan(), [spoke("Rita", 100)]).turns()[0]
+    == "Bea 240, Rui 200, Gus 120, Rosa 60"
+  expect sitting_after(busy_plan(), [withdrew("Rita")]).turns()[0]
+    == "Rui 200, Bea 240, Gus 120, Rosa 160"
 }
 
 test "an overrun cuts the group's own speakers, on this item and then the next" {
-  expect after([spoke("Rita", 260)]).turns() == ["Bea 240, Gus 120, Rui 100", "Rita 360"]
-  expect after([spoke("Rita", 400)]).turns() == ["Bea 240, Gus 120", "Rita 320"]
+  expect sitting_after(busy_plan(), [spoke("Rita", 260)]).turns()
+    == ["Bea 240, Gus 120, Rui 100", "Rita 360"]
+  expect sitting_after(busy_plan(), [spoke("Rita", 400)]).turns()
+    == ["Bea 240, Gus 120", "Rita 320"]
 }
 
 test "other groups pay only for what the group couldn't" {
-  expect after([spoke("Rita", 720)]).turns() == ["Bea 240, Gus 120", ""]
-  expect after([spoke("Rita", 750)]).turns() == ["Bea 220, Gus 110", ""]
+  expect sitting_after(busy_plan(), [spoke("Rita", 720)]).turns() == ["Bea 240, Gus 120", ""]
+  expect sitting_after(busy_plan(), [spoke("Rita", 750)]).turns() == ["Bea 220, Gus 110", ""]
 }
 
 test "a speech can't run past the end of the sitting" {
-  expect after([spoke("Rita", 1440)]).ledger.left() == 0
-  expect after([spoke("Rita", 1441)]) fails :past_the_end(1440)
+  expect sitting_after(busy_plan(), [spoke("Rita", 1440)]).ledger.left() == 0
+  expect sitting_after(busy_plan(), [spoke("Rita", 1441)]) fails :past_the_end(1440)
 }
 
 test "only someone with a turn can speak, though out of order" {
-  expect after([spoke("Gus", 120)]).turns()[0] == "Rita 200, Bea 240, Rui 160"
-  expect after([spoke("Rosa", 1)]) fails :no_turn("Rosa")
-  expect after([spoke("Rita", 1), spoke("Rita", 1)]) fails :no_turn("Rita")
-  expect after([spoke("Zoe", 1)]) fails :unknown_member("Zoe")
+  expect sitting_after(busy_plan(), [spoke("Gus", 120)]).turns()[0] == "Rita 200, Bea 240, Rui 160"
+  expect sitting_after(busy_plan(), [spoke("Rosa", 1)]) fails :no_turn("Rosa")
+  expect sitting_after(busy_plan(), [spoke("Rita", 1), spoke("Rita", 1)]) fails :no_turn("Rita")
+  expect sitting_after(busy_plan(), [spoke("Zoe", 1)]) fails :unknown_member("Zoe")
 }
 
 test "someone who's waiting can withdraw" {
-  expect after([withdrew("Rosa")]).running_order()[0].waiting.size == 1
-  expect after([withdrew("Bo")]) fails :no_request("Bo")
+  expect sitting_after(busy_plan(), [withdrew("Rosa")]).running_order()[0].waiting.size == 1
+  expect sitting_after(busy_plan(), [withdrew("Bo")]) fails :no_request("Bo")
 }
 
 test "closing an item drops its requests, and each group keeps its time" {
-  sitting = after([spoke("Rita", 200), :closed])
+  sitting = sitting_after(busy_plan(), [spoke("Rita", 200), :closed])
   expect sitting.grid() == [[0, 240], [0, 520], [0, 480]]
   expect sitting.turns() == ["Rita 360"]
-  expect after([:closed, spoke("Bea", 1)]) fails :no_turn("Bea")
+  expect sitting_after(busy_plan(), [:closed, spoke("Bea", 1)]) fails :no_turn("Bea")
 }
 
 test "each item's list starts with the largest group" {
@@ -128,38 +128,38 @@ test "each item's list starts with the largest group" {
     request("Rui", "Fisheries", 60),
   ])
 
-  expect after([spoke("Rita", 60), :closed], plan).turns() == ["Rui 60, Bo 60"]
+  expect sitting_after(plan, [spoke("Rita", 60), :closed]).turns() == ["Rui 60, Bo 60"]
 }
 
 test "closing the last item ends the sitting" {
-  sitting = after([spoke("Rita", 200), :closed, :closed])
+  sitting = sitting_after(busy_plan(), [spoke("Rita", 200), :closed, :closed])
   expect sitting.is_over() and sitting.turns().is_empty() and sitting.ledger.unused == 1240
-  expect after([:closed, :closed, :closed]) fails :sitting_is_over
+  expect sitting_after(busy_plan(), [:closed, :closed, :closed]) fails :sitting_is_over
 }
 
 test "a group can yield to another" {
-  sitting = after([yielded("Blue", 100, to: "Green")])
+  sitting = sitting_after(busy_plan(), [yielded("Blue", 100, to: "Green")])
   expect sitting.grid() == [[220, 120], [360, 360], [140, 240]]
   expect sitting.turns()[0] == "Rita 200, Bea 140, Gus 120, Rui 160, Gia 100"
 }
 
 test "time that's yielded to the house is shared by seats among the other groups that are short" {
-  expect after([yielded("Blue", 120)]).ledger.time_on(0) == [140, 460, 120]
-  expect after([yielded("Green", 120)]).ledger.time_on(0) == [0, 480, 240]
+  expect sitting_after(busy_plan(), [yielded("Blue", 120)]).ledger.time_on(0) == [140, 460, 120]
+  expect sitting_after(busy_plan(), [yielded("Green", 120)]).ledger.time_on(0) == [0, 480, 240]
 }
 
 test "what nobody needs is unused, until a later item needs it" {
   plan = sample_plan([request("Gus", "Budget", 150), request("Bo", "Fisheries", 600)])
-  expect after([yielded("Red", 360)], plan).ledger.unused == 330
-  next = after([yielded("Red", 360), :closed], plan)
+  expect sitting_after(plan, [yielded("Red", 360)]).ledger.unused == 330
+  next = sitting_after(plan, [yielded("Red", 360), :closed])
   expect next.turns() == ["Bo 600"] and next.ledger.unused == 210
 }
 
 test "a group can yield only what it has on this item, to another group" {
-  expect after([yielded("Blue", 241)]) fails :yields_too_much(240)
-  expect after([yielded("Blue", 1, to: "Blue")]) fails :yields_to_itself
-  expect after([yielded("Blue", 1, to: "Pink")]) fails :unknown_group("Pink")
-  expect after([yielded("Pink", 1)]) fails :unknown_group("Pink")
+  expect sitting_after(busy_plan(), [yielded("Blue", 241)]) fails :yields_too_much(240)
+  expect sitting_after(busy_plan(), [yielded("Blue", 1, to: "Blue")]) fails :yields_to_itself
+  expect sitting_after(busy_plan(), [yielded("Blue", 1, to: "Pink")]) fails :unknown_group("Pink")
+  expect sitting_after(busy_plan(), [yielded("Pink", 1)]) fails :unknown_group("Pink")
 }
 
 // The groups' time is as in `busy_plan`. Rita is interpreted for 10 seconds, and Gus for 4.
@@ -182,20 +182,20 @@ test "the reserve for interpretation has to fit" {
 }
 
 test "the reserve pays for interpretation, and the group doesn't" {
-  sitting = after([spoke("Rita", 200)], interpreted_plan(24))
-  expect sitting.grid() == after([spoke("Rita", 200)]).grid()
+  sitting = sitting_after(interpreted_plan(24), [spoke("Rita", 200)])
+  expect sitting.grid() == sitting_after(busy_plan(), [spoke("Rita", 200)]).grid()
   expect (sitting.ledger.interpretation.left, sitting.ledger.elapsed()) == (14, 210)
 }
 
 test "a speaker who can't be interpreted waits, from the end of the agenda" {
-  sitting = after([], interpreted_plan(23))
+  sitting = Sitting(interpreted_plan(23))
   expect sitting.turns() == ["Rita 200, Bea 240, Gus 120, Rui 160", ""]
   expect sitting.running_order()[1].waiting[0].lack == :interpretation_time
 }
 
 test "an overrun can't take the time for its own interpretation" {
-  expect after([spoke("Rita", 1454)], interpreted_plan(24)).ledger.left() == 0
-  expect after([spoke("Rita", 1455)], interpreted_plan(24)) fails :past_the_end(1454)
+  expect sitting_after(interpreted_plan(24), [spoke("Rita", 1454)]).ledger.left() == 0
+  expect sitting_after(interpreted_plan(24), [spoke("Rita", 1455)]) fails :past_the_end(1454)
 }
 
 // The groups' time is as in `busy_plan`, and each item allows two replies of 30 seconds.
@@ -213,39 +213,42 @@ test "the reserve for replies has to fit" {
 
 test "replies are heard next, or at the end of the item, in the order they were granted" {
   events = [spoke("Rita", 200), granted_reply("Gia"), granted_reply("Bo")]
-  expect after(events, plan_with_replies()).turns()[0] == "Gia 30, Bo 30, Bea 240, Gus 120, Rui 160"
-  expect after(events, plan_with_replies(:end_of_item)).turns()[0]
+  expect sitting_after(plan_with_replies(), events).turns()[0]
+    == "Gia 30, Bo 30, Bea 240, Gus 120, Rui 160"
+  expect sitting_after(plan_with_replies(:end_of_item), events).turns()[0]
     == "Bea 240, Gus 120, Rui 160, Gia 30, Bo 30"
 }
 
 test "a reply costs its group nothing, unless it overruns" {
-  kept = after([granted_reply("Bo"), spoke("Bo", 30)], plan_with_replies())
-  expect kept.grid() == after([]).grid() and kept.ledger.replies.left == 90
-  overran = after([granted_reply("Bo"), spoke("Bo", 45)], plan_with_replies())
+  kept = sitting_after(plan_with_replies(), [granted_reply("Bo"), spoke("Bo", 30)])
+  expect kept.grid() == Sitting(busy_plan()).grid() and kept.ledger.replies.left == 90
+  overran = sitting_after(plan_with_replies(), [granted_reply("Bo"), spoke("Bo", 45)])
   expect overran.ledger.time_on(0) == [120, 360, 225] and overran.ledger.replies.left == 90
 }
 
 test "someone with both a speech and a reply gives whichever is listed first" {
   events = [granted_reply("Gus"), spoke("Gus", 20)]
-  expect after(events, plan_with_replies()).ledger.replies.spent == 20
-  expect after(events, plan_with_replies(:end_of_item)).ledger.replies.spent == 0
+  expect sitting_after(plan_with_replies(), events).ledger.replies.spent == 20
+  expect sitting_after(plan_with_replies(:end_of_item), events).ledger.replies.spent == 0
 }
 
 test "an item allows only so many replies, not counting any that were withdrawn" {
   reply = granted_reply("Bo")
-  expect after([reply]) fails :no_replies_left
-  expect after([reply, spoke("Bo", 1), reply, reply], plan_with_replies()) fails :no_replies_left
-  expect after([reply, reply, withdrew("Bo"), reply, :closed, reply], plan_with_replies()).turns()
+  expect sitting_after(busy_plan(), [reply]) fails :no_replies_left
+
+  plan = plan_with_replies()
+  expect sitting_after(plan, [reply, spoke("Bo", 1), reply, reply]) fails :no_replies_left
+  expect sitting_after(plan, [reply, reply, withdrew("Bo"), reply, :closed, reply]).turns()
     == ["Bo 30, Rita 360"]
 }
 
 test "reply time that an item didn't need is given back when it closes" {
-  sitting = after([granted_reply("Bo"), spoke("Bo", 20), :closed], plan_with_replies())
+  sitting = sitting_after(plan_with_replies(), [granted_reply("Bo"), spoke("Bo", 20), :closed])
   expect (sitting.ledger.replies.left, sitting.ledger.unused) == (60, 40)
 }
 
 test "a reply waits if an overrun has taken its reserve" {
-  sitting = after([spoke("Rita", 1440 + 91), granted_reply("Bo")], plan_with_replies())
+  sitting = sitting_after(plan_with_replies(), [spoke("Rita", 1440 + 91), granted_reply("Bo")])
   expect sitting.turns() == ["", ""]
   expect sitting.running_order()[0].waiting[0].bid.purpose == :reply
 }
@@ -261,22 +264,24 @@ fn long_plan() -> Plan {
 }
 
 test "time carries over from one item to the next, and no further" {
-  expect after([spoke("Gus", 100), :closed], long_plan()).grid()
+  first = [spoke("Gus", 100), :closed]
+  expect sitting_after(long_plan(), first).grid()
     == [[0, 140, 120, 120], [0, 720, 360, 360], [0, 480, 240, 240]]
-  expect after([spoke("Gus", 100), :closed, spoke("Rita", 300), :closed], long_plan()).grid()
+  expect sitting_after(long_plan(), first + [spoke("Rita", 300), :closed]).grid()
     == [[0, 0, 260, 120], [0, 0, 780, 360], [0, 0, 720, 240]]
 }
 
 test "an overrun on a middle item empties the nearest items first" {
-  expect after([:closed, spoke("Rita", 720 + 100)], long_plan()).grid()[1] == [0, 0, 260, 360]
+  expect sitting_after(long_plan(), [:closed, spoke("Rita", 720 + 100)]).grid()[1]
+    == [0, 0, 260, 360]
 
   // Red's 1440 seconds and the 30 that are unused leave 900 for the other groups to pay.
-  expect after([:closed, spoke("Rita", 1440 + 30 + 900)], long_plan()).grid()
+  expect sitting_after(long_plan(), [:closed, spoke("Rita", 1440 + 30 + 900)]).grid()
     == [[0, 0, 60, 120], [0, 0, 0, 0], [0, 0, 120, 240]]
 }
 
 test "each closing leaves the reply time for the items that remain" {
-  var sitting = after([:closed, granted_reply("Bo"), spoke("Bo", 20)], long_plan())
+  var sitting = sitting_after(long_plan(), [:closed, granted_reply("Bo"), spoke("Bo", 20)])
   for expected in [(60, 40), (30, 70), (0, 2980)] {
     sitting.apply(:closed)
     expect (sitting.ledger.replies.left, sitting.ledger.unused) == expected
