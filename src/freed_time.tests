@@ -1,22 +1,8 @@
 // What time a closing or a yield to the house frees, and who gets it.
 import ./helpers { after }
-import ./plan { Group, Item, Member, Plan, Replies }
+import ./plan { Plan, Replies }
 import ./report { Report }
-import ./samples { granted_reply, request, spoke, yielded }
-
-// Red and Blue have equal seats, and the items One and Two have equal weights.
-fn even_plan(length_seconds: Int) -> Plan {
-  Plan {
-    length_seconds,
-    groups: [Group { name: "Red", seats: 10 }, Group { name: "Blue", seats: 10 }],
-    agenda: [Item { title: "One" }, Item { title: "Two" }],
-    members: [
-      Member { name: "Ana", group: "Red" },
-      Member { name: "Abe", group: "Red" },
-      Member { name: "Ben", group: "Blue" },
-    ],
-  }
-}
+import ./samples { asks, even_plan, granted_reply, request, spoke, yielded }
 
 // Each group's time on the current item, and then the unused time.
 fn times(report: Report) -> (List<Int>, Int) {
@@ -29,7 +15,7 @@ fn speakers(report: Report) -> List<Text> {
 
 // Each group has 120 seconds on each item, and closing One frees the 60 for its reply.
 fn plan_with_reply(ana_on_two: Int = 120, ben_on_two: Int = 180) -> Plan {
-  var plan = even_plan(600)
+  var plan = even_plan(600, groups: 2, items: 2)
   plan.rules.replies = Replies { seconds: 60, per_item: 1 }
   plan.requests = [
     request("Ana", "One", 120),
@@ -79,7 +65,7 @@ test "an overrun counts from the end of the turn, and not of the request" {
 test "an early finish doesn't reduce an overrun" {
   var plan = plan_with_reply(ana_on_two: 170)
   plan.requests[0].seconds = 60
-  plan.requests.push(request("Abe", "One", 30))
+  plan.requests.push(asks("Abe", 30))
 
   // Ana is 30 over and Abe is 20 under, which leaves Red 30 short on Two.
   events = [spoke("Ana", 90), spoke("Abe", 10), spoke("Ben", 120), :closed]
@@ -88,16 +74,7 @@ test "an early finish doesn't reduce an overrun" {
 
 // Red, Blue and Green each have 180 seconds on the only item.
 fn plan_with_green(ben_asks: Int = 240) -> Plan {
-  var plan = even_plan(540)
-  plan.groups.push(Group { name: "Green", seats: 10 })
-  plan.agenda.truncate(1)
-  plan.requests = [
-    request("Ana", "One", 90),
-    request("Abe", "One", 90),
-    request("Ben", "One", ben_asks),
-  ]
-
-  plan
+  even_plan(540, [asks("Ana", 90), asks("Abe", 90), asks("Ben", ben_asks)])
 }
 
 test "a yield to the house doesn't refund an overrun with time that another group needs" {
@@ -120,9 +97,7 @@ test "a yield to a named group can make up for its overrun, which still counts a
 
 // Everyone's speech is interpreted for 20 seconds.
 fn plan_with_fixed_reserve(length_seconds: Int = 900, reserve: Int = 300) -> Plan {
-  var plan = even_plan(length_seconds)
-  for edit member in plan.members { member.language = "fr" }
-  plan.rules.interpretation.delay_seconds["fr"] = 20
+  var plan = even_plan(length_seconds, groups: 2, items: 2, delay: 20)
   plan.rules.interpretation.reserve_seconds = reserve
   plan.requests = [
     request("Ana", "One", 120),
@@ -172,7 +147,7 @@ test "a reserve that the library sized gives back what's no longer needed" {
 
 test "someone who waited may still lack interpretation, and a yield to the house mends it" {
   var plan = plan_with_fixed_reserve(640, reserve: 40)
-  plan.requests = [request("Ana", "One", 150), request("Abe", "One", 60), request("Ben", "One", 60)]
+  plan.requests = [asks("Ana", 150), asks("Abe", 60), asks("Ben", 60)]
   expect speakers(after(plan, [])) == ["Ana", "Ben"]
 
   // Ana's early finish leaves seconds for Abe, but the time for interpretation is Ben's.

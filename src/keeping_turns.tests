@@ -1,39 +1,21 @@
 // Listed speakers keep their turns, as a report shows it.
 import ./helpers { after, order, remaining, waiting }
-import ./plan { Floor, Group, Item, Member, Plan, Request }
+import ./plan { Floor, Item, Plan, Request }
 import ./report { Report }
-import ./samples { granted_reply, last_word, raised_hand, request, spoke, withdrew, yielded }
+import ./samples {
+  asks, asks_last_word, even_plan, granted_reply, raised_hand, request, set_delay, spoke, withdrew,
+  yielded,
+}
 import ./sitting { Sitting }
-
-fn asks(speaker: Str, seconds: Int) -> Request { request(speaker, "One", seconds) }
 
 // A1, A2 and so on each ask for `seconds`.
 fn brief_requests(count: Int, seconds: Int) -> List<Request> {
   List.filled_by(count, at => asks("A{at + 1}", seconds))
 }
 
-// The groups have equal seats, and the item is One. Everyone has the same delay, and a member's
-// initial tells their group.
-fn plan_of(length_seconds: Int, requests: [Request], delay: Int = 0) -> Plan {
-  var plan = Plan {
-    length_seconds,
-    groups: ["Red", "Blue", "Green"].map(name => Group { name, seats: 10 }),
-    agenda: [Item { title: "One" }],
-    requests,
-  }
-
-  for asked in requests {
-    group = plan.groups["ABG".find(asked.speaker[0]) else panic("it's a group's initial")].name
-    plan.members.push_unique(Member { name: asked.speaker, group, language: asked.speaker })
-    plan.rules.interpretation.delay_seconds[asked.speaker] = delay
-  }
-
-  plan
-}
-
 test "one group's overrun doesn't silence another group" {
   requests = [asks("Ana", 120), asks("Abe", 180)] + brief_requests(5, 10) + [asks("Ben", 60)]
-  plan = plan_of(960, requests, delay: 10)
+  plan = even_plan(960, requests, delay: 10)
   expect order(after(plan, [])) == ["0: Ana 120", "130: Ben 60", "200: Abe 180"]
 
   report = after(plan, [spoke("Ana", 245)])
@@ -44,11 +26,11 @@ test "one group's overrun doesn't silence another group" {
 
 // Red has 180 seconds, so Ana's request passes Al's.
 fn plan_where_al_waits(ana: Request = asks("Ana", 50)) -> Plan {
-  plan_of(540, [asks("Abe", 130), asks("Al", 120), ana, asks("Ben", 90)])
+  even_plan(540, [asks("Abe", 130), asks("Al", 120), ana, asks("Ben", 90)])
 }
 
 test "an early finish doesn't take away a listed last word, and nor does a gift" {
-  plan = plan_where_al_waits(last_word("Ana", "One", 50))
+  plan = plan_where_al_waits(asks_last_word("Ana", 50))
   expect waiting(after(plan, [])) == ["Al 120 lacks speaking_time"]
 
   report = after(plan, [spoke("Abe", 120)])
@@ -67,8 +49,8 @@ test "someone who waited gets what the listed speakers leave, and speaks after t
 
 // The reserve is 25, so Ana waits for interpretation.
 fn plan_with_long_delay() -> Plan {
-  var plan = plan_of(565, [asks("Ana", 60), asks("Ben", 60), asks("Gus", 60)], delay: 10)
-  plan.rules.interpretation.delay_seconds["Ana"] = 30
+  var plan = even_plan(565, [asks("Ana", 60), asks("Ben", 60), asks("Gus", 60)], delay: 10)
+  set_delay(edit plan, "Ana", 30)
   plan.rules.interpretation.reserve_seconds = 25
   plan
 }
@@ -90,7 +72,7 @@ test "a floor turn doesn't count as being listed" {
 }
 
 test "a withdrawal drops a member's listed request before one that waits" {
-  plan = plan_of(540, [asks("Abe", 130), asks("Ana", 120), asks("Ana", 50)])
+  plan = even_plan(540, [asks("Abe", 130), asks("Ana", 120), asks("Ana", 50)])
   report = after(plan, [withdrew("Ana")])
   expect order(report) == ["0: Abe 130"] and waiting(report) == ["Ana 120 lacks speaking_time"]
 }
@@ -98,9 +80,9 @@ test "a withdrawal drops a member's listed request before one that waits" {
 test "a raised hand moves those who wait too, but an event that's refused doesn't" {
   var plan = plan_with_long_delay()
   plan.requests.push(asks("Abe", 180))
-  plan.members += ["Abe", "Al"].map(name => Member { name, group: "Red" })
+  for name in ["Abe", "Al"] { set_delay(edit plan, name, 0) }
   plan.rules.floor = Floor { seconds: 600, per_item: 1 }
-  plan.rules.interpretation.delay_seconds["Ana"] = 600
+  set_delay(edit plan, "Ana", 600)
 
   var sitting = Sitting(plan)
   expect sitting.apply(
@@ -128,7 +110,7 @@ test "a later item keeps the plan's order until it opens" {
 }
 
 test "a reply still has first call on interpretation, and can cost a speaker their turn" {
-  var plan = plan_of(570, [asks("Ana", 60), asks("Ben", 60), asks("Gus", 60)], delay: 10)
+  var plan = even_plan(570, [asks("Ana", 60), asks("Ben", 60), asks("Gus", 60)], delay: 10)
   plan.rules.interpretation.reserve_seconds = 30
   plan.rules.replies.per_item = 1
   report = after(plan, [granted_reply("Ben")])
@@ -138,7 +120,7 @@ test "a reply still has first call on interpretation, and can cost a speaker the
 
 fn plan_with_long_speeches(brief: Int) -> Plan {
   requests = ["Ana", "Ben", "Gus"].map(name => asks(name, 240)) + brief_requests(brief, 30)
-  var plan = plan_of(600, requests, delay: 10)
+  var plan = even_plan(600, requests, delay: 10)
   plan.rules.shortest_speech_seconds = 180
   plan
 }
@@ -155,7 +137,7 @@ test "one more brief request doesn't make the reserve so large that it silences 
 // Red is 20 seconds short of listing Abe, so the brief requests pass him and take all the reserve.
 fn plan_with_fixed_reserve() -> Plan {
   requests = [asks("Abe", 180)] + brief_requests(8, 10) + [asks("Ben", 60)]
-  var plan = plan_of(380, requests, delay: 10)
+  var plan = even_plan(380, requests, delay: 10)
   plan.rules.interpretation.reserve_seconds = 80
   plan.rules.shortest_speech_seconds = 120
   plan
@@ -178,7 +160,6 @@ test "yielding the missing seconds to the house ends a wait for interpretation" 
 
 test "a fixed reserve grows to cover the brief requests that a yield really lists" {
   var plan = plan_with_fixed_reserve()
-  plan.members.push(Member { name: "Ana", group: "Red", language: "Abe" })
   plan.requests.insert(0, asks("Ana", 100))
 
   // With 20 seconds of the reserve as well, Red could list Abe in place of the brief requests.

@@ -1,28 +1,14 @@
 // The rapporteur's last word, as a report shows it.
 import ./helpers { after, order, remaining, waiting }
-import ./plan { Group, Item, Member, Plan, Replies, Request }
-import ./samples { granted_reply, last_word, raised_hand, request, spoke, withdrew }
+import ./plan { Plan, Replies }
+import ./samples {
+  asks, asks_last_word, even_plan, granted_reply, last_word, raised_hand, request, spoke, withdrew,
+}
 import ./sitting { Sitting }
 
-// The groups have equal seats, and 180 seconds each on every item.
-fn plan_of(requests: [Request], items: [Str] = ["One"]) -> Plan {
-  Plan {
-    length_seconds: 540 * items.size,
-    groups: ["Red", "Blue", "Green"].map(name => Group { name, seats: 10 }),
-    agenda: items.map(title => Item { title }),
-    members: [
-      Member { name: "Ana", group: "Red" },
-      Member { name: "Abe", group: "Red" },
-      Member { name: "Ben", group: "Blue" },
-      Member { name: "Bob", group: "Blue" },
-      Member { name: "Gus", group: "Green" },
-    ],
-    requests,
-  }
-}
-
-fn plan_a() -> Plan {
-  plan_of([last_word("Ana", "One", 120), request("Ben", "One", 90), request("Gus", "One", 60)])
+// Each group has 180 seconds.
+fn plan_where_ana_is_last() -> Plan {
+  even_plan(540, [asks_last_word("Ana", 120), asks("Ben", 90), asks("Gus", 60)])
 }
 
 fn two_items() -> Plan {
@@ -33,7 +19,7 @@ fn two_items() -> Plan {
     request("Gus", "Two", 60),
   ]
 
-  plan_of(requests, ["One", "Two"])
+  even_plan(1080, requests, items: 2)
 }
 
 test "each item may have one last word, and no more" {
@@ -50,7 +36,7 @@ test "one member can't have two last words on an item either" {
 }
 
 test "a last word is listed at the end of its item" {
-  var plan = plan_a()
+  var plan = plan_where_ana_is_last()
   expect order(after(plan, [])) == ["0: Ben 90", "90: Gus 60", "150: Ana 120"]
   expect remaining(after(plan, [])) == [180, 180, 180]
 
@@ -65,8 +51,8 @@ test "so is a later item's" {
 }
 
 test "a member's ordinary speech is heard before their last word" {
-  var plan = plan_a()
-  plan.requests[2] = request("Ana", "One", 60)
+  var plan = plan_where_ana_is_last()
+  plan.requests[2] = asks("Ana", 60)
   expect order(after(plan, [])) == ["0: Ana 60", "60: Ben 90", "150: Ana 120"]
 
   report = after(plan, [spoke("Ana", 60)])
@@ -74,7 +60,7 @@ test "a member's ordinary speech is heard before their last word" {
 }
 
 test "a last word follows the replies and the floor turns" {
-  var plan = Plan { ..plan_a(), length_seconds: 600 }
+  var plan = Plan { ..plan_where_ana_is_last(), length_seconds: 600 }
   plan.rules.replies = Replies { seconds: 60, per_item: 1, timing: :end_of_item }
   plan.rules.floor.per_item = 1
   events = [granted_reply("Ana"), raised_hand("Bob")]
@@ -87,8 +73,8 @@ test "a last word follows the replies and the floor turns" {
 }
 
 test "a last word is cut, waits or gets a floor turn like any request" {
-  var plan = plan_a()
-  plan.requests.insert(0, request("Abe", "One", 100))
+  var plan = plan_where_ana_is_last()
+  plan.requests.insert(0, asks("Abe", 100))
   expect order(after(plan, [])) == ["0: Abe 100", "100: Ben 90", "190: Gus 60", "250: Ana 80"]
 
   plan.requests[0].seconds = 150
@@ -100,15 +86,15 @@ test "a last word is cut, waits or gets a floor turn like any request" {
 }
 
 test "a last word can be called out of order or withdrawn, and the item stays open" {
-  heard = after(plan_a(), [spoke("Ana", 120)])
+  heard = after(plan_where_ana_is_last(), [spoke("Ana", 120)])
   expect order(heard) == ["120: Ben 90", "210: Gus 60"] and remaining(heard)[0] == 60
 
-  withdrawn = after(plan_a(), [withdrew("Ana")])
+  withdrawn = after(plan_where_ana_is_last(), [withdrew("Ana")])
   expect order(withdrawn) == ["0: Ben 90", "90: Gus 60"] and remaining(withdrawn)[0] == 180
 }
 
 test "a member's floor turn is heard before their last word" {
-  var plan = plan_of([last_word("Ana", "One", 180), request("Ana", "One", 90)])
+  var plan = even_plan(540, [asks_last_word("Ana", 180), asks("Ana", 90)])
   plan.rules.floor.per_item = 1
   expect order(after(plan, [])) == ["0: Ana 60 floor", "60: Ana 180"]
 
@@ -117,24 +103,16 @@ test "a member's floor turn is heard before their last word" {
 }
 
 test "the other speeches make way, so that no group speaks twice in a row" {
-  var plan =
-    plan_of([last_word("Gus", "One", 60), request("Gus", "One", 30), request("Abe", "One", 60)])
-
+  var plan = even_plan(540, [asks_last_word("Gus", 60), asks("Gus", 30), asks("Abe", 60)])
   expect order(after(plan, [])) == ["0: Gus 30", "30: Abe 60", "90: Gus 60"]
 
-  plan.requests = [
-    last_word("Ana", "One", 60),
-    request("Abe", "One", 60),
-    request("Ben", "One", 60),
-    request("Bob", "One", 60),
-  ]
-
+  plan.requests = [asks_last_word("Ana", 60), asks("Abe", 60), asks("Ben", 60), asks("Bob", 60)]
   expect order(after(plan, [])) == ["0: Ben 60", "60: Abe 60", "120: Bob 60", "180: Ana 60"]
 }
 
 test "a withdrawal drops a member's other request before their last word" {
-  var plan = plan_a()
-  plan.requests[2] = request("Ana", "One", 60)
+  var plan = plan_where_ana_is_last()
+  plan.requests[2] = asks("Ana", 60)
   expect order(after(plan, [withdrew("Ana")])) == ["0: Ben 90", "90: Ana 120"]
 
   twice = after(plan, [withdrew("Ana"), withdrew("Ana")])
@@ -145,7 +123,7 @@ test "a withdrawal drops a member's other request before their last word" {
 }
 
 test "so it does with a request that waits, and a reply goes before either" {
-  var plan = plan_of([last_word("Ana", "One", 180), request("Ana", "One", 90)])
+  var plan = even_plan(540, [asks_last_word("Ana", 180), asks("Ana", 90)])
   plan.length_seconds += 60
   plan.rules.replies.per_item = 1
   for (withdrawals, left) in [(1, 1), (2, 0)] {

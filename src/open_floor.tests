@@ -1,50 +1,24 @@
 // Raised hands and floor turns, as a report shows them.
 import ./events { Event }
 import ./helpers { after, order, remaining, waiting }
-import ./plan { Group, Item, Member, Plan, Replies }
+import ./plan { Plan, Replies }
 import ./report { Report }
-import ./samples { granted_reply, raised_hand, request, spoke, withdrew, yielded }
+import ./samples {
+  asks, even_plan, granted_reply, raised_hand, request, set_delay, spoke, withdrew, yielded,
+}
 
-// The groups have equal seats, and the item is One. A member's initial tells their group.
-fn plan_of(length_seconds: Int, groups: [Str], floor_turns: Int) -> Plan {
-  members = [
-    Member { name: "Ana", group: "Red" },
-    Member { name: "Abe", group: "Red" },
-    Member { name: "Amy", group: "Red" },
-    Member { name: "Ben", group: "Blue" },
-    Member { name: "Bob", group: "Blue" },
-    Member { name: "Gus", group: "Green" },
-  ]
-
-  var plan = Plan {
-    length_seconds,
-    groups: groups.map(name => Group { name, seats: 10 }),
-    agenda: [Item { title: "One" }],
-    members: members.filter(member => groups.has(member.group)),
-  }
-
+// A sitting of Red and Blue alone.
+fn plan_with_floor(length_seconds: Int, floor_turns: Int = 1, items: Int = 1) -> Plan {
+  var plan = even_plan(length_seconds, groups: 2, items: items)
   plan.rules.floor.per_item = floor_turns
   plan
 }
 
 // Each group has 180 seconds, which leaves Red none for Abe and Amy.
-fn plan_a(floor_turns: Int = 2) -> Plan {
-  var plan = plan_of(540, ["Red", "Blue", "Green"], floor_turns)
-  plan.requests = [
-    request("Ana", "One", 180),
-    request("Abe", "One", 90),
-    request("Amy", "One", 45),
-    request("Ben", "One", 120),
-  ]
-
+fn plan_where_two_wait(floor_turns: Int = 2) -> Plan {
+  var plan = even_plan(540, [asks("Ana", 180), asks("Abe", 90), asks("Amy", 45), asks("Ben", 120)])
+  plan.rules.floor.per_item = floor_turns
   plan
-}
-
-fn Plan.give_french_to(edit self, name: Str) {
-  @rules.interpretation.delay_seconds["French"] = 20
-  for edit member in @members {
-    if member.name == name { member.language = "French" }
-  }
 }
 
 fn on_floor(report: Report) -> List<Text> {
@@ -52,24 +26,21 @@ fn on_floor(report: Report) -> List<Text> {
 }
 
 test "without the floor rule, those with no time wait, and a hand is refused" {
-  expect waiting(after(plan_a(floor_turns: 0), []))
+  expect waiting(after(plan_where_two_wait(floor_turns: 0), []))
     == ["Abe 90 lacks speaking_time", "Amy 45 lacks speaking_time"]
-  expect after(plan_a(floor_turns: 0), [raised_hand("Gus")]) fails :no_floor_turns
+  expect after(plan_where_two_wait(floor_turns: 0), [raised_hand("Gus")]) fails :no_floor_turns
 }
 
 test "a hand is refused from a stranger, and from a member who has already asked" {
-  expect after(plan_a(), [raised_hand("Zoe")]) fails :unknown_member("Zoe")
+  expect after(plan_where_two_wait(), [raised_hand("Zoe")]) fails :unknown_member("Zoe")
 
   name = each("Gus", "Abe", "Ben")
-  expect after(plan_a(), [
-    raised_hand("Bob"),
-    raised_hand("Gus"),
-    raised_hand(name),
-  ]) fails :already_asked(name)
+  hands = [raised_hand("Bob"), raised_hand("Gus"), raised_hand(name)]
+  expect after(plan_where_two_wait(), hands) fails :already_asked(name)
 }
 
 test "a reply, or a request that was heard or withdrawn, doesn't stop a hand" {
-  var plan = plan_a()
+  var plan = plan_where_two_wait()
   plan.rules.replies.per_item = 1
   expect after(plan, [granted_reply("Gus"), raised_hand("Gus")]) succeeds
   expect after(plan, [each(spoke("Ben", 120), withdrew("Ben")), raised_hand("Ben")]) succeeds
@@ -77,8 +48,7 @@ test "a reply, or a request that was heard or withdrawn, doesn't stop a hand" {
 
 // No floor turn fits this sitting, so every hand waits.
 fn plan_with_long_turns() -> Plan {
-  var plan = plan_of(400, ["Red", "Blue"], 1)
-  plan.agenda.push(Item { title: "Two" })
+  var plan = plan_with_floor(400, items: 2)
   plan.rules.floor.seconds = 500
   plan
 }
@@ -95,45 +65,47 @@ test "hands wait in the order raised, until they're withdrawn or the item closes
 
 test "a hand counts in no shortfall and no reserve's size" {
   var plan = plan_with_long_turns()
-  plan.give_french_to("Ana")
+  set_delay(edit plan, "Ana", 20)
   report = after(plan, [raised_hand("Ana"), yielded("Blue", 50)])
   expect (report.interpretation.remaining, report.unused) == (0, 50)
 }
 
 test "those who wait get floor turns after the speeches, and no time moves yet" {
-  report = after(plan_a(), [])
+  report = after(plan_where_two_wait(), [])
   expect order(report) == ["0: Ana 180", "180: Ben 120", "300: Abe 60 floor", "360: Amy 45 floor"]
   expect waiting(report).is_empty() and remaining(report) == [180, 180, 180]
 }
 
 test "the other groups pay for the seconds really spoken, by their spare time" {
   (seconds, blue, green) = each((60, 45, 135), (40, 50, 150), (80, 40, 120))
-  report = after(plan_a(), [spoke("Ana", 180), spoke("Ben", 120), spoke("Abe", seconds)])
+  report =
+    after(plan_where_two_wait(), [spoke("Ana", 180), spoke("Ben", 120), spoke("Abe", seconds)])
   expect report.groups[0].spent == 180 + seconds and remaining(report) == [0, blue, green]
   expect order(report) == ["{300 + seconds}: Amy 45 floor"]
 }
 
 test "hands share the floor turns with those who wait" {
   hands = [raised_hand("Bob"), raised_hand("Gus")]
-  report = after(plan_a(), hands)
+  report = after(plan_where_two_wait(), hands)
   expect on_floor(report) == ["Abe", "Bob"]
   expect waiting(report) == ["Amy 45 lacks speaking_time", "Gus 60 floor lacks floor_turn"]
-  expect on_floor(after(plan_a(), hands + [withdrew("Bob")])) == ["Abe", "Gus"]
+  expect on_floor(after(plan_where_two_wait(), hands + [withdrew("Bob")])) == ["Abe", "Gus"]
 }
 
 test "an overrun puts a group back, and a floor turn can be heard out of order" {
   events = [raised_hand("Bob"), spoke("Ana", 190)]
-  expect order(after(plan_a(), events))
+  expect order(after(plan_where_two_wait(), events))
     == ["190: Ben 120", "310: Bob 60 floor", "370: Abe 60 floor"]
 
-  report = after(plan_a(), events + [spoke("Abe", 60)])
+  report = after(plan_where_two_wait(), events + [spoke("Abe", 60)])
   expect remaining(report) == [0, 161, 129]
   expect order(report) == ["250: Ben 120", "370: Bob 60 floor"]
   expect waiting(report) == ["Amy 45 lacks speaking_time"]
 }
 
 test "floor turns go by each group's count per seat" {
-  var plan = plan_of(400, ["Blue", "Red"], 5)
+  var plan = plan_with_floor(400, floor_turns: 5)
+  plan.groups.reverse()
   plan.groups[1].seats = 30
   plan.rules.floor.seconds = 30
   hands = ["Ana", "Abe", "Amy", "Ben", "Bob"].map(name => raised_hand(name))
@@ -141,8 +113,7 @@ test "floor turns go by each group's count per seat" {
 }
 
 fn plan_with_two_items(ben_on_two: Int) -> Plan {
-  var plan = plan_of(480, ["Red", "Blue"], 1)
-  plan.agenda.push(Item { title: "Two" })
+  var plan = plan_with_floor(480, items: 2)
   plan.requests = [
     request("Ana", "One", 120),
     request("Abe", "One", 60),
@@ -164,10 +135,10 @@ test "a floor turn is paid from the last item, and leaves the speeches there alo
 }
 
 fn plan_with_small_reserve(ben: Int) -> Plan {
-  var plan = plan_of(245, ["Red", "Blue"], 1)
+  var plan = plan_with_floor(245)
   plan.rules.interpretation.reserve_seconds = 5
-  plan.give_french_to("Ana")
-  plan.requests = [request("Ben", "One", ben)]
+  set_delay(edit plan, "Ana", 20)
+  plan.requests = [asks("Ben", ben)]
   plan
 }
 
@@ -181,11 +152,11 @@ test "the other groups pay for a delay that the house can't, and the speaker's n
 }
 
 test "the house keeps the delay of a reply that can still be granted" {
-  var plan = plan_of(450, ["Red", "Blue"], 1)
+  var plan = plan_with_floor(450)
   plan.rules.replies = Replies { seconds: 60, per_item: 1 }
   plan.rules.interpretation.reserve_seconds = 30
-  plan.give_french_to("Abe")
-  plan.requests = [request("Ana", "One", 180), request("Ben", "One", 60)]
+  set_delay(edit plan, "Abe", 20)
+  plan.requests = [asks("Ana", 180), asks("Ben", 60)]
   expect after(plan, [yielded("Blue", 40)]).unused == 40
 
   report = after(plan, [yielded("Blue", 40), raised_hand("Abe"), spoke("Abe", 60)])
@@ -194,8 +165,7 @@ test "the house keeps the delay of a reply that can still be granted" {
 }
 
 test "turns that were heard count toward the item's limit, and their seconds for the sitting" {
-  var plan = plan_of(400, ["Red", "Blue"], 1)
-  plan.agenda.push(Item { title: "Two" })
+  var plan = plan_with_floor(400, items: 2)
   heard: List<Event> = [raised_hand("Ana"), spoke("Ana", 1)]
   hands = [raised_hand("Ana"), raised_hand("Ben")]
   expect on_floor(after(plan, hands)) == ["Ana"]
@@ -204,14 +174,14 @@ test "turns that were heard count toward the item's limit, and their seconds for
 }
 
 test "a floor turn follows the replies, and doesn't use up its group's place in the alternation" {
-  var plan = plan_of(660, ["Red", "Blue"], 2)
+  var plan = plan_with_floor(660, floor_turns: 2)
   plan.rules.replies = Replies { seconds: 60, per_item: 1, timing: :end_of_item }
-  plan.requests = [request("Ana", "One", 100), request("Ben", "One", 100)]
+  plan.requests = [asks("Ana", 100), asks("Ben", 100)]
   events = [raised_hand("Abe"), raised_hand("Bob"), granted_reply("Bob"), spoke("Abe", 60)]
   expect order(after(plan, events))
     == ["60: Ana 100", "160: Ben 100", "260: Bob 60 reply", "320: Bob 60 floor"]
 }
 
 test "a request with a floor turn still counts in its group's shortfall" {
-  expect remaining(after(plan_a(), [yielded("Green", 140)])) == [315, 180, 40]
+  expect remaining(after(plan_where_two_wait(), [yielded("Green", 140)])) == [315, 180, 40]
 }
