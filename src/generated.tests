@@ -1,6 +1,6 @@
 // Generated plans and events, for the tests that play whole sittings.
 import ./events { Event }
-import ./plan { Floor, Group, Item, Member, Plan, Replies, Request, Timing }
+import ./plan { Floor, Group, Item, Member, Plan, Positive, Replies, Request, Timing }
 import ./report { Report }
 import ./samples { granted_reply, raised_hand, request, spoke, withdrew, yielded }
 
@@ -118,12 +118,14 @@ pub type Step =
 
 type Stranger = speaks | withdraws | replies | raises_hand | yields | receives
 
-// Returns none if the step needs a next speaker or time to yield, and there isn't any.
-pub fn Step.event(self, plan: Plan, report: Report) -> Event? {
+// Returns none if the step needs a next speaker or time to yield, and there isn't any. An
+// overrun lasts `long_speech`, if that's given.
+pub fn Step.event(self, plan: Plan, report: Report, long_speech: Positive? = none) -> Event? {
   next = report.running_order.first()?.turns.first()
   match self {
     :next_speaks(seconds) => spoke((try next).speaker, seconds)
-    :next_overruns(extra) => spoke((try next).speaker, (try next).seconds + extra * 4)
+    :next_overruns(extra) =>
+      spoke((try next).speaker, long_speech else (try next).seconds + extra * 4)
     :speaks(member, seconds) => spoke(plan.members[member].name, seconds)
     :last_speaks(seconds) =>
       spoke((try report.running_order.first()?.turns.last()).speaker, seconds)

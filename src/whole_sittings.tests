@@ -6,15 +6,21 @@ import ./report { Report, Turn }
 import ./samples { raised_hand, spoke, yielded }
 import ./sitting { Sitting }
 
-// Passes `check` the sitting at its opening, and after each step.
-fn play(plan: Plan, steps: [Step], check: fn(Sitting)) {
+// A sitting at some point, and the event that led to it. At the opening, there's none.
+data Stage { sitting: Sitting, event: Event? = none }
+
+// Returns the sitting at its opening, and after each step that's accepted. With `long_speech`, each
+// step that overruns lasts just that long.
+fn play(plan: Plan, steps: [Step], long_speech: Positive? = none) -> List<Stage> {
   var sitting = Sitting(plan)
-  check(sitting)
+  var stages: List<Stage> = [Stage { sitting }]
   for step in steps {
-    event = step.event(plan, Report(sitting)) else continue
+    event = step.event(plan, Report(sitting), long_speech) else continue
     sitting.apply(event) catch _ { continue }  // model.tests checks which steps are refused.
-    check(sitting)
+    stages.push(Stage { sitting, event })
   }
+
+  stages
 }
 
 fn speech_seconds(turns: [Turn], group: Str) -> Int {
@@ -25,8 +31,8 @@ test "the running order ends on time, and promises nobody more than they have" (
   setup: Setup,
   steps: List<Step>,
 ) {
-  play(setup.plan(), steps, sitting => {
-    report = Report(sitting)
+  for stage in play(setup.plan(), steps) {
+    report = Report(stage.sitting)
     turns = report.running_order.flat_map(debate => debate.turns)
     var clock = report.elapsed
     for turn in turns {
@@ -36,27 +42,27 @@ test "the running order ends on time, and promises nobody more than they have" (
 
     expect clock <= report.length
     for group in report.groups { expect speech_seconds(turns, group.name) <= group.remaining }
-  })
+  }
 }
 
 test "if everyone keeps to time, an item runs just as it was listed" (
   setup: Setup,
   steps: List<Step>,
 ) {
-  play(setup.plan(), steps, sitting => {
-    debate = Report(sitting).running_order.first() else return
-    var kept = copy sitting
+  for stage in play(setup.plan(), steps) {
+    debate = Report(stage.sitting).running_order.first() else continue
+    var kept = copy stage.sitting
     for at, turn in debate.turns {
       kept.apply(spoke(turn.speaker, turn.seconds))
       expect Report(kept).running_order[0].turns == debate.turns[at + 1..]
     }
-  })
+  }
 }
 
 test "nobody waits for time that their group has" (setup: Setup, steps: List<Step>) {
-  play(setup.plan(), steps, sitting => {
-    report = Report(sitting)
-    debate = report.running_order.first() else return
+  for stage in play(setup.plan(), steps) {
+    report = Report(stage.sitting)
+    debate = report.running_order.first() else continue
     for group in report.groups {
       spare = group.on_this_item - speech_seconds(debate.turns, group.name)
       for waiting in debate.waiting {
@@ -67,7 +73,7 @@ test "nobody waits for time that their group has" (setup: Setup, steps: List<Ste
         }
       }
     }
-  })
+  }
 }
 
 test "at the opening, each request either has a turn or waits" (setup: Setup) {
@@ -136,25 +142,23 @@ test "whatever has happened, no other order has fewer speeches in a row from one
   setup: Setup,
   steps: List<Step>,
 ) {
-  plan = setup.plan()
-  var sitting = Sitting(plan), just_heard = List<Text>()
-  for step in steps + [:closes] {
-    report = Report(sitting)
-    lineups = sitting.running_order()
-    for ahead, debate in report.running_order {
+  stages = play(setup.plan(), steps)
+  var just_heard = List<Text>()
+  for at, stage in stages {
+    if stage.event == :closed { just_heard.clear() }
+    if stage.event is some(:spoke(speech)) {
+      turns = Report(stages[at - 1].sitting).running_order[0].turns
+      turn = turns.first_where(turn => turn.speaker == speech.speaker)
+        else panic("only someone with a turn can speak")
+      if turn.purpose == :speech { just_heard = [turn.group] }
+    }
+
+    lineups = stage.sitting.running_order()
+    for ahead, debate in Report(stage.sitting).running_order {
       has_last_word = lineups[ahead].slots.any(slot => slot.is_last_word())
       before = if ahead == 0 { copy just_heard } else { List<Text>() }
       groups = debate.turns.filter(turn => turn.purpose == :speech).map(turn => turn.group)
       expect repeats(before + groups) == unavoidable_repeats(before, groups, has_last_word)
-    }
-
-    event = step.event(plan, report) else continue
-    sitting.apply(event) catch _ { continue }
-    if event is :closed { just_heard.clear() }
-    if event is :spoke(speech) {
-      turn = report.running_order[0].turns.first_where(turn => turn.speaker == speech.speaker)
-        else panic("only someone with a turn can speak")
-      if turn.purpose == :speech { just_heard = [turn.group] }
     }
   }
 }
@@ -196,24 +200,24 @@ test "a speech is accepted if it fits the sitting, and paid for in the right ord
   steps: List<Step>,
   seconds: Short,
 ) {
-  play(setup.plan(), steps, sitting => {
-    before = Report(sitting)
-    turn = before.running_order.first()?.turns.first() else return
+  for stage in play(setup.plan(), steps) {
+    before = Report(stage.sitting)
+    turn = before.running_order.first()?.turns.first() else continue
     most = before.length - before.elapsed - turn.interpretation
     for length in [seconds, seconds * 5, most, most + 1] {
-      var tried = copy sitting
+      var tried = copy stage.sitting
       if length > most {
         expect tried.apply(spoke(turn.speaker, length)) fails :past_the_end(most)
       } else {
         tried.apply(spoke(turn.speaker, length))
         if turn.purpose == :floor {
-          expect_overrun_paid_afterwards(sitting, Report(tried), turn, length)
+          expect_overrun_paid_afterwards(stage.sitting, Report(tried), turn, length)
         } else {
           expect_paid_in_order(before, Report(tried), turn, length)
         }
       }
     }
-  })
+  }
 }
 
 // Each item's speeches and replies, whenever they start.
@@ -227,14 +231,15 @@ test "a raised hand moves no time, and changes no speech or reply" (
   setup: Setup,
   steps: List<Step>,
 ) {
-  play(setup.plan(), steps, sitting => {
-    var raised = copy sitting
-    for member in sitting.plan.members {
+  for stage in play(setup.plan(), steps) {
+    var raised = copy stage.sitting
+    for member in stage.sitting.plan.members {
       raised.apply(raised_hand(member.name)) catch _ {}
     }
 
-    expect raised.ledger == sitting.ledger and listed(Report(raised)) == listed(Report(sitting))
-  })
+    expect raised.ledger == stage.sitting.ledger
+      and listed(Report(raised)) == listed(Report(stage.sitting))
+  }
 }
 
 test "a floor turn that keeps to time changes no speech or reply, nor bills its group for a delay" (
@@ -242,16 +247,16 @@ test "a floor turn that keeps to time changes no speech or reply, nor bills its 
   steps: List<Step>,
   brief: Short,
 ) {
-  play(setup.plan(), generated.after_all_hands(steps), sitting => {
-    before = Report(sitting)
-    debate = before.running_order.first() else return
+  for stage in play(setup.plan(), generated.after_all_hands(steps)) {
+    before = Report(stage.sitting)
+    debate = before.running_order.first() else continue
     for at, turn in debate.turns {
       has_earlier_turn = debate.turns[..at].any(earlier => earlier.speaker == turn.speaker)
       if turn.purpose != :floor or has_earlier_turn { continue }
 
       own = before.groups.find_where(group => group.name == turn.group) else panic("it's listed")
       for seconds in [turn.seconds, min(brief, turn.seconds)] {
-        var heard = copy sitting
+        var heard = copy stage.sitting
         heard.apply(spoke(turn.speaker, seconds))
         after = Report(heard)
         expect listed(after) == listed(before)
@@ -260,17 +265,6 @@ test "a floor turn that keeps to time changes no speech or reply, nor bills its 
         expect after.interpretation.spent == before.interpretation.spent + turn.interpretation
       }
     }
-  })
-}
-
-// Passes `check` each accepted event that leaves the item open, with the reports around it.
-fn play_events(plan: Plan, steps: [Step], check: fn(Report, Event, Report)) {
-  var sitting = Sitting(plan)
-  for step in steps {
-    before = Report(sitting)
-    event = step.event(plan, before) else continue
-    sitting.apply(event) catch _ { continue }
-    if event is not :closed { check(before, event, Report(sitting)) }
   }
 }
 
@@ -313,9 +307,11 @@ test "no listed speech loses a second, or its interpretation, to a request that 
   steps: List<Step>,
 ) {
   plan = crowd.plan()
-  play_events(plan, steps, (before, _, after) => {
-    expect_nothing_lost_to_waiting(plan, before, after)
-  })
+  stages = play(plan, steps)
+  for at in 1..stages.size {
+    if stages[at].event == :closed { continue }
+    expect_nothing_lost_to_waiting(plan, Report(stages[at - 1].sitting), Report(stages[at].sitting))
+  }
 }
 
 // The house frees no time while anyone waits for interpretation.
@@ -334,18 +330,18 @@ test "no group gains from a closing or a yield to the house while anyone lacks i
   var plan = crowd.plan()
   plan.rules.interpretation.reserve_seconds = each(none, 0, 15, 30, 60)
   plan.length_seconds += 60
-  play(plan, steps, sitting => {
-    if sitting.is_over() { return }
+  for stage in play(plan, steps) {
+    if stage.sitting.is_over() { continue }
 
-    before = Report(sitting)
+    before = Report(stage.sitting)
     giver = before.groups[before.groups.size - 1]
     gifts = [1, 5, 25].filter(seconds => seconds <= giver.on_this_item)
     for event in gifts.map(seconds => yielded(giver.name, seconds)) + [:closed] {
-      var freed = copy sitting
+      var freed = copy stage.sitting
       freed.apply(event)
       expect_interpretation_paid_first(before, Report(freed))
     }
-  })
+  }
 }
 
 test "no number is too large" (
@@ -364,15 +360,5 @@ test "no number is too large" (
   plan.rules.floor = floor
   for edit asked in plan.requests { asked.seconds = sizes[3] }
 
-  var sitting = Sitting(plan)
-  for step in steps {
-    report = Report(sitting)
-    event = match step {
-      :next_overruns(_) =>
-        spoke((report.running_order.first()?.turns.first() else continue).speaker, sizes[0])
-      else => step.event(plan, report) else continue
-    }
-
-    sitting.apply(event) catch _ { continue }
-  }
+  expect play(plan, steps, long_speech: sizes[0]) succeeds
 }
