@@ -1,6 +1,6 @@
 // Listed speakers keep their turns, as a report shows it.
 import ./helpers { after, order, remaining, waiting }
-import ./plan { Floor, Item, Plan, Request }
+import ./plan { Floor, Item, Plan, Replies, Request }
 import ./report { Report }
 import ./samples {
   asks, asks_last_word, even_plan, granted_reply, raised_hand, request, set_delay, spoke, withdrew,
@@ -71,6 +71,23 @@ test "a floor turn doesn't count as being listed" {
     == ["120: Ben 90", "210: Ana 50", "260: Al 60 floor"]
 }
 
+test "after an overrun, a speaker who was listed is first for the floor turn" {
+  var plan = plan_where_al_waits()
+  plan.rules.floor.per_item = 1
+  expect order(after(plan, [])).last() == "270: Al 60 floor"
+
+  report = after(plan, [spoke("Abe", 140)])
+  expect order(report) == ["140: Ben 90", "230: Ana 50 floor"]
+  expect waiting(report) == ["Al 120 lacks speaking_time"] and remaining(report)[0] == 40
+}
+
+test "of two requests that are alike, a speech or a withdrawal ends just one" {
+  plan = even_plan(540, [asks("Ana", 100), asks("Ana", 100), asks("Ben", 60)])
+  expect order(after(plan, [])) == ["0: Ana 100", "100: Ben 60", "160: Ana 80"]
+  expect order(after(plan, [spoke("Ana", 90)])) == ["90: Ben 60", "150: Ana 90"]
+  expect order(after(plan, [withdrew("Ana")])) == ["0: Ana 100", "100: Ben 60"]
+}
+
 test "a withdrawal drops a member's listed request before one that waits" {
   plan = even_plan(540, [asks("Abe", 130), asks("Ana", 120), asks("Ana", 50)])
   report = after(plan, [withdrew("Ana")])
@@ -99,6 +116,15 @@ test "a raised hand moves those who wait too, but an event that's refused doesn'
   // Ana is now behind Abe, who has all of Red's time.
   sitting.apply(raised_hand("Al"))
   expect waiting(Report(sitting)) == ["Ana 60 lacks speaking_time", "Al 600 floor lacks floor_turn"]
+}
+
+test "a reply is cut, or waits, if an overrun has taken its reserve" {
+  var plan = even_plan(660, [asks("Ana", 180)])
+  plan.rules.replies = Replies { seconds: 120, per_item: 1 }
+  expect order(after(plan, [spoke("Ana", 570), granted_reply("Ben")])) == ["570: Ben 90 reply"]
+
+  report = after(plan, [spoke("Ana", 601), granted_reply("Ben")])
+  expect order(report).is_empty() and waiting(report) == ["Ben 120 reply lacks speaking_time"]
 }
 
 test "a later item keeps the plan's order until it opens" {

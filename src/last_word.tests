@@ -93,6 +93,13 @@ test "a last word can be called out of order or withdrawn, and the item stays op
   expect order(withdrawn) == ["0: Ben 90", "90: Gus 60"] and remaining(withdrawn)[0] == 180
 }
 
+test "a last word that's called first counts as its group's turn" {
+  requests = [asks_last_word("Ana", 60), asks("Abe", 60), asks("Ben", 60), asks("Gus", 60)]
+  plan = even_plan(540, requests)
+  expect order(after(plan, [])) == ["0: Abe 60", "60: Ben 60", "120: Gus 60", "180: Ana 60"]
+  expect order(after(plan, [spoke("Ana", 60)])) == ["60: Ben 60", "120: Gus 60", "180: Abe 60"]
+}
+
 test "a member's floor turn is heard before their last word" {
   var plan = even_plan(540, [asks_last_word("Ana", 180), asks("Ana", 90)])
   plan.rules.floor.per_item = 1

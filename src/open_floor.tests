@@ -1,6 +1,6 @@
 // Raised hands and floor turns, as a report shows them.
 import ./events { Event }
-import ./helpers { after, order, remaining, waiting }
+import ./helpers { after, order, remaining, sitting_after, waiting }
 import ./plan { Plan, Replies }
 import ./report { Report }
 import ./samples {
@@ -184,4 +184,29 @@ test "a floor turn follows the replies, and doesn't use up its group's place in 
 
 test "a request with a floor turn still counts in its group's shortfall" {
   expect remaining(after(plan_where_two_wait(), [yielded("Green", 140)])) == [315, 180, 40]
+}
+
+test "a member has a floor turn for each request that waits, and the first is heard first" {
+  var plan = even_plan(540, [asks("Abe", 180), asks("Ana", 90), asks("Ana", 40)])
+  plan.rules.floor.per_item = 2
+  expect order(after(plan, [])) == ["0: Abe 180", "180: Ana 60 floor", "240: Ana 40 floor"]
+
+  report = after(plan, [spoke("Ana", 60)])
+  expect order(report) == ["60: Abe 180", "240: Ana 40 floor"]
+  expect remaining(report) == [180, 150, 150]
+}
+
+test "a withdrawal drops a member's reply before a hand that they raised earlier" {
+  var plan = even_plan(600)
+  plan.rules.replies.per_item = 1
+  plan.rules.floor.per_item = 1
+  var sitting = sitting_after(plan, [raised_hand("Ben"), granted_reply("Ben")])
+  expect order(Report(sitting)) == ["0: Ben 60 reply", "60: Ben 60 floor"]
+
+  sitting.apply(withdrew("Ben"))
+  expect order(Report(sitting)) == ["0: Ben 60 floor"]
+
+  sitting.apply(withdrew("Ben"))
+  expect order(Report(sitting)).is_empty() and waiting(Report(sitting)).is_empty()
+  expect sitting.apply(withdrew("Ben")) fails :no_request("Ben")
 }

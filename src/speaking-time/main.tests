@@ -179,6 +179,71 @@ test "a bad event is refused, with its line" with scenarios {
   })
 }
 
+// Red, Blue and Green each have a third of the sitting, and Ana and Ben ask for a minute.
+const even_plan = """
+  \{
+    "length_seconds": 540,
+    "groups": [
+      \{"name": "Red", "seats": 10},
+      \{"name": "Blue", "seats": 10},
+      \{"name": "Green", "seats": 10}
+    ],
+    "agenda": [\{"title": "One"}],
+    "members": [\{"name": "Ana", "group": "Red"}, \{"name": "Ben", "group": "Blue"}],
+    "requests": [
+      \{"speaker": "Ana", "item": "One", "seconds": 60},
+      \{"speaker": "Ben", "item": "One", "seconds": 60}
+    ]
+  }
+  """
+
+fn ana_spoke(seconds: Int) -> Text {
+  "\{\"event\": \"spoke\", \"speaker\": \"Ana\", \"seconds\": {seconds}}\n"
+}
+
+test "an event that needs more time or items than are left is refused, with no report"
+    with scenarios {
+  gift = `{"event": "yielded", "group": "Red", "seconds": 2}`
+  closing = `{"event": "closed"}` + "\n"
+  with_tool(() => {
+    write_file("even", even_plan)
+    expect run_command("even -", input: ana_spoke(541))
+      == refusal("events, line 1: the sitting ends after 540 seconds of this speech")
+    expect run_command("even -", input: ana_spoke(179) + gift)
+      == refusal("events, line 2: the group has 1 second on this item")
+    expect run_command("even -", input: ana_spoke(60) + closing + closing)
+      == refusal("events, line 3: the last item is already closed")
+  })
+}
+
+test "a wait for interpretation is marked, and a yield to the house ends it" with scenarios {
+  rules = `"rules": {"base_seconds": 60, "interpretation": {"delay_seconds": {"mt": 10}}}`
+  plan = even_plan
+    .replace("540", "180, {rules}")
+    .replace(`"name": "Ana"`, `"name": "Ana", "language": "mt"`)
+  opening = """
+    One
+     0:00  Ben  Blue  1:00
+    waits  Ana  Red   1:00  no time to interpret
+
+    """
+  after_yield = """
+    (interpretation)   0:00       0:10
+    (replies)          0:00       0:00
+
+    One
+    0:00  Ana  Red   1:00  +0:10 interpretation
+    1:10  Ben  Blue  1:00
+
+    """
+  gift = `{"event": "yielded", "group": "Green", "seconds": 10}`
+  with_tool(() => {
+    write_file("full", plan)
+    expect run_command("full").stdout.ends_with(opening)
+    expect run_command("full -", input: gift).stdout.ends_with(after_yield)
+  })
+}
+
 test "a misspelled field is reported on its own line" with scenarios {
   misspelled = `{"event": "yielded", "group": "Red", "seconds": 5, "too": "Blue"}`
   with_tool(() => {
