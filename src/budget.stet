@@ -108,13 +108,21 @@ pub spec fn nobody_loses(before: Ledger, after: Ledger) -> Bool {
   }
 }
 
+pub spec fn asked_by(queue: [Bid], group: Int) -> Int {
+  queue.sum(bid => if bid.purpose == :speech and bid.speaker.group == group {
+    bid.seconds
+  } else {
+    0
+  })
+}
+
 // How much more than `had` each group has asked for in `queue`. A yielder counts as having enough.
 pub spec fn needs_of(queue: [Bid], had: [Int], yielder: Size?) -> [Int] {
   range_list(0, had.size).map(group => {
     if yielder is some(giver) and giver == group {
       0
     } else {
-      max(slots.asked_by(queue, group) - had[group], 0)
+      max(asked_by(queue, group) - had[group], 0)
     }
   })
 }
@@ -184,7 +192,7 @@ pub fn share_out(
   claim refunds_overruns_last(result, item, had, needs_of(queues[0], had, yielder), overruns)
 
   pool = ledger.interpretation_funds()
-  var needs = slots.shortfalls(queues[0], ledger.time_on(item))
+  var needs = shortfalls(queues[0], ledger.time_on(item))
   if yielder is some(group) { needs[group] = 0 }
 
   delays = queues.flat_map(queue => {
@@ -200,6 +208,26 @@ pub fn share_out(
   })
 
   top_up(plan, ledger, item, needs, overruns, max(sized, kept))
+}
+
+// How many more seconds each group needs for all of its requests to be heard in full. An i128 holds
+// any total of requests.
+fn shortfalls(queue: [Bid], by_group: [Int]) -> List<i128> {
+  claim result.size == by_group.size
+  claim every group, seconds in result {
+    seconds == max(asked_by(queue, group) - by_group[group], 0)
+  }
+
+  var short = by_group.map(seconds => -i128(seconds))
+  for at, bid in queue {
+    invariant every group, seconds in short {
+      seconds == asked_by(queue[..at], group) - by_group[group]
+    }
+
+    if bid.purpose == :speech { short[bid.speaker.group] += bid.seconds }
+  }
+
+  short.map(seconds => max(seconds, 0))
 }
 
 fn top_up(

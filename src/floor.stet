@@ -6,7 +6,7 @@ import ./spare { Spare, had_room }
 
 // Says that `turn` is a floor turn for the request or hand at its position in `queue`, and lasts
 // `seconds` unless less was asked for.
-pub spec fn answers(turn: Slot, queue: [Bid], seconds: Int) -> Bool {
+pub spec fn is_floor_turn_from(turn: Slot, queue: [Bid], seconds: Int) -> Bool {
   turn.position < queue.size
     and queue[turn.position].purpose != :reply
     and queue[turn.position].speaker == turn.bid.speaker

@@ -6,11 +6,12 @@ import ./events { Event, Refusal, Yield }
 import ./floor
 import ./ledger { Bill, Ledger }
 import ./plan { Count, Plan, PlanError, Positive }
+import ./queue_order
 import ./roster { Bid, Purpose, Roster, Speaker }
 import ./rotation { Rotation }
 import ./slots { Lineup, Slot }
 import ./shares { Seconds }
-import ./spare { Spare }
+import ./spare { Spare, stays_covered }
 
 pub type Sitting {
   pub readonly plan: Plan,
@@ -157,7 +158,7 @@ fn Sitting.record_speech(edit self, name: Str, seconds: Positive) {
   if seconds > most { fail Refusal.past_the_end(most) }
 
   // If the member made the same request twice, the first of them has the earlier turn.
-  var queue = lineup.listed_first(@queues[@item])
+  var queue = queue_order.move_waiting_back(@queues[@item], lineup)
   prove queue == @listed_first() and @turn_of(name) == slot
   _ = queue.remove(queue.find(@queues[@item][slot.position]) else panic("no request was dropped"))
 
@@ -212,7 +213,7 @@ fn Sitting.after_floor_turn(self, speaker: Speaker, seconds: Seconds) -> Ledger 
 
   var spare = @spare(@listed()), ledger = copy @ledger
   ledger.settle(spare.pay(speaker, seconds), speaker.group, seconds)
-  proof slots.stays_covered(@listed(), @ledger, ledger, @item)
+  proof stays_covered(@listed(), @ledger, ledger, @item)
   ledger
 }
 
@@ -298,12 +299,12 @@ fn Sitting.close_item(edit self) {
 // it in this order before it takes effect, so that they get only what the listed speeches leave.
 fn Sitting.listed_first(self) -> List<Bid> {
   claim is_permutation(result, @queues[@item])
-  claim @lineup().is_listed_first(@queues[@item], result)
+  claim queue_order.is_waiting_moved_back(@queues[@item], @lineup(), result)
   claim every group: Int {
-    slots.asked_by(result, group) == slots.asked_by(@queues[@item], group)
+    budget.asked_by(result, group) == budget.asked_by(@queues[@item], group)
   }
 
-  @lineup().listed_first(@queues[@item])
+  queue_order.move_waiting_back(@queues[@item], @lineup())
 }
 
 fn Sitting.share_out(edit self, yielder: Size?) {
@@ -332,7 +333,7 @@ spec fn Sitting.turn_of(self, name: Str) -> Slot? {
 fn Sitting.next_slot_of(self, speaker: Speaker, lineup: Lineup) -> Slot? {
   proved require @item < @queues.size
   proved require every slot in lineup.slots {
-    slots.answers(slot, @queues[@item]) and slot.bid.purpose != :floor
+    slot.is_from(@queues[@item]) and slot.bid.purpose != :floor
   }
 
   claim if result is some(slot) { slot.bid.speaker == speaker and @is_asked_for(slot) }
@@ -473,7 +474,7 @@ fn Sitting.floor_turns(self) -> List<Slot> {
 
   claim @floor_turns_heard + result.size <= @plan.rules.floor.per_item
   claim every turn in result {
-    floor.answers(turn, @queues[@item], @plan.rules.floor.seconds)
+    floor.is_floor_turn_from(turn, @queues[@item], @plan.rules.floor.seconds)
   }
 
   claim every turn in result { @spare(@listed()).has_room(turn.bid.speaker, turn.seconds) }

@@ -20,9 +20,9 @@ spec fn is_after_speech(before: Sitting, after: Sitting, name: Str, seconds: Pos
 
 spec fn Sitting.is_asked_for(self, slot: Slot) -> Bool {
   if slot.bid.purpose == :floor {
-    floor.answers(slot, @queues[@item], @plan.rules.floor.seconds)
+    floor.is_floor_turn_from(slot, @queues[@item], @plan.rules.floor.seconds)
   } else {
-    slots.answers(slot, @queues[@item])
+    slot.is_from(@queues[@item])
   }
 }
 

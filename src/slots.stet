@@ -7,12 +7,20 @@ import ./shares { Seconds }
 // A request that's been given time. `position` is its place in the item's queue.
 pub data Slot { bid: Bid, position: Size, seconds: Positive }
 
+// Says that this is for the bid at its position in `queue`, and no longer than was asked.
+pub spec fn Slot.is_from(self, queue: [Bid]) -> Bool {
+  queue.get(@position) == @bid and @seconds <= @bid.seconds
+}
+
 // A last word that waits and gets a floor turn is just a floor turn.
 pub fn Slot.is_last_word(self) -> Bool { @bid.last_word and @bid.purpose == :speech }
 
 // Which kind of time a request is waiting for.
 pub type Lack = speaking_time | interpretation_time | floor_turn
 pub data Wait { bid: Bid, position: Size, lack: Lack }
+
+// Says that this is for the bid at its position in `queue`.
+pub spec fn Wait.is_from(self, queue: [Bid]) -> Bool { queue.get(@position) == @bid }
 
 // One agenda item's requests, divided into those that will be heard and those that have to wait.
 pub data Lineup { slots: List<Slot> = [], waiting: List<Wait> = [] }
@@ -32,43 +40,6 @@ pub fn Lineup.add_floor_turns(edit self, turns: [Slot]) {
 // Says that everything in `queue` either has a slot or waits.
 pub spec fn Lineup.divides(self, queue: [Bid]) -> Bool {
   is_permutation(@slots.map(slot => slot.bid) + @waiting.map(wait => wait.bid), queue)
-}
-
-// The requests and hands.
-spec fn requests_in(bids: [Bid]) -> [Bid] { bids.filter(bid => bid.purpose != :reply) }
-
-// Says that `moved` has the replies in `queue`, then the listed speeches, and then the rest.
-pub spec fn Lineup.is_listed_first(self, queue: [Bid], moved: [Bid]) -> Bool {
-  moved
-    == queue.filter(bid => bid.purpose == :reply)
-      + requests_in(@slots.map(slot => slot.bid))
-      + requests_in(@waiting.map(wait => wait.bid))
-}
-
-// Returns the queue that this was filled from, with the requests that wait behind the listed
-// speeches. Replies stay at the front, whether they wait or not.
-pub fn Lineup.listed_first(self, queue: [Bid]) -> List<Bid> {
-  proved require @divides(queue)
-
-  claim is_permutation(result, queue) and @is_listed_first(queue, result)
-
-  var moved = queue.filter(bid => bid.purpose == :reply)
-  moved.reserve(queue.size)
-  spec replies = moved
-  for at, slot in @slots {
-    invariant moved == replies + requests_in(@slots[..at].map(done => done.bid))
-
-    if slot.bid.purpose != :reply { moved.push(slot.bid) }
-  }
-
-  spec listed = moved
-  for at, wait in @waiting {
-    invariant moved == listed + requests_in(@waiting[..at].map(done => done.bid))
-
-    if wait.bid.purpose != :reply { moved.push(wait.bid) }
-  }
-
-  moved
 }
 
 // The time that hasn't been promised to a speaker yet.
@@ -108,47 +79,7 @@ pub spec fn is_covered(lineups: [Lineup], ledger: Ledger, first_item: Int) -> Bo
     }
 }
 
-// Speeches stay covered if each group pays from its last item backwards, and keeps enough in all.
-pub proof fn stays_covered(lineups: [Lineup], before: Ledger, after: Ledger, first_item: Int) {
-  require is_covered(lineups, before, first_item)
-  require every account in before.accounts {
-    every closed in 0..first_item { account.by_item[closed] == 0 }
-  }
-
-  require after.accounts.size == before.accounts.size and after.replies == before.replies
-  require lineups.sum(lineup => delays(lineup.slots)) <= after.interpretation.left + after.unused
-  require every group, account in after.accounts {
-    ledger.is_drawn_backwards(before.accounts[group].by_item, account.by_item)
-      and lineups.sum(lineup => promised_to(lineup.slots, group)) <= account.by_item.sum()
-  }
-
-  claim is_covered(lineups, after, first_item)
-
-  prove every group in 0..after.accounts.size, count in 0..=lineups.size {
-    lineups[..count].sum(lineup => promised_to(lineup.slots, group))
-      <= after.accounts[group].by_item[first_item..first_item + count].sum()
-  } by {
-    ledger.early_items_pay_last(
-      before.accounts[group].by_item,
-      after.accounts[group].by_item,
-      first_item,
-      first_item + count,
-    )
-  }
-}
-
 spec fn Funds.total(self) -> Int { @by_group.sum() + @interpretation + @replies }
-
-// Says that `slot` is for the request at its position in `queue`, and no longer than was asked.
-pub spec fn answers(slot: Slot, queue: [Bid]) -> Bool {
-  slot.position < queue.size
-    and queue[slot.position] == slot.bid
-    and slot.seconds <= slot.bid.seconds
-}
-
-pub spec fn is_from(wait: Wait, queue: [Bid]) -> Bool {
-  wait.position < queue.size and queue[wait.position] == wait.bid
-}
 
 // Fills `queues`, which are those of `first_item` and the items after it. What a group doesn't need
 // on one item counts toward its next.
@@ -163,11 +94,11 @@ pub fn fill_agenda(
 
   claim result.size == queues.size
   claim every ahead, lineup in result {
-    every slot in lineup.slots { answers(slot, queues[ahead]) and slot.bid.purpose != :floor }
+    every slot in lineup.slots { slot.is_from(queues[ahead]) and slot.bid.purpose != :floor }
   }
 
   claim every ahead, lineup in result {
-    every wait in lineup.waiting { is_from(wait, queues[ahead]) }
+    every wait in lineup.waiting { wait.is_from(queues[ahead]) }
   }
 
   claim every ahead, lineup in result {
@@ -300,13 +231,13 @@ spec fn Lineup.is_filled_in_order(self, funds: Funds, shortest: Int) -> Bool {
 // also waits if there's no time to interpret it, since its group can't be made to pay for that. A
 // raised hand always waits here.
 pub fn fill(queue: [Bid], edit funds: Funds, shortest: Positive) -> Lineup {
-  claim result.slots.size + result.waiting.size == queue.size and result.divides(queue)
+  claim result.divides(queue)
   claim every slot in result.slots {
     min(slot.bid.seconds, shortest) <= slot.seconds <= slot.bid.seconds
   }
 
-  claim every slot in result.slots { answers(slot, queue) and slot.bid.purpose != :floor }
-  claim every wait in result.waiting { is_from(wait, queue) }
+  claim every slot in result.slots { slot.is_from(queue) and slot.bid.purpose != :floor }
+  claim every wait in result.waiting { wait.is_from(queue) }
   claim last_words(result.slots) <= queue.count(bid => bid.last_word)
   claim result.is_filled_in_order(old funds, shortest)
 
@@ -367,32 +298,4 @@ pub fn fill(queue: [Bid], edit funds: Funds, shortest: Positive) -> Lineup {
   }
 
   lineup
-}
-
-pub spec fn asked_by(queue: [Bid], group: Int) -> Int {
-  queue.sum(bid => if bid.purpose == :speech and bid.speaker.group == group {
-    bid.seconds
-  } else {
-    0
-  })
-}
-
-// How many more seconds each group needs for all of its requests to be heard in full. An i128 holds
-// any total of requests.
-pub fn shortfalls(queue: [Bid], by_group: [Int]) -> List<i128> {
-  claim result.size == by_group.size
-  claim every group, seconds in result {
-    seconds == max(asked_by(queue, group) - by_group[group], 0)
-  }
-
-  var short = by_group.map(seconds => -i128(seconds))
-  for at, bid in queue {
-    invariant every group, seconds in short {
-      seconds == asked_by(queue[..at], group) - by_group[group]
-    }
-
-    if bid.purpose == :speech { short[bid.speaker.group] += bid.seconds }
-  }
-
-  short.map(seconds => max(seconds, 0))
 }

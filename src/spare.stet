@@ -165,3 +165,33 @@ fn levy_others(edit by_group: List<Int>, exempt: Size, owed: Seconds) {
   weights[exempt] = 0
   for group, part in shares.split(owed, weights) { by_group[group] -= part }
 }
+
+// Speeches stay covered if each group pays from its last item backwards, and keeps enough in all.
+pub proof fn stays_covered(lineups: [Lineup], before: Ledger, after: Ledger, first_item: Int) {
+  require slots.is_covered(lineups, before, first_item)
+  require every account in before.accounts {
+    every closed in 0..first_item { account.by_item[closed] == 0 }
+  }
+
+  require after.accounts.size == before.accounts.size and after.replies == before.replies
+  require lineups.sum(lineup => slots.delays(lineup.slots))
+    <= after.interpretation.left + after.unused
+  require every group, account in after.accounts {
+    ledger.is_drawn_backwards(before.accounts[group].by_item, account.by_item)
+      and lineups.sum(lineup => slots.promised_to(lineup.slots, group)) <= account.by_item.sum()
+  }
+
+  claim slots.is_covered(lineups, after, first_item)
+
+  prove every group in 0..after.accounts.size, count in 0..=lineups.size {
+    lineups[..count].sum(lineup => slots.promised_to(lineup.slots, group))
+      <= after.accounts[group].by_item[first_item..first_item + count].sum()
+  } by {
+    ledger.early_items_pay_last(
+      before.accounts[group].by_item,
+      after.accounts[group].by_item,
+      first_item,
+      first_item + count,
+    )
+  }
+}
