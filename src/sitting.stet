@@ -1,5 +1,5 @@
 // The library's entry point: a sitting that's opened from a plan, and then told what happens.
-part sitting_rules
+part running_order, sitting_rules
 
 import ./budget
 import ./events { Event, Refusal, Yield }
@@ -152,14 +152,14 @@ fn Sitting.record_speech(edit self, name: Str, seconds: Positive) {
   claim if succeeds { is_after_speech(old self, self, name, seconds) }
 
   speaker = @speaker(name)
-  lineup = @lineup()
+  lineup = @current_lineup()
   slot = @next_slot_of(speaker, lineup) else fail Refusal.no_turn(name)
   most = @ledger.left() - speaker.delay
   if seconds > most { fail Refusal.past_the_end(most) }
 
   // If the member made the same request twice, the first of them has the earlier turn.
   var queue = queue_order.move_waiting_back(@queues[@item], lineup)
-  prove queue == @listed_first() and @turn_of(name) == slot
+  prove queue == @reordered_queue() and @turn_of(name) == slot
   _ = queue.remove(queue.find(@queues[@item][slot.position]) else panic("no request was dropped"))
 
   if slot.bid.purpose == :floor {
@@ -190,7 +190,7 @@ fn Sitting.pay_for_listed_turn(edit self, slot: Slot, seconds: Positive) {
 
 fn Sitting.pay_for_floor_turn(edit self, slot: Slot, seconds: Positive) {
   proved require @item < @queues.size and slot.bid.purpose == :floor
-  proved require @spare(@listed()).has_room(slot.bid.speaker, slot.seconds)
+  proved require @spare().has_room(slot.bid.speaker, slot.seconds)
   proved require seconds + slot.bid.speaker.delay <= @plan.length_seconds - @ledger.spent()
 
   claim identical(self, Sitting { ..old self, ledger: @ledger })
@@ -204,16 +204,16 @@ fn Sitting.pay_for_floor_turn(edit self, slot: Slot, seconds: Positive) {
 // The ledger once spare time has paid for `seconds` from the floor, and for the delay.
 fn Sitting.after_floor_turn(self, speaker: Speaker, seconds: Seconds) -> Ledger {
   proved require @item < @queues.size
-  proved require @spare(@listed()).has_room(speaker, seconds)
+  proved require @spare().has_room(speaker, seconds)
 
   claim is_paid_from_spare_time(self, result, speaker, seconds)
   claim harms_nobody(self, result, speaker, seconds)
   claim result.length == @ledger.length
     and result.spent() == @ledger.spent() + seconds + speaker.delay
 
-  var spare = @spare(@listed()), ledger = copy @ledger
+  var spare = @spare(), ledger = copy @ledger
   ledger.settle(spare.pay(speaker, seconds), speaker.group, seconds)
-  proof stays_covered(@listed(), @ledger, ledger, @item)
+  proof stays_covered(@remaining_lineups(), @ledger, ledger, @item)
   ledger
 }
 
@@ -221,7 +221,7 @@ fn Sitting.withdraw(edit self, name: Str) {
   claim if succeeds { is_after_withdrawal(old self, self, name) }
 
   speaker = @speaker(name)
-  var queue = @listed_first()
+  var queue = @reordered_queue()
   position = queue.find_where(bid => bid.speaker == speaker and not bid.last_word)
     else queue.find_where(bid => bid.speaker == speaker)
     else fail Refusal.no_request(name)
@@ -236,7 +236,7 @@ fn Sitting.grant_reply(edit self, name: Str) {
   rules = @plan.rules.replies
   if @replies_granted >= rules.per_item { fail Refusal.no_replies_left }
 
-  @queues[@item] = @listed_first()
+  @queues[@item] = @reordered_queue()
 
   // Replies are at the front of the queue, so they have first call on interpretation.
   position = @queues[@item].count(bid => bid.purpose == :reply)
@@ -254,7 +254,7 @@ fn Sitting.raise_hand(edit self, name: Str) {
     fail Refusal.already_asked(name)
   }
 
-  @queues[@item] = @listed_first()
+  @queues[@item] = @reordered_queue()
   @queues[@item].push(Bid { speaker, seconds: rules.seconds, purpose: :floor })
 }
 
@@ -267,7 +267,7 @@ fn Sitting.yield_time(edit self, gift: Yield) {
   most = @ledger.accounts[giver].by_item[@item]
   if gift.seconds > most { fail Refusal.yields_too_much(most) }
 
-  @queues[@item] = @listed_first()
+  @queues[@item] = @reordered_queue()
   @ledger.release(giver, @item, gift.seconds)
   spec kept = kept_after(old self, giver, gift.seconds)
   prove @ledger.accounts.map(account => account.by_item[@item]) == kept
@@ -297,14 +297,14 @@ fn Sitting.close_item(edit self) {
 
 // This item's queue, with the requests that wait behind the listed speeches. An accepted event puts
 // it in this order before it takes effect, so that they get only what the listed speeches leave.
-fn Sitting.listed_first(self) -> List<Bid> {
+fn Sitting.reordered_queue(self) -> List<Bid> {
   claim is_permutation(result, @queues[@item])
-  claim queue_order.is_waiting_moved_back(@queues[@item], @lineup(), result)
+  claim queue_order.is_waiting_moved_back(@queues[@item], @current_lineup(), result)
   claim every group: Int {
     budget.asked_by(result, group) == budget.asked_by(@queues[@item], group)
   }
 
-  queue_order.move_waiting_back(@queues[@item], @lineup())
+  queue_order.move_waiting_back(@queues[@item], @current_lineup())
 }
 
 fn Sitting.share_out(edit self, yielder: Size?) {
@@ -323,171 +323,4 @@ fn Sitting.group(self, name: Str) -> Size {
 
 fn Sitting.speaker(self, name: Str) -> Speaker {
   @roster.speaker(name) else fail Refusal.unknown_member(name)
-}
-
-spec fn Sitting.turn_of(self, name: Str) -> Slot? {
-  if @item == @queues.size { none } else { @next_slot_of(try @roster.speaker(name), @lineup()) }
-}
-
-// `lineup` is this item's.
-fn Sitting.next_slot_of(self, speaker: Speaker, lineup: Lineup) -> Slot? {
-  proved require @item < @queues.size
-  proved require every slot in lineup.slots {
-    slot.is_from(@queues[@item]) and slot.bid.purpose != :floor
-  }
-
-  claim if result is some(slot) { slot.bid.speaker == speaker and @is_asked_for(slot) }
-
-  // It's one of their turns. If they have several kinds, it's the one that's heard first.
-  spec turns = lineup.slots
-  spec first = if @plan.rules.replies.timing == :next { Purpose.reply } else { Purpose.speech }
-  claim if turns.all(turn => turn.bid.speaker != speaker) {
-    result == @floor_turns().first_where(turn => turn.bid.speaker == speaker)
-  } else if turns.all(turn => turn.bid.speaker != speaker or turn.is_last_word())
-      and @floor_turns().first_where(turn => turn.bid.speaker == speaker) is some(from_floor) {
-    result == from_floor
-  } else {
-    result is some(slot) and turns.has(slot)
-  }
-
-  claim if result is some(slot) and slot.bid.purpose == :floor {
-    @floor_turns_heard < @plan.rules.floor.per_item
-      and @spare(@listed()).has_room(speaker, slot.seconds)
-  }
-
-  claim if result is some(slot) and slot.bid.purpose != first {
-    every turn in turns {
-      turn.bid.speaker != speaker or turn.bid.purpose != first or turn.is_last_word()
-    }
-  }
-
-  // A last word is never used up while its speaker has another turn.
-  claim if result is some(slot) and slot.is_last_word() {
-    every turn in turns + @floor_turns() { turn.bid.speaker != speaker or turn.is_last_word() }
-  }
-
-  // Floor turns are slow to work out, and follow every turn but a last word.
-  own = lineup.slots.filter(slot => slot.bid.speaker == speaker)
-  if own.all(slot => slot.is_last_word())
-      and @floor_turns().first_where(slot => slot.bid.speaker == speaker) is some(turn) {
-    return turn
-  }
-
-  try @speaking_order(own, @rotation).first()
-}
-
-// The speakers of this item and each later one, in the order that they'll be called. A Report has
-// the same by name.
-internal fn Sitting.running_order(self) -> List<Lineup> {
-  claim result.size == @queues.size - @item
-  claim every lineup in result {
-    every slot in lineup.slots { slot.bid.speaker.is_in(@plan) }
-  }
-
-  // Those who may speak now are just those that it lists first.
-  claim if result.size > 0 and @lineup() returns current and @floor_turns() returns from_floor {
-    is_permutation(result[0].slots, current.slots + from_floor)
-  }
-
-  // Nobody is listed after a last word.
-  claim every lineup in result {
-    every at, slot in lineup.slots {
-      if slot.bid.last_word and slot.bid.purpose == :speech { at == lineup.slots.size - 1 }
-    }
-  }
-
-  // It ends on time, and its speeches promise no group more than it has, in all or on this item.
-  claim @ledger.spent() + result.sum(lineup => slots.duration(lineup.slots)) <= @plan.length_seconds
-  claim every group, account in @ledger.accounts {
-    result.sum(lineup => slots.promised_to(lineup.slots, group)) <= account.by_item.sum()
-  }
-
-  claim every group, account in @ledger.accounts {
-    result.size == 0 or slots.promised_to(result[0].slots, group) <= account.by_item[@item]
-  }
-
-  var lineups = @listed()
-  if not @is_over() { lineups[0].add_floor_turns(@floor_turns()) }
-
-  fresh = Rotation(@plan.seats())
-  for ahead, edit lineup in lineups {
-    rotation = if ahead == 0 { @rotation } else { fresh }
-    lineup.slots = @speaking_order(lineup.slots, rotation)
-  }
-
-  lineups
-}
-
-// Replies and floor turns stand outside the rotation, and don't use up a group's turn.
-fn Sitting.speaking_order(self, turns: [Slot], rotation: Rotation) -> List<Slot> {
-  claim is_permutation(result, turns)
-  claim every at, slot in result {
-    slot.is_last_word() == (at >= turns.size - slots.last_words(turns))
-  }
-
-  // If any turn but a last word is of the kind that's heard first, the list starts with one.
-  spec first = if @plan.rules.replies.timing == :next { Purpose.reply } else { Purpose.speech }
-  claim if turns.any(turn => turn.bid.purpose == first and not turn.is_last_word()) {
-    result[0].bid.purpose == first
-  }
-
-  replies = turns.filter(slot => slot.bid.purpose == :reply)
-  from_floor = turns.filter(slot => slot.bid.purpose == :floor)
-  last_word = turns.filter(slot => slot.is_last_word())
-  speeches = rotation.alternate(
-    turns.filter(slot => slot.bid.purpose == :speech and not slot.is_last_word()),
-    closer: last_word.first()?.bid.speaker.group,
-  )
-
-  prove every slot in speeches { slot.bid.purpose == :speech and not slot.is_last_word() }
-  debate = match @plan.rules.replies.timing {
-    :next => replies + speeches + from_floor
-    :end_of_item => speeches + replies + from_floor
-  }
-
-  prove every slot in debate { not slot.is_last_word() }
-  prove last_word.size == slots.last_words(turns)
-  debate + last_word
-}
-
-// Which speeches and replies get time on this item.
-fn Sitting.lineup(self) -> Lineup {
-  shortest = @plan.rules.shortest_speech_seconds
-  slots.fill_item(@ledger, @item, @queues[@item], shortest, @ledger.interpretation_funds())
-}
-
-// The same, for this item and each later one.
-fn Sitting.listed(self) -> List<Lineup> {
-  shortest = @plan.rules.shortest_speech_seconds
-  slots.fill_agenda(@ledger, @item, @queues[@item..], shortest, @ledger.interpretation_funds())
-}
-
-fn Sitting.spare(self, listed: [Lineup]) -> Spare {
-  proved require listed == @listed()
-
-  Spare(@ledger, listed, for_replies: i128(@open_replies()) * @plan.longest_delay())
-}
-
-// This item's floor turns, in the order that they'll be called.
-fn Sitting.floor_turns(self) -> List<Slot> {
-  proved require @item < @queues.size
-
-  claim @floor_turns_heard + result.size <= @plan.rules.floor.per_item
-  claim every turn in result {
-    floor.is_floor_turn_from(turn, @queues[@item], @plan.rules.floor.seconds)
-  }
-
-  claim every turn in result { @spare(@listed()).has_room(turn.bid.speaker, turn.seconds) }
-  claim if @listed() returns lineups {
-    @ledger.spent() + lineups.sum(lineup => slots.duration(lineup.slots)) + slots.duration(result)
-      <= @plan.length_seconds
-  }
-
-  rules = @plan.rules.floor
-  most = rules.per_item - @floor_turns_heard
-  if most == 0 { return [] }
-
-  listed = @listed()
-  counts = List.filled_by(@overruns.size, group => @overruns[group] + @floor_seconds[group])
-  floor.hand_out(listed[0].waiting, rules.seconds, most, @spare(listed), counts, @plan.seats())
 }

@@ -13,9 +13,17 @@ spec fn is_after_speech(before: Sitting, after: Sitting, name: Str, seconds: Pos
     })
     and is_floor_turn_counted(before, after, slot, seconds)
     and is_overrun_counted(before.overruns, after.overruns, slot, seconds)
-    and before.listed_first().find(before.queues[before.item][slot.position]) is some(position)
-    and after.queues == before.queues_with(before.listed_first().without(position))
+    and before.reordered_queue().find(before.queues[before.item][slot.position]) is some(position)
+    and after.queues == before.queues_with(before.reordered_queue().without(position))
     and after.replies_granted == before.replies_granted
+}
+
+spec fn Sitting.turn_of(self, name: Str) -> Slot? {
+  if @item == @queues.size {
+    none
+  } else {
+    @next_slot_of(try @roster.speaker(name), @current_lineup())
+  }
 }
 
 spec fn Sitting.is_asked_for(self, slot: Slot) -> Bool {
@@ -92,11 +100,11 @@ spec fn is_paid_from_spare_time(
   speaker: Speaker,
   seconds: Int,
 ) -> Bool {
-  listed = before.listed()
-  spare = before.spare(listed)
+  lineups = before.remaining_lineups()
+  spare = before.spare()
   items_left = before.plan.agenda.size - before.item
   replies = before.plan.rules.replies.per_item * items_left - before.replies_granted
-  spare.is_left_by(before.ledger, listed, replies * before.plan.longest_delay())
+  spare.is_left_by(before.ledger, lineups, replies * before.plan.longest_delay())
     and any bill: Bill {
       spare.is_billed(bill, speaker, seconds)
         and ledger.is_settled(before.ledger, after, bill, speaker.group, seconds, speaker.delay)
@@ -106,7 +114,7 @@ spec fn is_paid_from_spare_time(
 // There's still time for every listed speech and reply, and the speaker's group has lost no more
 // than was spoken.
 spec fn harms_nobody(before: Sitting, after: Ledger, speaker: Speaker, seconds: Int) -> Bool {
-  slots.is_covered(before.listed(), after, before.item)
+  slots.is_covered(before.remaining_lineups(), after, before.item)
     and after.accounts[speaker.group].by_item.sum()
       >= before.ledger.accounts[speaker.group].by_item.sum() - seconds
 }
@@ -133,10 +141,10 @@ spec fn is_overrun_counted(before: [Int], after: [Int], slot: Slot, seconds: Int
 // One of the member's requests, replies or hands is dropped, and no time moves. It's their last
 // word only if that's all they have on this item.
 spec fn is_after_withdrawal(before: Sitting, after: Sitting, name: Str) -> Bool {
-  after.ledger == before.ledger and any position, bid in before.listed_first() {
+  after.ledger == before.ledger and any position, bid in before.reordered_queue() {
     before.is_by(bid, name)
       and (not bid.last_word or after.queues[after.item].all(kept => not before.is_by(kept, name)))
-      and after.queues == before.queues_with(before.listed_first().without(position))
+      and after.queues == before.queues_with(before.reordered_queue().without(position))
       and after.replies_granted
         == before.replies_granted - (if bid.purpose == :reply { 1 } else { 0 })
   }
@@ -149,7 +157,7 @@ spec fn is_after_grant(before: Sitting, after: Sitting, name: Str) -> Bool {
     and any position, bid in after.queues[after.item] {
       bid.purpose == :reply
         and after.is_by(bid, name)
-        and after.queues_without(position) == before.queues_with(before.listed_first())
+        and after.queues_without(position) == before.queues_with(before.reordered_queue())
     }
 }
 
@@ -161,12 +169,12 @@ spec fn is_after_hand(before: Sitting, after: Sitting, name: Str) -> Bool {
     and bid.purpose == :floor
     and after.is_by(bid, name)
     and after.queues_without(after.queues[after.item].size - 1)
-      == before.queues_with(before.listed_first())
+      == before.queues_with(before.reordered_queue())
 }
 
 // Only time on the current item moves, and the reserve for replies is left alone.
 spec fn is_after_yield(before: Sitting, after: Sitting, gift: Yield) -> Bool {
-  after.queues == before.queues_with(before.listed_first())
+  after.queues == before.queues_with(before.reordered_queue())
     and after.replies_granted == before.replies_granted
     and before.ledger.differs_only_on(after.ledger, before.item)
     and after.ledger.replies == before.ledger.replies
