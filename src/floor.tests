@@ -16,8 +16,8 @@ fn turns(
   }
 
   spare = Spare(Ledger(200, [[0], [0]], 0, 0), [], 0)
-  hand_out(waiting, 60, most, spare, counts, seats)
-    .map(slot => (Int(slot.position), Int(slot.seconds)))
+  hand_out(candidates(waiting, 60), most, spare, counts, seats)
+    .map(turn => (Int(turn.position), Int(turn.seconds)))
 }
 
 test "a turn is as long as the rules say, or the request if that's less, and a reply gets none" {

@@ -1,9 +1,10 @@
 // The running order and everyone's remaining time, by name. All times are in seconds.
 import json { Json }
+import ./calls { CallSheet }
 import ./ledger { Reserve }
 import ./roster { Purpose }
 import ./sitting { Sitting }
-import ./slots { Lack, Lineup }
+import ./slots { Lack }
 
 pub data Report {
   length: Int,
@@ -148,55 +149,55 @@ fn debates(sitting: Sitting) -> List<Debate> {
       and (result.size == 0 or promised_to(result[0].turns, name) <= account.by_item[sitting.item])
   }
 
-  lineups = sitting.running_order()
+  sheets = sitting.running_order()
   var clock = sitting.ledger.elapsed(), listed = List<Debate>()
-  for ahead, lineup in lineups {
+  for ahead, sheet in sheets {
     invariant listed.size == ahead
     invariant clock == start + listed.sum(debate => duration(debate.turns))
-    invariant clock == start + lineups[..ahead].sum(done => slots.duration(done.slots))
+    invariant clock == start + sheets[..ahead].sum(done => calls.duration(done.calls))
     invariant every at, group in sitting.plan.groups {
       listed.sum(debate => promised_to(debate.turns, group.name))
-          == lineups[..ahead].sum(done => slots.promised_to(done.slots, at))
+          == sheets[..ahead].sum(done => calls.promised_to(done.calls, at))
         and (ahead == 0
-          or promised_to(listed[0].turns, group.name) == slots.promised_to(lineups[0].slots, at))
+          or promised_to(listed[0].turns, group.name) == calls.promised_to(sheets[0].calls, at))
     }
 
-    listed.push(debate(sitting, sitting.item + ahead, lineup, edit clock))
+    listed.push(debate(sitting, sitting.item + ahead, sheet, edit clock))
   }
 
   listed
 }
 
-fn debate(sitting: Sitting, item: Size, lineup: Lineup, edit clock: Int) -> Debate {
-  proved require every slot in lineup.slots { slot.bid.speaker.is_in(sitting.plan) }
+fn debate(sitting: Sitting, item: Size, sheet: CallSheet, edit clock: Int) -> Debate {
+  proved require every call in sheet.calls { call.speaker().is_in(sitting.plan) }
 
   claim runs_from(old clock, result.turns)
   claim clock == old clock + duration(result.turns)
-  claim duration(result.turns) == slots.duration(lineup.slots)
+  claim duration(result.turns) == calls.duration(sheet.calls)
   claim every at, group in sitting.plan.groups {
-    promised_to(result.turns, group.name) == slots.promised_to(lineup.slots, at)
+    promised_to(result.turns, group.name) == calls.promised_to(sheet.calls, at)
   }
 
   var turns = List<Turn>()
-  for done, slot in lineup.slots {
+  for done, call in sheet.calls {
     invariant every at, group in sitting.plan.groups {
-      promised_to(turns, group.name) == slots.promised_to(lineup.slots[..done], at)
+      promised_to(turns, group.name) == calls.promised_to(sheet.calls[..done], at)
     }
 
-    member = sitting.plan.members[slot.bid.speaker.member]
+    member = sitting.plan.members[call.speaker().member]
     turns.push(Turn {
       starts_at: clock,
       speaker: member.name,
       group: member.group,
-      purpose: slot.bid.purpose,
-      seconds: slot.seconds,
-      interpretation: slot.bid.speaker.delay,
+      purpose: call.purpose(),
+      seconds: call.seconds(),
+      interpretation: call.speaker().delay,
     })
 
-    clock += slot.seconds + slot.bid.speaker.delay
+    clock += call.seconds() + call.speaker().delay
   }
 
-  waiting = lineup.waiting.map(wait => {
+  waiting = sheet.waiting.map(wait => {
     member = sitting.plan.members[wait.bid.speaker.member]
     Waiting {
       speaker: member.name,

@@ -2,12 +2,13 @@
 part running_order, sitting_rules
 
 import ./budget
+import ./calls { Call, CallSheet }
 import ./events { Event, Refusal, Yield }
-import ./floor
+import ./floor { FloorTurn }
 import ./ledger { Bill, Ledger }
 import ./plan { Count, Plan, PlanError, Positive }
 import ./queue_order
-import ./roster { Bid, Purpose, Roster, Speaker }
+import ./roster { Bid, Roster, Speaker }
 import ./rotation { Rotation }
 import ./slots { Lineup, Slot }
 import ./shares { Seconds }
@@ -153,25 +154,27 @@ fn Sitting.record_speech(edit self, name: Str, seconds: Positive) {
 
   speaker = @speaker(name)
   lineup = @current_lineup()
-  slot = @next_slot_of(speaker, lineup) else fail Refusal.no_turn(name)
+  call = @next_call_of(speaker, lineup) else fail Refusal.no_turn(name)
   most = @ledger.left() - speaker.delay
   if seconds > most { fail Refusal.past_the_end(most) }
 
   // If the member made the same request twice, the first of them has the earlier turn.
   var queue = queue_order.move_waiting_back(@queues[@item], lineup)
-  prove queue == @reordered_queue() and @turn_of(name) == slot
-  _ = queue.remove(queue.find(@queues[@item][slot.position]) else panic("no request was dropped"))
+  prove queue == @reordered_queue() and @turn_of(name) == call
+  heard = @queues[@item][call.position()]
+  _ = queue.remove(queue.find(heard) else panic("no request was dropped"))
 
-  if slot.bid.purpose == :floor {
-    @pay_for_floor_turn(slot, seconds)
-    @floor_seconds[speaker.group] += min(seconds, slot.seconds)
-    @floor_turns_heard += 1
-  } else {
-    @pay_for_listed_turn(slot, seconds)
+  match call {
+    :listed(slot) => @pay_for_listed_turn(slot, seconds)
+    :floor(turn) => {
+      @pay_for_floor_turn(turn, seconds)
+      @floor_seconds[speaker.group] += min(seconds, turn.seconds)
+      @floor_turns_heard += 1
+    }
   }
 
-  if slot.bid.purpose == :speech { @rotation.record_speech(speaker.group) }
-  @overruns[speaker.group] += max(seconds - slot.seconds, 0)
+  if call.purpose() == :speech { @rotation.record_speech(speaker.group) }
+  @overruns[speaker.group] += max(seconds - call.seconds(), 0)
   @queues[@item] = queue
 }
 
@@ -179,7 +182,7 @@ fn Sitting.pay_for_listed_turn(edit self, slot: Slot, seconds: Positive) {
   proved require seconds + slot.bid.speaker.delay <= @plan.length_seconds - @ledger.spent()
 
   claim identical(self, Sitting { ..old self, ledger: @ledger })
-  claim is_charged_fairly(old @ledger, @ledger, slot, slot.bid.speaker.delay, seconds)
+  claim is_charged_fairly(old @ledger, @ledger, :listed(slot), slot.bid.speaker.delay, seconds)
 
   // Interpretation is paid first, so that an overrun can't take the time that it needs.
   @ledger.interpret(slot.bid.speaker.delay)
@@ -188,17 +191,17 @@ fn Sitting.pay_for_listed_turn(edit self, slot: Slot, seconds: Positive) {
   @ledger.charge(slot.bid.speaker.group, seconds - as_reply)
 }
 
-fn Sitting.pay_for_floor_turn(edit self, slot: Slot, seconds: Positive) {
-  proved require @item < @queues.size and slot.bid.purpose == :floor
-  proved require @spare().has_room(slot.bid.speaker, slot.seconds)
-  proved require seconds + slot.bid.speaker.delay <= @plan.length_seconds - @ledger.spent()
+fn Sitting.pay_for_floor_turn(edit self, turn: FloorTurn, seconds: Positive) {
+  proved require @item < @queues.size
+  proved require @spare().has_room(turn.speaker, turn.seconds)
+  proved require seconds + turn.speaker.delay <= @plan.length_seconds - @ledger.spent()
 
   claim identical(self, Sitting { ..old self, ledger: @ledger })
-  claim is_floor_turn_paid(old self, @ledger, slot, seconds)
+  claim is_floor_turn_paid(old self, @ledger, turn, seconds)
 
-  within = min(seconds, slot.seconds)
-  @ledger = @after_floor_turn(slot.bid.speaker, within)
-  @ledger.charge(slot.bid.speaker.group, seconds - within)
+  within = min(seconds, turn.seconds)
+  @ledger = @after_floor_turn(turn.speaker, within)
+  @ledger.charge(turn.speaker.group, seconds - within)
 }
 
 // The ledger once spare time has paid for `seconds` from the floor, and for the delay.

@@ -45,8 +45,8 @@ test "a name that's used has to be listed" {
 
 test "time that a group doesn't need counts toward its next item, but not toward an earlier one" {
   later = Sitting(sample_plan([request("Gus", "Budget", 100), request("Gia", "Fisheries", 999)]))
-  expect later.running_order()[1].slots[0].seconds == 140
-  expect Sitting(sample_plan([request("Gus", "Budget", 999)])).running_order()[0].slots[0].seconds
+  expect later.running_order()[1].calls[0].seconds() == 140
+  expect Sitting(sample_plan([request("Gus", "Budget", 999)])).running_order()[0].calls[0].seconds()
     == 120
 }
 
@@ -65,9 +65,9 @@ fn busy_plan() -> Plan {
 
 // Each remaining item's speakers and their seconds.
 fn Sitting.turns(self) -> List<Text> {
-  @running_order().map(lineup => {
-    lineup.slots
-      .map(slot => "{@plan.members[slot.bid.speaker.member].name} {slot.seconds}")
+  @running_order().map(sheet => {
+    sheet.calls
+      .map(call => "{@plan.members[call.speaker().member].name} {call.seconds()}")
       .join(", ")
   })
 }
@@ -296,6 +296,6 @@ test "if brief speeches need more interpretation than there's time for, the last
   for edit asked in plan.requests[60..] { asked.item = "Fisheries" }
   sitting = Sitting(plan)
   expect sitting.grid() == [[60, 60], [60, 60], [60, 60]]
-  expect sitting.running_order().map(lineup => lineup.waiting.map(wait => wait.lack))
+  expect sitting.running_order().map(sheet => sheet.waiting.map(wait => wait.lack))
     == [[], [:interpretation_time]]
 }

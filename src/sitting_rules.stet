@@ -3,39 +3,38 @@ part of sitting
 
 // The member's turn is paid for, and leaves the queue.
 spec fn is_after_speech(before: Sitting, after: Sitting, name: Str, seconds: Positive) -> Bool {
-  before.turn_of(name) is some(slot)
-    and before.is_asked_for(slot)
-    and before.is_by(slot.bid, name)
-    and (if slot.bid.purpose == :floor {
-      is_floor_turn_paid(before, after.ledger, slot, seconds)
+  before.turn_of(name) is some(call)
+    and before.is_asked_for(call)
+    and before.is_named(call.speaker(), name)
+    and (if call is :floor(turn) {
+      is_floor_turn_paid(before, after.ledger, turn, seconds)
     } else {
-      is_charged_fairly(before.ledger, after.ledger, slot, slot.bid.speaker.delay, seconds)
+      is_charged_fairly(before.ledger, after.ledger, call, call.speaker().delay, seconds)
     })
-    and is_floor_turn_counted(before, after, slot, seconds)
-    and is_overrun_counted(before.overruns, after.overruns, slot, seconds)
-    and before.reordered_queue().find(before.queues[before.item][slot.position]) is some(position)
+    and is_floor_turn_counted(before, after, call, seconds)
+    and is_overrun_counted(before.overruns, after.overruns, call, seconds)
+    and before.reordered_queue().find(before.queues[before.item][call.position()]) is some(position)
     and after.queues == before.queues_with(before.reordered_queue().without(position))
     and after.replies_granted == before.replies_granted
 }
 
-spec fn Sitting.turn_of(self, name: Str) -> Slot? {
+spec fn Sitting.turn_of(self, name: Str) -> Call? {
   if @item == @queues.size {
     none
   } else {
-    @next_slot_of(try @roster.speaker(name), @current_lineup())
+    @next_call_of(try @roster.speaker(name), @current_lineup())
   }
 }
 
-spec fn Sitting.is_asked_for(self, slot: Slot) -> Bool {
-  if slot.bid.purpose == :floor {
-    floor.is_floor_turn_from(slot, @queues[@item], @plan.rules.floor.seconds)
-  } else {
-    slot.is_from(@queues[@item])
+spec fn Sitting.is_asked_for(self, call: Call) -> Bool {
+  match call {
+    :listed(slot) => slot.is_from(@queues[@item])
+    :floor(turn) => turn.is_from(@queues[@item], @plan.rules.floor.seconds)
   }
 }
 
-spec fn Sitting.is_by(self, bid: Bid, name: Str) -> Bool {
-  bid.speaker.is_in(@plan) and @plan.members[bid.speaker.member].name == name
+spec fn Sitting.is_named(self, speaker: Speaker, name: Str) -> Bool {
+  speaker.is_in(@plan) and @plan.members[speaker.member].name == name
 }
 
 spec fn Sitting.queues_with(self, current: [Bid]) -> [[Bid]] {
@@ -46,16 +45,16 @@ spec fn Sitting.queues_without(self, position: Int) -> [[Bid]] {
   @queues_with(@queues[@item].without(position))
 }
 
-// What `seconds` of speech in `slot`, and a wait of `delay`, do to the ledger.
+// What `seconds` of speech in `call`, and a wait of `delay`, do to the ledger.
 spec fn is_charged_fairly(
   before: Ledger,
   after: Ledger,
-  slot: Slot,
+  call: Call,
   delay: Int,
   seconds: Int,
 ) -> Bool {
-  group = slot.bid.speaker.group
-  as_reply = if slot.bid.purpose == :reply { min(seconds, slot.seconds) } else { 0 }
+  group = call.speaker().group
+  as_reply = if call.purpose() == :reply { min(seconds, call.seconds()) } else { 0 }
   charged = seconds - as_reply
   had = before.accounts[group].by_item.sum()
   unused = before.unused - max(delay - before.interpretation.left, 0)
@@ -80,15 +79,20 @@ spec fn is_charged_fairly(
 }
 
 // Spare time pays for the turn and its delay. What's spoken past it is then an ordinary overrun.
-spec fn is_floor_turn_paid(before: Sitting, after: Ledger, slot: Slot, seconds: Positive) -> Bool {
-  within = min(seconds, slot.seconds)
-  paid = before.after_floor_turn(slot.bid.speaker, within)
-  is_paid_from_spare_time(before, paid, slot.bid.speaker, within)
-    and harms_nobody(before, paid, slot.bid.speaker, within)
+spec fn is_floor_turn_paid(
+  before: Sitting,
+  after: Ledger,
+  turn: FloorTurn,
+  seconds: Positive,
+) -> Bool {
+  within = min(seconds, turn.seconds)
+  paid = before.after_floor_turn(turn.speaker, within)
+  is_paid_from_spare_time(before, paid, turn.speaker, within)
+    and harms_nobody(before, paid, turn.speaker, within)
     and if seconds == within {
       after == paid
     } else {
-      is_charged_fairly(paid, after, slot, 0, seconds - within)
+      is_charged_fairly(paid, after, :floor(turn), 0, seconds - within)
     }
 }
 
@@ -121,20 +125,21 @@ spec fn harms_nobody(before: Sitting, after: Ledger, speaker: Speaker, seconds: 
 
 // A floor turn counts toward the item's limit, and what was spoken within it toward its group's
 // count.
-spec fn is_floor_turn_counted(before: Sitting, after: Sitting, slot: Slot, seconds: Int) -> Bool {
-  is_floor = slot.bid.purpose == :floor
+spec fn is_floor_turn_counted(before: Sitting, after: Sitting, call: Call, seconds: Int) -> Bool {
+  is_floor = call is :floor(_)
   after.floor_turns_heard == before.floor_turns_heard + (if is_floor { 1 } else { 0 })
     and every group, was in before.floor_seconds {
-      has_spoken = is_floor and group == slot.bid.speaker.group
-      after.floor_seconds[group] == if has_spoken { was + min(seconds, slot.seconds) } else { was }
+      has_spoken = is_floor and group == call.speaker().group
+      after.floor_seconds[group]
+        == if has_spoken { was + min(seconds, call.seconds()) } else { was }
     }
 }
 
 // What was spoken past the turn is added to the group's overrun, whoever's time paid for it.
-spec fn is_overrun_counted(before: [Int], after: [Int], slot: Slot, seconds: Int) -> Bool {
+spec fn is_overrun_counted(before: [Int], after: [Int], call: Call, seconds: Int) -> Bool {
   after.size == before.size and every group, was in before {
-    has_overrun = group == slot.bid.speaker.group and seconds > slot.seconds
-    after[group] == if has_overrun { was + seconds - slot.seconds } else { was }
+    has_overrun = group == call.speaker().group and seconds > call.seconds()
+    after[group] == if has_overrun { was + seconds - call.seconds() } else { was }
   }
 }
 
@@ -142,8 +147,9 @@ spec fn is_overrun_counted(before: [Int], after: [Int], slot: Slot, seconds: Int
 // word only if that's all they have on this item.
 spec fn is_after_withdrawal(before: Sitting, after: Sitting, name: Str) -> Bool {
   after.ledger == before.ledger and any position, bid in before.reordered_queue() {
-    before.is_by(bid, name)
-      and (not bid.last_word or after.queues[after.item].all(kept => not before.is_by(kept, name)))
+    before.is_named(bid.speaker, name)
+      and (not bid.last_word
+        or after.queues[after.item].all(kept => not before.is_named(kept.speaker, name)))
       and after.queues == before.queues_with(before.reordered_queue().without(position))
       and after.replies_granted
         == before.replies_granted - (if bid.purpose == :reply { 1 } else { 0 })
@@ -156,7 +162,7 @@ spec fn is_after_grant(before: Sitting, after: Sitting, name: Str) -> Bool {
     and after.replies_granted == before.replies_granted + 1
     and any position, bid in after.queues[after.item] {
       bid.purpose == :reply
-        and after.is_by(bid, name)
+        and after.is_named(bid.speaker, name)
         and after.queues_without(position) == before.queues_with(before.reordered_queue())
     }
 }
@@ -167,7 +173,7 @@ spec fn is_after_hand(before: Sitting, after: Sitting, name: Str) -> Bool {
     and after.replies_granted == before.replies_granted
     and after.queues[after.item].last() is some(bid)
     and bid.purpose == :floor
-    and after.is_by(bid, name)
+    and after.is_named(bid.speaker, name)
     and after.queues_without(after.queues[after.item].size - 1)
       == before.queues_with(before.reordered_queue())
 }
@@ -274,8 +280,8 @@ spec fn yielded_by(roster: Roster, group: Int, event: Event) -> Int {
 // Which events are accepted.
 spec fn Sitting.allows(self, event: Event) -> Bool {
   @item < @plan.agenda.size and match event {
-    :spoke(speech) => @turn_of(speech.speaker) is some(slot)
-      and @ledger.spent() + speech.seconds + slot.bid.speaker.delay <= @plan.length_seconds
+    :spoke(speech) => @turn_of(speech.speaker) is some(call)
+      and @ledger.spent() + speech.seconds + call.speaker().delay <= @plan.length_seconds
     :withdrew(mention) => any bid in @queues[@item] {
       @plan.members[bid.speaker.member].name == mention.speaker
     }

@@ -12,9 +12,6 @@ pub spec fn Slot.is_from(self, queue: [Bid]) -> Bool {
   queue.get(@position) == @bid and @seconds <= @bid.seconds
 }
 
-// A last word that waits and gets a floor turn is just a floor turn.
-pub fn Slot.is_last_word(self) -> Bool { @bid.last_word and @bid.purpose == :speech }
-
 // Which kind of time a request is waiting for.
 pub type Lack = speaking_time | interpretation_time | floor_turn
 pub data Wait { bid: Bid, position: Size, lack: Lack }
@@ -24,18 +21,6 @@ pub spec fn Wait.is_from(self, queue: [Bid]) -> Bool { queue.get(@position) == @
 
 // One agenda item's requests, divided into those that will be heard and those that have to wait.
 pub data Lineup { slots: List<Slot> = [], waiting: List<Wait> = [] }
-
-// Puts `turns` after the other slots. Those who have them no longer wait.
-pub fn Lineup.add_floor_turns(edit self, turns: [Slot]) {
-  proved require every turn in turns { turn.bid.purpose == :floor }
-
-  claim @slots == old @slots + turns and last_words(@slots) == last_words(old @slots)
-  claim every group: Int { promised_to(@slots, group) == promised_to(old @slots, group) }
-
-  positions = Set.of(turns.map(turn => turn.position))
-  @waiting.retain(wait => not positions.has(wait.position))
-  @slots.extend(turns)
-}
 
 // Says that everything in `queue` either has a slot or waits.
 pub spec fn Lineup.divides(self, queue: [Bid]) -> Bool {
@@ -58,7 +43,7 @@ pub spec fn duration(slots: [Slot]) -> Int {
   slots.sum(slot => slot.seconds + slot.bid.speaker.delay)
 }
 
-pub spec fn last_words(slots: [Slot]) -> Int { slots.count(slot => slot.is_last_word()) }
+pub spec fn last_words(slots: [Slot]) -> Int { slots.count(slot => slot.bid.last_word) }
 
 pub spec fn delays(slots: [Slot]) -> Int { slots.sum(slot => slot.bid.speaker.delay) }
 

@@ -1,0 +1,113 @@
+// Puts an item's speeches, replies and floor turns in the order that the chair calls them.
+import ./floor { FloorTurn }
+import ./plan { Positive, Timing }
+import ./roster { Purpose, Speaker }
+import ./rotation { Rotation }
+import ./slots { Lineup, Slot, Wait }
+
+// A turn of either kind in the running order.
+pub type Call = listed(Slot) | floor(FloorTurn)
+
+// One item of the running order: its turns as they'll be called, and those who have none.
+pub data CallSheet { calls: List<Call>, waiting: List<Wait> }
+
+pub fn Call.speaker(self) -> Speaker {
+  match self {
+    :listed(slot) => slot.bid.speaker
+    :floor(turn) => turn.speaker
+  }
+}
+
+pub fn Call.seconds(self) -> Positive {
+  match self {
+    :listed(slot) => slot.seconds
+    :floor(turn) => turn.seconds
+  }
+}
+
+pub fn Call.position(self) -> Size {
+  match self {
+    :listed(slot) => slot.position
+    :floor(turn) => turn.position
+  }
+}
+
+pub fn Call.purpose(self) -> Purpose {
+  match self {
+    :listed(slot) => slot.bid.purpose
+    :floor(_) => :floor
+  }
+}
+
+pub spec fn Call.is_last_word(self) -> Bool { self is :listed(slot) and slot.bid.last_word }
+
+// How long the calls take, with their interpretation.
+pub spec fn duration(calls: [Call]) -> Int {
+  calls.sum(call => call.seconds() + call.speaker().delay)
+}
+
+pub spec fn promised_to(calls: [Call], group: Int) -> Int {
+  calls.sum(call => if call.purpose() == :speech and call.speaker().group == group {
+    call.seconds()
+  } else {
+    0
+  })
+}
+
+pub spec fn calls_for(listed: [Slot], from_floor: [FloorTurn]) -> [Call] {
+  listed.map(slot => Call.listed(slot)) + from_floor.map(turn => Call.floor(turn))
+}
+
+pub spec fn heard_first(timing: Timing) -> Purpose {
+  if timing == :next { :reply } else { :speech }
+}
+
+// Those who have one of the turns `from_floor` no longer wait.
+pub fn CallSheet.new(
+  take lineup: Lineup,
+  from_floor: [FloorTurn],
+  timing: Timing,
+  rotation: Rotation,
+) -> CallSheet {
+  calls = in_speaking_order(lineup.slots, from_floor, timing, rotation)
+  if not from_floor.is_empty() {
+    answered = Set.of(from_floor.map(turn => turn.position))
+    lineup.waiting.retain(wait => not answered.has(wait.position))
+  }
+
+  CallSheet { calls, waiting: take lineup.waiting }
+}
+
+// Replies and floor turns stand outside the rotation, and don't use up a group's turn.
+pub fn in_speaking_order(
+  listed: [Slot],
+  from_floor: [FloorTurn],
+  timing: Timing,
+  rotation: Rotation,
+) -> List<Call> {
+  claim is_permutation(result, calls_for(listed, from_floor))
+  claim every at, call in result {
+    call.is_last_word() == (at >= result.size - slots.last_words(listed))
+  }
+
+  // If any turn but a last word is of the kind that's heard first, the list starts with one.
+  claim if listed.any(slot => slot.bid.purpose == heard_first(timing) and not slot.bid.last_word) {
+    result[0].purpose() == heard_first(timing)
+  }
+
+  replies = listed.filter(slot => slot.bid.purpose == :reply)
+  last_word = listed.filter(slot => slot.bid.last_word)
+  speeches = rotation.alternate(
+    listed.filter(slot => slot.bid.purpose == :speech and not slot.bid.last_word),
+    closer: last_word.first()?.bid.speaker.group,
+  )
+
+  debate = match timing {
+    :next => replies + speeches
+    :end_of_item => speeches + replies
+  }
+
+  debate.map(slot => Call.listed(slot))
+    + from_floor.map(turn => Call.floor(turn))
+    + last_word.map(slot => Call.listed(slot))
+}
