@@ -3,10 +3,10 @@
 // Open a Sitting from a Plan, apply each Event as it happens, and make a Report at any point.
 pub module
 
+import ./src/calls
 import ./src/events
 import ./src/plan
 import ./src/report
-import ./src/roster
 import ./src/shares
 import ./src/sitting
 import ./src/slots
@@ -41,7 +41,7 @@ pub type ReservedTime = report.ReservedTime
 pub type Debate = report.Debate
 pub type Turn = report.Turn
 pub type Waiting = report.Waiting
-pub type Purpose = roster.Purpose
+pub type Purpose = calls.Purpose
 pub type Lack = slots.Lack
 
 // The values in their fields.

@@ -109,11 +109,7 @@ pub spec fn nobody_loses(before: Ledger, after: Ledger) -> Bool {
 }
 
 pub spec fn asked_by(queue: [Bid], group: Int) -> Int {
-  queue.sum(bid => if bid.purpose == :speech and bid.speaker.group == group {
-    bid.seconds
-  } else {
-    0
-  })
+  queue.sum(bid => if bid.is_request() and bid.speaker.group == group { bid.seconds } else { 0 })
 }
 
 // How much more than `had` each group has asked for in `queue`. A yielder counts as having enough.
@@ -195,9 +191,7 @@ pub fn share_out(
   var needs = shortfalls(queues[0], ledger.time_on(item))
   if yielder is some(group) { needs[group] = 0 }
 
-  delays = queues.flat_map(queue => {
-    queue.filter_map(bid => if bid.purpose == :floor { none } else { Int(bid.speaker.delay) })
-  })
+  delays = queues.flat_map(queue => queue.map(bid => Int(bid.speaker.delay)))
 
   // Each size is judged by the list that it would really give, so never by less than is kept.
   is_fixed = plan.rules.interpretation.reserve_seconds is not none
@@ -224,7 +218,7 @@ fn shortfalls(queue: [Bid], by_group: [Int]) -> List<i128> {
       seconds == asked_by(queue[..at], group) - by_group[group]
     }
 
-    if bid.purpose == :speech { short[bid.speaker.group] += bid.seconds }
+    if bid.is_request() { short[bid.speaker.group] += bid.seconds }
   }
 
   short.map(seconds => max(seconds, 0))

@@ -1,15 +1,22 @@
 // Puts an item's speeches, replies and floor turns in the order that the chair calls them.
-import ./floor { FloorTurn }
+import ./floor { FloorTurn, Origin }
 import ./plan { Positive, Timing }
-import ./roster { Purpose, Speaker }
+import ./roster { Bid, Speaker }
 import ./rotation { Rotation }
 import ./slots { Lineup, Slot, Wait }
+
+// What a report calls a turn, or the turn that someone is waiting for.
+pub type Purpose = speech | reply | floor
+
+pub fn purpose_of(bid: Bid) -> Purpose {
+  if bid.is_request() { :speech } else { :reply }
+}
 
 // A turn of either kind in the running order.
 pub type Call = listed(Slot) | floor(FloorTurn)
 
 // One item of the running order: its turns as they'll be called, and those who have none.
-pub data CallSheet { calls: List<Call>, waiting: List<Wait> }
+pub data CallSheet { calls: List<Call>, waiting: List<Wait>, waiting_hands: List<Speaker> }
 
 pub fn Call.speaker(self) -> Speaker {
   match self {
@@ -25,21 +32,23 @@ pub fn Call.seconds(self) -> Positive {
   }
 }
 
-pub fn Call.position(self) -> Size {
+pub fn Call.origin(self) -> Origin {
   match self {
-    :listed(slot) => slot.position
-    :floor(turn) => turn.position
+    :listed(slot) => :queued(slot.position)
+    :floor(turn) => turn.origin
   }
 }
 
 pub fn Call.purpose(self) -> Purpose {
   match self {
-    :listed(slot) => slot.bid.purpose
+    :listed(slot) => purpose_of(slot.bid)
     :floor(_) => :floor
   }
 }
 
-pub spec fn Call.is_last_word(self) -> Bool { self is :listed(slot) and slot.bid.last_word }
+pub spec fn Call.is_last_word(self) -> Bool {
+  self is :listed(slot) and slot.bid.kind == :last_word
+}
 
 // How long the calls take, with their interpretation.
 pub spec fn duration(calls: [Call]) -> Int {
@@ -65,17 +74,21 @@ pub spec fn heard_first(timing: Timing) -> Purpose {
 // Those who have one of the turns `from_floor` no longer wait.
 pub fn CallSheet.new(
   take lineup: Lineup,
+  hands: [Speaker],
   from_floor: [FloorTurn],
   timing: Timing,
   rotation: Rotation,
 ) -> CallSheet {
   calls = in_speaking_order(lineup.slots, from_floor, timing, rotation)
-  if not from_floor.is_empty() {
-    answered = Set.of(from_floor.map(turn => turn.position))
-    lineup.waiting.retain(wait => not answered.has(wait.position))
+  answered = Set.of(from_floor.map(turn => turn.origin))
+  lineup.waiting.retain(wait => not answered.has(:queued(wait.position)))
+
+  var waiting_hands = List<Speaker>()
+  for position, speaker in hands {
+    if not answered.has(:hand(position)) { waiting_hands.push(speaker) }
   }
 
-  CallSheet { calls, waiting: take lineup.waiting }
+  CallSheet { calls, waiting: take lineup.waiting, waiting_hands }
 }
 
 // Replies and floor turns stand outside the rotation, and don't use up a group's turn.
@@ -91,14 +104,16 @@ pub fn in_speaking_order(
   }
 
   // If any turn but a last word is of the kind that's heard first, the list starts with one.
-  claim if listed.any(slot => slot.bid.purpose == heard_first(timing) and not slot.bid.last_word) {
+  claim if listed.any(
+    slot => purpose_of(slot.bid) == heard_first(timing) and slot.bid.kind != :last_word
+  ) {
     result[0].purpose() == heard_first(timing)
   }
 
-  replies = listed.filter(slot => slot.bid.purpose == :reply)
-  last_word = listed.filter(slot => slot.bid.last_word)
+  replies = listed.filter(slot => slot.bid.kind == :reply)
+  last_word = listed.filter(slot => slot.bid.kind == :last_word)
   speeches = rotation.alternate(
-    listed.filter(slot => slot.bid.purpose == :speech and not slot.bid.last_word),
+    listed.filter(slot => slot.bid.kind == :ordinary),
     closer: last_word.first()?.bid.speaker.group,
   )
 

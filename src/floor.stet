@@ -4,16 +4,22 @@ import ./roster { Bid, Speaker }
 import ./slots { Wait }
 import ./spare { Spare, had_room }
 
-// A turn that spare time pays for. `position` is that of the request or hand in the item's queue.
-pub data FloorTurn { speaker: Speaker, seconds: Positive, position: Size }
+// What a turn answers, with its position in the item's queue or among the raised hands.
+pub type Origin = queued(Size) | hand(Size)
 
-// Says that this is for the request or hand at its position in `queue`, and lasts `longest` unless
-// less was asked for.
-pub spec fn FloorTurn.is_from(self, queue: [Bid], longest: Int) -> Bool {
-  queue.get(@position) is some(bid)
-    and bid.purpose != :reply
-    and @speaker == bid.speaker
-    and @seconds == min(bid.seconds, longest)
+// A turn that spare time pays for.
+pub data FloorTurn { speaker: Speaker, seconds: Positive, origin: Origin }
+
+// Says that this is for the request or hand at its position, and lasts `longest` unless less was
+// asked for.
+pub spec fn FloorTurn.is_from(self, queue: [Bid], hands: [Speaker], longest: Int) -> Bool {
+  match @origin {
+    :queued(position) => queue.get(position) is some(bid)
+      and bid.is_request()
+      and @speaker == bid.speaker
+      and @seconds == min(bid.seconds, longest)
+    :hand(position) => hands.get(position) == @speaker and @seconds == longest
+  }
 }
 
 // How long the turns take, with their interpretation.
@@ -21,14 +27,18 @@ pub spec fn duration(turns: [FloorTurn]) -> Int {
   turns.sum(turn => turn.seconds + turn.speaker.delay)
 }
 
-// The turns that could be given: one for each request or hand that waits.
-pub fn candidates(waiting: [Wait], longest: Positive) -> List<FloorTurn> {
+// The turns that could be given: one for each request that waits, and then one for each hand.
+pub fn candidates(waiting: [Wait], hands: [Speaker], longest: Positive) -> List<FloorTurn> {
   var turns = List<FloorTurn>()
   for wait in waiting {
-    if wait.bid.purpose == :reply { continue }
+    if wait.bid.kind == :reply { continue }
 
     seconds = min(wait.bid.seconds, longest)
-    turns.push(FloorTurn { speaker: wait.bid.speaker, seconds, position: wait.position })
+    turns.push(FloorTurn { speaker: wait.bid.speaker, seconds, origin: :queued(wait.position) })
+  }
+
+  for position, speaker in hands {
+    turns.push(FloorTurn { speaker, seconds: longest, origin: :hand(position) })
   }
 
   turns

@@ -1,8 +1,8 @@
 // Plays a sitting, and reads its report in the forms that examples are written in.
+import ./calls { Purpose }
 import ./events { Event }
 import ./plan { Plan }
 import ./report { Report }
-import ./roster { Purpose }
 import ./sitting { Sitting }
 
 pub fn sitting_after(plan: Plan, events: [Event]) -> Sitting {

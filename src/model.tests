@@ -1,10 +1,10 @@
 // A slow, plain sitting that follows README.md and NOTES.md. It shares only types with the
 // library, and has to stay that way, or one slip would change both.
+import ./calls { Purpose }
 import ./events { Event, Refusal, Yield }
 import ./generated { Crowd, Setup, Step }
 import ./plan { Member, Plan, Request }
 import ./report { Debate, GroupTime, Report, ReservedTime, Turn, Waiting }
-import ./roster { Purpose }
 import ./sitting { Sitting }
 
 // A request or a reply that's still to be heard. `number` is a request's place in the plan.

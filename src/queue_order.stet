@@ -2,13 +2,12 @@
 import ./roster { Bid }
 import ./slots { Lineup }
 
-// The requests and hands.
-spec fn requests_in(bids: [Bid]) -> [Bid] { bids.filter(bid => bid.purpose != :reply) }
+spec fn requests_in(bids: [Bid]) -> [Bid] { bids.filter(bid => bid.is_request()) }
 
 // Says that `moved` has the replies in `queue`, then the listed speeches, and then the rest.
 pub spec fn is_waiting_moved_back(queue: [Bid], lineup: Lineup, moved: [Bid]) -> Bool {
   moved
-    == queue.filter(bid => bid.purpose == :reply)
+    == queue.filter(bid => bid.kind == :reply)
       + requests_in(lineup.slots.map(slot => slot.bid))
       + requests_in(lineup.waiting.map(wait => wait.bid))
 }
@@ -20,20 +19,20 @@ pub fn move_waiting_back(queue: [Bid], lineup: Lineup) -> List<Bid> {
 
   claim is_permutation(result, queue) and is_waiting_moved_back(queue, lineup, result)
 
-  var moved = queue.filter(bid => bid.purpose == :reply)
+  var moved = queue.filter(bid => bid.kind == :reply)
   moved.reserve(queue.size)
   spec replies = moved
   for at, slot in lineup.slots {
     invariant moved == replies + requests_in(lineup.slots[..at].map(done => done.bid))
 
-    if slot.bid.purpose != :reply { moved.push(slot.bid) }
+    if slot.bid.is_request() { moved.push(slot.bid) }
   }
 
   spec listed = moved
   for at, wait in lineup.waiting {
     invariant moved == listed + requests_in(lineup.waiting[..at].map(done => done.bid))
 
-    if wait.bid.purpose != :reply { moved.push(wait.bid) }
+    if wait.bid.is_request() { moved.push(wait.bid) }
   }
 
   moved

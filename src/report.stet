@@ -1,8 +1,9 @@
 // The running order and everyone's remaining time, by name. All times are in seconds.
 import json { Json }
-import ./calls { CallSheet }
+import ./calls { CallSheet, Purpose }
 import ./ledger { Reserve }
-import ./roster { Purpose }
+import ./plan { Plan }
+import ./roster { Speaker }
 import ./sitting { Sitting }
 import ./slots { Lack }
 
@@ -197,16 +198,36 @@ fn debate(sitting: Sitting, item: Size, sheet: CallSheet, edit clock: Int) -> De
     clock += call.seconds() + call.speaker().delay
   }
 
-  waiting = sheet.waiting.map(wait => {
-    member = sitting.plan.members[wait.bid.speaker.member]
-    Waiting {
-      speaker: member.name,
-      group: member.group,
-      purpose: wait.bid.purpose,
-      seconds: wait.bid.seconds,
-      lacks: wait.lack,
-    }
-  })
+  Debate {
+    title: sitting.plan.agenda[item].title,
+    turns,
+    waiting: those_waiting(sitting.plan, sheet),
+  }
+}
 
-  Debate { title: sitting.plan.agenda[item].title, turns, waiting }
+fn those_waiting(plan: Plan, sheet: CallSheet) -> List<Waiting> {
+  bids = sheet.waiting.map(
+    wait => name_waiting(
+      plan,
+      wait.bid.speaker,
+      calls.purpose_of(wait.bid),
+      wait.bid.seconds,
+      wait.lack,
+    )
+  )
+
+  bids + sheet.waiting_hands.map(
+    speaker => name_waiting(plan, speaker, :floor, plan.rules.floor.seconds, :floor_turn)
+  )
+}
+
+fn name_waiting(
+  plan: Plan,
+  speaker: Speaker,
+  purpose: Purpose,
+  seconds: Int,
+  lacks: Lack,
+) -> Waiting {
+  member = plan.members[speaker.member]
+  Waiting { speaker: member.name, group: member.group, purpose, seconds, lacks }
 }

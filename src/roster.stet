@@ -5,15 +5,13 @@ import ./shares { Seconds }
 // `delay` is the time for interpretation that follows each of the member's speeches.
 pub data Speaker { member: Size, group: Size, delay: Seconds = 0 }
 
-pub type Purpose = speech | reply | floor
+pub type BidKind = ordinary | last_word | reply
 
-// A request to speak, a right of reply or a raised hand that hasn't been heard yet.
-pub data Bid {
-  speaker: Speaker,
-  seconds: Positive,
-  purpose: Purpose = :speech,
-  last_word: Bool = false,
-}
+// A request to speak or a right of reply that hasn't been heard yet.
+pub data Bid { speaker: Speaker, seconds: Positive, kind: BidKind = :ordinary }
+
+// A request is for a speech, which its group pays for.
+pub fn Bid.is_request(self) -> Bool { @kind != :reply }
 
 pub type Roster {
   groups: Map<Text, Size>,
@@ -75,8 +73,7 @@ pub spec fn is_queue_of(queue: [Bid], item: Int, requests: [Request], plan: Plan
   queue.size == asked.size and every at, bid in queue {
     plan.members[bid.speaker.member].name == asked[at].speaker
       and bid.seconds == asked[at].seconds
-      and bid.last_word == asked[at].last_word
-      and bid.purpose == :speech
+      and bid.kind == if asked[at].last_word { :last_word } else { :ordinary }
   }
 }
 
@@ -88,7 +85,7 @@ pub fn Roster.queues(self, plan: Plan) -> List<List<Bid>> {
   claim if succeeds { result.size == plan.agenda.size }
   claim if succeeds {
     every queue in result {
-      every bid in queue { bid.speaker.is_in(plan) and bid.purpose == :speech }
+      every bid in queue { bid.speaker.is_in(plan) and bid.is_request() }
     }
   }
 
@@ -97,14 +94,14 @@ pub fn Roster.queues(self, plan: Plan) -> List<List<Bid>> {
   }
 
   claim if succeeds {
-    every queue in result { queue.count(bid => bid.last_word) <= 1 }
+    every queue in result { queue.count(bid => bid.kind == :last_word) <= 1 }
   }
 
   var queues = List.filled(plan.agenda.size, List<Bid>())
   for done, request in plan.requests {
     invariant every item, queue in queues { is_queue_of(queue, item, plan.requests[..done], plan) }
     invariant every item, queue in queues {
-      queue.count(bid => bid.last_word)
+      queue.count(bid => bid.kind == :last_word)
         == plan.requests[..done].count(
           asked => asked.last_word and asked.item == plan.agenda[item].title
         )
@@ -113,11 +110,12 @@ pub fn Roster.queues(self, plan: Plan) -> List<List<Bid>> {
 
     speaker = @speaker(request.speaker) else fail PlanError.unknown(:member, request.speaker)
     item = @items.get(request.item) else fail PlanError.unknown(:item, request.item)
-    if request.last_word and queues[item].any(bid => bid.last_word) {
+    if request.last_word and queues[item].any(bid => bid.kind == :last_word) {
       fail PlanError.two_last_words(request.item)
     }
 
-    queues[item].push(Bid { speaker, seconds: request.seconds, last_word: request.last_word })
+    kind: BidKind = if request.last_word { :last_word } else { :ordinary }
+    queues[item].push(Bid { speaker, seconds: request.seconds, kind })
   }
 
   queues

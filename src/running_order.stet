@@ -39,9 +39,9 @@ internal fn Sitting.running_order(self) -> List<CallSheet> {
   for ahead, lineup in take @remaining_lineups() {
     sheets.push(
       if ahead == 0 {
-        CallSheet(lineup, @floor_turns(), timing, @rotation)
+        CallSheet(lineup, @hands, @floor_turns(), timing, @rotation)
       } else {
-        CallSheet(lineup, [], timing, fresh)
+        CallSheet(lineup, [], [], timing, fresh)
       }
     )
   }
@@ -73,7 +73,9 @@ fn Sitting.floor_turns(self) -> List<FloorTurn> {
   proved require @item < @queues.size
 
   claim @floor_turns_heard + result.size <= @plan.rules.floor.per_item
-  claim every turn in result { turn.is_from(@queues[@item], @plan.rules.floor.seconds) }
+  claim every turn in result {
+    turn.is_from(@queues[@item], @hands, @plan.rules.floor.seconds)
+  }
 
   claim every turn in result { @spare().has_room(turn.speaker, turn.seconds) }
   claim if @remaining_lineups() returns lineups {
@@ -89,29 +91,22 @@ fn Sitting.floor_turns(self) -> List<FloorTurn> {
   lineups = @remaining_lineups()
   spare = Spare(@ledger, lineups, @delays_of_open_replies())
   counts = List.filled_by(@overruns.size, group => @overruns[group] + @floor_seconds[group])
-  floor.hand_out(
-    floor.candidates(lineups[0].waiting, rules.seconds),
-    most,
-    spare,
-    counts,
-    @plan.seats(),
-  )
+  wanted = floor.candidates(lineups[0].waiting, @hands, rules.seconds)
+  floor.hand_out(wanted, most, spare, counts, @plan.seats())
 }
 
 // The turn that `spoke` records for `speaker`. `lineup` is the current one, which the caller needs
 // too, and which is slow to work out twice.
 fn Sitting.next_call_of(self, speaker: Speaker, lineup: Lineup) -> Call? {
   proved require @item < @queues.size
-  proved require every slot in lineup.slots {
-    slot.is_from(@queues[@item]) and slot.bid.purpose != :floor
-  }
+  proved require every slot in lineup.slots { slot.is_from(@queues[@item]) }
 
   claim if result is some(call) { call.speaker() == speaker and @is_asked_for(call) }
 
   // It's one of their turns. If they have several kinds, it's the one that's heard first.
   spec listed = lineup.slots
   spec first = calls.heard_first(@plan.rules.replies.timing)
-  claim if listed.all(slot => slot.bid.speaker != speaker or slot.bid.last_word)
+  claim if listed.all(slot => slot.bid.speaker != speaker or slot.bid.kind == :last_word)
       and @floor_turns().first_where(turn => turn.speaker == speaker) is some(from_floor) {
     result == Call.floor(from_floor)
   } else if listed.all(slot => slot.bid.speaker != speaker) {
@@ -126,7 +121,9 @@ fn Sitting.next_call_of(self, speaker: Speaker, lineup: Lineup) -> Call? {
 
   claim if result is some(call) and call.purpose() != first {
     every slot in listed {
-      slot.bid.speaker != speaker or slot.bid.purpose != first or slot.bid.last_word
+      slot.bid.speaker != speaker
+        or calls.purpose_of(slot.bid) != first
+        or slot.bid.kind == :last_word
     }
   }
 
@@ -139,7 +136,7 @@ fn Sitting.next_call_of(self, speaker: Speaker, lineup: Lineup) -> Call? {
 
   // Floor turns are slow to work out, and follow every turn but a last word.
   own = lineup.slots.filter(slot => slot.bid.speaker == speaker)
-  if own.all(slot => slot.bid.last_word)
+  if own.all(slot => slot.bid.kind == :last_word)
       and @floor_turns().first_where(turn => turn.speaker == speaker) is some(turn) {
     return Call.floor(turn)
   }

@@ -19,7 +19,8 @@ pub type Sitting {
   internal readonly ledger: Ledger,
   pub readonly item: Size = 0,  // The position of the agenda item that's being debated.
   roster: Roster,
-  queues: List<List<Bid>>,  // Each item's replies, requests and hands that are still to be heard.
+  queues: List<List<Bid>>,    // Each item's replies and then requests that are still to be heard.
+  hands: List<Speaker> = [],  // The hands that are up on this item, in the order raised.
   rotation: Rotation,
   overruns: List<Int>,  // How long each group's members have spoken past their turns, in all.
   floor_seconds: List<Int>,  // How long they've spoken within their floor turns, in all.
@@ -41,18 +42,15 @@ pub type Sitting {
   claim every queue in @queues {
     every bid in queue { bid.speaker.is_in(@plan) }
   }
-  // A reply or a hand is waiting only if it's from this item, and it's as long as the rules say.
+  claim every speaker in @hands { speaker.is_in(@plan) }
+  // A reply is queued only if it's from this item, and it's as long as the rules say.
   claim every item, queue in @queues {
     every bid in queue {
-      match bid.purpose {
-        :speech => true
-        :reply => item == @item and bid.seconds == @plan.rules.replies.seconds
-        :floor => item == @item and bid.seconds == @plan.rules.floor.seconds
-      }
+      bid.is_request() or item == @item and bid.seconds == @plan.rules.replies.seconds
     }
   }
   // No item has two last words.
-  claim every queue in @queues { queue.count(bid => bid.last_word) <= 1 }
+  claim every queue in @queues { queue.count(bid => bid.kind == :last_word) <= 1 }
   claim @replies_granted <= @plan.rules.replies.per_item
   claim @floor_turns_heard <= @plan.rules.floor.per_item
   claim every seconds in @overruns { seconds >= 0 }
@@ -68,6 +66,7 @@ pub fn Sitting.new(plan: Plan) -> Sitting fails PlanError {
     every item, queue in result.queues { roster.is_queue_of(queue, item, plan.requests, plan) }
   }
 
+  claim if succeeds { result.hands.is_empty() }
   claim if succeeds { result.ledger.spent() == 0 and result.ledger.unused == 0 }
   claim if succeeds { result.overruns.all(seconds => seconds == 0) }
   claim if succeeds {
@@ -161,8 +160,13 @@ fn Sitting.record_speech(edit self, name: Str, seconds: Positive) {
   // If the member made the same request twice, the first of them has the earlier turn.
   var queue = queue_order.move_waiting_back(@queues[@item], lineup)
   prove queue == @reordered_queue() and @turn_of(name) == call
-  heard = @queues[@item][call.position()]
-  _ = queue.remove(queue.find(heard) else panic("no request was dropped"))
+  match call.origin() {
+    :queued(position) => {
+      heard = @queues[@item][position]
+      _ = queue.remove(queue.find(heard) else panic("no request was dropped"))
+    }
+    :hand(position) => _ = @hands.remove(position)
+  }
 
   match call {
     :listed(slot) => @pay_for_listed_turn(slot, seconds)
@@ -186,7 +190,7 @@ fn Sitting.pay_for_listed_turn(edit self, slot: Slot, seconds: Positive) {
 
   // Interpretation is paid first, so that an overrun can't take the time that it needs.
   @ledger.interpret(slot.bid.speaker.delay)
-  as_reply = if slot.bid.purpose == :reply { min(seconds, slot.seconds) } else { 0 }
+  as_reply = if slot.bid.kind == :reply { min(seconds, slot.seconds) } else { 0 }
   @ledger.pay_for_reply(as_reply)
   @ledger.charge(slot.bid.speaker.group, seconds - as_reply)
 }
@@ -225,10 +229,14 @@ fn Sitting.withdraw(edit self, name: Str) {
 
   speaker = @speaker(name)
   var queue = @reordered_queue()
-  position = queue.find_where(bid => bid.speaker == speaker and not bid.last_word)
+  position = queue.find_where(bid => bid.speaker == speaker and bid.kind != :last_word)
     else queue.find_where(bid => bid.speaker == speaker)
-    else fail Refusal.no_request(name)
-  if queue.remove(position).purpose == :reply { @replies_granted -= 1 }
+  if position is none {
+    _ = @hands.remove(@hands.find(speaker) else fail Refusal.no_request(name))
+  } else if position is some(at) and queue.remove(at).kind == :reply {
+    @replies_granted -= 1
+  }
+
   @queues[@item] = queue
 }
 
@@ -242,8 +250,8 @@ fn Sitting.grant_reply(edit self, name: Str) {
   @queues[@item] = @reordered_queue()
 
   // Replies are at the front of the queue, so they have first call on interpretation.
-  position = @queues[@item].count(bid => bid.purpose == :reply)
-  @queues[@item].insert(position, Bid { speaker, seconds: rules.seconds, purpose: :reply })
+  position = @queues[@item].count(bid => bid.kind == :reply)
+  @queues[@item].insert(position, Bid { speaker, seconds: rules.seconds, kind: :reply })
   @replies_granted += 1
 }
 
@@ -251,14 +259,13 @@ fn Sitting.raise_hand(edit self, name: Str) {
   claim if succeeds { is_after_hand(old self, self, name) }
 
   speaker = @speaker(name)
-  rules = @plan.rules.floor
-  if rules.per_item == 0 { fail Refusal.no_floor_turns }
-  if @queues[@item].any(bid => bid.speaker == speaker and bid.purpose != :reply) {
+  if @plan.rules.floor.per_item == 0 { fail Refusal.no_floor_turns }
+  if @hands.has(speaker) or @queues[@item].any(bid => bid.speaker == speaker and bid.is_request()) {
     fail Refusal.already_asked(name)
   }
 
   @queues[@item] = @reordered_queue()
-  @queues[@item].push(Bid { speaker, seconds: rules.seconds, purpose: :floor })
+  @hands.push(speaker)
 }
 
 fn Sitting.yield_time(edit self, gift: Yield) {
@@ -286,6 +293,7 @@ fn Sitting.close_item(edit self) {
   claim is_after_closing(old self, self)
 
   @queues[@item].clear()
+  @hands.clear()
   @rotation = Rotation(@plan.seats())
   @replies_granted = 0
   @floor_turns_heard = 0

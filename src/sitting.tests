@@ -250,7 +250,7 @@ test "reply time that an item didn't need is given back when it closes" {
 test "a reply waits if an overrun has taken its reserve" {
   sitting = sitting_after(plan_with_replies(), [spoke("Rita", 1440 + 91), granted_reply("Bo")])
   expect sitting.turns() == ["", ""]
-  expect sitting.running_order()[0].waiting[0].bid.purpose == :reply
+  expect sitting.running_order()[0].waiting[0].bid.kind == :reply
 }
 
 // On each of four items, the groups' time is as in `sample_plan`, and one reply of 30 seconds is

@@ -13,8 +13,14 @@ spec fn is_after_speech(before: Sitting, after: Sitting, name: Str, seconds: Pos
     })
     and is_floor_turn_counted(before, after, call, seconds)
     and is_overrun_counted(before.overruns, after.overruns, call, seconds)
-    and before.reordered_queue().find(before.queues[before.item][call.position()]) is some(position)
-    and after.queues == before.queues_with(before.reordered_queue().without(position))
+    and match call.origin() {
+      :queued(position) => before.reordered_queue().find(before.queues[before.item][position])
+          is some(moved)
+        and after.queues == before.queues_with(before.reordered_queue().without(moved))
+        and after.hands == before.hands
+      :hand(position) => after.queues == before.queues_with(before.reordered_queue())
+        and after.hands == before.hands.without(position)
+    }
     and after.replies_granted == before.replies_granted
 }
 
@@ -29,7 +35,7 @@ spec fn Sitting.turn_of(self, name: Str) -> Call? {
 spec fn Sitting.is_asked_for(self, call: Call) -> Bool {
   match call {
     :listed(slot) => slot.is_from(@queues[@item])
-    :floor(turn) => turn.is_from(@queues[@item], @plan.rules.floor.seconds)
+    :floor(turn) => turn.is_from(@queues[@item], @hands, @plan.rules.floor.seconds)
   }
 }
 
@@ -143,44 +149,65 @@ spec fn is_overrun_counted(before: [Int], after: [Int], call: Call, seconds: Int
   }
 }
 
-// One of the member's requests, replies or hands is dropped, and no time moves. It's their last
-// word only if that's all they have on this item.
+// One of the member's requests, replies or hands is dropped, and no time moves.
 spec fn is_after_withdrawal(before: Sitting, after: Sitting, name: Str) -> Bool {
-  after.ledger == before.ledger and any position, bid in before.reordered_queue() {
+  after.ledger == before.ledger
+    and (is_bid_withdrawn(before, after, name) or is_hand_withdrawn(before, after, name))
+}
+
+// It's their last word only if that's all they have on this item.
+spec fn is_bid_withdrawn(before: Sitting, after: Sitting, name: Str) -> Bool {
+  after.hands == before.hands and any position, bid in before.reordered_queue() {
     before.is_named(bid.speaker, name)
-      and (not bid.last_word
-        or after.queues[after.item].all(kept => not before.is_named(kept.speaker, name)))
+      and (bid.kind != :last_word or not after.has_asked(name))
       and after.queues == before.queues_with(before.reordered_queue().without(position))
-      and after.replies_granted
-        == before.replies_granted - (if bid.purpose == :reply { 1 } else { 0 })
+      and after.replies_granted == before.replies_granted - (if bid.kind == :reply { 1 } else { 0 })
   }
+}
+
+spec fn is_hand_withdrawn(before: Sitting, after: Sitting, name: Str) -> Bool {
+  after.queues == before.queues_with(before.reordered_queue())
+    and after.replies_granted == before.replies_granted
+    and any position, speaker in before.hands {
+      before.is_named(speaker, name) and after.hands == before.hands.without(position)
+    }
+}
+
+// Says that the member has a request, a reply or a hand on this item.
+spec fn Sitting.has_asked(self, name: Str) -> Bool {
+  @has_hand_up(name) or any bid in @queues[@item] { @plan.members[bid.speaker.member].name == name }
+}
+
+spec fn Sitting.has_hand_up(self, name: Str) -> Bool {
+  any speaker in @hands { @plan.members[speaker.member].name == name }
 }
 
 // The member has one more reply, and no time moves.
 spec fn is_after_grant(before: Sitting, after: Sitting, name: Str) -> Bool {
   after.ledger == before.ledger
+    and after.hands == before.hands
     and after.replies_granted == before.replies_granted + 1
     and any position, bid in after.queues[after.item] {
-      bid.purpose == :reply
+      bid.kind == :reply
         and after.is_named(bid.speaker, name)
         and after.queues_without(position) == before.queues_with(before.reordered_queue())
     }
 }
 
-// The member's hand is last in the queue, and no time moves.
+// The member's hand follows the others, and no time moves.
 spec fn is_after_hand(before: Sitting, after: Sitting, name: Str) -> Bool {
   after.ledger == before.ledger
     and after.replies_granted == before.replies_granted
-    and after.queues[after.item].last() is some(bid)
-    and bid.purpose == :floor
-    and after.is_named(bid.speaker, name)
-    and after.queues_without(after.queues[after.item].size - 1)
-      == before.queues_with(before.reordered_queue())
+    and after.queues == before.queues_with(before.reordered_queue())
+    and after.hands.last() is some(speaker)
+    and after.is_named(speaker, name)
+    and after.hands == before.hands + [speaker]
 }
 
 // Only time on the current item moves, and the reserve for replies is left alone.
 spec fn is_after_yield(before: Sitting, after: Sitting, gift: Yield) -> Bool {
   after.queues == before.queues_with(before.reordered_queue())
+    and after.hands == before.hands
     and after.replies_granted == before.replies_granted
     and before.ledger.differs_only_on(after.ledger, before.item)
     and after.ledger.replies == before.ledger.replies
@@ -232,6 +259,7 @@ spec fn is_after_closing(before: Sitting, after: Sitting) -> Bool {
   rules = before.plan.rules.replies
   items_left = before.plan.agenda.size - before.item - 1
   after.queues[before.item + 1..] == before.queues[before.item + 1..]
+    and after.hands.is_empty()
     and after.replies_granted == 0
     and after.ledger.replies.left
       == min(before.ledger.replies.left, rules.per_item * items_left * rules.seconds)
@@ -282,15 +310,14 @@ spec fn Sitting.allows(self, event: Event) -> Bool {
   @item < @plan.agenda.size and match event {
     :spoke(speech) => @turn_of(speech.speaker) is some(call)
       and @ledger.spent() + speech.seconds + call.speaker().delay <= @plan.length_seconds
-    :withdrew(mention) => any bid in @queues[@item] {
-      @plan.members[bid.speaker.member].name == mention.speaker
-    }
+    :withdrew(mention) => @has_asked(mention.speaker)
     :granted_reply(mention) =>
       @plan.has_member(mention.speaker) and @replies_granted < @plan.rules.replies.per_item
     :raised_hand(mention) => @plan.has_member(mention.speaker)
       and @plan.rules.floor.per_item > 0
+      and not @has_hand_up(mention.speaker)
       and every bid in @queues[@item] {
-        bid.purpose == :reply or @plan.members[bid.speaker.member].name != mention.speaker
+        bid.kind == :reply or @plan.members[bid.speaker.member].name != mention.speaker
       }
     :yielded(gift) => (if gift.to is some(name) {
       @plan.has_group(name) and name != gift.group

@@ -12,7 +12,7 @@ pub spec fn Slot.is_from(self, queue: [Bid]) -> Bool {
   queue.get(@position) == @bid and @seconds <= @bid.seconds
 }
 
-// Which kind of time a request is waiting for.
+// What someone is waiting for. Only a raised hand lacks a floor turn.
 pub type Lack = speaking_time | interpretation_time | floor_turn
 pub data Wait { bid: Bid, position: Size, lack: Lack }
 
@@ -31,7 +31,7 @@ pub spec fn Lineup.divides(self, queue: [Bid]) -> Bool {
 pub data Funds { by_group: List<Int>, interpretation: Seconds = 0, replies: Seconds = 0 }
 
 pub spec fn promised_to(slots: [Slot], group: Int) -> Int {
-  slots.sum(slot => if slot.bid.purpose == :speech and slot.bid.speaker.group == group {
+  slots.sum(slot => if slot.bid.is_request() and slot.bid.speaker.group == group {
     slot.seconds
   } else {
     0
@@ -43,12 +43,12 @@ pub spec fn duration(slots: [Slot]) -> Int {
   slots.sum(slot => slot.seconds + slot.bid.speaker.delay)
 }
 
-pub spec fn last_words(slots: [Slot]) -> Int { slots.count(slot => slot.bid.last_word) }
+pub spec fn last_words(slots: [Slot]) -> Int { slots.count(slot => slot.bid.kind == :last_word) }
 
 pub spec fn delays(slots: [Slot]) -> Int { slots.sum(slot => slot.bid.speaker.delay) }
 
 pub spec fn reply_seconds(slots: [Slot]) -> Int {
-  slots.sum(slot => if slot.bid.purpose == :reply { slot.seconds } else { 0 })
+  slots.sum(slot => if slot.bid.kind == :reply { slot.seconds } else { 0 })
 }
 
 // Says that `ledger` can pay for all of `lineups`, which start with `first_item`'s. Each group has
@@ -79,7 +79,7 @@ pub fn fill_agenda(
 
   claim result.size == queues.size
   claim every ahead, lineup in result {
-    every slot in lineup.slots { slot.is_from(queues[ahead]) and slot.bid.purpose != :floor }
+    every slot in lineup.slots { slot.is_from(queues[ahead]) }
   }
 
   claim every ahead, lineup in result {
@@ -87,7 +87,7 @@ pub fn fill_agenda(
   }
 
   claim every ahead, lineup in result {
-    last_words(lineup.slots) <= queues[ahead].count(bid => bid.last_word)
+    last_words(lineup.slots) <= queues[ahead].count(bid => bid.kind == :last_word)
   }
 
   claim if queues.size > 0
@@ -201,11 +201,11 @@ spec fn Funds.left_after(self, slots: [Slot], group: Int) -> Int {
 spec fn Lineup.is_filled_in_order(self, funds: Funds, shortest: Int) -> Bool {
   (every slot in @slots {
     left = funds.left_after(ahead_of(slot.position, @slots), slot.bid.speaker.group)
-    slot.bid.purpose != :speech or slot.seconds == min(slot.bid.seconds, left)
+    slot.bid.kind == :reply or slot.seconds == min(slot.bid.seconds, left)
   })
     and every wait in @waiting {
       ahead = ahead_of(wait.position, @slots)
-      wait.bid.purpose != :speech
+      wait.bid.kind == :reply
         or funds.left_after(ahead, wait.bid.speaker.group) < min(wait.bid.seconds, shortest)
         or funds.interpretation - delays(ahead) < wait.bid.speaker.delay
     }
@@ -213,17 +213,16 @@ spec fn Lineup.is_filled_in_order(self, funds: Funds, shortest: Int) -> Bool {
 
 // Gives each request in turn what it asks for, or what its group has left. A reply draws on the
 // reserve for replies instead. A speech is never cut to less than `shortest`, and waits instead. It
-// also waits if there's no time to interpret it, since its group can't be made to pay for that. A
-// raised hand always waits here.
+// also waits if there's no time to interpret it, since its group can't be made to pay for that.
 pub fn fill(queue: [Bid], edit funds: Funds, shortest: Positive) -> Lineup {
   claim result.divides(queue)
   claim every slot in result.slots {
     min(slot.bid.seconds, shortest) <= slot.seconds <= slot.bid.seconds
   }
 
-  claim every slot in result.slots { slot.is_from(queue) and slot.bid.purpose != :floor }
+  claim every slot in result.slots { slot.is_from(queue) }
   claim every wait in result.waiting { wait.is_from(queue) }
-  claim last_words(result.slots) <= queue.count(bid => bid.last_word)
+  claim last_words(result.slots) <= queue.count(bid => bid.kind == :last_word)
   claim result.is_filled_in_order(old funds, shortest)
 
   // A group is promised exactly what leaves its funds, and no more than it has.
@@ -254,15 +253,7 @@ pub fn fill(queue: [Bid], edit funds: Funds, shortest: Positive) -> Lineup {
     invariant duration(lineup.slots) == (old funds).total() - funds.total()
 
     prove ahead_of(position, lineup.slots) == lineup.slots
-    available = match bid.purpose {
-      :speech => funds.by_group[bid.speaker.group]
-      :reply => funds.replies
-      :floor => {
-        lineup.waiting.push(Wait { bid, position, lack: :floor_turn })
-        continue
-      }
-    }
-
+    available = if bid.kind == :reply { funds.replies } else { funds.by_group[bid.speaker.group] }
     seconds = min(bid.seconds, available)
     if seconds < min(bid.seconds, shortest) {
       lineup.waiting.push(Wait { bid, position, lack: :speaking_time })
@@ -270,7 +261,7 @@ pub fn fill(queue: [Bid], edit funds: Funds, shortest: Positive) -> Lineup {
       lineup.waiting.push(Wait { bid, position, lack: :interpretation_time })
     } else {
       funds.interpretation -= bid.speaker.delay
-      if bid.purpose == :reply {
+      if bid.kind == :reply {
         funds.replies -= seconds
       } else {
         funds.by_group[bid.speaker.group] -= seconds

@@ -31,10 +31,6 @@ pub spec fn Spare.is_left_by(self, ledger: Ledger, lineups: [Lineup], for_replie
 // interpreting the replies that can still be granted.
 pub fn Spare.new(ledger: Ledger, lineups: [Lineup], for_replies: i128) -> Spare {
   proved require for_replies >= 0
-  proved require every lineup in lineups {
-    every slot in lineup.slots { slot.bid.purpose != :floor }
-  }
-
   proved require every group, account in ledger.accounts {
     lineups.sum(lineup => slots.promised_to(lineup.slots, group)) <= account.by_item.sum()
   }
@@ -72,7 +68,7 @@ pub fn Spare.new(ledger: Ledger, lineups: [Lineup], for_replies: i128) -> Spare 
       invariant by_group.sum() + slots.duration(lineup.slots[..at])
         == had.sum() + slots.reply_seconds(lineup.slots[..at]) + delays - earlier
 
-      if slot.bid.purpose == :speech { by_group[slot.bid.speaker.group] -= slot.seconds }
+      if slot.bid.is_request() { by_group[slot.bid.speaker.group] -= slot.seconds }
       delays += slot.bid.speaker.delay
     }
   }

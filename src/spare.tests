@@ -1,16 +1,16 @@
-import ./roster { Bid, Purpose }
+import ./roster { Bid, BidKind }
 import ./slots { Slot }
 
 // Three groups and two items, with 20 seconds for interpretation, 30 for replies and 50 unused.
 fn sample() -> Ledger { Ledger(700, [[100, 100], [200, 100], [50, 50]], 20, 30) }
 
-fn listed(group: Size, seconds: Int, delay: Seconds, purpose: Purpose) -> Lineup {
-  bid = Bid { speaker: Speaker { member: 0, group, delay }, seconds, purpose }
+fn listed(group: Size, seconds: Int, delay: Seconds, kind: BidKind) -> Lineup {
+  bid = Bid { speaker: Speaker { member: 0, group, delay }, seconds, kind }
   Lineup { slots: [Slot { bid, position: 0, seconds }] }
 }
 
 test "spare time is what the listed speeches and replies leave, on all items" {
-  lineups = [listed(0, 30, 4, :reply), listed(0, 60, 5, :speech), listed(0, 90, 6, :speech)]
+  lineups = [listed(0, 30, 4, :reply), listed(0, 60, 5, :ordinary), listed(0, 90, 6, :ordinary)]
   expect Spare(sample(), lineups, 0) == Spare { by_group: [50, 300, 100], house: 55, unused: 50 }
   expect Spare(sample(), lineups, 25) == Spare { by_group: [50, 300, 100], house: 30, unused: 30 }
   expect Spare(sample(), lineups, 99) == Spare { by_group: [50, 300, 100], house: 0, unused: 0 }

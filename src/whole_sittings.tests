@@ -155,7 +155,8 @@ test "whatever has happened, no other order has fewer speeches in a row from one
 
     sheets = stage.sitting.running_order()
     for ahead, debate in Report(stage.sitting).running_order {
-      has_last_word = sheets[ahead].calls.any(call => call is :listed(slot) and slot.bid.last_word)
+      has_last_word =
+        sheets[ahead].calls.any(call => call is :listed(slot) and slot.bid.kind == :last_word)
       before = if ahead == 0 { copy just_heard } else { List<Text>() }
       groups = debate.turns.filter(turn => turn.purpose == :speech).map(turn => turn.group)
       expect repeats(before + groups) == unavoidable_repeats(before, groups, has_last_word)
