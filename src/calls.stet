@@ -1,5 +1,5 @@
 // Puts an item's speeches, replies and floor turns in the order that the chair calls them.
-import ./floor { FloorTurn, Origin }
+import ./floor { FloorTurn }
 import ./plan { Positive, Timing }
 import ./roster { Bid, Speaker }
 import ./rotation { Rotation }
@@ -29,13 +29,6 @@ pub fn Call.seconds(self) -> Positive {
   match self {
     :listed(slot) => slot.seconds
     :floor(turn) => turn.seconds
-  }
-}
-
-pub fn Call.origin(self) -> Origin {
-  match self {
-    :listed(slot) => :queued(slot.position)
-    :floor(turn) => turn.origin
   }
 }
 
@@ -81,7 +74,7 @@ pub fn CallSheet.new(
 ) -> CallSheet {
   calls = in_speaking_order(lineup.slots, from_floor, timing, rotation)
   answered = Set.of(from_floor.map(turn => turn.origin))
-  lineup.waiting.retain(wait => not answered.has(:queued(wait.position)))
+  lineup.waiting.retain(wait => not answered.has(:request(wait.position)))
 
   var waiting_hands = List<Speaker>()
   for position, speaker in hands {

@@ -4,17 +4,21 @@ import ./roster { Bid, Speaker }
 import ./slots { Wait }
 import ./spare { Spare, had_room }
 
-// What a turn answers, with its position in the item's queue or among the raised hands.
-pub type Origin = queued(Size) | hand(Size)
+// What a floor turn answers, with its position in the item's queue or among the raised hands.
+pub type Origin = request(Size) | hand(Size)
 
 // A turn that spare time pays for.
 pub data FloorTurn { speaker: Speaker, seconds: Positive, origin: Origin }
+
+pub fn FloorTurn.position_in_queue(self) -> Size? {
+  if @origin is :request(position) { position } else { none }
+}
 
 // Says that this is for the request or hand at its position, and lasts `longest` unless less was
 // asked for.
 pub spec fn FloorTurn.is_from(self, queue: [Bid], hands: [Speaker], longest: Int) -> Bool {
   match @origin {
-    :queued(position) => queue.get(position) is some(bid)
+    :request(position) => queue.get(position) is some(bid)
       and bid.is_request()
       and @speaker == bid.speaker
       and @seconds == min(bid.seconds, longest)
@@ -34,7 +38,7 @@ pub fn candidates(waiting: [Wait], hands: [Speaker], longest: Positive) -> List<
     if wait.bid.kind == :reply { continue }
 
     seconds = min(wait.bid.seconds, longest)
-    turns.push(FloorTurn { speaker: wait.bid.speaker, seconds, origin: :queued(wait.position) })
+    turns.push(FloorTurn { speaker: wait.bid.speaker, seconds, origin: :request(wait.position) })
   }
 
   for position, speaker in hands {

@@ -1,5 +1,5 @@
 // The library's entry point: a sitting that's opened from a plan, and then told what happens.
-part running_order, sitting_rules
+part acceptance, running_order, sitting_rules
 
 import ./budget
 import ./calls { Call, CallSheet }
@@ -8,7 +8,7 @@ import ./floor { FloorTurn }
 import ./ledger { Bill, Ledger }
 import ./plan { Count, Plan, PlanError, Positive }
 import ./queue_order
-import ./roster { Bid, Roster, Speaker }
+import ./roster { Bid, BidKind, Roster, Speaker }
 import ./rotation { Rotation }
 import ./slots { Lineup, Slot }
 import ./shares { Seconds }
@@ -134,157 +134,98 @@ pub fn Sitting.apply(edit self, event: Event) fails Refusal {
     @ledger.interpretation.left >= (old @ledger).interpretation.left
   }
 
-  if @is_over() { fail Refusal.sitting_is_over }
-  match event {
-    :spoke(speech) => @record_speech(speech.speaker, speech.seconds)
-    :withdrew(mention) => @withdraw(mention.speaker)
-    :granted_reply(mention) => @grant_reply(mention.speaker)
-    :raised_hand(mention) => @raise_hand(mention.speaker)
-    :yielded(gift) => @yield_time(gift)
-    :closed => @close_item()
+  action = @accept(event)
+  @reorder_queue(action)
+  match take action {
+    :listed_turn(slot, seconds, _) => @record_listed_turn(slot, seconds)
+    :floor_turn(turn, seconds, _, paid) => @record_floor_turn(turn, seconds, paid)
+    :withdrawal(speaker) => @withdraw(speaker)
+    :reply(speaker) => @grant_reply(speaker)
+    :hand(speaker) => @hands.push(speaker)
+    :gift(giver, receiver, seconds) => @yield_time(giver, receiver, seconds)
+    :closing => @close_item()
   }
 }
 
-// The chair may call anyone who has a turn on this item, even out of order.
-fn Sitting.record_speech(edit self, name: Str, seconds: Positive) {
-  proved require @item < @queues.size
-
-  claim if succeeds { is_after_speech(old self, self, name, seconds) }
-
-  speaker = @speaker(name)
-  lineup = @current_lineup()
-  call = @next_call_of(speaker, lineup) else fail Refusal.no_turn(name)
-  most = @ledger.left() - speaker.delay
-  if seconds > most { fail Refusal.past_the_end(most) }
-
-  // If the member made the same request twice, the first of them has the earlier turn.
-  var queue = queue_order.move_waiting_back(@queues[@item], lineup)
-  prove queue == @reordered_queue() and @turn_of(name) == call
-  match call.origin() {
-    :queued(position) => {
-      heard = @queues[@item][position]
-      _ = queue.remove(queue.find(heard) else panic("no request was dropped"))
-    }
-    :hand(position) => _ = @hands.remove(position)
+// Before an accepted event takes effect, the requests that wait move behind the listed speeches, so
+// that they get only what those leave. A bid that has just been heard leaves the queue here.
+fn Sitting.reorder_queue(edit self, action: Action) {
+  heard: Size? = match action {
+    :listed_turn(slot, _, _) => slot.position
+    :floor_turn(turn, _, _, _) => turn.position_in_queue()
+    :withdrawal(_) | :reply(_) | :hand(_) | :gift(_, _, _) => none
+    :closing => return  // The whole queue is about to be dropped.
   }
 
-  match call {
-    :listed(slot) => @pay_for_listed_turn(slot, seconds)
-    :floor(turn) => {
-      @pay_for_floor_turn(turn, seconds)
-      @floor_seconds[speaker.group] += min(seconds, turn.seconds)
-      @floor_turns_heard += 1
-    }
+  lineup = match action {
+    :listed_turn(_, _, known) | :floor_turn(_, _, known, _) => known
+    else => @current_lineup()
   }
 
-  if call.purpose() == :speech { @rotation.record_speech(speaker.group) }
-  @overruns[speaker.group] += max(seconds - call.seconds(), 0)
-  @queues[@item] = queue
+  queue_order.move_waiting_back(edit @queues[@item], lineup, heard)
 }
 
-fn Sitting.pay_for_listed_turn(edit self, slot: Slot, seconds: Positive) {
-  proved require seconds + slot.bid.speaker.delay <= @plan.length_seconds - @ledger.spent()
-
-  claim identical(self, Sitting { ..old self, ledger: @ledger })
-  claim is_charged_fairly(old @ledger, @ledger, :listed(slot), slot.bid.speaker.delay, seconds)
+fn Sitting.record_listed_turn(edit self, slot: Slot, seconds: Positive) {
+  speaker = slot.bid.speaker
 
   // Interpretation is paid first, so that an overrun can't take the time that it needs.
-  @ledger.interpret(slot.bid.speaker.delay)
+  @ledger.interpret(speaker.delay)
   as_reply = if slot.bid.kind == :reply { min(seconds, slot.seconds) } else { 0 }
   @ledger.pay_for_reply(as_reply)
-  @ledger.charge(slot.bid.speaker.group, seconds - as_reply)
+  @ledger.charge(speaker.group, seconds - as_reply)
+
+  @overruns[speaker.group] += max(seconds - slot.seconds, 0)
+  if slot.bid.is_request() { @rotation.record_speech(speaker.group) }
 }
 
-fn Sitting.pay_for_floor_turn(edit self, turn: FloorTurn, seconds: Positive) {
-  proved require @item < @queues.size
-  proved require @spare().has_room(turn.speaker, turn.seconds)
-  proved require seconds + turn.speaker.delay <= @plan.length_seconds - @ledger.spent()
-
-  claim identical(self, Sitting { ..old self, ledger: @ledger })
-  claim is_floor_turn_paid(old self, @ledger, turn, seconds)
-
+// In `paid`, spare time has paid for the delay, and for what was spoken within the turn.
+fn Sitting.record_floor_turn(edit self, turn: FloorTurn, seconds: Positive, take paid: Ledger) {
+  group = turn.speaker.group
   within = min(seconds, turn.seconds)
-  @ledger = @after_floor_turn(turn.speaker, within)
-  @ledger.charge(turn.speaker.group, seconds - within)
+  paid.charge(group, seconds - within)
+  @ledger = paid
+
+  @overruns[group] += seconds - within
+  @floor_seconds[group] += within
+  @floor_turns_heard += 1
+  if turn.origin is :hand(position) { _ = @hands.remove(position) }
 }
 
-// The ledger once spare time has paid for `seconds` from the floor, and for the delay.
-fn Sitting.after_floor_turn(self, speaker: Speaker, seconds: Seconds) -> Ledger {
-  proved require @item < @queues.size
-  proved require @spare().has_room(speaker, seconds)
-
-  claim is_paid_from_spare_time(self, result, speaker, seconds)
-  claim harms_nobody(self, result, speaker, seconds)
-  claim result.length == @ledger.length
-    and result.spent() == @ledger.spent() + seconds + speaker.delay
-
-  var spare = @spare(), ledger = copy @ledger
-  ledger.settle(spare.pay(speaker, seconds), speaker.group, seconds)
-  proof stays_covered(@remaining_lineups(), @ledger, ledger, @item)
-  ledger
-}
-
-fn Sitting.withdraw(edit self, name: Str) {
-  claim if succeeds { is_after_withdrawal(old self, self, name) }
-
-  speaker = @speaker(name)
-  var queue = @reordered_queue()
-  position = queue.find_where(bid => bid.speaker == speaker and bid.kind != :last_word)
-    else queue.find_where(bid => bid.speaker == speaker)
-  if position is none {
-    _ = @hands.remove(@hands.find(speaker) else fail Refusal.no_request(name))
-  } else if position is some(at) and queue.remove(at).kind == :reply {
+// If the member has several things on this item, a reply goes first, and a last word goes last.
+fn Sitting.withdraw(edit self, speaker: Speaker) {
+  if @find_bid(speaker, :reply) is some(reply) {
+    _ = @queues[@item].remove(reply)
     @replies_granted -= 1
+  } else if @find_bid(speaker, :ordinary) is some(request) {
+    _ = @queues[@item].remove(request)
+  } else if @hands.find(speaker) is some(hand) {
+    _ = @hands.remove(hand)
+  } else {
+    last_word = @find_bid(speaker, :last_word) else panic("the withdrawal was accepted")
+    _ = @queues[@item].remove(last_word)
   }
-
-  @queues[@item] = queue
 }
 
-fn Sitting.grant_reply(edit self, name: Str) {
-  claim if succeeds { is_after_grant(old self, self, name) }
+fn Sitting.find_bid(self, speaker: Speaker, kind: BidKind) -> Size? {
+  try @queues[@item].find_where(bid => bid.kind == kind and bid.speaker == speaker)
+}
 
-  speaker = @speaker(name)
-  rules = @plan.rules.replies
-  if @replies_granted >= rules.per_item { fail Refusal.no_replies_left }
-
-  @queues[@item] = @reordered_queue()
-
+fn Sitting.grant_reply(edit self, speaker: Speaker) {
   // Replies are at the front of the queue, so they have first call on interpretation.
   position = @queues[@item].count(bid => bid.kind == :reply)
-  @queues[@item].insert(position, Bid { speaker, seconds: rules.seconds, kind: :reply })
+  @queues[@item].insert(position, Bid {
+    speaker,
+    seconds: @plan.rules.replies.seconds,
+    kind: :reply,
+  })
+
   @replies_granted += 1
 }
 
-fn Sitting.raise_hand(edit self, name: Str) {
-  claim if succeeds { is_after_hand(old self, self, name) }
-
-  speaker = @speaker(name)
-  if @plan.rules.floor.per_item == 0 { fail Refusal.no_floor_turns }
-  if @hands.has(speaker) or @queues[@item].any(bid => bid.speaker == speaker and bid.is_request()) {
-    fail Refusal.already_asked(name)
-  }
-
-  @queues[@item] = @reordered_queue()
-  @hands.push(speaker)
-}
-
-fn Sitting.yield_time(edit self, gift: Yield) {
-  claim if succeeds { is_after_yield(old self, self, gift) }
-
-  giver = @group(gift.group)
-  receiver: Size? = if gift.to is some(name) { @group(name) } else { none }
-  if receiver == giver { fail Refusal.yields_to_itself }
-  most = @ledger.accounts[giver].by_item[@item]
-  if gift.seconds > most { fail Refusal.yields_too_much(most) }
-
-  @queues[@item] = @reordered_queue()
-  @ledger.release(giver, @item, gift.seconds)
-  spec kept = kept_after(old self, giver, gift.seconds)
-  prove @ledger.accounts.map(account => account.by_item[@item]) == kept
-  prove budget.needs_of(@queues[@item], kept, giver)
-    == budget.needs_of((old @queues)[@item], kept, giver)
+fn Sitting.yield_time(edit self, giver: Size, receiver: Size?, seconds: Positive) {
+  @ledger.release(giver, @item, seconds)
   match receiver {
-    some(group) => @ledger.grant(group, @item, gift.seconds)
+    some(group) => @ledger.grant(group, @item, seconds)
     none => @share_out(yielder: giver)
   }
 }
@@ -306,18 +247,6 @@ fn Sitting.close_item(edit self) {
   @share_out(yielder: none)
 }
 
-// This item's queue, with the requests that wait behind the listed speeches. An accepted event puts
-// it in this order before it takes effect, so that they get only what the listed speeches leave.
-fn Sitting.reordered_queue(self) -> List<Bid> {
-  claim is_permutation(result, @queues[@item])
-  claim queue_order.is_waiting_moved_back(@queues[@item], @current_lineup(), result)
-  claim every group: Int {
-    budget.asked_by(result, group) == budget.asked_by(@queues[@item], group)
-  }
-
-  queue_order.move_waiting_back(@queues[@item], @current_lineup())
-}
-
 fn Sitting.share_out(edit self, yielder: Size?) {
   @ledger =
     budget.share_out(@plan, @ledger, @item, @queues[@item..], @open_replies(), @overruns, yielder)
@@ -326,12 +255,4 @@ fn Sitting.share_out(edit self, yielder: Size?) {
 // How many replies can still be granted, on this item and the later ones.
 fn Sitting.open_replies(self) -> Count {
   @plan.rules.replies.per_item * (@queues.size - @item) - @replies_granted
-}
-
-fn Sitting.group(self, name: Str) -> Size {
-  @roster.group(name) else fail Refusal.unknown_group(name)
-}
-
-fn Sitting.speaker(self, name: Str) -> Speaker {
-  @roster.speaker(name) else fail Refusal.unknown_member(name)
 }

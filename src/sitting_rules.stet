@@ -13,15 +13,29 @@ spec fn is_after_speech(before: Sitting, after: Sitting, name: Str, seconds: Pos
     })
     and is_floor_turn_counted(before, after, call, seconds)
     and is_overrun_counted(before.overruns, after.overruns, call, seconds)
-    and match call.origin() {
-      :queued(position) => before.reordered_queue().find(before.queues[before.item][position])
-          is some(moved)
-        and after.queues == before.queues_with(before.reordered_queue().without(moved))
-        and after.hands == before.hands
-      :hand(position) => after.queues == before.queues_with(before.reordered_queue())
-        and after.hands == before.hands.without(position)
-    }
+    and is_used_up(before, after, call)
     and after.replies_granted == before.replies_granted
+}
+
+// Just the bid or the hand that `call` answers is gone.
+spec fn is_used_up(before: Sitting, after: Sitting, call: Call) -> Bool {
+  heard = match call {
+    :listed(slot) => some(slot.position)
+    :floor(turn) => turn.position_in_queue()
+  }
+
+  after.queues == before.queues_with(before.reordered_queue(heard))
+    and after.hands
+      == if call is :floor(turn) and turn.origin is :hand(position) {
+        before.hands.without(position)
+      } else {
+        before.hands
+      }
+}
+
+// This item's queue, with the requests that wait behind the listed speeches.
+spec fn Sitting.reordered_queue(self, heard: Size?) -> [Bid] {
+  queue_order.reordered(@queues[@item], @current_lineup(), heard)
 }
 
 spec fn Sitting.turn_of(self, name: Str) -> Call? {
@@ -157,16 +171,16 @@ spec fn is_after_withdrawal(before: Sitting, after: Sitting, name: Str) -> Bool 
 
 // It's their last word only if that's all they have on this item.
 spec fn is_bid_withdrawn(before: Sitting, after: Sitting, name: Str) -> Bool {
-  after.hands == before.hands and any position, bid in before.reordered_queue() {
+  after.hands == before.hands and any position, bid in before.reordered_queue(none) {
     before.is_named(bid.speaker, name)
       and (bid.kind != :last_word or not after.has_asked(name))
-      and after.queues == before.queues_with(before.reordered_queue().without(position))
+      and after.queues == before.queues_with(before.reordered_queue(none).without(position))
       and after.replies_granted == before.replies_granted - (if bid.kind == :reply { 1 } else { 0 })
   }
 }
 
 spec fn is_hand_withdrawn(before: Sitting, after: Sitting, name: Str) -> Bool {
-  after.queues == before.queues_with(before.reordered_queue())
+  after.queues == before.queues_with(before.reordered_queue(none))
     and after.replies_granted == before.replies_granted
     and any position, speaker in before.hands {
       before.is_named(speaker, name) and after.hands == before.hands.without(position)
@@ -190,7 +204,7 @@ spec fn is_after_grant(before: Sitting, after: Sitting, name: Str) -> Bool {
     and any position, bid in after.queues[after.item] {
       bid.kind == :reply
         and after.is_named(bid.speaker, name)
-        and after.queues_without(position) == before.queues_with(before.reordered_queue())
+        and after.queues_without(position) == before.queues_with(before.reordered_queue(none))
     }
 }
 
@@ -198,7 +212,7 @@ spec fn is_after_grant(before: Sitting, after: Sitting, name: Str) -> Bool {
 spec fn is_after_hand(before: Sitting, after: Sitting, name: Str) -> Bool {
   after.ledger == before.ledger
     and after.replies_granted == before.replies_granted
-    and after.queues == before.queues_with(before.reordered_queue())
+    and after.queues == before.queues_with(before.reordered_queue(none))
     and after.hands.last() is some(speaker)
     and after.is_named(speaker, name)
     and after.hands == before.hands + [speaker]
@@ -206,7 +220,7 @@ spec fn is_after_hand(before: Sitting, after: Sitting, name: Str) -> Bool {
 
 // Only time on the current item moves, and the reserve for replies is left alone.
 spec fn is_after_yield(before: Sitting, after: Sitting, gift: Yield) -> Bool {
-  after.queues == before.queues_with(before.reordered_queue())
+  after.queues == before.queues_with(before.reordered_queue(none))
     and after.hands == before.hands
     and after.replies_granted == before.replies_granted
     and before.ledger.differs_only_on(after.ledger, before.item)
