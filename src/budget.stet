@@ -2,9 +2,9 @@
 // comes back to the house after that.
 import ./ledger { Ledger }
 import ./plan { Count, Plan, PlanError }
+import ./reserve
 import ./roster { Bid }
 import ./shares { Seconds }
-import ./slots
 
 // Every group has its base allowance on each item. All that the allowances and the reserves leave
 // is shared in proportion to seats.
@@ -36,27 +36,29 @@ pub spec fn follows_agenda(plan: Plan, ledger: Ledger) -> Bool {
   }
 }
 
-// What's left of the sitting after the base allowances and every reply that the rules allow.
-spec fn spare_seconds(plan: Plan) -> Int {
+// What the base allowances and every reply that the rules allow leave of the sitting, for the
+// reserve for interpretation and the groups' shares.
+spec fn seconds_to_divide(plan: Plan) -> Int {
   plan.length_seconds
     - plan.rules.base_seconds * (plan.groups.size * plan.agenda.size)
     - plan.rules.replies.seconds * (plan.rules.replies.per_item * plan.agenda.size)
 }
 
 pub spec fn is_long_enough(plan: Plan) -> Bool {
-  spare_seconds(plan) >= (plan.rules.interpretation.reserve_seconds else 0)
+  seconds_to_divide(plan) >= (plan.rules.interpretation.reserve_seconds else 0)
 }
 
 // The reserves are as the rules say. One that the library sizes allows the longest delay for every
 // reply and for a speaker from each group, if there's time, and never for more than have asked.
-pub spec fn has_fair_reserves(plan: Plan, ledger: Ledger, longest_delay: Int) -> Bool {
+pub spec fn has_fair_reserves(plan: Plan, ledger: Ledger) -> Bool {
+  longest_delay = plan.longest_delay()
   replies = plan.rules.replies.per_item * plan.agenda.size
   least = longest_delay * (replies + min(plan.groups.size, plan.requests.size))
   most = longest_delay * (replies + plan.requests.size)
   ledger.replies.left == plan.rules.replies.seconds * replies
     and match plan.rules.interpretation.reserve_seconds {
       some(fixed) => ledger.interpretation.left == fixed
-      none => min(least, spare_seconds(plan)) <= ledger.interpretation.left <= most
+      none => min(least, seconds_to_divide(plan)) <= ledger.interpretation.left <= most
     }
 }
 
@@ -67,7 +69,7 @@ pub fn opening(plan: Plan, queues: [List<Bid>]) -> Ledger {
   }
 
   claim if succeeds { follows_agenda(plan, result) }
-  claim if succeeds { has_fair_reserves(plan, result, plan.longest_delay()) }
+  claim if succeeds { has_fair_reserves(plan, result) }
   claim if succeeds { result.spent() == 0 and result.unused == 0 }
 
   rules = plan.rules
@@ -80,8 +82,8 @@ pub fn opening(plan: Plan, queues: [List<Bid>]) -> Ledger {
   // would shrink the speaker's own group's share.
   delays = List.filled(plan.requests.size, plan.longest_delay())
   interpretation = rules.interpretation.reserve_seconds
-    else size_reserve(plan, left, delays, reply_count, reserve => {
-      speakers_listed(plan, divide(plan, left, reserve, replies), 0, queues)
+    else reserve.choose_size(plan, left, 0, delays, reply_count, size => {
+      reserve.speakers_listed(plan, divide(plan, left, size, replies), 0, queues)
     })
 
   if interpretation > left { fail PlanError.too_short }
@@ -193,15 +195,13 @@ pub fn share_out(
 
   delays = queues.flat_map(queue => queue.map(bid => Int(bid.speaker.delay)))
 
-  // Each size is judged by the list that it would really give, so never by less than is kept.
   is_fixed = plan.rules.interpretation.reserve_seconds is not none
   kept = if is_fixed { ledger.interpretation.left } else { 0 }
-  sized = size_reserve(plan, pool, delays, open_replies, reserve => {
-    shared = top_up(plan, ledger, item, needs, overruns, max(reserve, kept))
-    speakers_listed(plan, shared, item, queues)
+  chosen = reserve.choose_size(plan, pool, kept, delays, open_replies, size => {
+    reserve.speakers_listed(plan, top_up(plan, ledger, item, needs, overruns, size), item, queues)
   })
 
-  top_up(plan, ledger, item, needs, overruns, max(sized, kept))
+  top_up(plan, ledger, item, needs, overruns, chosen)
 }
 
 // How many more seconds each group needs for all of its requests to be heard in full. An i128 holds
@@ -224,95 +224,32 @@ fn shortfalls(queue: [Bid], by_group: [Int]) -> List<i128> {
   short.map(seconds => max(seconds, 0))
 }
 
+// Sets the reserve for `interpretation`, and shares what that leaves unused among the `needs`.
 fn top_up(
   plan: Plan,
   take ledger: Ledger,
   item: Size,
   needs: [i128],
   overruns: [Int],
-  reserve: Seconds,
+  interpretation: Seconds,
 ) -> Ledger {
   require ledger.accounts.size == plan.groups.size and needs.size == plan.groups.size
   require overruns.size == plan.groups.size
   spec had = (old ledger).accounts.map(account => account.by_item[item])
-  spec free = (old ledger).interpretation.left + (old ledger).unused - reserve
+  spec free = (old ledger).interpretation.left + (old ledger).unused - interpretation
 
   claim result.length == (old ledger).length and nobody_loses(old ledger, result)
   claim result.replies == (old ledger).replies
   claim result.interpretation.spent == (old ledger).interpretation.spent
-  claim result.interpretation.left == reserve
+  claim result.interpretation.left == interpretation
   claim (old ledger).differs_only_on(result, item)
   claim is_shared_out(plan, result, item, had, needs, overruns, free)
   claim refunds_overruns_last(result, item, had, needs, overruns)
 
-  ledger.set_interpretation(reserve)
+  ledger.set_interpretation(interpretation)
   for group, seconds in shares.split_in_two_rounds(ledger.unused, plan.seats(), needs, overruns) {
     ledger.grant(group, item, seconds)
   }
 
   ledger
-}
-
-// In a plan with more requests, it's too slow to try each size of reserve in turn.
-const most_requests_for_full_search = 1_000
-
-// Returns how much of `pool` to keep for interpretation: enough for any reply, for the speakers
-// that are listed, and for one more from each group. `delays` has one for each request.
-//
-// `listed_with` tells how many speakers a reserve leaves time for. A larger one can list more, when
-// brief requests pass a long one that no longer fits, so only counting up is sure to find the
-// fewest speakers that are enough. A huge plan halves the range instead, and may allow for more.
-fn size_reserve(
-  plan: Plan,
-  pool: Seconds,
-  delays: [Int],
-  replies: Count,
-  listed_with: fn(Seconds) -> Size,
-) -> Seconds {
-  spec longest = plan.longest_delay()
-
-  claim result <= pool
-  claim if delays.all(delay => delay == longest) {
-    min(longest * (replies + min(plan.groups.size, delays.size)), pool)
-      <= result
-      <= longest * (replies + delays.size)
-  }
-
-  longest_first = delays.sorted_by(delay => -delay)
-  for_replies = i128(replies) * plan.longest_delay()
-  var low = 0, high = delays.size
-  while low < high {
-    invariant min(plan.groups.size, delays.size) <= high <= delays.size
-
-    speakers = if plan.requests.size <= most_requests_for_full_search {
-      low
-    } else {
-      (low + high) / 2
-    }
-
-    most_listed = speakers - plan.groups.size
-    is_enough = most_listed >= 0
-      and listed_with(enough_for(longest_first[..speakers], for_replies, pool)) <= most_listed
-    if is_enough { high = speakers } else { low = speakers + 1 }
-  }
-
-  prove if delays.all(delay => delay == longest) {
-    longest_first[..high].sum() == longest * high
-  } by {
-    sum_bounds(longest_first[..high], delay => delay, longest, longest)
-  }
-
-  enough_for(longest_first[..high], for_replies, pool)
-}
-
-// If the pool is too small, it's all reserved, and some speakers may have to wait.
-fn enough_for(delays: [Int], for_replies: i128, pool: Seconds) -> Seconds {
-  Seconds(min(for_replies + delays.sum(delay => i128(delay)), pool))
-}
-
-// How many speakers would have a turn if interpretation were no obstacle.
-fn speakers_listed(plan: Plan, ledger: Ledger, item: Size, queues: [List<Bid>]) -> Size {
-  shortest = plan.rules.shortest_speech_seconds
-  slots.fill_agenda(ledger, item, queues, shortest, interpretation: Int.max_value())
-    .sum(lineup => lineup.slots.size)
 }

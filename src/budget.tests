@@ -17,7 +17,7 @@ fn opened(plan: Plan) -> Ledger { opening(plan, queues_of(plan)) }
 
 test "the reserve covers the listed speakers and one more from each group, not every request" {
   plan = crowded_plan(50)
-  expect speakers_listed(plan, opened(plan), 0, queues_of(plan)) == 6
+  expect reserve.speakers_listed(plan, opened(plan), 0, queues_of(plan)) == 6
   expect opened(plan).interpretation.left == (6 + 3) * 10
 }
 

@@ -6,7 +6,7 @@ import ./samples { granted_reply, raised_hand, request, spoke, withdrew, yielded
 
 pub type Short = Int where 1 <= it <= 300
 type Few = Int where 0 <= it <= 3
-type Spare = Int where 0 <= it <= 2400
+type ToShare = Int where 0 <= it <= 2400
 type MemberNumber = Int where 0 <= it < 7
 
 // A plan has up to five groups and five items. A position that's past the last wraps around.
@@ -18,7 +18,7 @@ pub data Setup {
   last_item: Position,
   seats: [Short; 5],
   weights: [Short; 5],
-  spare: Spare,  // What the base allowances, the replies and a fixed reserve leave.
+  to_share: ToShare,  // What the base allowances, the replies and a fixed reserve leave.
   base: Few,
   shortest: Short,
   members: [(Position, Few); 7],  // Each one's group, and how long their delay is.
@@ -35,7 +35,7 @@ pub fn Setup.plan(self) -> Plan {
   groups = List.filled_by(@last_group + 1, at => Group { name: "group {at}", seats: @seats[at] })
   agenda = List.filled_by(@last_item + 1, at => Item { title: "item {at}", weight: @weights[at] })
   needed = (@base * 10 * groups.size + @replies * 30) * agenda.size + (@reserve else 0) * 10
-  var plan = Plan { length_seconds: max(needed + @spare, 1), groups, agenda }
+  var plan = Plan { length_seconds: max(needed + @to_share, 1), groups, agenda }
   for at, (position, delay) in @members {
     group = groups[position % groups.size].name
     plan.members.push(Member { name: "member {at}", group, language: "language {at}" })
@@ -79,7 +79,7 @@ pub fn Crowd.plan(self) -> Plan {
     ..@setup,
     last_group: @setup.last_group % 3,
     last_item: @setup.last_item % 2,
-    spare: @setup.spare / 3,
+    to_share: @setup.to_share / 3,
     requests: @setup.requests.first_items(8),
   }.plan()
 

@@ -75,7 +75,7 @@ fn Model.longest_delay(self) -> Int {
 }
 
 // What the base allowances and the replies leave.
-fn spare_seconds(plan: Plan) -> Int {
+fn seconds_to_divide(plan: Plan) -> Int {
   rules = plan.rules
   per_item = rules.base_seconds * plan.groups.size + rules.replies.per_item * rules.replies.seconds
   plan.length_seconds - per_item * plan.agenda.size
@@ -85,7 +85,8 @@ fn spare_seconds(plan: Plan) -> Int {
 fn Model.new(plan: Plan, reserve: Int) -> Model {
   rules = plan.rules
   weights = plan.agenda.map(item => Int(item.weight))
-  shares = in_proportion(spare_seconds(plan) - reserve, plan.groups.map(group => Int(group.seats)))
+  shares =
+    in_proportion(seconds_to_divide(plan) - reserve, plan.groups.map(group => Int(group.seats)))
   for_replies = rules.replies.seconds * rules.replies.per_item * plan.agenda.size
   Model {
     plan,
@@ -337,7 +338,7 @@ fn model_of(plan: Plan) -> Model {
   longest = Model(plan, 0).longest_delay()
   delays = List.filled(plan.requests.size, longest)
   for_replies = plan.rules.replies.per_item * plan.agenda.size * longest
-  Model(plan, fair_reserve(spare_seconds(plan), delays, for_replies, kept => Model(plan, kept)))
+  Model(plan, fair_reserve(seconds_to_divide(plan), delays, for_replies, kept => Model(plan, kept)))
 }
 
 fn Model.turn_of(self, speaker: Str) -> Turn? {
@@ -602,8 +603,9 @@ test "so does a crowded one, whatever its length" (crowd: Crowd) {
 
 test "a plan is accepted just if its allowances and reserves fit" (setup: Setup) {
   var plan = setup.plan()
-  needed =
-    plan.length_seconds - spare_seconds(plan) + (plan.rules.interpretation.reserve_seconds else 0)
+  needed = plan.length_seconds
+    - seconds_to_divide(plan)
+    + (plan.rules.interpretation.reserve_seconds else 0)
   plan.length_seconds = max(needed, 1)
   expect Sitting(plan) succeeds
   if needed > 1 {

@@ -75,9 +75,7 @@ pub fn Sitting.new(plan: Plan) -> Sitting fails PlanError {
 
   claim if succeeds { budget.is_shared_fairly(plan, result.ledger) }
   claim if succeeds { budget.follows_agenda(plan, result.ledger) }
-  claim if succeeds {
-    budget.has_fair_reserves(plan, result.ledger, plan.longest_delay())
-  }
+  claim if succeeds { budget.has_fair_reserves(plan, result.ledger) }
 
   roster = Roster(plan)
   queues = roster.queues(plan)

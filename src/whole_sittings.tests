@@ -103,7 +103,7 @@ test "marking a last word changes nothing at the opening but the order" (setup: 
   }
 }
 
-test "a reserve that the library sized is enough for the opening list, or is all that's spare" (
+test "a reserve that the library sized is enough for the opening list, or is all it can be" (
   setup: Setup,
 ) {
   plan = Setup { ..setup, reserve: none }.plan()
