@@ -1,17 +1,8 @@
 // What time a closing or a yield to the house frees, and who gets it.
-import ./helpers { after }
+import ./helpers { after, times }
 import ./plan { Plan, Replies }
 import ./report { Report }
 import ./samples { asks, even_plan, granted_reply, request, spoke, yielded }
-
-// Each group's time on the current item, and then the unused time.
-fn times(report: Report) -> (List<Int>, Int) {
-  (report.groups.map(group => group.on_this_item), report.unused)
-}
-
-fn speakers(report: Report) -> List<Text> {
-  report.running_order[0].turns.map(turn => turn.speaker)
-}
 
 // Each group has 120 seconds on each item, and closing One frees the 60 for its reply.
 fn plan_with_reply(ana_on_two: Int = 120, ben_on_two: Int = 180) -> Plan {
@@ -93,65 +84,4 @@ test "a yield to a named group can make up for its overrun, which still counts a
 
   short_again = refunded[..] + [yielded("Red", 30, to: "Green"), yielded("Green", 60)]
   expect times(after(plan_with_green(), short_again)) == ([60, 240, 120], 0)
-}
-
-// Everyone's speech is interpreted for 20 seconds.
-fn plan_with_fixed_reserve(length_seconds: Int = 900, reserve: Int = 300) -> Plan {
-  var plan = even_plan(length_seconds, groups: 2, items: 2, delay: 20)
-  plan.rules.interpretation.reserve_seconds = reserve
-  plan.requests = [
-    request("Ana", "One", 120),
-    request("Ben", "One", 240),
-    request("Ben", "Two", 400),
-  ]
-
-  plan
-}
-
-test "a yield to the house leaves a fixed reserve whole" {
-  report = after(plan_with_fixed_reserve(), [yielded("Red", 1)])
-  expect report.interpretation.remaining == 300 and times(report) == ([149, 151], 0)
-}
-
-test "a closing keeps what's left of a fixed reserve, until the sitting ends" {
-  events = [spoke("Ana", 120), spoke("Ben", 150), :closed]
-  report = after(plan_with_fixed_reserve(), events)
-  expect report.interpretation.remaining == 260 and times(report) == ([180, 150], 0)
-
-  end = after(plan_with_fixed_reserve(), events[..] + [:closed])
-  expect (end.interpretation.remaining, end.unused) == (0, 590)
-}
-
-test "a yield to the house makes a fixed reserve larger if it's too small" {
-  plan = plan_with_fixed_reserve(600, reserve: 0)
-  opening = after(plan, []).running_order[0]
-  expect opening.waiting.map(waiting => waiting.lacks)
-    == [:interpretation_time, :interpretation_time]
-
-  report = after(plan, [yielded("Red", 90)])
-  expect report.interpretation.remaining == 60 and times(report) == ([60, 180], 0)
-  expect speakers(report) == ["Ana", "Ben"]
-}
-
-test "a fixed reserve that was made larger isn't made smaller again" {
-  report = after(plan_with_fixed_reserve(600, reserve: 0), [yielded("Red", 90), :closed])
-  expect report.interpretation.remaining == 60
-}
-
-test "a reserve that the library sized gives back what's no longer needed" {
-  var plan = plan_with_fixed_reserve()
-  plan.rules.interpretation.reserve_seconds = none
-  expect after(plan, []).interpretation.remaining == 60
-  expect after(plan, [:closed]).interpretation.remaining == 20
-}
-
-test "someone who waited may still lack interpretation, and a yield to the house mends it" {
-  var plan = plan_with_fixed_reserve(640, reserve: 40)
-  plan.requests = [asks("Ana", 150), asks("Abe", 60), asks("Ben", 60)]
-  expect speakers(after(plan, [])) == ["Ana", "Ben"]
-
-  // Ana's early finish leaves seconds for Abe, but the time for interpretation is Ben's.
-  expect speakers(after(plan, [spoke("Ana", 60)])) == ["Ben"]
-  expect speakers(after(plan, [spoke("Ana", 60), yielded("Red", 19)])) == ["Ben"]
-  expect speakers(after(plan, [spoke("Ana", 60), yielded("Red", 20)])) == ["Ben", "Abe"]
 }

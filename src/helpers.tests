@@ -33,3 +33,8 @@ fn mark(purpose: Purpose) -> Text {
 
 // Each group's time for the rest of the sitting.
 pub fn remaining(report: Report) -> List<Int> { report.groups.map(group => group.remaining) }
+
+// Each group's time on the current item, and then the unused time.
+pub fn times(report: Report) -> (List<Int>, Int) {
+  (report.groups.map(group => group.on_this_item), report.unused)
+}

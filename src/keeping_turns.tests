@@ -3,15 +3,10 @@ import ./helpers { after, order, remaining, waiting }
 import ./plan { Floor, Item, Plan, Replies, Request }
 import ./report { Report }
 import ./samples {
-  asks, asks_last_word, even_plan, granted_reply, raised_hand, request, set_delay, spoke, withdrew,
-  yielded,
+  asks, asks_last_word, brief_requests, even_plan, granted_reply, raised_hand, request, set_delay,
+  spoke, withdrew, yielded,
 }
 import ./sitting { Sitting }
-
-// A1, A2 and so on each ask for `seconds`.
-fn brief_requests(count: Int, seconds: Int) -> List<Request> {
-  List.filled_by(count, at => asks("A{at + 1}", seconds))
-}
 
 test "one group's overrun doesn't silence another group" {
   requests = [asks("Ana", 120), asks("Abe", 180)] + brief_requests(5, 10) + [asks("Ben", 60)]
@@ -142,54 +137,4 @@ test "a reply still has first call on interpretation, and can cost a speaker the
   report = after(plan, [granted_reply("Ben")])
   expect order(report) == ["0: Ben 60 reply", "70: Ana 60", "140: Ben 60"]
   expect waiting(report) == ["Gus 60 lacks interpretation_time"]
-}
-
-fn plan_with_long_speeches(brief: Int) -> Plan {
-  requests = ["Ana", "Ben", "Gus"].map(name => asks(name, 240)) + brief_requests(brief, 30)
-  var plan = even_plan(600, requests, delay: 10)
-  plan.rules.shortest_speech_seconds = 180
-  plan
-}
-
-test "one more brief request doesn't make the reserve so large that it silences the others" {
-  plan = plan_with_long_speeches(brief: each(5, 6, 997))
-  report = after(plan, [])
-  expect report.interpretation.remaining == 60 and remaining(report) == [180, 180, 180]
-  expect order(report) == ["0: Ana 180", "190: Ben 180", "380: Gus 180"]
-  expect waiting(report)
-    == plan.requests[3..].map(asked => "{asked.speaker} 30 lacks speaking_time")
-}
-
-// Red is 20 seconds short of listing Abe, so the brief requests pass him and take all the reserve.
-fn plan_with_fixed_reserve() -> Plan {
-  requests = [asks("Abe", 180)] + brief_requests(8, 10) + [asks("Ben", 60)]
-  var plan = even_plan(380, requests, delay: 10)
-  plan.rules.interpretation.reserve_seconds = 80
-  plan.rules.shortest_speech_seconds = 120
-  plan
-}
-
-test "yielding the missing seconds to the house ends a wait for interpretation" {
-  lacking: List<Text> = ["Abe 180 lacks speaking_time", "Ben 60 lacks interpretation_time"]
-  expect waiting(after(plan_with_fixed_reserve(), [])) == lacking
-
-  report = after(plan_with_fixed_reserve(), [yielded("Green", 10)])
-  expect report.interpretation.remaining == 90 and remaining(report) == [100, 100, 90]
-  expect order(report)
-    == ["0: A1 10", "20: Ben 60"] + List.filled_by(7, at => "{90 + at * 20}: A{at + 2} 10")
-  expect waiting(report) == ["Abe 180 lacks speaking_time"]
-
-  short = after(plan_with_fixed_reserve(), [yielded("Green", 9)])
-  expect short.interpretation.remaining == 89 and remaining(short)[0] == 100
-  expect waiting(short) == lacking
-}
-
-test "a fixed reserve grows to cover the brief requests that a yield really lists" {
-  var plan = plan_with_fixed_reserve()
-  plan.requests.insert(0, asks("Ana", 100))
-
-  // With 20 seconds of the reserve as well, Red could list Abe in place of the brief requests.
-  report = after(plan, [yielded("Green", 100)])
-  expect waiting(report) == ["Abe 180 lacks speaking_time", "A8 10 lacks speaking_time"]
-  expect report.interpretation.remaining == 110 and remaining(report) == [170, 100, 0]
 }

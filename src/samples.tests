@@ -14,6 +14,11 @@ pub fn last_word(speaker: Str, item: Str, seconds: Int) -> Request {
 pub fn asks(speaker: Str, seconds: Int) -> Request { request(speaker, "One", seconds) }
 pub fn asks_last_word(speaker: Str, seconds: Int) -> Request { last_word(speaker, "One", seconds) }
 
+// A1, A2 and so on each ask for `seconds`.
+pub fn brief_requests(count: Int, seconds: Int) -> List<Request> {
+  List.filled_by(count, at => asks("A{at + 1}", seconds))
+}
+
 pub fn spoke(speaker: Str, seconds: Int) -> Event { :spoke(Speech { speaker, seconds }) }
 pub fn granted_reply(speaker: Str) -> Event { :granted_reply(Mention { speaker }) }
 pub fn raised_hand(speaker: Str) -> Event { :raised_hand(Mention { speaker }) }
