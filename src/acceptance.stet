@@ -14,8 +14,18 @@ type Action =
   | gift(giver: Size, receiver: Size?, seconds: Positive)
   | closing
 
+// The position in the queue of the bid that this has heard.
+fn Action.heard(self) -> Size? {
+  match self {
+    :listed_turn(slot, _, _) => slot.position
+    :floor_turn(turn, _, _, _) => turn.position_in_queue()
+    :withdrawal(_) | :reply(_) | :hand(_) | :gift(_, _, _) | :closing => none
+  }
+}
+
 fn Sitting.accept(self, event: Event) -> Action fails Refusal {
   claim succeeds == @allows(event)
+  claim if succeeds { @is_action_for(event, result) }
 
   if @is_over() { fail Refusal.sitting_is_over }
   match event {

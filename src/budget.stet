@@ -110,6 +110,11 @@ pub spec fn nobody_loses(before: Ledger, after: Ledger) -> Bool {
   }
 }
 
+pub spec fn keeps_fixed_reserve(plan: Plan, before: Ledger, after: Ledger) -> Bool {
+  plan.rules.interpretation.reserve_seconds is none
+    or after.interpretation.left >= before.interpretation.left
+}
+
 pub spec fn asked_by(queue: [Bid], group: Int) -> Int {
   queue.sum(bid => if bid.is_request() and bid.speaker.group == group { bid.seconds } else { 0 })
 }
@@ -183,8 +188,7 @@ pub fn share_out(
   claim result.length == ledger.length and nobody_loses(ledger, result)
   claim result.replies == ledger.replies
     and result.interpretation.spent == ledger.interpretation.spent
-  claim plan.rules.interpretation.reserve_seconds is none
-    or result.interpretation.left >= ledger.interpretation.left
+  claim keeps_fixed_reserve(plan, ledger, result)
   claim ledger.differs_only_on(result, item)
   claim is_shared_out(plan, result, item, had, needs_of(queues[0], had, yielder), overruns, free)
   claim refunds_overruns_last(result, item, had, needs_of(queues[0], had, yielder), overruns)

@@ -60,6 +60,30 @@ pub spec fn calls_for(listed: [Slot], from_floor: [FloorTurn]) -> [Call] {
   listed.map(slot => Call.listed(slot)) + from_floor.map(turn => Call.floor(turn))
 }
 
+proof fn totals_are_kept(listed: [Slot], from_floor: [FloorTurn]) {
+  claim duration(calls_for(listed, from_floor))
+    == slots.duration(listed) + floor.duration(from_floor)
+  claim every group: Int {
+    promised_to(calls_for(listed, from_floor), group) == slots.promised_to(listed, group)
+  }
+
+  prove duration(listed.map(slot => Call.listed(slot))) == slots.duration(listed)
+  prove duration(from_floor.map(turn => Call.floor(turn))) == floor.duration(from_floor)
+  prove every group: Int {
+    promised_to(listed.map(slot => Call.listed(slot)), group) == slots.promised_to(listed, group)
+  }
+
+  prove every group: Int {
+    promised_to(from_floor.map(turn => Call.floor(turn)), group) == 0
+  }
+}
+
+pub spec fn CallSheet.has_nobody_after_last_word(self) -> Bool {
+  every at, call in @calls {
+    if call.is_last_word() { at == @calls.size - 1 }
+  }
+}
+
 pub spec fn heard_first(timing: Timing) -> Purpose {
   if timing == :next { :reply } else { :speech }
 }
@@ -72,7 +96,24 @@ pub fn CallSheet.new(
   timing: Timing,
   rotation: Rotation,
 ) -> CallSheet {
+  spec listed = (old lineup).slots
+
+  claim is_permutation(result.calls, calls_for(listed, from_floor))
+  claim duration(result.calls) == slots.duration(listed) + floor.duration(from_floor)
+  claim every group: Int {
+    promised_to(result.calls, group) == slots.promised_to(listed, group)
+  }
+
+  claim if slots.last_words(listed) <= 1 { result.has_nobody_after_last_word() }
+
   calls = in_speaking_order(lineup.slots, from_floor, timing, rotation)
+  prove duration(calls) == duration(calls_for(listed, from_floor))
+  prove every group: Int {
+    promised_to(calls, group) == promised_to(calls_for(listed, from_floor), group)
+  }
+
+  proof totals_are_kept(listed, from_floor)
+
   answered = Set.of(from_floor.map(turn => turn.origin))
   lineup.waiting.retain(wait => not answered.has(:request(wait.position)))
 
@@ -110,11 +151,19 @@ pub fn in_speaking_order(
     closer: last_word.first()?.bid.speaker.group,
   )
 
+  prove every slot in speeches { slot.bid.kind == :ordinary }
   debate = match timing {
     :next => replies + speeches
     :end_of_item => speeches + replies
   }
 
+  prove every slot in debate { slot.bid.kind != :last_word }
+  prove last_word.size == slots.last_words(listed)
+  prove is_permutation(debate + last_word, listed)
+  prove is_permutation(
+    (debate + last_word).map(slot => Call.listed(slot)),
+    listed.map(slot => Call.listed(slot)),
+  )
   debate.map(slot => Call.listed(slot))
     + from_floor.map(turn => Call.floor(turn))
     + last_word.map(slot => Call.listed(slot))

@@ -31,10 +31,26 @@ pub spec fn duration(turns: [FloorTurn]) -> Int {
   turns.sum(turn => turn.seconds + turn.speaker.delay)
 }
 
+spec fn is_candidate(turn: FloorTurn, waiting: [Wait], hands: [Speaker], longest: Int) -> Bool {
+  match turn.origin {
+    :request(position) => any wait in waiting {
+      wait.position == position
+        and wait.bid.is_request()
+        and turn.speaker == wait.bid.speaker
+        and turn.seconds == min(wait.bid.seconds, longest)
+    }
+    :hand(position) => hands.get(position) == turn.speaker and turn.seconds == longest
+  }
+}
+
 // The turns that could be given: one for each request that waits, and then one for each hand.
 pub fn candidates(waiting: [Wait], hands: [Speaker], longest: Positive) -> List<FloorTurn> {
+  claim every turn in result { is_candidate(turn, waiting, hands, longest) }
+
   var turns = List<FloorTurn>()
   for wait in waiting {
+    invariant every turn in turns { is_candidate(turn, waiting, hands, longest) }
+
     if wait.bid.kind == :reply { continue }
 
     seconds = min(wait.bid.seconds, longest)
@@ -42,6 +58,8 @@ pub fn candidates(waiting: [Wait], hands: [Speaker], longest: Positive) -> List<
   }
 
   for position, speaker in hands {
+    invariant every turn in turns { is_candidate(turn, waiting, hands, longest) }
+
     turns.push(FloorTurn { speaker, seconds: longest, origin: :hand(position) })
   }
 

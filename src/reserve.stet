@@ -36,9 +36,8 @@ pub fn choose_size(
     pool,
   }
 
-  groups = plan.groups.size
   speakers = find_enough(plan, delays.size, allowed => {
-    allowed >= groups and listed_with(sizes.allowing_for(allowed)) + groups <= allowed
+    listed_with(sizes.allowing_for(allowed)) + plan.groups.size <= allowed
   })
 
   prove if delays.all(delay => delay == longest) {
@@ -59,20 +58,23 @@ fn Sizes.allowing_for(self, speakers: Size) -> Seconds {
   Seconds(needed.clamp(@kept, @pool))
 }
 
-// Returns a number of speakers that `is_enough`, or else all who have `asked`.
+// Returns a number of speakers that `is_enough`, or else all who have `asked`. Fewer than one
+// for each group are never enough.
 fn find_enough(plan: Plan, asked: Size, is_enough: fn(Size) -> Bool) -> Size {
   if plan.requests.size <= most_requests_for_counting {
-    count_up(asked, is_enough)
+    count_up(plan.groups.size, asked, is_enough)
   } else {
-    halve(asked, is_enough)
+    halve(plan.groups.size, asked, is_enough)
   }
 }
 
 // A larger reserve can list more speakers, when brief requests pass a long one that no longer fits.
 // So a number can be too few though a smaller one is enough, and only this is sure to find the
 // fewest.
-fn count_up(asked: Size, is_enough: fn(Size) -> Bool) -> Size {
-  for speakers in 0..asked {
+fn count_up(least: Size, asked: Size, is_enough: fn(Size) -> Bool) -> Size {
+  claim min(least, asked) <= result <= asked
+
+  for speakers in least..asked {
     if is_enough(speakers) { return speakers }
   }
 
@@ -80,11 +82,13 @@ fn count_up(asked: Size, is_enough: fn(Size) -> Bool) -> Size {
 }
 
 // A binary search, which may pass over the fewest.
-fn halve(asked: Size, is_enough: fn(Size) -> Bool) -> Size {
+fn halve(least: Size, asked: Size, is_enough: fn(Size) -> Bool) -> Size {
+  claim min(least, asked) <= result <= asked
+
   var low = 0, high = asked
   while low < high {
     middle = (low + high) / 2
-    if is_enough(middle) { high = middle } else { low = middle + 1 }
+    if middle >= least and is_enough(middle) { high = middle } else { low = middle + 1 }
   }
 
   high

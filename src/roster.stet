@@ -11,7 +11,11 @@ pub type BidKind = ordinary | last_word | reply
 pub data Bid { speaker: Speaker, seconds: Positive, kind: BidKind = :ordinary }
 
 // A request is for a speech, which its group pays for.
-pub fn Bid.is_request(self) -> Bool { @kind != :reply }
+pub fn Bid.is_request(self) -> Bool {
+  claim result == (@kind == :ordinary or @kind == :last_word)
+
+  @kind != :reply
+}
 
 pub type Roster {
   groups: Map<Text, Size>,

@@ -16,12 +16,7 @@ internal fn Sitting.running_order(self) -> List<CallSheet> {
     is_permutation(result[0].calls, calls.calls_for(current.slots, from_floor))
   }
 
-  // Nobody is listed after a last word.
-  claim every sheet in result {
-    every at, call in sheet.calls {
-      if call.is_last_word() { at == sheet.calls.size - 1 }
-    }
-  }
+  claim every sheet in result { sheet.has_nobody_after_last_word() }
 
   // It ends on time, and its speeches promise no group more than it has, in all or on this item.
   claim @ledger.spent() + result.sum(sheet => calls.duration(sheet.calls)) <= @plan.length_seconds
@@ -36,7 +31,31 @@ internal fn Sitting.running_order(self) -> List<CallSheet> {
   timing = @plan.rules.replies.timing
   fresh = Rotation(@plan.seats())
   var sheets = List<CallSheet>()
-  for ahead, lineup in take @remaining_lineups() {
+  lineups = @remaining_lineups()
+  spec all = lineups
+  spec from_floor = if @is_over() { [] } else { @floor_turns() }
+  for ahead, lineup in take lineups {
+    invariant sheets.size == ahead
+    invariant every sheet in sheets {
+      every call in sheet.calls { call.speaker().is_in(@plan) }
+    }
+
+    invariant every sheet in sheets { sheet.has_nobody_after_last_word() }
+
+    invariant if ahead > 0 {
+      is_permutation(sheets[0].calls, calls.calls_for(all[0].slots, from_floor))
+    }
+
+    invariant sheets.sum(sheet => calls.duration(sheet.calls))
+      == all[..ahead].sum(done => slots.duration(done.slots))
+        + (if ahead > 0 { floor.duration(from_floor) } else { 0 })
+    invariant every group: Int {
+      sheets.sum(sheet => calls.promised_to(sheet.calls, group))
+          == all[..ahead].sum(done => slots.promised_to(done.slots, group))
+        and (ahead == 0
+          or calls.promised_to(sheets[0].calls, group) == slots.promised_to(all[0].slots, group))
+    }
+
     sheets.push(
       if ahead == 0 {
         CallSheet(lineup, @hands, @floor_turns(), timing, @rotation)

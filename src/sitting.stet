@@ -126,10 +126,8 @@ pub fn Sitting.apply(edit self, event: Event) fails Refusal {
   }
 
   // Apart from speeches, nothing takes from a reserve that the staff fixed until the sitting ends.
-  claim if event is not :spoke(_)
-      and not @is_over()
-      and @plan.rules.interpretation.reserve_seconds is not none {
-    @ledger.interpretation.left >= (old @ledger).interpretation.left
+  claim if event is not :spoke(_) and not @is_over() {
+    budget.keeps_fixed_reserve(@plan, old @ledger, @ledger)
   }
 
   action = @accept(event)
@@ -137,10 +135,38 @@ pub fn Sitting.apply(edit self, event: Event) fails Refusal {
   match take action {
     :listed_turn(slot, seconds, _) => @record_listed_turn(slot, seconds)
     :floor_turn(turn, seconds, _, paid) => @record_floor_turn(turn, seconds, paid)
-    :withdrawal(speaker) => @withdraw(speaker)
-    :reply(speaker) => @grant_reply(speaker)
+    :withdrawal(speaker) => {
+      spec name = @plan.members[speaker.member].name
+      spec moved = self
+      prove @queues[@item] == (old self).reordered_queue(none)
+      @withdraw(speaker)
+      prove if is_bid_withdrawn(moved, moved.queues[@item], self, name) {
+        is_bid_withdrawn(old self, moved.queues[@item], self, name)
+      }
+
+      prove if is_hand_withdrawn(moved, moved.queues[@item], self, name) {
+        is_hand_withdrawn(old self, moved.queues[@item], self, name)
+      }
+
+      prove is_after_withdrawal(old self, self, name)
+    }
+    :reply(speaker) => {
+      prove @queues[@item] == (old self).reordered_queue(none)
+      @grant_reply(speaker)
+      prove is_after_grant(old self, self, @plan.members[speaker.member].name)
+    }
     :hand(speaker) => @hands.push(speaker)
-    :gift(giver, receiver, seconds) => @yield_time(giver, receiver, seconds)
+    :gift(giver, receiver, seconds) => {
+      spec kept = kept_after(old self, giver, seconds)
+      prove kept == kept_after(self, giver, seconds)
+      prove budget.needs_of(@queues[@item], kept, giver)
+        == budget.needs_of((old @queues)[@item], kept, giver)
+      @yield_time(giver, receiver, seconds)
+      prove if receiver is none { is_given_to_house(old self, self, giver, seconds) }
+      prove if receiver is some(group) {
+        is_handed_over(old self, self, giver, @plan.groups[group].name, seconds)
+      }
+    }
     :closing => @close_item()
   }
 }
@@ -148,22 +174,51 @@ pub fn Sitting.apply(edit self, event: Event) fails Refusal {
 // Before an accepted event takes effect, the requests that wait move behind the listed speeches, so
 // that they get only what those leave. A bid that has just been heard leaves the queue here.
 fn Sitting.reorder_queue(edit self, action: Action) {
-  heard: Size? = match action {
-    :listed_turn(slot, _, _) => slot.position
-    :floor_turn(turn, _, _, _) => turn.position_in_queue()
-    :withdrawal(_) | :reply(_) | :hand(_) | :gift(_, _, _) => none
-    :closing => return  // The whole queue is about to be dropped.
+  proved require @item < @queues.size
+  proved require match action {
+    :listed_turn(_, _, known) | :floor_turn(_, _, known, _) =>
+      known.divides(@queues[@item]) and known == @current_lineup()
+    else => true
   }
+
+  claim identical(self, Sitting { ..old self, queues: @queues })
+  claim @queues
+    == if action is :closing {
+      old @queues
+    } else {
+      (old self).queues_with((old self).reordered_queue(action.heard()))
+    }
+
+  claim action.heard() is not none or every group: Int {
+    budget.asked_by(@queues[@item], group) == budget.asked_by((old @queues)[@item], group)
+  }
+
+  claim action is :closing
+    or is_permutation(@queues[@item], queue_order.unheard((old @queues)[@item], action.heard()))
+
+  // A closing is about to drop the whole queue.
+  if action is :closing { return }
 
   lineup = match action {
     :listed_turn(_, _, known) | :floor_turn(_, _, known, _) => known
     else => @current_lineup()
   }
 
-  queue_order.move_waiting_back(edit @queues[@item], lineup, heard)
+  queue_order.move_waiting_back(edit @queues[@item], lineup, action.heard())
 }
 
 fn Sitting.record_listed_turn(edit self, slot: Slot, seconds: Positive) {
+  proved require seconds + slot.bid.speaker.delay <= @plan.length_seconds - @ledger.spent()
+
+  claim is_charged_fairly(old @ledger, @ledger, :listed(slot), slot.bid.speaker.delay, seconds)
+  claim is_overrun_counted(old @overruns, @overruns, :listed(slot), seconds)
+  claim identical(self, Sitting {
+    ..old self,
+    ledger: @ledger,
+    overruns: @overruns,
+    rotation: @rotation,
+  })
+
   speaker = slot.bid.speaker
 
   // Interpretation is paid first, so that an overrun can't take the time that it needs.
@@ -178,6 +233,23 @@ fn Sitting.record_listed_turn(edit self, slot: Slot, seconds: Positive) {
 
 // In `paid`, spare time has paid for the delay, and for what was spoken within the turn.
 fn Sitting.record_floor_turn(edit self, turn: FloorTurn, seconds: Positive, take paid: Ledger) {
+  proved require @floor_turns_heard < @plan.rules.floor.per_item
+  proved require paid.length == @ledger.length
+    and seconds - turn.seconds <= paid.length - paid.spent()
+  proved require paid.accounts.size == @ledger.accounts.size
+    and every group, account in paid.accounts {
+      ledger.is_drawn_backwards(@ledger.accounts[group].by_item, account.by_item)
+    }
+
+  claim if seconds <= turn.seconds {
+    @ledger == old paid
+  } else {
+    is_charged_fairly(old paid, @ledger, :floor(turn), 0, seconds - turn.seconds)
+  }
+
+  claim is_overrun_counted(old @overruns, @overruns, :floor(turn), seconds)
+  claim is_floor_turn_counted(old self, self, :floor(turn), seconds)
+
   group = turn.speaker.group
   within = min(seconds, turn.seconds)
   paid.charge(group, seconds - within)
@@ -191,6 +263,16 @@ fn Sitting.record_floor_turn(edit self, turn: FloorTurn, seconds: Positive, take
 
 // If the member has several things on this item, a reply goes first, and a last word goes last.
 fn Sitting.withdraw(edit self, speaker: Speaker) {
+  proved require speaker.is_in(@plan)
+
+  claim is_withdrawn(old self, (old @queues)[@item], self, @plan.members[speaker.member].name)
+  claim identical(self, Sitting {
+    ..old self,
+    queues: @queues,
+    hands: @hands,
+    replies_granted: @replies_granted,
+  })
+
   if @find_bid(speaker, :reply) is some(reply) {
     _ = @queues[@item].remove(reply)
     @replies_granted -= 1
@@ -209,6 +291,11 @@ fn Sitting.find_bid(self, speaker: Speaker, kind: BidKind) -> Size? {
 }
 
 fn Sitting.grant_reply(edit self, speaker: Speaker) {
+  proved require speaker.is_in(@plan) and @replies_granted < @plan.rules.replies.per_item
+
+  claim is_granted(old self, (old @queues)[@item], self, @plan.members[speaker.member].name)
+  claim identical(self, Sitting { ..old self, queues: @queues, replies_granted: @replies_granted })
+
   // Replies are at the front of the queue, so they have first call on interpretation.
   position = @queues[@item].count(bid => bid.kind == :reply)
   @queues[@item].insert(position, Bid {
@@ -221,7 +308,24 @@ fn Sitting.grant_reply(edit self, speaker: Speaker) {
 }
 
 fn Sitting.yield_time(edit self, giver: Size, receiver: Size?, seconds: Positive) {
+  claim identical(self, Sitting { ..old self, ledger: @ledger })
+  claim budget.keeps_fixed_reserve(@plan, old @ledger, @ledger)
+  claim (old @ledger).differs_only_on(@ledger, @item)
+  claim @ledger.replies == old @ledger.replies
+    and @ledger.interpretation.spent == old @ledger.interpretation.spent
+  claim if receiver is some(group) {
+    is_handed_over(old self, self, giver, @plan.groups[group].name, seconds)
+  }
+
+  claim if receiver is none { is_given_to_house(old self, self, giver, seconds) }
+  claim every group, account in (old @ledger).accounts {
+    @ledger.accounts[group].by_item.sum()
+      >= account.by_item.sum() - (if group == giver { seconds } else { 0 })
+  }
+
   @ledger.release(giver, @item, seconds)
+  prove @ledger.accounts.map(account => account.by_item[@item])
+    == kept_after(old self, giver, seconds)
   match receiver {
     some(group) => @ledger.grant(group, @item, seconds)
     none => @share_out(yielder: giver)
@@ -230,6 +334,8 @@ fn Sitting.yield_time(edit self, giver: Size, receiver: Size?, seconds: Positive
 
 fn Sitting.close_item(edit self) {
   claim is_after_closing(old self, self)
+  claim @is_over() or budget.nobody_loses(old @ledger, @ledger)
+  claim @is_over() or budget.keeps_fixed_reserve(@plan, old @ledger, @ledger)
 
   @queues[@item].clear()
   @hands.clear()

@@ -21,7 +21,7 @@ spec fn is_after_speech(before: Sitting, after: Sitting, name: Str, seconds: Pos
 spec fn is_used_up(before: Sitting, after: Sitting, call: Call) -> Bool {
   heard = match call {
     :listed(slot) => some(slot.position)
-    :floor(turn) => turn.position_in_queue()
+    :floor(turn) => if turn.origin is :request(position) { some(position) } else { none }
   }
 
   after.queues == before.queues_with(before.reordered_queue(heard))
@@ -163,24 +163,29 @@ spec fn is_overrun_counted(before: [Int], after: [Int], call: Call, seconds: Int
   }
 }
 
-// One of the member's requests, replies or hands is dropped, and no time moves.
 spec fn is_after_withdrawal(before: Sitting, after: Sitting, name: Str) -> Bool {
+  is_withdrawn(before, before.reordered_queue(none), after, name)
+}
+
+// One of the member's hands, or of their bids in `queue`, is dropped, and no time moves.
+spec fn is_withdrawn(before: Sitting, queue: [Bid], after: Sitting, name: Str) -> Bool {
   after.ledger == before.ledger
-    and (is_bid_withdrawn(before, after, name) or is_hand_withdrawn(before, after, name))
+    and (is_bid_withdrawn(before, queue, after, name)
+      or is_hand_withdrawn(before, queue, after, name))
 }
 
 // It's their last word only if that's all they have on this item.
-spec fn is_bid_withdrawn(before: Sitting, after: Sitting, name: Str) -> Bool {
-  after.hands == before.hands and any position, bid in before.reordered_queue(none) {
+spec fn is_bid_withdrawn(before: Sitting, queue: [Bid], after: Sitting, name: Str) -> Bool {
+  after.hands == before.hands and any position, bid in queue {
     before.is_named(bid.speaker, name)
       and (bid.kind != :last_word or not after.has_asked(name))
-      and after.queues == before.queues_with(before.reordered_queue(none).without(position))
+      and after.queues == before.queues_with(queue.without(position))
       and after.replies_granted == before.replies_granted - (if bid.kind == :reply { 1 } else { 0 })
   }
 }
 
-spec fn is_hand_withdrawn(before: Sitting, after: Sitting, name: Str) -> Bool {
-  after.queues == before.queues_with(before.reordered_queue(none))
+spec fn is_hand_withdrawn(before: Sitting, queue: [Bid], after: Sitting, name: Str) -> Bool {
+  after.queues == before.queues_with(queue)
     and after.replies_granted == before.replies_granted
     and any position, speaker in before.hands {
       before.is_named(speaker, name) and after.hands == before.hands.without(position)
@@ -196,15 +201,19 @@ spec fn Sitting.has_hand_up(self, name: Str) -> Bool {
   any speaker in @hands { @plan.members[speaker.member].name == name }
 }
 
-// The member has one more reply, and no time moves.
 spec fn is_after_grant(before: Sitting, after: Sitting, name: Str) -> Bool {
+  is_granted(before, before.reordered_queue(none), after, name)
+}
+
+// The member has one more reply than in `queue`, and no time moves.
+spec fn is_granted(before: Sitting, queue: [Bid], after: Sitting, name: Str) -> Bool {
   after.ledger == before.ledger
     and after.hands == before.hands
     and after.replies_granted == before.replies_granted + 1
     and any position, bid in after.queues[after.item] {
       bid.kind == :reply
         and after.is_named(bid.speaker, name)
-        and after.queues_without(position) == before.queues_with(before.reordered_queue(none))
+        and after.queues_without(position) == before.queues_with(queue)
     }
 }
 
@@ -343,4 +352,37 @@ spec fn Sitting.allows(self, event: Event) -> Bool {
       }
     :closed => true
   }
+}
+
+// Says that `action` is just what `event` asks for.
+spec fn Sitting.is_action_for(self, event: Event, action: Action) -> Bool {
+  match action {
+    :listed_turn(slot, seconds, lineup) => @is_speech_in(event, :listed(slot), seconds, lineup)
+    :floor_turn(turn, seconds, lineup, paid) => @is_speech_in(event, :floor(turn), seconds, lineup)
+      and @floor_turns_heard < @plan.rules.floor.per_item
+      and @spare().has_room(turn.speaker, turn.seconds)
+      and paid == @after_floor_turn(turn.speaker, min(seconds, turn.seconds))
+    :withdrawal(speaker) => event is :withdrew(mention) and @is_named(speaker, mention.speaker)
+    :reply(speaker) => event is :granted_reply(mention) and @is_named(speaker, mention.speaker)
+    :hand(speaker) => event is :raised_hand(mention) and @is_named(speaker, mention.speaker)
+    :gift(giver, receiver, seconds) => event is :yielded(gift)
+      and seconds == gift.seconds
+      and @roster.group(gift.group) == giver
+      and if gift.to is some(name) {
+        receiver is not none and receiver == @roster.group(name)
+      } else {
+        receiver is none
+      }
+    :closing => event is :closed
+  }
+}
+
+spec fn Sitting.is_speech_in(self, event: Event, call: Call, seconds: Int, lineup: Lineup) -> Bool {
+  event is :spoke(speech)
+    and seconds == speech.seconds
+    and @turn_of(speech.speaker) == call
+    and @is_named(call.speaker(), speech.speaker)
+    and @is_asked_for(call)
+    and lineup.divides(@queues[@item])
+    and lineup == @current_lineup()
 }

@@ -22,9 +22,17 @@ pub spec fn Wait.is_from(self, queue: [Bid]) -> Bool { queue.get(@position) == @
 // One agenda item's requests, divided into those that will be heard and those that have to wait.
 pub data Lineup { slots: List<Slot> = [], waiting: List<Wait> = [] }
 
-// Says that everything in `queue` either has a slot or waits.
+// Says that everything in `queue` either has a slot or waits, under its own position.
 pub spec fn Lineup.divides(self, queue: [Bid]) -> Bool {
   is_permutation(@slots.map(slot => slot.bid) + @waiting.map(wait => wait.bid), queue)
+    and (every slot in @slots { slot.is_from(queue) })
+    and (every wait in @waiting { wait.is_from(queue) })
+    and every position in 0..queue.size { @count_at(position) == 1 }
+}
+
+pub spec fn Lineup.count_at(self, position: Int) -> Int {
+  @slots.count(slot => slot.position == position)
+    + @waiting.count(wait => wait.position == position)
 }
 
 // The time that hasn't been promised to a speaker yet.
@@ -220,8 +228,6 @@ pub fn fill(queue: [Bid], edit funds: Funds, shortest: Positive) -> Lineup {
     min(slot.bid.seconds, shortest) <= slot.seconds <= slot.bid.seconds
   }
 
-  claim every slot in result.slots { slot.is_from(queue) }
-  claim every wait in result.waiting { wait.is_from(queue) }
   claim last_words(result.slots) <= queue.count(bid => bid.kind == :last_word)
   claim result.is_filled_in_order(old funds, shortest)
 
