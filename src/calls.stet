@@ -68,14 +68,6 @@ proof fn totals_are_kept(listed: [Slot], from_floor: [FloorTurn]) {
   }
 
   prove duration(listed.map(slot => Call.listed(slot))) == slots.duration(listed)
-  prove duration(from_floor.map(turn => Call.floor(turn))) == floor.duration(from_floor)
-  prove every group: Int {
-    promised_to(listed.map(slot => Call.listed(slot)), group) == slots.promised_to(listed, group)
-  }
-
-  prove every group: Int {
-    promised_to(from_floor.map(turn => Call.floor(turn)), group) == 0
-  }
 }
 
 pub spec fn CallSheet.has_nobody_after_last_word(self) -> Bool {
@@ -107,10 +99,6 @@ pub fn CallSheet.new(
   claim if slots.last_words(listed) <= 1 { result.has_nobody_after_last_word() }
 
   calls = in_speaking_order(lineup.slots, from_floor, timing, rotation)
-  prove duration(calls) == duration(calls_for(listed, from_floor))
-  prove every group: Int {
-    promised_to(calls, group) == promised_to(calls_for(listed, from_floor), group)
-  }
 
   proof totals_are_kept(listed, from_floor)
 

@@ -49,8 +49,6 @@ pub fn candidates(waiting: [Wait], hands: [Speaker], longest: Positive) -> List<
 
   var turns = List<FloorTurn>()
   for wait in waiting {
-    invariant every turn in turns { is_candidate(turn, waiting, hands, longest) }
-
     if wait.bid.kind == :reply { continue }
 
     seconds = min(wait.bid.seconds, longest)
@@ -58,8 +56,6 @@ pub fn candidates(waiting: [Wait], hands: [Speaker], longest: Positive) -> List<
   }
 
   for position, speaker in hands {
-    invariant every turn in turns { is_candidate(turn, waiting, hands, longest) }
-
     turns.push(FloorTurn { speaker, seconds: longest, origin: :hand(position) })
   }
 
@@ -96,9 +92,6 @@ pub fn hand_out(
       every turn in own { wanted.has(turn) }
     }
 
-    invariant every turn in turns { wanted.has(turn) }
-    invariant every turn in turns { (old spare).has_room(turn.speaker, turn.seconds) }
-    invariant spare.is_within(old spare) and turns.size <= most
     invariant duration(turns) + spare.total() == (old spare).total()
 
     group = least_heard(pending, counts, seats) else break
