@@ -99,7 +99,6 @@ pub fn CallSheet.new(
   claim if slots.last_words(listed) <= 1 { result.has_nobody_after_last_word() }
 
   calls = in_speaking_order(lineup.slots, from_floor, timing, rotation)
-
   proof totals_are_kept(listed, from_floor)
 
   answered = Set.of(from_floor.map(turn => turn.origin))

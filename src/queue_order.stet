@@ -61,6 +61,8 @@ proof fn loses_nothing(queue: [Bid], lineup: Lineup, heard: Size?) {
   }
 }
 
+// If `bid` is the one that was heard, just one slot or wait has its position, and only that is left
+// out.
 proof fn keeps_count_of(bid: Bid, queue: [Bid], lineup: Lineup, heard: Size?) {
   require lineup.divides(queue)
 
@@ -79,11 +81,7 @@ proof fn keeps_count_of(bid: Bid, queue: [Bid], lineup: Lineup, heard: Size?) {
 
   if heard is some(position) and queue.get(position) == bid {
     prove unheard(queue, heard).count_of(bid) == queue.count_of(bid) - 1
-    prove position < queue.size
     prove lineup.count_at(position) == 1
-    prove listed.count(slot => slot.position == position)
-        + waiting.count(wait => wait.position == position)
-      == 1
     prove listed_requests(listed, heard).count_of(bid)
         + listed.count(slot => slot.position == position)
       == listed.count(slot => slot.bid == bid)

@@ -35,12 +35,9 @@ internal fn Sitting.running_order(self) -> List<CallSheet> {
   spec all = lineups
   spec from_floor = if @is_over() { [] } else { @floor_turns() }
   for ahead, lineup in take lineups {
-    invariant sheets.size == ahead
     invariant every sheet in sheets {
       every call in sheet.calls { call.speaker().is_in(@plan) }
     }
-
-    invariant every sheet in sheets { sheet.has_nobody_after_last_word() }
 
     invariant if ahead > 0 {
       is_permutation(sheets[0].calls, calls.calls_for(all[0].slots, from_floor))

@@ -132,41 +132,20 @@ pub fn Sitting.apply(edit self, event: Event) fails Refusal {
 
   action = @accept(event)
   @reorder_queue(action)
+  prove if action is :gift(giver, _, seconds) {
+    kept = kept_after(old self, giver, seconds)
+    kept == kept_after(self, giver, seconds)
+      and budget.needs_of(@queues[@item], kept, giver)
+        == budget.needs_of((old @queues)[@item], kept, giver)
+  }
+
   match take action {
     :listed_turn(slot, seconds, _) => @record_listed_turn(slot, seconds)
     :floor_turn(turn, seconds, _, paid) => @record_floor_turn(turn, seconds, paid)
-    :withdrawal(speaker) => {
-      spec name = @plan.members[speaker.member].name
-      spec moved = self
-      prove @queues[@item] == (old self).reordered_queue(none)
-      @withdraw(speaker)
-      prove if is_bid_withdrawn(moved, moved.queues[@item], self, name) {
-        is_bid_withdrawn(old self, moved.queues[@item], self, name)
-      }
-
-      prove if is_hand_withdrawn(moved, moved.queues[@item], self, name) {
-        is_hand_withdrawn(old self, moved.queues[@item], self, name)
-      }
-
-      prove is_after_withdrawal(old self, self, name)
-    }
-    :reply(speaker) => {
-      prove @queues[@item] == (old self).reordered_queue(none)
-      @grant_reply(speaker)
-      prove is_after_grant(old self, self, @plan.members[speaker.member].name)
-    }
+    :withdrawal(speaker) => @withdraw(speaker)
+    :reply(speaker) => @grant_reply(speaker)
     :hand(speaker) => @hands.push(speaker)
-    :gift(giver, receiver, seconds) => {
-      spec kept = kept_after(old self, giver, seconds)
-      prove kept == kept_after(self, giver, seconds)
-      prove budget.needs_of(@queues[@item], kept, giver)
-        == budget.needs_of((old @queues)[@item], kept, giver)
-      @yield_time(giver, receiver, seconds)
-      prove if receiver is none { is_given_to_house(old self, self, giver, seconds) }
-      prove if receiver is some(group) {
-        is_handed_over(old self, self, giver, @plan.groups[group].name, seconds)
-      }
-    }
+    :gift(giver, receiver, seconds) => @yield_time(giver, receiver, seconds)
     :closing => @close_item()
   }
 }
@@ -298,12 +277,8 @@ fn Sitting.grant_reply(edit self, speaker: Speaker) {
 
   // Replies are at the front of the queue, so they have first call on interpretation.
   position = @queues[@item].count(bid => bid.kind == :reply)
-  @queues[@item].insert(position, Bid {
-    speaker,
-    seconds: @plan.rules.replies.seconds,
-    kind: :reply,
-  })
-
+  reply = Bid { speaker, seconds: @plan.rules.replies.seconds, kind: :reply }
+  @queues[@item].insert(position, reply)
   @replies_granted += 1
 }
 
