@@ -33,6 +33,8 @@ pub fn Call.seconds(self) -> Positive {
 }
 
 pub fn Call.purpose(self) -> Purpose {
+  claim (result == :floor) == (self is :floor(_))
+
   match self {
     :listed(slot) => purpose_of(slot.bid)
     :floor(_) => :floor

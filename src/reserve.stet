@@ -23,10 +23,10 @@ pub fn choose_size(
   spec longest = plan.longest_delay()
 
   claim kept <= result <= pool
-  claim if kept == 0 and delays.all(delay => delay == longest) {
+  claim if delays.all(delay => delay == longest) {
     min(longest * (replies + min(plan.groups.size, delays.size)), pool)
       <= result
-      <= longest * (replies + delays.size)
+      <= max(longest * (replies + delays.size), kept)
   }
 
   sizes = Sizes {
